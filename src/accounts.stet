@@ -1,11 +1,14 @@
-// Signing up, and logging in and out.
-import server/http { Anyone, NoLimit, Request, Response, SignedIn }
+// Signing up, logging in and out, and being given a role.
+import json { Json }
+import server/http { Anyone, NoLimit, Request, Response, SignedIn, Staff }
 import server/members
 import server/verbs { Verbs }
+import ./access { Role }
 import ./state { database }
 
 pub fn add_routes(edit router: http.Router<Text>) {
   router.write("POST /logout", log_out)
+  router.write("PUT /members/:id/role", appoint)
 
   // These hash a password, so they get a longer time limit.
   router.with(members.slow, group => {
@@ -25,4 +28,14 @@ fn log_in(_: Anyone<NoLimit>, request: Request) -> Response {
 
 fn log_out(caller: SignedIn<Text>, request: Request) -> Response {
   members.log_out(request, caller, database)
+}
+
+data NewRole is Json { role: Role }
+
+// Only an admin is staff.
+fn appoint(admin: Staff<Text>, request: Request, id: Str, new: NewRole) -> Response {
+  database.write(request, admin, (_, tx) => {
+    members.set_role(edit tx, id, new.role.rank, members.as_staff(admin), database)
+    http.empty(204)
+  })
 }

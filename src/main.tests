@@ -1,40 +1,23 @@
-// These tests run the real server on a simulated network, disk and clock.
+// Tests that find every route by themselves. Each module's own file has the tests of its routes.
 import server/access_test { Customer }
 import server/request_search
-import server/scenarios { TestClient, anonymous, as_user, kill, start, stored_rows }
+import server/scenarios
+import ./scene { hire, logged_in, with_server }
 
 with scenarios
 
-fn with_server(scene: fn()) { scenarios.run(main, scene) }
-
-fn sign_up(name: Str) -> TestClient {
-  as_user(name).with_login(anonymous().post("/join", "name={name}&password={name}+password", :form))
-}
-
-fn log_in(name: Str) -> TestClient {
-  as_user(name)
-    .with_login(anonymous().post("/login", "name={name}&password={name}+password", :form))
-}
-
-test "a stream is saved once for each idempotency key, and survives a crash" {
-  with_server(() => {
-    ann = sign_up("ann").with_header("idempotency-key", "k")
-    for _ in 0..2 {
-      expect ann.post("/streams", `{"title":"双十一专场"}`).status() == 201
-    }
-
-    kill()
-    start([])
-    expect stored_rows("streams").size == 1
-  })
-}
-
 fn set_up_customer(name: Str) -> Customer {
-  (owner, spare) = (sign_up(name), log_in(name))
-  Customer { people: [owner], leavers: [(spare, spare.new_request("POST", "/logout", ""))] }
+  (host, spare) = (hire(name, "host").client, logged_in(name))
+  _ = host.post("/streams", "\{\"title\":\"{name}'s sale\"}")
+  Customer {
+    people: [host],
+    staff: [hire("{name}-support", "support").client, logged_in("admin")],
+    staff_only: ["/members/*"],
+    leavers: [(spare, spare.new_request("POST", "/logout", ""))],
+  }
 }
 
-// This finds each route by itself, and fails if one host can see or change another's data.
+// This fails if one host can see or change another's data.
 test "each route keeps hosts apart" {
   set_time_limit(5m)
   access_test.run(with_server, set_up_customer)
