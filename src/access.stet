@@ -2,8 +2,10 @@
 import error
 import json { Json }
 import server/http { SignedIn }
+import server/saved_state { Tx }
 import server/verbs { NoDatabase }
 import ./state { State, Stream }
+import ./timeline { Encoder }
 
 // A member has one role, and a higher rank doesn't include the lower ones. So nobody both sells
 // products and settles disputes about them. Ranks are saved with the accounts, so keep them fixed.
@@ -31,6 +33,11 @@ pub Host is verbs.Caller<Text> {
   }
 }
 
+// Another host's stream gets 404, as if it didn't exist.
+pub fn Host.require_own_stream(self, state: State, id: Str) {
+  if not state.is_host_of(@caller.id, id) { fail error.not_found() }
+}
+
 // Someone who may look inside streams: a host in their own, and support in all of them.
 pub check Insider { pub readonly caller: SignedIn<Text> }
 
@@ -43,9 +50,25 @@ pub Insider is verbs.Caller<Text> {
   }
 }
 
-// Another host's stream gets 404, as if it didn't exist.
 pub fn Insider.stream(self, state: State, id: Str) -> Stream {
   stream = error.found(state.streams.get(id))
   if stream.host != @caller.id and @caller.role != Role.support.rank { fail error.not_found() }
   stream
+}
+
+pub check Uploader {
+  pub readonly host: Text,
+  pub readonly stream: Text,
+  pub readonly encoder: Encoder,
+}
+
+// The encoder that's making this change. Its key works only while the stream's owner is a host.
+pub fn uploader(state: State, tx: Tx) -> Uploader {
+  key = state.encoder_keys.get(tx.user_id) else fail error.new(401, code: "key_revoked")
+  stream = state.streams.get(key.stream) else panic("streams are never removed")
+  if tx.members.get(stream.host)?.role != some(Role.host.rank) {
+    fail error.forbidden("the stream's owner is no longer a host", code: "not_a_host")
+  }
+
+  Uploader { host: stream.host, stream: key.stream, encoder: key.encoder }
 }

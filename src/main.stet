@@ -2,6 +2,7 @@
 import cores
 import settings
 import system
+import server/attachments
 import server/auth
 import server/config
 import server/http
@@ -9,16 +10,24 @@ import server/members
 import server/saved_state
 import ./access { Role }
 import ./accounts
+import ./encoders
+import ./segments
 import ./state { database }
 import ./streams
+
+const default_host_quota = 1 << 40
 
 fn add_routes(edit router: http.Router<Text>) {
   accounts.add_routes(edit router)
   streams.add_routes(edit router)
+  encoders.add_routes(edit router)
+  segments.add_routes(edit router)
   router.health("/healthz", () => true)
 }
 
 fn sign_in(request: http.SignInRequest) -> auth.SignIn<Text> {
+  encoder = encoders.sign_in(request)
+  if encoder is :known(_) { return encoder }
   members.identify_caller(request, database.members())
 }
 
@@ -27,10 +36,15 @@ fn main() {
   host = settings.host("HOST") else "127.0.0.1"
   port = settings.port("PORT") else 8080
   http_config = http.Config { max_body: 65_536, staff_role: Role.admin.rank, logged_params: ["id"] }
+  files = attachments.Options {
+    max_bytes_per_owner: settings.size("HOST_QUOTA", :binary, min: 1, unit: 1)
+      else default_host_quota,
+    max_files_per_owner: 10_000_000,
+  }
 
   // Check the settings first, since opening the data may upgrade it, and that can't be undone.
   http_config.validate(host)
-  with saved_state.Store = database.open() {
+  with saved_state.Store = database.open(saved_state.Options { files }) {
     members.add_admin_from_env("ADMIN_NAME", "ADMIN_PASSWORD", database, Role.admin.rank)
     cores.each(config.core_count(port), _ => {
       http.serve(

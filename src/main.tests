@@ -2,15 +2,17 @@
 import server/access_test { Customer }
 import server/request_search
 import server/scenarios
-import ./scene { hire, logged_in, with_server }
+import ./scene { go_live, hire, logged_in, record, with_server }
 
 with scenarios
 
 fn set_up_customer(name: Str) -> Customer {
   (host, spare) = (hire(name, "host").client, logged_in(name))
-  _ = host.post("/streams", "\{\"title\":\"{name}'s sale\"}")
+  studio = go_live(host)
+  record(studio.main, [0, 2, 4])
+  record(studio.spare, [1, 4, 6])
   Customer {
-    people: [host],
+    people: [host, studio.main, studio.spare],
     staff: [hire("{name}-support", "support").client, logged_in("admin")],
     staff_only: ["/members/*"],
     leavers: [(spare, spare.new_request("POST", "/logout", ""))],

@@ -25,3 +25,37 @@ pub fn hire(name: Str, role: Str) -> Person {
   expect give_role(logged_in("admin"), person, role).status() == 204
   person
 }
+
+// A stream, with a client for its host and for each of its encoders.
+pub data Studio { stream: Text, host: TestClient, main: TestClient, spare: TestClient }
+
+pub fn encoder_for(host: TestClient, stream: Str, encoder: Str) -> TestClient {
+  key = host.post("/streams/{stream}/encoders/{encoder}/key", "").text_at("key")
+  as_user("{host.name}-{encoder}").with_header("authorization", "Bearer {key}")
+}
+
+pub fn go_live(host: TestClient) -> Studio {
+  stream = host.post("/streams", "\{\"title\":\"{host.name}'s sale\"}").text_at("id")
+  Studio {
+    stream,
+    host,
+    main: encoder_for(host, stream, "main"),
+    spare: encoder_for(host, stream, "spare"),
+  }
+}
+
+pub fn send_bytes(encoder: TestClient, start: Int, end: Int, video: [u8]) -> Reply {
+  encoder.call_with_bytes("POST", "/segments?start_ms={start}&end_ms={end}", video)
+}
+
+// Sends a segment whose bytes say where it's from, as in "<ann-main 0-2>".
+pub fn send(encoder: TestClient, start: Int, end: Int) -> Reply {
+  send_bytes(encoder, start, end, "<{encoder.name} {start}-{end}>")
+}
+
+// Sends a segment from each of these boundaries to the next.
+pub fn record(encoder: TestClient, boundaries: [Int]) {
+  for at in 1..boundaries.size {
+    expect send(encoder, boundaries[at - 1], boundaries[at]).status() == 201
+  }
+}

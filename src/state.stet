@@ -1,9 +1,13 @@
 // The stored data, and the rules that it follows. Rows are kept in memory, and each change is
 // synced to a log on disk before its response is sent.
+import error
+import server/attachments { File }
 import server/saved_state { Tx }
 import server/store
+import ./timeline { Encoder, Span }
 
 const max_streams_per_host = 100_000
+const max_segments_per_encoder = 100_000
 
 pub type Title = Text where 1 <= it.char_count() <= 200
 
@@ -14,22 +18,71 @@ pub StreamIndexes is store.Indexes<Text, Stream> {
   fn add_keys(edit self, _id: Text, stream: Stream) { @host.add(stream.host) }
 }
 
+// A key is stored under its encoder's id, which is who its uploads are made by.
+pub data EncoderKey { stream: Text, encoder: Encoder, hash: Text }
+pub data KeyIndexes { hash: store.Index<Text> }
+
+pub KeyIndexes is store.Indexes<Text, EncoderKey> {
+  fn add_keys(edit self, _id: Text, key: EncoderKey) { @hash.add_unique(key.hash) }
+}
+
+pub fn encoder_id(stream: Str, encoder: Encoder) -> Text { "encoder:{encoder.name}:{stream}" }
+
+pub data Segment { stream: Text, encoder: Encoder, span: Span, file: File }
+
+// A track is what one encoder has sent to one stream.
+pub data SegmentIndexes { track: store.Index<(Text, Text)>, start: store.Index<(Text, Text, Int)> }
+
+pub SegmentIndexes is store.Indexes<Text, Segment> {
+  fn add_keys(edit self, _id: Text, segment: Segment) {
+    @track.add((segment.stream, segment.encoder.name))
+    @start.add((segment.stream, segment.encoder.name, segment.span.start))
+  }
+}
+
 pub type State {
   pub streams: store.Table<Text, Stream, store.InMemory, StreamIndexes> = store.Table(),
+  pub encoder_keys: store.Table<Text, EncoderKey, store.InMemory, KeyIndexes> = store.Table(),
+  pub segments: store.Table<Text, Segment, store.InMemory, SegmentIndexes> = store.Table(),
 }
 
 pub State is store.Tables
 
 pub const database = saved_state.Database<State>.new()
 
+pub fn State.is_host_of(self, member: Str, stream: Str) -> Bool {
+  @streams.get(stream) is some(found) and found.host == member
+}
+
+// One encoder's segments that overlap `span`, in order, with their ids.
+pub fn State.segments_in(self, stream: Str, encoder: Encoder, span: Span) -> List<(Text, Segment)> {
+  start = (stream, encoder.name, span.start)
+  end = (stream, encoder.name, span.end)
+
+  // Of those that start before the span, only the last can reach into it.
+  earlier = @segments.all_by(it => it.start).under((stream, encoder.name)).before(start)
+  reaching = earlier.reversed().limit(1).to_list().filter(row => row.1.span.overlaps(span))
+  reaching + @segments.all_by(it => it.start).from(start).before(end).to_list()
+}
+
 pub State is saved_state.Stored {
   keeps_members = true
+  keeps_files = true
+
+  // A key may be replaced or revoked while an upload that used it is still arriving.
+  fn check_caller(self, user: saved_state.AppUser, _now: Moment) {
+    hash = user.key_hash else return
+    if @encoder_keys.find(it => it.hash, hash) is none { fail error.new(401, code: "key_revoked") }
+  }
 
   // This runs after every change, whichever route or job made it. If a rule is broken, nothing is
   // saved.
   fn rules(before: State, after: State, edit tx: Tx) {
-    State { streams: _ } = after  // A new table won't compile until it's listed here.
+    // A new table won't compile until it's listed here.
+    State { streams: _, encoder_keys: _, segments: _ } = after
     stream_rules(before, after, edit tx)
+    key_rules(before, after, edit tx)
+    segment_rules(before, after, edit tx)
   }
 }
 
@@ -49,4 +102,54 @@ fn stream_rules(before: State, after: State, edit tx: Tx) {
   )
 
   tx.guard_rule("a host's streams are limited", within_quota, message: "You have too many streams.")
+}
+
+fn key_rules(before: State, after: State, edit tx: Tx) {
+  by_host = after.encoder_keys.all_changes(before.encoder_keys, (id, was, now) => {
+    key = now else was else return true
+    id == encoder_id(key.stream, key.encoder) and after.is_host_of(tx.user_id, key.stream)
+  })
+
+  tx.guard_rule("only a stream's host changes its keys", by_host)
+}
+
+fn segment_rules(before: State, after: State, edit tx: Tx) {
+  never_changed = after.segments.all_old_rows(before.segments, _ => false)
+  tx.guard_rule("a segment is never changed", never_changed)
+
+  by_encoder = all_added(after.segments, before.segments, segment => {
+    tx.user_id == encoder_id(segment.stream, segment.encoder)
+  })
+
+  tx.guard_rule("only an encoder adds its segments", by_encoder)
+
+  // `State.segments_in` relies on this.
+  apart = all_added(after.segments, before.segments, segment => {
+    after.segments_in(segment.stream, segment.encoder, segment.span).size == 1
+  })
+
+  tx.guard_rule("one encoder's segments never overlap", apart)
+
+  within_quota = all_added(after.segments, before.segments, segment => {
+    track = (segment.stream, segment.encoder.name)
+    after.segments.count_by(it => it.track, track) <= max_segments_per_encoder
+  })
+
+  tx.guard_rule(
+    "an encoder's segments are limited",
+    within_quota,
+    message: "This stream has too many segments. Start another.",
+  )
+}
+
+fn all_added<Row: Copy + Owned + Equal, By: store.Indexes<Text, Row>>(
+  after: store.Table<Text, Row, store.InMemory, By>,
+  before: store.Table<Text, Row, store.InMemory, By>,
+  rule: fn(Row) -> Bool,
+) -> Bool {
+  after.all_changes(before, (_, was, now) => if was is none and now is some(row) {
+    rule(row)
+  } else {
+    true
+  })
 }

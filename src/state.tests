@@ -1,14 +1,21 @@
 // These tests break each rule in `State.rules` on purpose. The routes never do, so nothing else
 // would notice if a rule were weakened or removed.
 
-// Ann hosts the stream "s".
+// Ann hosts the stream "s", whose main encoder has sent the segment "a".
 fn sample() -> State {
   var state = State {}
   state.streams.insert("s", stream_of("ann"))
+  state.segments.insert("a", segment_of(10, 20))
   state
 }
 
 fn stream_of(host: Str) -> Stream { Stream { host, title: "Sale" } }
+
+fn segment_of(start: Int, end: Int) -> Segment {
+  Segment { stream: "s", encoder: :main, span: Span { start, end }, file: attachments.fake_file() }
+}
+
+const main_encoder = encoder_id("s", :main)
 
 fn is_allowed(before: State, user_id: Str, make_edit: fn(edit State)) -> Bool {
   var after = copy before, tx = saved_state.fake_tx(user_id, Moment.epoch())
@@ -30,4 +37,39 @@ test "a host has at most 100,000 streams" {
   expect is_allowed(before, "ann", state => state.streams.insert("last", stream_of("ann")))
   before.streams.insert("last", stream_of("ann"))
   expect not is_allowed(before, "ann", state => state.streams.insert("extra", stream_of("ann")))
+}
+
+test "only a stream's host changes its keys" {
+  key = EncoderKey { stream: "s", encoder: :main, hash: "h" }
+  expect is_allowed(sample(), "ann", state => state.encoder_keys.put(main_encoder, key))
+  expect not is_allowed(sample(), "bo", state => state.encoder_keys.put(main_encoder, key))
+  expect not is_allowed(sample(), "ann", state => state.encoder_keys.put("bo", key))
+}
+
+test "only an encoder adds its segments, and they never overlap" {
+  may_add = segment_of(20, 30)
+  expect is_allowed(sample(), main_encoder, state => state.segments.put("b", may_add))
+  for other in ["ann", encoder_id("s", :spare), encoder_id("t", :main)] {
+    expect not is_allowed(sample(), other, state => state.segments.put("b", may_add))
+  }
+
+  for overlapping in [segment_of(19, 30), segment_of(10, 11), segment_of(0, 11)] {
+    expect not is_allowed(sample(), main_encoder, state => state.segments.put("b", overlapping))
+  }
+}
+
+test "a segment is never changed" {
+  expect not is_allowed(
+    sample(),
+    main_encoder,
+    state => state.segments.put("a", segment_of(10, 15)),
+  )
+}
+
+test "an encoder has at most 100,000 segments in a stream" {
+  var before = sample()
+  for i in 2..100_000 { before.segments.insert("{i}", segment_of(20 + i, 21 + i)) }
+  expect is_allowed(before, main_encoder, state => state.segments.insert("b", segment_of(0, 1)))
+  before.segments.insert("b", segment_of(0, 1))
+  expect not is_allowed(before, main_encoder, state => state.segments.insert("c", segment_of(1, 2)))
 }

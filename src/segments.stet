@@ -1,0 +1,70 @@
+// The routes for a stream's footage.
+import error
+import json { Json }
+import server/attachments { File }
+import server/http { Created, Reply, Request, Response, SignedIn }
+import server/rules
+import server/saved_state { Tx }
+import server/verbs { Verbs }
+import ./access
+import ./state { Segment, State, database }
+import ./timeline { Millis, Span }
+
+const max_segment_bytes = 64 << 20
+
+pub fn add_routes(edit router: http.Router<Text>) {
+  uploads = http.Options {
+    max_body: max_segment_bytes,
+    stream_body: true,
+    caller_kinds: ["encoder"],
+  }
+
+  router.with(uploads, group => group.write_stream("POST /segments", upload))
+}
+
+pub fn requested_span(start_ms: Millis, end_ms: Millis) -> Span {
+  error.check(start_ms < end_ms, "end_ms has to be after start_ms")
+  Span { start: start_ms, end: end_ms }
+}
+
+data Times is http.Query { start_ms: Millis, end_ms: Millis }
+data Saved is Json { id: Text, sha256: Text }
+
+// The caller's key says which stream and which encoder this is.
+fn upload(caller: SignedIn<Text>, edit out: http.Stream, request: Request, times: Times) {
+  span = requested_span(times.start_ms, times.end_ms)
+  attachments.receive(
+    request,
+    rules.caller(caller),
+    database.upload_folder(),
+    max_segment_bytes,
+    edit out,
+    database,
+    (state, tx) => access.uploader(state, tx).host,
+    (state, tx, file) => save(edit state, edit tx, span, file),
+  )
+}
+
+fn save(edit state: State, edit tx: Tx, span: Span, file: File) -> Response {
+  // An empty segment would count as coverage, and could displace the other encoder's real one.
+  error.check(file.blob.size > 0, "a segment can't be empty")
+  uploader = access.uploader(state, tx)
+  if state.segments_in(uploader.stream, uploader.encoder, span).first() is some((id, earlier)) {
+    // An encoder that got no reply sends the same segment again.
+    if earlier.span == span and earlier.file.sha256 == file.sha256 {
+      return http.json_of(200, Saved { id, sha256: file.sha256 })
+    }
+
+    fail error.conflict("this encoder has already sent footage for that time", code: "overlap")
+  }
+
+  id = tx.new_id()
+  state.segments.insert(id, Segment {
+    stream: uploader.stream,
+    encoder: uploader.encoder,
+    span,
+    file,
+  })
+
+  Created(Saved { id, sha256: file.sha256 }).respond()
+}
