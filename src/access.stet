@@ -4,7 +4,7 @@ import json { Json }
 import server/http { SignedIn }
 import server/saved_state { Tx }
 import server/verbs { NoDatabase }
-import ./state { State, Stream }
+import ./state { Segment, State, Stream }
 import ./timeline { Encoder }
 
 // A member has one role, and a higher rank doesn't include the lower ones. So nobody both sells
@@ -54,6 +54,13 @@ pub fn Insider.stream(self, state: State, id: Str) -> Stream {
   stream = error.found(state.streams.get(id))
   if stream.host != @caller.id and @caller.role != Role.support.rank { fail error.not_found() }
   stream
+}
+
+pub fn Insider.segment(self, state: State, stream: Str, id: Str) -> Segment {
+  _ = @stream(state, stream)
+  segment = error.found(state.segments.get(id))
+  if segment.stream != stream { fail error.not_found() }
+  segment
 }
 
 pub check Uploader {

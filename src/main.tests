@@ -2,7 +2,7 @@
 import server/access_test { Customer }
 import server/request_search
 import server/scenarios
-import ./scene { go_live, hire, logged_in, record, with_server }
+import ./scene { go_live, hire, logged_in, preview, record, watch, with_server }
 
 with scenarios
 
@@ -11,6 +11,7 @@ fn set_up_customer(name: Str) -> Customer {
   studio = go_live(host)
   record(studio.main, [0, 2, 4])
   record(studio.spare, [1, 4, 6])
+  _ = watch(host, preview(host, studio.stream, 0, 6), "")
   Customer {
     people: [host, studio.main, studio.spare],
     staff: [hire("{name}-support", "support").client, logged_in("admin")],

@@ -3,7 +3,7 @@
 import ./timeline { Encoder, Span }
 
 // A segment, as far as a playlist is concerned.
-pub data Piece { encoder: Encoder, span: Span }
+pub data Piece { id: Text, encoder: Encoder, span: Span }
 
 pub data Playlist { pieces: List<Piece>, gaps: List<Span> }
 

@@ -5,7 +5,7 @@ fn span(start: Int, end: Int) -> Span { Span { start, end } }
 // One encoder's segments, which run from each of these boundaries to the next.
 fn track(encoder: Encoder, boundaries: [Int]) -> List<Piece> {
   List.filled_by(boundaries.size - 1, at => {
-    Piece { encoder, span: span(boundaries[at], boundaries[at + 1]) }
+    Piece { id: "", encoder, span: span(boundaries[at], boundaries[at + 1]) }
   })
 }
 
@@ -132,6 +132,7 @@ test "no subset of unsorted, overlapping or repeated pieces does better" (
   length: Length,
   drawn: [(Encoder, Start, Length); 7],
 ) {
-  offered = drawn.map(((encoder, from, size)) => Piece { encoder, span: span(from, from + size) })
+  offered =
+    drawn.map(((encoder, from, size)) => Piece { id: "", encoder, span: span(from, from + size) })
   expect_agreement(span(start, start + length), offered)
 }

@@ -59,3 +59,19 @@ pub fn record(encoder: TestClient, boundaries: [Int]) {
     expect send(encoder, boundaries[at - 1], boundaries[at]).status() == 201
   }
 }
+
+pub fn preview(client: TestClient, stream: Str, start: Int, end: Int) -> Reply {
+  client.get("/streams/{stream}/playlist?start_ms={start}&end_ms={end}")
+}
+
+// Fetches each segment of the playlist that's at `path` in the reply, and joins their bytes.
+pub fn watch(client: TestClient, reply: Reply, path: Str = "playlist.") -> Text {
+  var video = ""
+  for at in 0..reply.int_at("{path}segments.size") {
+    segment = client.get(reply.text_at("{path}segments.{at}.url"))
+    expect segment.status() == 200
+    video.add(segment.body)
+  }
+
+  video
+}

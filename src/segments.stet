@@ -6,7 +6,8 @@ import server/http { Created, Reply, Request, Response, SignedIn }
 import server/rules
 import server/saved_state { Tx }
 import server/verbs { Verbs }
-import ./access
+import ./access { Insider }
+import ./playback { PlaylistView }
 import ./state { Segment, State, database }
 import ./timeline { Millis, Span }
 
@@ -20,6 +21,8 @@ pub fn add_routes(edit router: http.Router<Text>) {
   }
 
   router.with(uploads, group => group.write_stream("POST /segments", upload))
+  router.read("GET /streams/:id/playlist", preview)
+  router.stream("GET /streams/:id/segments/:segment", download)
 }
 
 pub fn requested_span(start_ms: Millis, end_ms: Millis) -> Span {
@@ -67,4 +70,18 @@ fn save(edit state: State, edit tx: Tx, span: Span, file: File) -> Response {
   })
 
   Created(Saved { id, sha256: file.sha256 }).respond()
+}
+
+// The playlist for any stretch of a stream, marked or not.
+fn preview(insider: Insider, request: Request, id: Str, times: Times) -> PlaylistView {
+  span = requested_span(times.start_ms, times.end_ms)
+  database.read(request, state => {
+    _ = insider.stream(state, id)
+    playback.playlist_view(span, playback.footage(state, id, span), "/streams/{id}")
+  })
+}
+
+fn download(insider: Insider, edit out: http.Stream, request: Request, id: Str, segment: Str) {
+  found = database.read(request, state => insider.segment(state, id, segment))
+  playback.send_video(request, found, edit out)
 }

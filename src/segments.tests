@@ -1,6 +1,6 @@
 import tasks
 import server/scenarios { stored_rows }
-import ./scene { go_live, hire, record, send, send_bytes, with_server }
+import ./scene { go_live, hire, record, send, send_bytes, watch, with_server }
 
 with scenarios
 
@@ -44,5 +44,48 @@ test "of two overlapping uploads at once, only one is saved" {
     statuses =
       simulate(only: [], () => tasks.map_index(2, i => send(studio.main, i, i + 2).status()))
     expect statuses.sorted() == [201, 409]
+  })
+}
+
+test "a stretch plays across both encoders, and states its gaps" {
+  with_server(() => {
+    studio = go_live(hire("ann", "host").client)
+    record(studio.main, [0, 10, 20, 30])
+    record(studio.spare, [20, 35, 45])
+    record(studio.spare, [50, 60, 70])
+    record(go_live(studio.host).main, [45, 50])
+
+    reply = scene.preview(studio.host, studio.stream, 15, 60)
+    expect watch(studio.host, reply, "")
+      == "<ann-main 10-20><ann-spare 20-35><ann-spare 35-45><ann-spare 50-60>"
+    expect reply.json_at("gaps") == `[{"start_ms":45,"end_ms":50}]`
+    expect reply.int_at("covered_ms") == 40 and reply.int_at("switches") == 1
+    expect reply.text_at("segments.0.encoder") == "main"
+    expect reply.int_at("segments.0.start_ms") == 10 and reply.int_at("segments.0.end_ms") == 20
+  })
+}
+
+test "a host can't fetch another's segment, even through a stream of their own" {
+  with_server(() => {
+    (ann, bo) = (go_live(hire("ann", "host").client), go_live(hire("bo", "host").client))
+    id = send(ann.main, 0, 2).text_at("id")
+    expect bo.host.get("/streams/{ann.stream}/segments/{id}").status() == 404
+    expect bo.host.get("/streams/{bo.stream}/segments/{id}").status() == 404
+  })
+}
+
+// This runs with a crash, a power loss, a full disk or a failed sync at each write in turn.
+test "whatever fails, an acknowledged segment is kept and a retry doesn't save it twice" {
+  set_time_limit(5m)
+  with_server(() => {
+    studio = go_live(hire("ann", "host").client)
+    replies = simulate(() => tasks.map_index(2, i => send(studio.main, i, i + 1)))
+    for i, reply in replies {
+      retry = send(studio.main, i, i + 1).status()
+      expect retry == 200 or (retry == 201 and reply.end is not :status(201))
+    }
+
+    expect watch(studio.host, scene.preview(studio.host, studio.stream, 0, 2), "")
+      == "<ann-main 0-1><ann-main 1-2>"
   })
 }
