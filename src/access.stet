@@ -72,10 +72,18 @@ pub check Uploader {
 // The encoder that's making this change. Its key works only while the stream's owner is a host.
 pub fn uploader(state: State, tx: Tx) -> Uploader {
   key = state.encoder_keys.get(tx.user_id) else fail error.new(401, code: "key_revoked")
-  stream = state.streams.get(key.stream) else panic("streams are never removed")
-  if tx.members.get(stream.host)?.role != some(Role.host.rank) {
+  host = state.host_of(key.stream)
+  if tx.members.get(host)?.role != some(Role.host.rank) {
     fail error.forbidden("the stream's owner is no longer a host", code: "not_a_host")
   }
 
-  Uploader { host: stream.host, stream: key.stream, encoder: key.encoder }
+  Uploader { host, stream: key.stream, encoder: key.encoder }
+}
+
+// The footage that anyone may fetch. It needn't be in the clip's playlist now, since a shopper may
+// still be playing one from before a late segment arrived.
+pub fn public_segment(state: State, clip_id: Str, segment_id: Str) -> Segment? {
+  clip = try state.clips.get(clip_id)
+  segment = try state.segments.get(segment_id)
+  if clip.needs(segment) { segment } else { none }
 }

@@ -10,6 +10,7 @@ import server/members
 import server/saved_state
 import ./access { Role }
 import ./accounts
+import ./clips
 import ./encoders
 import ./segments
 import ./state { database }
@@ -22,6 +23,7 @@ fn add_routes(edit router: http.Router<Text>) {
   streams.add_routes(edit router)
   encoders.add_routes(edit router)
   segments.add_routes(edit router)
+  clips.add_routes(edit router)
   router.health("/healthz", () => true)
 }
 

@@ -12,6 +12,8 @@ fn set_up_customer(name: Str) -> Customer {
   record(studio.main, [0, 2, 4])
   record(studio.spare, [1, 4, 6])
   _ = watch(host, preview(host, studio.stream, 0, 6), "")
+  _ = watch(host, host.get(studio.mark("{name}-tea", 2, 5)))
+  _ = host.get("/clips?product={name}-tea")
   Customer {
     people: [host, studio.main, studio.spare],
     staff: [hire("{name}-support", "support").client, logged_in("admin")],
@@ -23,7 +25,8 @@ fn set_up_customer(name: Str) -> Customer {
 // This fails if one host can see or change another's data.
 test "each route keeps hosts apart" {
   set_time_limit(5m)
-  access_test.run(with_server, set_up_customer)
+  public = ["GET /clips", "GET /clips/:id", "GET /clips/:id/segments/:segment"]
+  access_test.run(with_server, set_up_customer, public.map(route => :shared(route)))
 }
 
 // This fails if a generated request breaks a rule in state.stet, causes a panic or gets a 500.

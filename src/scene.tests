@@ -1,4 +1,5 @@
 // Helpers for the tests that run the real server on a simulated network, disk and clock.
+import json
 import server/scenarios { Reply, TestClient, anonymous, as_user }
 import ./main
 
@@ -74,4 +75,10 @@ pub fn watch(client: TestClient, reply: Reply, path: Str = "playlist.") -> Text 
   }
 
   video
+}
+
+// Returns the new clip's path.
+pub fn Studio.mark(self, product: Str, start: Int, end: Int) -> Text {
+  body = json.object().put("product", product).put("start_ms", start).put("end_ms", end).finish()
+  "/clips/{@host.post("/streams/{@stream}/clips", body).text_at("id")}"
 }

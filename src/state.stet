@@ -8,6 +8,7 @@ import ./timeline { Encoder, Span }
 
 const max_streams_per_host = 100_000
 const max_segments_per_encoder = 100_000
+const max_clips_per_stream = 2_000
 
 pub type Title = Text where 1 <= it.char_count() <= 200
 
@@ -40,15 +41,38 @@ pub SegmentIndexes is store.Indexes<Text, Segment> {
   }
 }
 
+// The platform's own id for a product.
+pub type Product = Text where 1 <= it.char_count() <= 200
+
+pub data Clip { stream: Text, product: Product, span: Span }
+pub data ClipIndexes { stream: store.Index<Text>, product: store.Index<Text> }
+
+pub ClipIndexes is store.Indexes<Text, Clip> {
+  fn add_keys(edit self, _id: Text, clip: Clip) {
+    @stream.add(clip.stream)
+    @product.add(clip.product)
+  }
+}
+
+// This is true of both encoders' segments, since a late upload can change which ones are played.
+pub fn Clip.needs(self, segment: Segment) -> Bool {
+  @stream == segment.stream and @span.overlaps(segment.span)
+}
+
 pub type State {
   pub streams: store.Table<Text, Stream, store.InMemory, StreamIndexes> = store.Table(),
   pub encoder_keys: store.Table<Text, EncoderKey, store.InMemory, KeyIndexes> = store.Table(),
   pub segments: store.Table<Text, Segment, store.InMemory, SegmentIndexes> = store.Table(),
+  pub clips: store.Table<Text, Clip, store.InMemory, ClipIndexes> = store.Table(),  // the live ones
 }
 
 pub State is store.Tables
 
 pub const database = saved_state.Database<State>.new()
+
+pub fn State.host_of(self, stream: Str) -> Text {
+  @streams.get(stream)?.host else panic("streams are never removed")
+}
 
 pub fn State.is_host_of(self, member: Str, stream: Str) -> Bool {
   @streams.get(stream) is some(found) and found.host == member
@@ -79,10 +103,11 @@ pub State is saved_state.Stored {
   // saved.
   fn rules(before: State, after: State, edit tx: Tx) {
     // A new table won't compile until it's listed here.
-    State { streams: _, encoder_keys: _, segments: _ } = after
+    State { streams: _, encoder_keys: _, segments: _, clips: _ } = after
     stream_rules(before, after, edit tx)
     key_rules(before, after, edit tx)
     segment_rules(before, after, edit tx)
+    clip_rules(before, after, edit tx)
   }
 }
 
@@ -152,4 +177,23 @@ fn all_added<Row: Copy + Owned + Equal, By: store.Indexes<Text, Row>>(
   } else {
     true
   })
+}
+
+fn clip_rules(before: State, after: State, edit tx: Tx) {
+  marked_by_host = after.clips.all_changes(before.clips, (_, was, now) => {
+    clip = now else return true
+    was is none and after.is_host_of(tx.user_id, clip.stream)
+  })
+
+  tx.guard_rule("a clip is marked by its stream's host, and never changed", marked_by_host)
+
+  within_quota = all_added(after.clips, before.clips, clip => {
+    after.clips.count_by(it => it.stream, clip.stream) <= max_clips_per_stream
+  })
+
+  tx.guard_rule(
+    "a stream's clips are limited",
+    within_quota,
+    message: "This stream has too many clips.",
+  )
 }

@@ -73,3 +73,23 @@ test "an encoder has at most 100,000 segments in a stream" {
   before.segments.insert("b", segment_of(0, 1))
   expect not is_allowed(before, main_encoder, state => state.segments.insert("c", segment_of(1, 2)))
 }
+
+fn clip_of(start: Int, end: Int) -> Clip {
+  Clip { stream: "s", product: "tea", span: Span { start, end } }
+}
+
+test "a clip is marked by its stream's host, and never changed" {
+  var before = sample()
+  expect is_allowed(before, "ann", state => state.clips.put("c", clip_of(0, 5)))
+  expect not is_allowed(before, "bo", state => state.clips.put("c", clip_of(0, 5)))
+  before.clips.put("c", clip_of(0, 5))
+  expect not is_allowed(before, "ann", state => state.clips.put("c", clip_of(0, 4)))
+}
+
+test "a stream has at most 2,000 clips" {
+  var before = sample()
+  for i in 1..2_000 { before.clips.insert("{i}", clip_of(0, 5)) }
+  expect is_allowed(before, "ann", state => state.clips.insert("last", clip_of(0, 5)))
+  before.clips.insert("last", clip_of(0, 5))
+  expect not is_allowed(before, "ann", state => state.clips.insert("extra", clip_of(0, 5)))
+}

@@ -1,0 +1,105 @@
+// Hosts mark the stretch in which a product was shown, and anyone can play it.
+import error
+import json { Json }
+import server/http { Anyone, Created, Reply, Request, Response }
+import server/verbs { Verbs }
+import ./access { Host, Insider }
+import ./paging { Page, PageSize }
+import ./playback { PlaylistView }
+import ./segments
+import ./state { Clip, Product, State, database }
+import ./timeline { Millis }
+
+pub fn add_routes(edit router: http.Router<Text>) {
+  router.write("POST /streams/:id/clips", mark)
+  router.read("GET /streams/:id/clips", list_for_stream)
+  router.write("DELETE /clips/:id", withdraw)
+  router.read("GET /clips", list_for_product)
+  router.read("GET /clips/:id", show)
+  router.stream("GET /clips/:id/segments/:segment", download)
+}
+
+pub data ClipView is Json {
+  id: Text,
+  product: Text,
+  host: Text,
+  stream: Text,
+  start_ms: Int,
+  end_ms: Int,
+}
+
+pub fn view(state: State, id: Str, clip: Clip) -> ClipView {
+  ClipView {
+    id,
+    product: clip.product,
+    host: state.host_of(clip.stream),
+    stream: clip.stream,
+    start_ms: clip.span.start,
+    end_ms: clip.span.end,
+  }
+}
+
+data Mark is Json { product: Product, start_ms: Millis, end_ms: Millis }
+
+fn mark(host: Host, request: Request, id: Str, new: Mark) -> Response {
+  span = segments.requested_span(new.start_ms, new.end_ms)
+  database.write(request, host.caller, (state, tx) => {
+    host.require_own_stream(state, id)
+    clip_id = tx.new_id()
+    clip = Clip { stream: id, product: new.product, span }
+    state.clips.insert(clip_id, clip)
+    Created(view(state, clip_id, clip)).respond()
+  })
+}
+
+fn withdraw(insider: Insider, request: Request, id: Str) -> Response {
+  database.write(request, insider.caller, (state, _) => {
+    clip = error.found(state.clips.get(id))
+    _ = insider.stream(state, clip.stream)
+    state.clips.remove(id)
+    http.empty(204)
+  })
+}
+
+fn list_for_stream(
+  insider: Insider,
+  request: Request,
+  id: Str,
+  wanted: paging.Wanted,
+) -> Page<ClipView> {
+  database.read(request, state => {
+    _ = insider.stream(state, id)
+    newest_first = state.clips.all_with_key(it => it.stream, id).reversed()
+    paging.reply(
+      newest_first.page(wanted.from, wanted.limit, (key, clip) => view(state, key, clip))
+    )
+  })
+}
+
+data Search is http.Query { product: Product, from: Text = "", limit: PageSize = 50 }
+
+fn list_for_product(_: Anyone, request: Request, search: Search) -> Page<ClipView> {
+  database.read(request, state => {
+    newest_first = state.clips.all_with_key(it => it.product, search.product).reversed()
+    paging.reply(newest_first.page(search.from, search.limit, (id, clip) => view(state, id, clip)))
+  })
+}
+
+data Replay is Json { clip: ClipView, playlist: PlaylistView }
+
+// The playlist is built on each request, so a segment that arrives late still fills its gap.
+fn show(_: Anyone, request: Request, id: Str) -> Replay {
+  database.read(request, state => {
+    clip = error.found(state.clips.get(id))
+    footage = playback.footage(state, clip.stream, clip.span)
+    Replay {
+      clip: view(state, id, clip),
+      playlist: playback.playlist_view(clip.span, footage, "/clips/{id}"),
+    }
+  })
+}
+
+fn download(_: Anyone, edit out: http.Stream, request: Request, id: Str, segment: Str) {
+  found = database.read(request, state => error.found(access.public_segment(state, id, segment)))
+  playback.send_video(request, found, edit out)
+}
