@@ -4,6 +4,7 @@ import json { Json }
 import server/http { Anyone, Created, Reply, Request, Response }
 import server/verbs { Verbs }
 import ./access { Host, Insider }
+import ./expiry
 import ./paging { Page, PageSize }
 import ./playback { PlaylistView }
 import ./segments
@@ -53,10 +54,11 @@ fn mark(host: Host, request: Request, id: Str, new: Mark) -> Response {
 }
 
 fn withdraw(insider: Insider, request: Request, id: Str) -> Response {
-  database.write(request, insider.caller, (state, _) => {
+  database.write(request, insider.caller, (state, tx) => {
     clip = error.found(state.clips.get(id))
     _ = insider.stream(state, clip.stream)
     state.clips.remove(id)
+    expiry.release(edit state, tx, id, clip.stream, clip.span)
     http.empty(204)
   })
 }

@@ -12,6 +12,7 @@ import ./access { Role }
 import ./accounts
 import ./clips
 import ./encoders
+import ./expiry { Retention }
 import ./segments
 import ./state { database }
 import ./streams
@@ -24,6 +25,7 @@ fn add_routes(edit router: http.Router<Text>) {
   encoders.add_routes(edit router)
   segments.add_routes(edit router)
   clips.add_routes(edit router)
+  expiry.add_jobs(edit router)
   router.health("/healthz", () => true)
 }
 
@@ -38,6 +40,7 @@ fn main() {
   host = settings.host("HOST") else "127.0.0.1"
   port = settings.port("PORT") else 8080
   http_config = http.Config { max_body: 65_536, staff_role: Role.admin.rank, logged_params: ["id"] }
+  retention = Retention { period: settings.duration("RETENTION") else 72h }
   files = attachments.Options {
     max_bytes_per_owner: settings.size("HOST_QUOTA", :binary, min: 1, unit: 1)
       else default_host_quota,
@@ -49,15 +52,17 @@ fn main() {
   with saved_state.Store = database.open(saved_state.Options { files }) {
     members.add_admin_from_env("ADMIN_NAME", "ADMIN_PASSWORD", database, Role.admin.rank)
     cores.each(config.core_count(port), _ => {
-      http.serve(
-        host,
-        port,
-        http_config,
-        sign_in,
-        http.coded_errors,
-        add_routes,
-        store: database.upkeep(),
-      )
+      with settings.Given = settings.give(retention) {
+        http.serve(
+          host,
+          port,
+          http_config,
+          sign_in,
+          http.coded_errors,
+          add_routes,
+          store: database.upkeep(),
+        )
+      }
     })
   }
 }

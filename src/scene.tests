@@ -1,6 +1,6 @@
 // Helpers for the tests that run the real server on a simulated network, disk and clock.
 import json
-import server/scenarios { Reply, TestClient, anonymous, as_user }
+import server/scenarios { Reply, TestClient, anonymous, as_user, move_clock, wait }
 import ./main
 
 pub fn with_server(scene: fn()) {
@@ -81,4 +81,9 @@ pub fn watch(client: TestClient, reply: Reply, path: Str = "playlist.") -> Text 
 pub fn Studio.mark(self, product: Str, start: Int, end: Int) -> Text {
   body = json.object().put("product", product).put("start_ms", start).put("end_ms", end).finish()
   "/clips/{@host.post("/streams/{@stream}/clips", body).text_at("id")}"
+}
+
+pub fn let_footage_expire() {
+  move_clock(72h)
+  wait(10s)
 }

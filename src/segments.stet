@@ -1,12 +1,14 @@
 // The routes for a stream's footage.
 import error
 import json { Json }
+import settings
 import server/attachments { File }
 import server/http { Created, Reply, Request, Response, SignedIn }
 import server/rules
 import server/saved_state { Tx }
 import server/verbs { Verbs }
 import ./access { Insider }
+import ./expiry { Retention }
 import ./playback { PlaylistView }
 import ./state { Segment, State, database }
 import ./timeline { Millis, Span }
@@ -36,6 +38,7 @@ data Saved is Json { id: Text, sha256: Text }
 // The caller's key says which stream and which encoder this is.
 fn upload(caller: SignedIn<Text>, edit out: http.Stream, request: Request, times: Times) {
   span = requested_span(times.start_ms, times.end_ms)
+  retention = settings.Given<Retention>.get()
   attachments.receive(
     request,
     rules.caller(caller),
@@ -44,11 +47,11 @@ fn upload(caller: SignedIn<Text>, edit out: http.Stream, request: Request, times
     edit out,
     database,
     (state, tx) => access.uploader(state, tx).host,
-    (state, tx, file) => save(edit state, edit tx, span, file),
+    (state, tx, file) => save(edit state, edit tx, span, file, retention),
   )
 }
 
-fn save(edit state: State, edit tx: Tx, span: Span, file: File) -> Response {
+fn save(edit state: State, edit tx: Tx, span: Span, file: File, retention: Retention) -> Response {
   // An empty segment would count as coverage, and could displace the other encoder's real one.
   error.check(file.blob.size > 0, "a segment can't be empty")
   uploader = access.uploader(state, tx)
@@ -67,6 +70,7 @@ fn save(edit state: State, edit tx: Tx, span: Span, file: File) -> Response {
     encoder: uploader.encoder,
     span,
     file,
+    expires_at: tx.now + retention.period,
   })
 
   Created(Saved { id, sha256: file.sha256 }).respond()

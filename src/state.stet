@@ -1,6 +1,7 @@
 // The stored data, and the rules that it follows. Rows are kept in memory, and each change is
 // synced to a log on disk before its response is sent.
 import error
+import system
 import server/attachments { File }
 import server/saved_state { Tx }
 import server/store
@@ -29,15 +30,27 @@ pub KeyIndexes is store.Indexes<Text, EncoderKey> {
 
 pub fn encoder_id(stream: Str, encoder: Encoder) -> Text { "encoder:{encoder.name}:{stream}" }
 
-pub data Segment { stream: Text, encoder: Encoder, span: Span, file: File }
+pub data Segment {
+  stream: Text,
+  encoder: Encoder,
+  span: Span,
+  file: File,
+  expires_at: Moment,
+  is_kept: Bool = false,  // Its time is up, but it was needed when that was last checked.
+}
 
 // A track is what one encoder has sent to one stream.
-pub data SegmentIndexes { track: store.Index<(Text, Text)>, start: store.Index<(Text, Text, Int)> }
+pub data SegmentIndexes {
+  track: store.Index<(Text, Text)>,
+  start: store.Index<(Text, Text, Int)>,
+  expires: store.Due,
+}
 
 pub SegmentIndexes is store.Indexes<Text, Segment> {
   fn add_keys(edit self, _id: Text, segment: Segment) {
     @track.add((segment.stream, segment.encoder.name))
     @start.add((segment.stream, segment.encoder.name, segment.span.start))
+    if not segment.is_kept { @expires.add(segment.expires_at) }
   }
 }
 
@@ -59,11 +72,21 @@ pub fn Clip.needs(self, segment: Segment) -> Bool {
   @stream == segment.stream and @span.overlaps(segment.span)
 }
 
+// A stretch that something has stopped needing, whose kept segments are still to be checked again.
+// Its key is the id of what needed it, and the encoder's name.
+pub data Release { stream: Text, encoder: Encoder, span: Span, due: Moment }
+pub data ReleaseIndexes { due: store.Due }
+
+pub ReleaseIndexes is store.Indexes<(Text, Text), Release> {
+  fn add_keys(edit self, _key: (Text, Text), release: Release) { @due.add(release.due) }
+}
+
 pub type State {
   pub streams: store.Table<Text, Stream, store.InMemory, StreamIndexes> = store.Table(),
   pub encoder_keys: store.Table<Text, EncoderKey, store.InMemory, KeyIndexes> = store.Table(),
   pub segments: store.Table<Text, Segment, store.InMemory, SegmentIndexes> = store.Table(),
   pub clips: store.Table<Text, Clip, store.InMemory, ClipIndexes> = store.Table(),  // the live ones
+  pub releases: store.Table<(Text, Text), Release, store.InMemory, ReleaseIndexes> = store.Table(),
 }
 
 pub State is store.Tables
@@ -78,15 +101,26 @@ pub fn State.is_host_of(self, member: Str, stream: Str) -> Bool {
   @streams.get(stream) is some(found) and found.host == member
 }
 
-// One encoder's segments that overlap `span`, in order, with their ids.
-pub fn State.segments_in(self, stream: Str, encoder: Encoder, span: Span) -> List<(Text, Segment)> {
+// One encoder's segments that overlap `span`, in order, with their ids. At most `limit` of them
+// start inside it.
+pub fn State.segments_in(
+  self,
+  stream: Str,
+  encoder: Encoder,
+  span: Span,
+  limit: Int = system.no_limit,
+) -> List<(Text, Segment)> {
   start = (stream, encoder.name, span.start)
   end = (stream, encoder.name, span.end)
 
   // Of those that start before the span, only the last can reach into it.
   earlier = @segments.all_by(it => it.start).under((stream, encoder.name)).before(start)
   reaching = earlier.reversed().limit(1).to_list().filter(row => row.1.span.overlaps(span))
-  reaching + @segments.all_by(it => it.start).from(start).before(end).to_list()
+  reaching + @segments.all_by(it => it.start).from(start).before(end).limit(limit).to_list()
+}
+
+pub fn State.is_needed(self, segment: Segment) -> Bool {
+  @clips.all_with_key(it => it.stream, segment.stream).values().any(clip => clip.needs(segment))
 }
 
 pub State is saved_state.Stored {
@@ -103,11 +137,12 @@ pub State is saved_state.Stored {
   // saved.
   fn rules(before: State, after: State, edit tx: Tx) {
     // A new table won't compile until it's listed here.
-    State { streams: _, encoder_keys: _, segments: _, clips: _ } = after
+    State { streams: _, encoder_keys: _, segments: _, clips: _, releases: _ } = after
     stream_rules(before, after, edit tx)
     key_rules(before, after, edit tx)
     segment_rules(before, after, edit tx)
     clip_rules(before, after, edit tx)
+    retention_rules(before, after, edit tx)
   }
 }
 
@@ -139,7 +174,11 @@ fn key_rules(before: State, after: State, edit tx: Tx) {
 }
 
 fn segment_rules(before: State, after: State, edit tx: Tx) {
-  never_changed = after.segments.all_old_rows(before.segments, _ => false)
+  never_changed = after.segments.all_changes(before.segments, (_, was, now) => {
+    (some(earlier), some(later)) = (was, now) else return true
+    later == Segment { ..earlier, is_kept: later.is_kept }
+  })
+
   tx.guard_rule("a segment is never changed", never_changed)
 
   by_encoder = all_added(after.segments, before.segments, segment => {
@@ -196,4 +235,20 @@ fn clip_rules(before: State, after: State, edit tx: Tx) {
     within_quota,
     message: "This stream has too many clips.",
   )
+}
+
+fn retention_rules(before: State, after: State, edit tx: Tx) {
+  only_unneeded = after.segments.all_changes(before.segments, (_, was, now) => {
+    (some(deleted), none) = (was, now) else return true
+    deleted.expires_at <= tx.now and not after.is_needed(deleted)
+  })
+
+  tx.guard_rule("a segment is deleted only once its time is up and nothing needs it", only_unneeded)
+
+  // Otherwise its kept segments would stay for ever.
+  clips_release = after.clips.all_changes(before.clips, (id, _, now) => {
+    now is not none or after.releases.count_under(id) == Encoder.all.size
+  })
+
+  tx.guard_rule("a clip's footage is released when it's withdrawn", clips_release)
 }

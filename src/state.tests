@@ -12,7 +12,13 @@ fn sample() -> State {
 fn stream_of(host: Str) -> Stream { Stream { host, title: "Sale" } }
 
 fn segment_of(start: Int, end: Int) -> Segment {
-  Segment { stream: "s", encoder: :main, span: Span { start, end }, file: attachments.fake_file() }
+  Segment {
+    stream: "s",
+    encoder: :main,
+    span: Span { start, end },
+    file: attachments.fake_file(),
+    expires_at: Moment.epoch(),
+  }
 }
 
 const main_encoder = encoder_id("s", :main)
@@ -92,4 +98,21 @@ test "a stream has at most 2,000 clips" {
   expect is_allowed(before, "ann", state => state.clips.insert("last", clip_of(0, 5)))
   before.clips.insert("last", clip_of(0, 5))
   expect not is_allowed(before, "ann", state => state.clips.insert("extra", clip_of(0, 5)))
+}
+
+test "a segment is deleted only once its time is up and nothing needs it" {
+  var before = sample()
+  expect is_allowed(before, "", state => state.segments.remove("a"))
+  before.clips.put("c", clip_of(19, 25))
+  expect not is_allowed(before, "", state => state.segments.remove("a"))
+
+  before = sample()
+  before.segments.put("a", Segment { ..segment_of(10, 20), expires_at: Moment.epoch() + 1ms })
+  expect not is_allowed(before, "", state => state.segments.remove("a"))
+}
+
+test "a clip's footage is released when it's withdrawn" {
+  var before = sample()
+  before.clips.put("c", clip_of(0, 5))
+  expect not is_allowed(before, "ann", state => state.clips.remove("c"))
 }

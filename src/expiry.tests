@@ -1,0 +1,133 @@
+import tasks
+import server/attachments
+import server/saved_state
+import server/scenarios {
+  anonymous, count_files_containing, kill, move_clock, power_loss, start, stored_rows, wait,
+}
+import ./scene { go_live, hire, let_footage_expire, preview, record, watch, with_server }
+import ./state { Segment }
+
+test "unmarked footage lasts for three days from its arrival, and then leaves the disk"
+    with scenarios {
+  with_server(() => {
+    studio = go_live(hire("ann", "host").client)
+    record(studio.main, [0, 10])
+    move_clock(1h)
+    record(studio.main, [10, 20])
+
+    move_clock(71h - 1m)
+    wait(10s)
+    expect stored_rows("segments").size == 2 and count_files_containing("<ann-main 0-10>") == 1
+
+    wait(2m)
+    expect watch(studio.host, preview(studio.host, studio.stream, 0, 20), "") == "<ann-main 10-20>"
+    expect count_files_containing("<ann-main 0-10>") == 0
+  })
+}
+
+test "RETENTION sets how long footage lasts" with scenarios {
+  with_server(() => {
+    studio = go_live(hire("ann", "host").client)
+    kill()
+    start(["RETENTION=1m"])
+    record(studio.main, [0, 10])
+    wait(70s)
+    expect stored_rows("segments").is_empty()
+  })
+}
+
+test "a clip keeps just the segments that it overlaps, from both encoders" with scenarios {
+  with_server(() => {
+    studio = go_live(hire("ann", "host").client)
+    record(studio.main, [0, 10, 20, 30])
+    record(studio.spare, [5, 11, 19, 25, 35])
+    record(go_live(studio.host).main, [10, 20])
+    clip = studio.mark("tea", 10, 20)
+
+    let_footage_expire()
+    expect stored_rows("segments").size == 4
+    expect watch(anonymous(), anonymous().get(clip)) == "<ann-main 10-20>"
+  })
+}
+
+test "a segment lasts until the last clip that needs it is withdrawn" with scenarios {
+  with_server(() => {
+    studio = go_live(hire("ann", "host").client)
+    record(studio.main, [0, 10, 20, 30])
+    record(studio.spare, [0, 5])
+    (first, second) = (studio.mark("tea", 0, 15), studio.mark("wok", 15, 30))
+    let_footage_expire()
+
+    expect studio.host.delete(first).status() == 204
+    power_loss()
+    start([])
+    wait(10s)
+    expect stored_rows("segments").size == 2
+    expect watch(anonymous(), anonymous().get(second)) == "<ann-main 10-20><ann-main 20-30>"
+
+    expect studio.host.delete(second).status() == 204
+    wait(10s)
+    expect stored_rows("segments").is_empty() and stored_rows("releases").is_empty()
+  })
+}
+
+test "withdrawing a clip doesn't expire its footage early" with scenarios {
+  with_server(() => {
+    studio = go_live(hire("ann", "host").client)
+    record(studio.main, [0, 10])
+    expect studio.host.delete(studio.mark("tea", 0, 10)).status() == 204
+    wait(10s)
+    expect stored_rows("segments").size == 1
+  })
+}
+
+test "a mark that races with a withdrawal keeps whatever it first played" with scenarios {
+  with_server(() => {
+    studio = go_live(hire("ann", "host").client)
+    record(studio.main, [0, 10, 20])
+    first = studio.mark("tea", 0, 20)
+    let_footage_expire()
+
+    (_, seen) = simulate(
+      only: [],
+      () => tasks.all(
+        () => studio.host.delete(first),
+        () => { anonymous().get(studio.mark("wok", 0, 20)) },
+      ),
+    )
+
+    wait(10s)
+    expect anonymous().get("/clips/{seen.text_at("clip.id")}").body == seen.body
+    expect stored_rows("segments").size == seen.int_at("playlist.segments.size")
+  })
+}
+
+test "a long clip is released in batches, to its end and no further" {
+  var state = State {}, tx = saved_state.fake_tx("", Moment.epoch())
+  file = attachments.fake_file()
+  for i in 0..1_300 {
+    span = Span { start: 2 * i, end: 2 * i + 2 }
+    segment = Segment {
+      stream: "s",
+      encoder: :spare,
+      span,
+      file,
+      expires_at: tx.now,
+      is_kept: true,
+    }
+
+    state.segments.insert("{i}", segment)
+  }
+
+  release(edit state, tx, "clip", "s", Span { start: 3, end: 2_401 })
+  var steps = 0
+  while state.releases.all().keys().first() is some(key) {
+    continue_release(edit state, edit tx, key)
+    steps += 1
+  }
+
+  expect steps == 4  // One finds nothing from the main encoder.
+  for i in 0..1_300 {
+    expect state.segments.get("{i}")?.is_kept == some(i < 1 or i > 1_200)
+  }
+}
