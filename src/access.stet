@@ -38,6 +38,17 @@ pub fn Host.require_own_stream(self, state: State, id: Str) {
   if not state.is_host_of(@caller.id, id) { fail error.not_found() }
 }
 
+pub check Support { pub readonly caller: SignedIn<Text> }
+
+pub Support is verbs.Caller<Text> {
+  checks = ["support"]
+
+  fn admit(take by: SignedIn<Text>, _given: (), edit _tx: NoDatabase) -> Support {
+    require_role(by, [:support])
+    Support { caller: by }
+  }
+}
+
 // Someone who may look inside streams: a host in their own, and support in all of them.
 pub check Insider { pub readonly caller: SignedIn<Text> }
 

@@ -112,6 +112,7 @@ test "a long clip is released in batches, to its end and no further" {
       encoder: :spare,
       span,
       file,
+      number: i + 1,
       expires_at: tx.now,
       is_kept: true,
     }

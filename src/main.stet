@@ -11,6 +11,7 @@ import server/saved_state
 import ./access { Role }
 import ./accounts
 import ./clips
+import ./disputes
 import ./encoders
 import ./expiry { Retention }
 import ./segments
@@ -25,6 +26,7 @@ fn add_routes(edit router: http.Router<Text>) {
   encoders.add_routes(edit router)
   segments.add_routes(edit router)
   clips.add_routes(edit router)
+  disputes.add_routes(edit router)
   expiry.add_jobs(edit router)
   router.health("/healthz", () => true)
 }

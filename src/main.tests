@@ -2,7 +2,9 @@
 import server/access_test { Customer }
 import server/request_search
 import server/scenarios
-import ./scene { go_live, hire, logged_in, preview, record, watch, with_server }
+import ./scene {
+  close_dispute, go_live, hire, logged_in, open_dispute, preview, record, watch, with_server,
+}
 
 with scenarios
 
@@ -12,12 +14,16 @@ fn set_up_customer(name: Str) -> Customer {
   record(studio.main, [0, 2, 4])
   record(studio.spare, [1, 4, 6])
   _ = watch(host, preview(host, studio.stream, 0, 6), "")
-  _ = watch(host, host.get(studio.mark("{name}-tea", 2, 5)))
+  clip = studio.mark("{name}-tea", 2, 5)
+  _ = watch(host, host.get(clip))
+  support = hire("{name}-support", "support").client
+  _ = support.get(open_dispute(support, clip))
+  _ = close_dispute(support, open_dispute(support, clip))
   _ = host.get("/clips?product={name}-tea")
   Customer {
     people: [host, studio.main, studio.spare],
-    staff: [hire("{name}-support", "support").client, logged_in("admin")],
-    staff_only: ["/members/*"],
+    staff: [support, logged_in("admin")],
+    staff_only: ["/members/*", "/disputes/*", "/clips/:id/disputes"],
     leavers: [(spare, spare.new_request("POST", "/logout", ""))],
   }
 }

@@ -87,3 +87,12 @@ pub fn let_footage_expire() {
   move_clock(72h)
   wait(10s)
 }
+
+// Returns the new dispute's path.
+pub fn open_dispute(support: TestClient, clip: Str) -> Text {
+  "/disputes/{support.post("{clip}/disputes", `{"reason":"说是纯棉"}`).text_at("id")}"
+}
+
+pub fn close_dispute(support: TestClient, dispute: Str) -> Reply {
+  support.post("{dispute}/close", `{"outcome":"refunded"}`)
+}

@@ -65,11 +65,13 @@ fn save(edit state: State, edit tx: Tx, span: Span, file: File, retention: Reten
   }
 
   id = tx.new_id()
+  state.upload_count += 1
   state.segments.insert(id, Segment {
     stream: uploader.stream,
     encoder: uploader.encoder,
     span,
     file,
+    number: state.upload_count,
     expires_at: tx.now + retention.period,
   })
 

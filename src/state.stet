@@ -1,6 +1,7 @@
 // The stored data, and the rules that it follows. Rows are kept in memory, and each change is
 // synced to a log on disk before its response is sent.
 import error
+import json { Json }
 import system
 import server/attachments { File }
 import server/saved_state { Tx }
@@ -35,6 +36,7 @@ pub data Segment {
   encoder: Encoder,
   span: Span,
   file: File,
+  number: Int,  // the State's `upload_count` once this had arrived
   expires_at: Moment,
   is_kept: Bool = false,  // Its time is up, but it was needed when that was last checked.
 }
@@ -72,6 +74,34 @@ pub fn Clip.needs(self, segment: Segment) -> Bool {
   @stream == segment.stream and @span.overlaps(segment.span)
 }
 
+pub type Remark = Text where 1 <= it.char_count() <= 2_000
+pub data Closing is Json { outcome: Remark, closed_by: Text, closed_at: Moment }
+
+// It has its own copy of the clip, which may be withdrawn meanwhile.
+pub data Dispute {
+  clip_id: Text,
+  clip: Clip,
+  upload_count: Int,  // the State's, when this was opened
+  reason: Remark,
+  opened_by: Text,
+  opened_at: Moment,
+  closed: Closing? = none,
+}
+
+pub type DisputeStatus = open | closed
+pub data DisputeIndexes { status: store.Index<Text>, open_in_stream: store.Index<Text> }
+
+pub DisputeIndexes is store.Indexes<Text, Dispute> {
+  fn add_keys(edit self, _id: Text, dispute: Dispute) {
+    if dispute.closed is none {
+      @status.add(DisputeStatus.open.name)
+      @open_in_stream.add(dispute.clip.stream)
+    } else {
+      @status.add(DisputeStatus.closed.name)
+    }
+  }
+}
+
 // A stretch that something has stopped needing, whose kept segments are still to be checked again.
 // Its key is the id of what needed it, and the encoder's name.
 pub data Release { stream: Text, encoder: Encoder, span: Span, due: Moment }
@@ -86,7 +116,9 @@ pub type State {
   pub encoder_keys: store.Table<Text, EncoderKey, store.InMemory, KeyIndexes> = store.Table(),
   pub segments: store.Table<Text, Segment, store.InMemory, SegmentIndexes> = store.Table(),
   pub clips: store.Table<Text, Clip, store.InMemory, ClipIndexes> = store.Table(),  // the live ones
+  pub disputes: store.Table<Text, Dispute, store.InMemory, DisputeIndexes> = store.Table(),
   pub releases: store.Table<(Text, Text), Release, store.InMemory, ReleaseIndexes> = store.Table(),
+  pub upload_count: Int = 0,
 }
 
 pub State is store.Tables
@@ -120,7 +152,9 @@ pub fn State.segments_in(
 }
 
 pub fn State.is_needed(self, segment: Segment) -> Bool {
-  @clips.all_with_key(it => it.stream, segment.stream).values().any(clip => clip.needs(segment))
+  clips = @clips.all_with_key(it => it.stream, segment.stream).values()
+  disputes = @disputes.all_with_key(it => it.open_in_stream, segment.stream).values()
+  clips.any(clip => clip.needs(segment)) or disputes.any(dispute => dispute.clip.needs(segment))
 }
 
 pub State is saved_state.Stored {
@@ -137,11 +171,21 @@ pub State is saved_state.Stored {
   // saved.
   fn rules(before: State, after: State, edit tx: Tx) {
     // A new table won't compile until it's listed here.
-    State { streams: _, encoder_keys: _, segments: _, clips: _, releases: _ } = after
+    State {
+      streams: _,
+      encoder_keys: _,
+      segments: _,
+      clips: _,
+      disputes: _,
+      releases: _,
+      upload_count: _,
+    } = after
+
     stream_rules(before, after, edit tx)
     key_rules(before, after, edit tx)
     segment_rules(before, after, edit tx)
     clip_rules(before, after, edit tx)
+    dispute_rules(before, after, edit tx)
     retention_rules(before, after, edit tx)
   }
 }
@@ -237,6 +281,17 @@ fn clip_rules(before: State, after: State, edit tx: Tx) {
   )
 }
 
+fn dispute_rules(before: State, after: State, edit tx: Tx) {
+  only_closed = after.disputes.all_changes(before.disputes, (_, was, now) => {
+    earlier = was else return true
+    earlier.closed is none
+      and now is some(later)
+      and later == Dispute { ..earlier, closed: later.closed }
+  })
+
+  tx.guard_rule("a dispute is only ever closed", only_closed)
+}
+
 fn retention_rules(before: State, after: State, edit tx: Tx) {
   only_unneeded = after.segments.all_changes(before.segments, (_, was, now) => {
     (some(deleted), none) = (was, now) else return true
@@ -251,4 +306,10 @@ fn retention_rules(before: State, after: State, edit tx: Tx) {
   })
 
   tx.guard_rule("a clip's footage is released when it's withdrawn", clips_release)
+
+  disputes_release = after.disputes.all_changes(before.disputes, (id, _, now) => {
+    now?.closed is none or after.releases.count_under(id) == Encoder.all.size
+  })
+
+  tx.guard_rule("a dispute's footage is released when it's closed", disputes_release)
 }

@@ -17,6 +17,7 @@ fn segment_of(start: Int, end: Int) -> Segment {
     encoder: :main,
     span: Span { start, end },
     file: attachments.fake_file(),
+    number: 1,
     expires_at: Moment.epoch(),
   }
 }
@@ -115,4 +116,53 @@ test "a clip's footage is released when it's withdrawn" {
   var before = sample()
   before.clips.put("c", clip_of(0, 5))
   expect not is_allowed(before, "ann", state => state.clips.remove("c"))
+}
+
+fn with_dispute() -> State {
+  var state = sample()
+  state.disputes.put("d", open_dispute())
+  state
+}
+
+fn open_dispute() -> Dispute {
+  Dispute {
+    clip_id: "c",
+    clip: clip_of(19, 25),
+    upload_count: 1,
+    reason: "a",
+    opened_by: "sue",
+    opened_at: Moment.epoch(),
+  }
+}
+
+fn close_dispute(edit state: State) {
+  closed = Closing { outcome: "a", closed_by: "sue", closed_at: Moment.epoch() }
+  state.disputes.put("d", Dispute { ..open_dispute(), closed })
+}
+
+fn release_dispute(edit state: State) {
+  for encoder in Encoder.all {
+    release = Release { stream: "s", encoder, span: open_dispute().clip.span, due: Moment.epoch() }
+    state.releases.put(("d", encoder.name), release)
+  }
+}
+
+test "an open dispute's footage can't be deleted" {
+  expect not is_allowed(with_dispute(), "", state => state.segments.remove("a"))
+}
+
+test "a dispute is only ever closed, and its footage is released then" {
+  expect is_allowed(with_dispute(), "sue", state => {
+    close_dispute(edit state)
+    release_dispute(edit state)
+  })
+
+  expect not is_allowed(with_dispute(), "sue", state => close_dispute(edit state))
+  expect not is_allowed(with_dispute(), "sue", state => {
+    state.disputes.remove("d")
+    release_dispute(edit state)
+  })
+
+  narrower = Dispute { ..open_dispute(), clip: clip_of(20, 25) }
+  expect not is_allowed(with_dispute(), "sue", state => state.disputes.put("d", narrower))
 }

@@ -1,0 +1,104 @@
+// Support preserves a clip by opening a dispute, which outlasts the clip until it's closed.
+import error
+import json { Json }
+import server/http { Created, Reply, Request, Response }
+import server/verbs { Verbs }
+import ./access { Support }
+import ./clips { ClipView }
+import ./expiry
+import ./paging { Page, PageSize }
+import ./playback { PlaylistView }
+import ./state { Closing, Dispute, DisputeStatus, Remark, State, database }
+
+pub fn add_routes(edit router: http.Router<Text>) {
+  router.write("POST /clips/:id/disputes", open)
+  router.write("POST /disputes/:id/close", close)
+  router.read("GET /disputes", list)
+  router.read("GET /disputes/:id", show)
+}
+
+data DisputeView {
+  id: Text,
+  clip: ClipView,
+  reason: Text,
+  opened_by: Text,
+  opened_at: Moment,
+  closed: Closing?,
+}
+
+DisputeView is Json { writes_null = true }
+
+fn view(state: State, id: Str, dispute: Dispute) -> DisputeView {
+  DisputeView {
+    id,
+    clip: clips.view(state, dispute.clip_id, dispute.clip),
+    reason: dispute.reason,
+    opened_by: dispute.opened_by,
+    opened_at: dispute.opened_at,
+    closed: dispute.closed,
+  }
+}
+
+data NewDispute is Json { reason: Remark }
+
+fn open(support: Support, request: Request, id: Str, new: NewDispute) -> Response {
+  database.write(request, support.caller, (state, tx) => {
+    tx.allow_when_full()  // Withdrawals still work then, so this has to as well.
+    dispute = Dispute {
+      clip_id: id,
+      clip: error.found(state.clips.get(id)),
+      upload_count: state.upload_count,
+      reason: new.reason,
+      opened_by: tx.user_id,
+      opened_at: tx.now,
+    }
+
+    dispute_id = tx.new_id()
+    state.disputes.insert(dispute_id, dispute)
+    Created(view(state, dispute_id, dispute)).respond()
+  })
+}
+
+data Verdict is Json { outcome: Remark }
+
+fn close(support: Support, request: Request, id: Str, verdict: Verdict) -> Response {
+  database.write(request, support.caller, (state, tx) => {
+    tx.allow_when_full()  // It may be the only way to free some space.
+    var dispute = error.found(state.disputes.get(id))
+    if dispute.closed is not none { fail error.conflict("it's already closed", code: "closed") }
+    dispute.closed = Closing { outcome: verdict.outcome, closed_by: tx.user_id, closed_at: tx.now }
+    state.disputes.put(id, dispute)
+    expiry.release(edit state, tx, id, dispute.clip.stream, dispute.clip.span)
+    http.json_of(200, view(state, id, dispute))
+  })
+}
+
+data Search is http.Query { status: DisputeStatus = :open, from: Text = "", limit: PageSize = 50 }
+
+fn list(_: Support, request: Request, search: Search) -> Page<DisputeView> {
+  database.read(request, state => {
+    newest_first = state.disputes.all_with_key(it => it.status, search.status.name).reversed()
+    paging.reply(newest_first.page(search.from, search.limit, (id, row) => view(state, id, row)))
+  })
+}
+
+data Evidence { dispute: DisputeView, playlist: PlaylistView? }
+Evidence is Json { writes_null = true }
+
+// A closed dispute has no playlist, since its footage may be gone.
+fn show(_: Support, request: Request, id: Str) -> Evidence {
+  database.read(request, state => {
+    dispute = error.found(state.disputes.get(id))
+    playlist = if dispute.closed is none { playlist_when_opened(state, dispute) } else { none }
+    Evidence { dispute: view(state, id, dispute), playlist }
+  })
+}
+
+// Later uploads are left out, or a host could displace what they said by sending other footage
+// for the same time through their second encoder.
+fn playlist_when_opened(state: State, dispute: Dispute) -> PlaylistView {
+  clip = dispute.clip
+  footage = playback.footage(state, clip.stream, clip.span)
+  earlier = footage.filter(((_, segment)) => segment.number <= dispute.upload_count)
+  playback.playlist_view(clip.span, earlier, "/streams/{clip.stream}")
+}

@@ -1,0 +1,105 @@
+import tasks
+import server/scenarios { anonymous, stored_rows, wait }
+import ./scene {
+  close_dispute, give_role, go_live, hire, let_footage_expire, logged_in, open_dispute, record,
+  watch, with_server,
+}
+
+with scenarios
+
+test "a withdrawn clip's footage lasts until its last dispute is closed, and only support sees it" {
+  with_server(() => {
+    (ann, sue) = (hire("ann", "host"), hire("sue", "support").client)
+    studio = go_live(ann.client)
+    record(studio.main, [0, 10, 20, 30])
+    clip = studio.mark("tea", 10, 20)
+    url = anonymous().get(clip).text_at("playlist.segments.0.url")
+    (first, second) = (open_dispute(sue, clip), open_dispute(sue, clip))
+
+    expect studio.host.delete(clip).status() == 204
+    expect give_role(logged_in("admin"), ann, "member").status() == 204
+    let_footage_expire()
+    expect anonymous().get(clip).status() == 404 and anonymous().get(url).status() == 404
+
+    expect close_dispute(sue, first).status() == 200
+    wait(10s)
+    expect watch(sue, sue.get(second)) == "<ann-main 10-20>"
+
+    expect close_dispute(sue, second).status() == 200
+    wait(10s)
+    expect stored_rows("segments").is_empty()
+  })
+}
+
+test "a closed dispute stays on record, and leaves a live clip's footage alone" {
+  with_server(() => {
+    (studio, sue) = (go_live(hire("ann", "host").client), hire("sue", "support").client)
+    record(studio.main, [0, 10])
+    clip = studio.mark("tea", 0, 10)
+    let_footage_expire()
+    dispute = open_dispute(sue, clip)
+    expect sue.get("/disputes").text_at("items.0.reason") == "说是纯棉"
+
+    expect close_dispute(sue, dispute).status() == 200
+    expect close_dispute(sue, dispute).status() == 409
+    wait(10s)
+    expect watch(anonymous(), anonymous().get(clip)) == "<ann-main 0-10>"
+    expect sue.get(dispute).json_at("playlist") == "null"
+    expect sue.get("/disputes").int_at("items.size") == 0
+    expect sue.get("/disputes?status=closed").text_at("items.0.closed.outcome") == "refunded"
+  })
+}
+
+test "later uploads don't change what a dispute plays" {
+  with_server(() => {
+    (studio, sue) = (go_live(hire("ann", "host").client), hire("sue", "support").client)
+    record(studio.spare, [0, 10])
+    clip = studio.mark("tea", 0, 20)
+    dispute = open_dispute(sue, clip)
+
+    record(studio.main, [0, 20])
+    let_footage_expire()
+    expect watch(sue, sue.get(clip)) == "<ann-main 0-20>"
+    expect watch(sue, sue.get(dispute)) == "<ann-spare 0-10>"
+    expect sue.get(dispute).json_at("playlist.gaps") == `[{"start_ms":10,"end_ms":20}]`
+  })
+}
+
+test "a host can't open, read or close a dispute" {
+  with_server(() => {
+    studio = go_live(hire("ann", "host").client)
+    clip = studio.mark("tea", 0, 10)
+    dispute = open_dispute(hire("sue", "support").client, clip)
+    expect studio.host.post("{clip}/disputes", `{"reason":"a"}`).status() == 403
+    expect studio.host.get(dispute).status() == 403
+    expect close_dispute(studio.host, dispute).status() == 403
+  })
+}
+
+test "whatever fails, a dispute that wins a race with a withdrawal has its footage" {
+  set_time_limit(5m)
+  with_server(() => {
+    (studio, sue) = (go_live(hire("ann", "host").client), hire("sue", "support").client)
+    record(studio.main, [0, 10])
+    clip = studio.mark("tea", 0, 10)
+    let_footage_expire()
+
+    opened = simulate(() => {
+      (reply, _) = tasks.all(
+        () => sue.post("{clip}/disputes", `{"reason":"a"}`),
+        () => studio.host.delete(clip),
+      )
+      wait(2s)
+      reply
+    })
+
+    _ = studio.host.delete(clip)  // The first try may have been lost.
+    wait(2m)
+    disputes = sue.get("/disputes")
+    if opened.end is :status(201) or disputes.int_at("items.size") > 0 {
+      expect watch(sue, sue.get("/disputes/{disputes.text_at("items.0.id")}")) == "<ann-main 0-10>"
+    } else {
+      expect stored_rows("segments").is_empty()
+    }
+  })
+}
