@@ -4,7 +4,7 @@ import json { Json }
 import server/http { SignedIn }
 import server/saved_state { Tx }
 import server/verbs { NoDatabase }
-import ./state { Segment, State, Stream }
+import ./state { Segment, State, Stream, shares_a_moment }
 import ./timeline { Encoder }
 
 // A member has one role, and a higher rank doesn't include the lower ones. So nobody both sells
@@ -94,6 +94,11 @@ pub fn uploader(state: State, tx: Tx) -> Uploader {
 // The footage that anyone may fetch. It needn't be in the clip's playlist now, since a shopper may
 // still be playing one from before a late segment arrived.
 pub fn public_segment(state: State, clip_id: Str, segment_id: Str) -> Segment? {
+  claim result == match (state.clips.row(clip_id), state.segments.row(segment_id)) {
+    (some(clip), some(segment)) if shares_a_moment(clip, segment) => some(segment)
+    else => none
+  }
+
   clip = try state.clips.get(clip_id)
   segment = try state.segments.get(segment_id)
   if clip.needs(segment) { segment } else { none }

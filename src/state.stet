@@ -151,7 +151,20 @@ pub fn State.segments_in(
   reaching + @segments.all_by(it => it.start).from(start).before(end).limit(limit).to_list()
 }
 
+// Whether some moment of the clip is in the segment. It's for claims, so it doesn't call `needs`.
+pub spec fn shares_a_moment(clip: Clip, segment: Segment) -> Bool {
+  clip.stream == segment.stream
+    and max(clip.span.start, segment.span.start) < min(clip.span.end, segment.span.end)
+}
+
 pub fn State.is_needed(self, segment: Segment) -> Bool {
+  claim result == any id: Text {
+    (@clips.row(id) is some(clip) and shares_a_moment(clip, segment))
+      or (@disputes.row(id) is some(dispute)
+        and dispute.closed is none
+        and shares_a_moment(dispute.clip, segment))
+  }
+
   clips = @clips.all_with_key(it => it.stream, segment.stream).values()
   disputes = @disputes.all_with_key(it => it.open_in_stream, segment.stream).values()
   clips.any(clip => clip.needs(segment)) or disputes.any(dispute => dispute.clip.needs(segment))
@@ -185,8 +198,37 @@ pub State is saved_state.Stored {
     key_rules(before, after, edit tx)
     segment_rules(before, after, edit tx)
     clip_rules(before, after, edit tx)
-    dispute_rules(before, after, edit tx)
-    retention_rules(before, after, edit tx)
+    release_rules(before, after, edit tx)
+
+    // These keep footage safe, so they're also proved of every route and job.
+    only_unneeded = after.segments.all_changes(before.segments, (_, was, now) => {
+      (some(deleted), none) = (was, now) else return true
+      deleted.expires_at <= tx.now and not after.is_needed(deleted)
+    })
+
+    kept_only_unneeded = tx.keeps_rule(
+      "a segment is deleted only once its time is up and nothing needs it",
+      only_unneeded,
+    )
+    proved require kept_only_unneeded
+
+    never_changed = after.segments.all_changes(before.segments, (_, was, now) => {
+      (some(earlier), some(later)) = (was, now) else return true
+      later == Segment { ..earlier, is_kept: later.is_kept }
+    })
+
+    kept_never_changed = tx.keeps_rule("a segment is never changed", never_changed)
+    proved require kept_never_changed
+
+    only_closed = after.disputes.all_changes(before.disputes, (_, was, now) => {
+      earlier = was else return true
+      earlier.closed is none
+        and now is some(later)
+        and later == Dispute { ..earlier, closed: later.closed }
+    })
+
+    kept_only_closed = tx.keeps_rule("a dispute is only ever closed", only_closed)
+    proved require kept_only_closed
   }
 }
 
@@ -218,13 +260,6 @@ fn key_rules(before: State, after: State, edit tx: Tx) {
 }
 
 fn segment_rules(before: State, after: State, edit tx: Tx) {
-  never_changed = after.segments.all_changes(before.segments, (_, was, now) => {
-    (some(earlier), some(later)) = (was, now) else return true
-    later == Segment { ..earlier, is_kept: later.is_kept }
-  })
-
-  tx.guard_rule("a segment is never changed", never_changed)
-
   by_encoder = all_added(after.segments, before.segments, segment => {
     tx.user_id == encoder_id(segment.stream, segment.encoder)
   })
@@ -281,26 +316,8 @@ fn clip_rules(before: State, after: State, edit tx: Tx) {
   )
 }
 
-fn dispute_rules(before: State, after: State, edit tx: Tx) {
-  only_closed = after.disputes.all_changes(before.disputes, (_, was, now) => {
-    earlier = was else return true
-    earlier.closed is none
-      and now is some(later)
-      and later == Dispute { ..earlier, closed: later.closed }
-  })
-
-  tx.guard_rule("a dispute is only ever closed", only_closed)
-}
-
-fn retention_rules(before: State, after: State, edit tx: Tx) {
-  only_unneeded = after.segments.all_changes(before.segments, (_, was, now) => {
-    (some(deleted), none) = (was, now) else return true
-    deleted.expires_at <= tx.now and not after.is_needed(deleted)
-  })
-
-  tx.guard_rule("a segment is deleted only once its time is up and nothing needs it", only_unneeded)
-
-  // Otherwise its kept segments would stay for ever.
+// Without these, kept segments would stay for ever.
+fn release_rules(before: State, after: State, edit tx: Tx) {
   clips_release = after.clips.all_changes(before.clips, (id, _, now) => {
     now is not none or after.releases.count_under(id) == Encoder.all.size
   })
