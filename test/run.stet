@@ -1,55 +1,37 @@
-// A check of the built server, for what a simulation can't show: real sockets and files.
+// A check of the built server, for what a simulation can't show: real sockets, files and time, and
+// a segment of the largest size.
 import exec
-import json { Json }
-import settings
 import unix
-import web
+import ./support/server
 
-data Login is Json { name: Text, password: Text }
-data Joined is Json { id: Text, token: Text }
-data Stream is Json { title: Text }
-
-const password = "a long password"
-
-fn client(url: Url, token: Str) -> web.Client {
-  web.Client { site: web.site(url), auth: web.bearer_from_secret(copy token, url) }
-}
-
-// Starts the server, and waits until it says that it's ready.
-fn start() -> exec.Child {
-  program = settings.program("PROGRAM") else panic("PROGRAM isn't set")
-  options = exec.Start {
-    output: :pipe,
-    error: :inherit,
-    settings: [
-      exec.EnvVar { name: "ADMIN_NAME", value: "admin" },
-      exec.EnvVar { name: "ADMIN_PASSWORD", value: password },
-    ],
-    overrides: exec.any_environment(),
-  }
-
-  :started(server) = exec.start(program, options) else panic("the server didn't start")
-  if Exec.stream(server, :output)?.next() is none { panic("the server didn't start") }
-  server
-}
+const max_segment_bytes = 64 << 20
 
 fn main() {
-  url = settings.url("URL") else panic("URL isn't set")
-  var server = start()
-  guest = web.Client { site: web.site(url) }
-  admin = guest.post_json<Joined>("/login", json.encode(Login { name: "admin", password }))
-  ann = guest.post_json<Joined>("/join", json.encode(Login { name: "ann", password }))
-  appointment = web.Request { method: "PUT", body: :json(`{"role":"host"}`) }
-  _ = client(url, admin.token).request("/members/{ann.id}/role", appointment)
-  api = client(url, ann.token)
+  var process = server.start(retention: "1h")
+  host = server.hire("ann", "host")
+  stream = server.new_stream(host)
+  (main_encoder, spare) =
+    (server.encoder(host, stream, "main"), server.encoder(host, stream, "spare"))
+  largest = List.filled_by(max_segment_bytes, at => u8(at % 251))
+  if server.upload(main_encoder, 0, 10, largest) != some(201) { panic("the largest was refused") }
+  if server.upload(spare, 0, 10, largest + [0]) != some(413) { panic("too large wasn't refused") }
 
-  // The role is really on the disk.
-  _ = exec.stop(server, :kill, 0s)
-  server = start()
-  _ = api.post_json<Stream>("/streams", json.encode(Stream { title: "Sale" }))
+  // The segment is really on the disk, and one that arrives from now on soon expires.
+  _ = exec.stop(process, :kill, 0s)
+  process = server.start(retention: "1s")
+  clip = server.mark(host, stream, 0, 20)
+  for start in [10, 20] {
+    if server.upload(spare, start, start + 10, "video") != some(201) { panic("an upload failed") }
+  }
+
+  server.await_footage(host, stream, covered_ms: 20, limit: 30s)
+  [first, second] =
+    server.playlist(server.guest(), "/clips/{clip}").segments else panic("the playlist is wrong")
+  if server.video(clip, first) != largest { panic("the largest segment came back changed") }
+  if server.video(clip, second) != "video".bytes { panic("the kept segment came back changed") }
 
   // On Windows, :term is a kill.
-  stopped = exec.stop(server, :term, 10s)
+  stopped = exec.stop(process, :term, 10s)
   if stopped is not :exited(0) and Process.system() is not :windows {
     panic("the server didn't stop cleanly")
   }
