@@ -89,15 +89,16 @@ fn list_for_product(_: Anyone, request: Request, search: Search) -> Page<ClipVie
 
 data Replay is Json { clip: ClipView, playlist: PlaylistView }
 
-// The playlist is built on each request, so a segment that arrives late still fills its gap.
-fn show(_: Anyone, request: Request, id: Str) -> Replay {
+// The playlist is built on each request, so a segment that arrives late still fills its gap. It
+// can be megabytes long, so it's encoded inside the read, where that holds up no other request.
+fn show(_: Anyone, request: Request, id: Str) -> Response {
   database.read(request, state => {
     clip = error.found(state.clips.get(id))
     footage = playback.footage(state, clip.stream, clip.span)
-    Replay {
+    http.json_of(200, Replay {
       clip: view(state, id, clip),
       playlist: playback.playlist_view(clip.span, footage, "/clips/{id}"),
-    }
+    })
   })
 }
 

@@ -86,11 +86,11 @@ data Evidence { dispute: DisputeView, playlist: PlaylistView? }
 Evidence is Json { writes_null = true }
 
 // A closed dispute has no playlist, since its footage may be gone.
-fn show(_: Support, request: Request, id: Str) -> Evidence {
+fn show(_: Support, request: Request, id: Str) -> Response {
   database.read(request, state => {
     dispute = error.found(state.disputes.get(id))
     playlist = if dispute.closed is none { playlist_when_opened(state, dispute) } else { none }
-    Evidence { dispute: view(state, id, dispute), playlist }
+    http.json_of(200, Evidence { dispute: view(state, id, dispute), playlist })
   })
 }
 

@@ -9,7 +9,7 @@ import server/saved_state { Tx }
 import server/verbs { Verbs }
 import ./access { Insider }
 import ./expiry { Retention }
-import ./playback { PlaylistView }
+import ./playback
 import ./state { Segment, State, database }
 import ./timeline { Millis, Span }
 
@@ -79,11 +79,12 @@ fn save(edit state: State, edit tx: Tx, span: Span, file: File, retention: Reten
 }
 
 // The playlist for any stretch of a stream, marked or not.
-fn preview(insider: Insider, request: Request, id: Str, times: Times) -> PlaylistView {
+fn preview(insider: Insider, request: Request, id: Str, times: Times) -> Response {
   span = requested_span(times.start_ms, times.end_ms)
   database.read(request, state => {
     _ = insider.stream(state, id)
-    playback.playlist_view(span, playback.footage(state, id, span), "/streams/{id}")
+    footage = playback.footage(state, id, span)
+    http.json_of(200, playback.playlist_view(span, footage, "/streams/{id}"))
   })
 }
 
