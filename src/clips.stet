@@ -55,6 +55,7 @@ fn mark(host: Host, request: Request, id: Str, new: Mark) -> Response {
 
 fn withdraw(insider: Insider, request: Request, id: Str) -> Response {
   database.write(request, insider.caller, (state, tx) => {
+    tx.allow_when_full()  // It adds rows, but only in order to free footage.
     clip = error.found(state.clips.get(id))
     _ = insider.stream(state, clip.stream)
     state.clips.remove(id)
