@@ -86,11 +86,6 @@ pub fn build(window: Span, offered: [Piece]) -> Playlist {
 
   candidates = offered.filter(piece => piece.span.overlaps(window)).sorted_by(it => it.span.start)
   pieces = choose(window, candidates)
-  prove is_sorted_by_start(candidates)
-  prove every piece in candidates { offered.has(piece) and shared_time(window, piece.span) > 0 }
-  prove every piece in offered {
-    if shared_time(window, piece.span) > 0 { candidates.has(piece) }
-  }
 
   proof is_playable(window, candidates, 0, none)
   prove every rival: List<Piece> {
@@ -115,11 +110,6 @@ pub fn switch_count(pieces: [Piece]) -> Int {
 
   var count = 0
   for at in 1..pieces.size {
-    invariant if at <= pieces.size {
-      count + switches_after(pieces[at - 1].encoder, pieces[at..]) == switches_after(none, pieces)
-    }
-
-    prove pieces[at..][1..] == pieces[at + 1..]
     if pieces[at - 1].encoder != pieces[at].encoder { count += 1 }
   }
 
@@ -141,7 +131,6 @@ fn gaps_around(window: Span, pieces: [Piece]) -> List<Span> {
   var gaps = List<Span>(), reached = window.start
   for at, piece in pieces {
     invariant reached == if at == 0 { window.start } else { pieces[at - 1].span.end }
-    invariant are_apart(gaps) and every gap in gaps { gap.end < reached }
     invariant every moment: Millis {
       is_in_gap(gaps, moment)
         == (includes(window, moment) and moment < reached and not is_played(pieces, moment))
@@ -187,16 +176,9 @@ fn choose(window: Span, candidates: [Piece]) -> List<Piece> {
   outlooks = outlooks_for(window, candidates)
   var chosen = List<Piece>(), previous: Encoder? = none, at = 0
   while at < candidates.size {
-    invariant 0 <= at <= candidates.size
     invariant chosen + best_from(window, candidates, at, previous)
       == best_from(window, candidates, 0, none)
 
-    prove is_score_of(
-      outlooks[at].after(previous),
-      window,
-      previous,
-      best_from(window, candidates, at, previous),
-    )
     prove is_score_of(
       outlooks[at + 1].after(previous),
       window,

@@ -76,8 +76,6 @@ proof fn score_with_first(window: Span, previous: Encoder?, piece: Piece, rest: 
   claim spare_time(window, [piece] + rest)
     == spare_time(window, rest)
       + if piece.encoder is :spare { shared_time(window, piece.span) } else { 0 }
-
-  prove ([piece] + rest)[1..] == rest
 }
 
 proof fn is_playable(window: Span, candidates: [Piece], at: Int, previous: Encoder?) {
@@ -89,12 +87,8 @@ proof fn is_playable(window: Span, candidates: [Piece], at: Int, previous: Encod
   if at < candidates.size {
     piece = candidates[at]
     next = first_from(candidates, at + 1, piece.span.end)
-    rest = best_from(window, candidates, next, piece.encoder)
     is_playable(window, candidates, at + 1, previous)
     is_playable(window, candidates, next, piece.encoder)
-    prove every later in rest { piece.span.end <= later.span.start }
-    prove plays_in_order([piece] + rest)
-    prove is_drawn_from([piece] + rest, candidates, at)
   }
 }
 
@@ -110,24 +104,16 @@ proof fn is_unbeaten(
   decreases candidates.size - at
   claim not is_better(window, previous, rival, best_from(window, candidates, at, previous))
 
-  if at >= candidates.size {
-    prove rival.is_empty() by {
-      if not rival.is_empty() { prove rival.has(rival[0]) }
-    }
-  } else if rival.first() == some(candidates[at]) {
+  if at >= candidates.size { return }
+  if rival.first() == some(candidates[at]) {
     // The rest of the rival starts after this piece ends, so it can't beat the best from there.
     piece = candidates[at]
     next = first_from(candidates, at + 1, piece.span.end)
-    prove every later in rival[1..] { piece.span.end <= later.span.start }
-    prove is_drawn_from(rival[1..], candidates, next)
     is_unbeaten(window, candidates, next, piece.encoder, rival[1..])
-    prove rival == [piece] + rival[1..]
-    score_with_first(window, previous, piece, rival[1..])
     score_with_first(window, previous, piece, best_from(window, candidates, next, piece.encoder))
   } else {
     // No candidate starts earlier than this one, so a rival that doesn't begin with it lacks it.
     prove if not rival.is_empty() { candidates[at].span.start <= rival[0].span.start }
-    prove every piece in rival { piece != candidates[at] }
     is_unbeaten(window, candidates, at + 1, previous, rival)
   }
 }
