@@ -14,3 +14,18 @@
 5. Footage that nothing needs expires, but never early, and shoppers can't fetch footage that no live clip touches.
 6. A disputed clip plays for support as it did when the dispute was opened, whatever its host does later.
 7. Only a stream's own encoders add to it, only its host marks it, and only support opens or closes a dispute.
+
+## Other rules
+- Between playlists that tie on coverage and switches, the one with the least time on the spare is chosen. Only time inside the clip counts as coverage.
+- A clip's playlist is built on each request, so a late segment can fill a gap or change the encoder. Links from an earlier playlist go on working.
+- A clip or a dispute keeps both encoders' segments, even those that aren't being played.
+- A clip may be marked before its footage arrives, may overlap other clips, and can't be edited. Footage that has already expired shows as a gap.
+- A product is any text, compared exactly. It isn't checked against a catalog.
+- A segment that repeats one of its encoder's, with the same times and bytes, gets 200 and is stored once. Any other overlap with that encoder's footage gets 409 `overlap`, and an empty segment gets 400.
+- Expiry runs in the background. Until a segment has been deleted, it can still be played, and a new mark saves it. Changing `RETENTION` only affects later uploads.
+- A disputed clip can be withdrawn. Shoppers then lose it, and the dispute keeps its footage.
+- A clip may have several disputes. A closed one stays on record, without a playlist, and can't be reopened.
+- A member has one role, and a new one's is `member`, which allows nothing more than a shopper can do. Support can't host, and an admin only gives roles. An admin can't change another admin's role.
+- While a stream's owner isn't a host, its keys are refused. Its clips stay live until support withdraws them.
+- Streams and accounts are never deleted, and a key works until it's replaced or revoked.
+- Limits: 64 MiB in a segment, 100,000 stored segments for each encoder of a stream, and 2,000 live clips in a stream. A host may have 100,000 streams and 10 million segments. Times are under 2^53. A title or a product has up to 200 characters, and a reason or an outcome 2,000.

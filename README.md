@@ -1,3 +1,86 @@
 # Livestream Product Clip Store
 
-An HTTP service that merges video segments from two redundant encoders, and keeps the stretches around product pitches after the rest of a stream expires.
+An HTTP service that merges video segments from a main and a spare encoder, and keeps the stretches around product pitches after the rest of a stream expires. Hosts mark clips, shoppers play them, and support preserves the disputed ones.
+
+## Running it
+
+    stet build
+    ADMIN_NAME=admin ADMIN_PASSWORD='a long password' tmp/main
+
+| Setting | Default | What it is |
+|-|-|-|
+| `HOST`, `PORT` | 127.0.0.1, 8080 | Where it listens |
+| `DATA` | data | The folder for its rows and video |
+| `ADMIN_NAME`, `ADMIN_PASSWORD` | | The first admin, who appoints hosts and support |
+| `RETENTION` | 72h | How long a segment lasts from its arrival, if nothing needs it |
+| `HOST_QUOTA` | 1TiB | How much video each host may store |
+
+In another shell, appoint a host, upload from both encoders, mark a pitch and play it:
+
+    url=127.0.0.1:8080
+    field() { python3 -c "import json, sys; print(json.load(sys.stdin)['$1'])"; }
+    as() { token=$1; path=$2; shift 2; curl -s -H "Authorization: Bearer $token" "$url$path" "$@"; }
+
+    admin=$(curl -s $url/login --json '{"name":"admin","password":"a long password"}' | field token)
+    joined=$(curl -s $url/join --json '{"name":"ann","password":"another password"}')
+    ann=$(echo "$joined" | field token)
+    as $admin /members/$(echo "$joined" | field id)/role -X PUT --json '{"role":"host"}'
+
+    stream=$(as $ann /streams --json '{"title":"双十一专场"}' | field id)
+    main=$(as $ann /streams/$stream/encoders/main/key -X POST | field key)
+    spare=$(as $ann /streams/$stream/encoders/spare/key -X POST | field key)
+    as $main '/segments?start_ms=0&end_ms=4000' --data-binary 'first'
+    as $spare '/segments?start_ms=4000&end_ms=7000' --data-binary 'second'
+
+    clip=$(as $ann /streams/$stream/clips --json '{"product":"tea","start_ms":1000,"end_ms":8000}' | field id)
+    curl -s $url/clips/$clip
+
+The reply has the `clip`, and this `playlist`. Segments can't be cut, so the first and last may reach outside the clip, and a player trims them.
+
+    {"covered_ms": 6000, "switches": 1,
+     "segments": [{"encoder": "main", "start_ms": 0, "end_ms": 4000, "url": "/clips/…/segments/…"},
+                  {"encoder": "spare", "start_ms": 4000, "end_ms": 7000, "url": "/clips/…/segments/…"}],
+     "gaps": [{"start_ms": 7000, "end_ms": 8000}]}
+
+## Routes
+Times are milliseconds on a timeline that a stream's encoders and host share, and a stretch includes its start but not its end. A list is `{items, next}`, newest first, and takes `limit` and `from`, which is the last page's `next`. An error is `{error, message}`.
+
+| Who | Route | What it does |
+|-|-|-|
+| Anyone | `GET /clips?product=` | Lists a product's live clips |
+| | `GET /clips/:id` | A clip and its playlist |
+| | `GET /clips/:id/segments/:segment` | A segment's bytes |
+| | `POST /join`, `POST /login` `{name, password}` | Returns `id` and `token`. `POST /logout` ends the session |
+| | `GET /healthz` | Says that the server is up |
+| Admin | `PUT /members/:id/role` `{role}` | Sets `member`, `host`, `support` or `admin` |
+| Host | `POST /streams` `{title}`, `GET /streams` | Starts a stream, or lists their own |
+| | `POST`, `DELETE /streams/:id/encoders/:encoder/key` | Issues or revokes the key of `main` or `spare`. A new key replaces the old |
+| | `POST /streams/:id/clips` `{product, start_ms, end_ms}` | Marks a pitch |
+| Encoder | `POST /segments?start_ms=&end_ms=` | Stores the body as a segment |
+| Its host, or support | `GET /streams/:id`, `GET /streams/:id/clips` | A stream, and its live clips |
+| | `GET /streams/:id/playlist?start_ms=&end_ms=` | The playlist for any stretch |
+| | `GET /streams/:id/segments/:segment` | Any segment's bytes |
+| | `DELETE /clips/:id` | Withdraws a clip |
+| Support | `POST /clips/:id/disputes` `{reason}` | Opens a dispute |
+| | `GET /disputes?status=` | Lists the `open` disputes, or the `closed` |
+| | `GET /disputes/:id` | A dispute, and the playlist as it was when that was opened |
+| | `POST /disputes/:id/close` `{outcome}` | Closes it |
+
+NOTES.md has the finer rules and the limits.
+
+## What's proved
+For any stretch, and any segments that the playlist builder is given:
+- The playlist is made of those segments, in order, and never repeats a moment.
+- Its gaps are exactly the moments of the stretch that it doesn't play, and each is stated once, whole.
+- No other playlist of those segments covers more, or covers as much with fewer switches.
+
+For every route and job, assuming that the store library works as it says:
+- A segment's row is never changed, apart from the mark that it's being kept. It's never deleted before its time is up, or while a live clip or an open dispute overlaps it.
+- A dispute is never removed or altered, except to be closed once.
+
+The lookup behind shoppers' downloads returns a segment exactly when the live clip that they name overlaps it.
+
+## What's only tested or checked
+- **Checked on every change, and tested:** only a stream's host marks it or changes its keys, only its encoders add to it, one encoder's segments never overlap, and the limits on counts.
+- **Tested:** finding a stretch's segments and writing the playlist as JSON, that the main encoder wins a tie, that unneeded footage does leave the disk, that a dispute's playlist ignores later uploads, and who may call each route. Uploads and disputes are also tested under races, crashes, power cuts and disk faults.
+- **Measured** by slow/largest_stream.stet, on four cores: a stream of 200,000 tiny segments uploads in under two minutes, gives a playlist of its whole length in 0.6 s, and is deleted in about six minutes.
