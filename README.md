@@ -83,4 +83,4 @@ The lookup behind shoppers' downloads returns a segment exactly when the live cl
 ## What's only tested or checked
 - **Checked on every change, and tested:** only a stream's host marks it or changes its keys, only its encoders add to it, one encoder's segments never overlap, and the limits on counts.
 - **Tested:** finding a stretch's segments and writing the playlist as JSON, that the main encoder wins a tie, that unneeded footage does leave the disk, that a dispute's playlist ignores later uploads, and who may call each route. Uploads and disputes are also tested under races, crashes, power cuts and disk faults.
-- **Measured** by slow/largest_stream.stet, on four cores: a stream of 200,000 tiny segments uploads in under two minutes, gives a playlist of its whole length in 0.6 s, and is deleted in about six minutes.
+- **Measured** by slow/largest_stream.stet, on four cores: a stream of 200,000 tiny segments uploads in under two minutes, gives a playlist of its whole length in 0.4 s, and is deleted in about seven minutes. The server takes about 320 MB meanwhile.
