@@ -1,0 +1,182 @@
+// Takes generated steps on the real server and on plain lists, and compares them after each one.
+// The model shares only `playlist.build` with the server, which playlist.tests checks by itself.
+import sim
+import server/scenarios {
+  TestClient, anonymous, count_files_containing, kill, move_clock, power_loss, start, stored_rows,
+  wait,
+}
+import ./playlist { Piece }
+import ./scene {
+  Studio, close_dispute, go_live, hire, open_dispute, preview, send_bytes, with_server,
+}
+import ./timeline { Encoder, Span }
+
+with scenarios
+
+// The timeline is short, so that stretches often overlap, touch or coincide.
+const moments = 12
+
+data Stretch { stream: Int, span: Span }
+data Upload { id: Text, encoder: Encoder, stretch: Stretch, video: Text, days_left: Int = 3 }
+data Pitch { path: Text, stretch: Stretch }
+data Case { path: Text, stretch: Stretch, evidence: List<Upload> }
+
+type Model {
+  studios: List<Studio>,
+  support: TestClient,
+  stored: List<Upload> = [],
+  expired: List<Upload> = [],
+  clips: List<Pitch> = [],    // the live ones
+  disputes: List<Case> = [],  // the open ones
+}
+
+fn Stretch.meets(self, other: Stretch) -> Bool {
+  @stream == other.stream
+    and any moment in @span.start..@span.end { other.span.start <= moment < other.span.end }
+}
+
+// Most of them are in the first of the two streams.
+fn random_stretch(longest: Int) -> Stretch {
+  from = Sim.below(moments)
+  span = Span { start: from, end: min(from + 1 + Sim.below(longest), moments) }
+  Stretch { stream: Sim.below(4) / 3, span }
+}
+
+fn Model.upload(edit self) {
+  (stretch, encoder) = (random_stretch(longest: 3), Encoder.all[Sim.below(2)])
+  studio = @studios[stretch.stream]
+  video = "<video {@stored.size + @expired.size}>"
+  sender = if encoder is :main { studio.main } else { studio.spare }
+  reply = send_bytes(sender, stretch.span.start, stretch.span.end, video)
+  if @stored.any(it => it.encoder == encoder and it.stretch.meets(stretch)) {
+    expect reply.status() == 409
+  } else {
+    expect reply.status() == 201
+    @stored.push(Upload { id: reply.text_at("id"), encoder, stretch, video })
+  }
+}
+
+fn Model.mark(edit self) {
+  stretch = random_stretch(longest: 8)
+  path = @studios[stretch.stream].mark("tea", stretch.span.start, stretch.span.end)
+  @clips.push(Pitch { path, stretch })
+}
+
+fn Model.withdraw(edit self) {
+  if @clips.is_empty() { return }
+  clip = @clips.remove(Sim.below(@clips.size))
+  client = if Sim.below(2) == 0 { @studios[clip.stretch.stream].host } else { @support }
+  expect client.delete(clip.path).status() == 204
+}
+
+fn Model.dispute(edit self) {
+  if @clips.is_empty() { return }
+  clip = @clips[Sim.below(@clips.size)]
+  path = open_dispute(@support, clip.path)
+  @disputes.push(Case { path, stretch: clip.stretch, evidence: @stored })
+}
+
+fn Model.close(edit self) {
+  if @disputes.is_empty() { return }
+  dispute = @disputes.remove(Sim.below(@disputes.size))
+  expect close_dispute(@support, dispute.path).status() == 200
+}
+
+fn Model.pass_two_days(edit self) {
+  move_clock(48h)
+  for edit upload in @stored { upload.days_left -= 2 }
+}
+
+fn Model.expire(edit self) {
+  needed = @clips.map(it => it.stretch) + @disputes.map(it => it.stretch)
+  for upload in replace(edit @stored, []) {
+    if upload.days_left > 0 or needed.any(it => it.meets(upload.stretch)) {
+      @stored.push(upload)
+    } else {
+      @expired.push(upload)
+    }
+  }
+}
+
+// The JSON for the playlist of a stretch, when these are all of the uploads.
+fn playlist_json(uploads: [Upload], stretch: Stretch, path: Str) -> Text {
+  own = uploads.filter(it => it.stretch.stream == stretch.stream).sorted_by(it => it.encoder.name)
+  offered = own.map(it => Piece { id: it.id, encoder: it.encoder, span: it.stretch.span })
+  built = playlist.build(stretch.span, offered)
+  covered = stretch.span.end - stretch.span.start - built.gaps.sum(gap => gap.end - gap.start)
+  switches = max(built.pieces.chunks_by(piece => piece.encoder).size - 1, 0)
+  segments = built.pieces.map(it => {
+    "\{\"encoder\":\"{it.encoder.name}\",{times(it.span)},\"url\":\"{path}/segments/{it.id}\"}"
+  })
+
+  gaps = built.gaps.map(gap => "\{{times(gap)}}")
+  "\{\"covered_ms\":{covered},\"switches\":{switches},"
+    + "\"segments\":[{segments.join(",")}],\"gaps\":[{gaps.join(",")}]}"
+}
+
+fn times(span: Span) -> Text { "\"start_ms\":{span.start},\"end_ms\":{span.end}" }
+
+fn Model.stream_path(self, stretch: Stretch) -> Text {
+  "/streams/{@studios[stretch.stream].stream}"
+}
+
+fn Model.expect_same_playlists(self) {
+  for clip in @clips {
+    expect anonymous().get(clip.path).json_at("playlist")
+      == playlist_json(@stored, clip.stretch, clip.path)
+  }
+
+  for dispute in @disputes {
+    expect @support.get(dispute.path).json_at("playlist")
+      == playlist_json(dispute.evidence, dispute.stretch, @stream_path(dispute.stretch))
+  }
+
+  stretch = random_stretch(longest: moments)
+  studio = @studios[stretch.stream]
+  expect preview(studio.host, studio.stream, stretch.span.start, stretch.span.end).body
+    == playlist_json(@stored, stretch, @stream_path(stretch))
+}
+
+fn Model.expect_same_video(self) {
+  for upload in @stored {
+    expect @support.get("{@stream_path(upload.stretch)}/segments/{upload.id}").body == upload.video
+  }
+
+  for upload in @expired { expect count_files_containing(upload.video) == 0 }
+}
+
+test "the server agrees with plain lists, after any order of steps and restarts" (_run: u8) {
+  set_time_limit(5m)
+  with_server(() => {
+    var model = Model {
+      studios: [go_live(hire("ann", "host").client), go_live(hire("bo", "host").client)],
+      support: hire("sue", "support").client,
+    }
+
+    for _ in 0..40 {
+      match Sim.below(14) {
+        0..=4 => model.upload()
+        5 | 6 => model.mark()
+        7 | 8 => model.withdraw()
+        9 | 10 => model.dispute()
+        11 => model.close()
+        else => model.pass_two_days()
+      }
+
+      // This comes before the background jobs have had time to follow up on that step.
+      if Sim.below(6) == 0 {
+        if Sim.below(2) == 0 { kill() } else { power_loss() }
+        start([])
+      }
+
+      wait(5s)
+      model.expire()
+      expect stored_rows("segments").size == model.stored.size
+      expect stored_rows("releases").is_empty()
+      model.expect_same_playlists()
+    }
+
+    wait(1m)
+    model.expect_same_video()
+  })
+}
