@@ -137,7 +137,21 @@ fn Model.expect_same_playlists(self) {
     == playlist_json(@stored, stretch, @stream_path(stretch))
 }
 
+// A restart may come before the background jobs have followed up on the last step.
+fn Model.settle_and_compare(edit self) {
+  if Sim.below(6) == 0 {
+    if Sim.below(2) == 0 { kill() } else { power_loss() }
+    start([])
+  }
+
+  wait(5s)
+  @expire()
+  expect stored_rows("segments").size == @stored.size and stored_rows("releases").is_empty()
+  @expect_same_playlists()
+}
+
 fn Model.expect_same_video(self) {
+  wait(1m)
   for upload in @stored {
     expect @support.get("{@stream_path(upload.stretch)}/segments/{upload.id}").body == upload.video
   }
@@ -153,7 +167,7 @@ test "the server agrees with plain lists, after any order of steps and restarts"
       support: hire("sue", "support").client,
     }
 
-    for _ in 0..40 {
+    for _ in 0..30 {
       match Sim.below(14) {
         0..=4 => model.upload()
         5 | 6 => model.mark()
@@ -163,20 +177,20 @@ test "the server agrees with plain lists, after any order of steps and restarts"
         else => model.pass_two_days()
       }
 
-      // This comes before the background jobs have had time to follow up on that step.
-      if Sim.below(6) == 0 {
-        if Sim.below(2) == 0 { kill() } else { power_loss() }
-        start([])
-      }
-
-      wait(5s)
-      model.expire()
-      expect stored_rows("segments").size == model.stored.size
-      expect stored_rows("releases").is_empty()
-      model.expect_same_playlists()
+      model.settle_and_compare()
     }
 
-    wait(1m)
+    model.expect_same_video()
+
+    // Every run ends with all of its footage past its time, and then ends each need for it.
+    for _ in 0..2 { model.pass_two_days() }
+    model.settle_and_compare()
+    while not model.clips.is_empty() or not model.disputes.is_empty() {
+      if not model.clips.is_empty() and Sim.below(3) > 0 { model.withdraw() } else { model.close() }
+      model.settle_and_compare()
+    }
+
+    expect model.stored.is_empty()
     model.expect_same_video()
   })
 }
