@@ -1,6 +1,7 @@
 # Notes
 
 ## Open questions
+- **Must a dispute stay secret from a host who withdraws the clip?** No reply names it, but the host can infer it, since the footage outlasts its time. They can still play that or mark it again, it still refuses an overlapping upload, and it still counts against their quota. Hiding that would take a separate store for evidence.
 - **May a playlist change encoder where the two share no boundary?** Here it may, but only across a gap that it states. Otherwise a main encoder that died for good, beside a spare that's out of step, would lose the rest of the pitch. Such a change counts as a switch.
 - **How long is a clip live?** Until it's withdrawn. Clips don't expire with age.
 - **Should support be able to dispute a clip that was just withdrawn?** Here they can't, so a host who withdraws an old clip before any dispute is opened destroys its footage.
@@ -14,6 +15,7 @@
 5. Footage that nothing needs expires, but never early, and shoppers can't fetch footage that no live clip touches.
 6. A disputed clip plays for support as it did when the dispute was opened, whatever its host does later.
 7. Only a stream's own encoders add to it, only its host marks it, and only support opens or closes a dispute.
+8. No reply tells a shopper or a host of a dispute, apart from the footage that it keeps (see the first question). None tells a shopper or another host of unmarked footage.
 
 ## Other rules
 - Between playlists that tie on coverage and switches, the one with the least time on the spare is chosen. Only time inside the clip counts as coverage.
