@@ -10,7 +10,7 @@ import ./timeline { Encoder, Span }
 pub data Retention { period: Duration }
 
 // Other writers wait for each step, so a long clip is released this many segments at a time.
-const release_batch = 500
+const release_batch = 100
 
 pub fn add_jobs(edit router: http.Router<Text>) {
   router.background(() => jobs.when_due(database, s => s.segments.times(it => it.expires), expire))
@@ -22,12 +22,12 @@ pub fn add_jobs(edit router: http.Router<Text>) {
 // This is the only function that deletes a segment, and the store then deletes its file.
 fn expire(edit state: State, edit tx: Tx, id: Str) {
   var segment = state.segments.get(id) else panic("a row that's due is there")
-  if tx.now < segment.expires_at { return }  // The clock was set back, so this is tried again.
-  if state.is_needed(segment) {
-    segment.is_kept = true
-    state.segments.put(id, segment)
-  } else {
+  is_time_up = segment.expires_at <= tx.now  // If the clock was set back, it waits for that again.
+  if is_time_up and not state.is_needed(segment) {
     state.segments.remove(id)
+  } else if segment.is_kept != is_time_up {
+    segment.is_kept = is_time_up
+    state.segments.put(id, segment)
   }
 }
 
@@ -38,14 +38,14 @@ pub fn release(edit state: State, tx: Tx, holder: Str, stream: Str, span: Span) 
   }
 }
 
-// Makes kept segments due again, so that `expire` decides whether anything else needs them.
-fn continue_release(edit state: State, edit _tx: Tx, key: (Text, Text)) {
+// Looks at some kept segments again. They're deleted in this change, and not just made due, since a
+// store that's nearly full refuses a large change that removes nothing.
+fn continue_release(edit state: State, edit tx: Tx, key: (Text, Text)) {
+  tx.allow_when_full()  // Even a step that deletes nothing has to save its place.
   pending = state.releases.get(key) else panic("a row that's due is there")
   batch = state.segments_in(pending.stream, pending.encoder, pending.span, release_batch)
   for (id, segment) in batch {
-    if segment.is_kept {
-      _ = state.segments.update(id, row => { row.is_kept = false })
-    }
+    if segment.is_kept { expire(edit state, edit tx, id) }
   }
 
   if batch.last() is some((_, last)) and last.span.end < pending.span.end {

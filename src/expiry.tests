@@ -81,6 +81,24 @@ test "withdrawing a clip doesn't expire its footage early" with scenarios {
   })
 }
 
+test "footage that's released after the clock was set back waits for its time again"
+    with scenarios {
+  with_server(() => {
+    studio = go_live(hire("ann", "host").client)
+    record(studio.main, [0, 10])
+    clip = studio.mark("tea", 0, 10)
+    let_footage_expire()
+    move_clock(-1h)
+    expect studio.host.delete(clip).status() == 204
+    wait(10s)
+    expect stored_rows("segments").size == 1
+
+    move_clock(1h)
+    wait(10s)
+    expect stored_rows("segments").is_empty()
+  })
+}
+
 test "a mark that races with a withdrawal keeps whatever it first played" with scenarios {
   with_server(() => {
     studio = go_live(hire("ann", "host").client)
@@ -127,8 +145,8 @@ test "a long clip is released in batches, to its end and no further" {
     steps += 1
   }
 
-  expect steps == 4  // One finds nothing from the main encoder.
+  expect steps == 13  // One finds nothing from the main encoder.
   for i in 0..1_300 {
-    expect state.segments.get("{i}")?.is_kept == some(i < 1 or i > 1_200)
+    expect state.segments.get("{i}")?.is_kept == if i < 1 or i > 1_200 { some(true) } else { none }
   }
 }

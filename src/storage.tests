@@ -1,0 +1,157 @@
+// What happens when a host's quota, or the server's disk, runs out.
+import json
+import tasks
+import server/scenarios {
+  TestClient, anonymous, count_files_containing, kill, start, stored_rows, wait,
+}
+import ./scene {
+  close_dispute, go_live, hire, let_footage_expire, open_dispute, record, send_bytes, watch,
+  with_server,
+}
+
+with scenarios
+
+fn restart_with_quota(bytes: Int) {
+  kill()
+  start(["HOST_QUOTA={bytes}"])
+}
+
+test "a host's quota counts all of their streams and encoders, to the byte, and nobody else's" {
+  with_server(() => {
+    ann = hire("ann", "host").client
+    (first, second, others) = (go_live(ann), go_live(ann), go_live(hire("bo", "host").client))
+    restart_with_quota(10)
+    expect send_bytes(first.main, 0, 1, "1234").status() == 201
+    expect send_bytes(first.spare, 0, 1, "5678").status() == 201
+
+    refused = send_bytes(second.main, 0, 1, "abc")
+    expect refused.status() == 403 and refused.text_at("error") == "over_quota"
+    expect send_bytes(second.main, 0, 1, "ab").status() == 201
+
+    restart_with_quota(10)
+    expect send_bytes(second.main, 1, 2, "c").status() == 403
+    expect send_bytes(others.main, 0, 1, "0123456789").status() == 201
+    expect stored_rows("segments").size == 4
+  })
+}
+
+test "an encoder's retry is acknowledged even if the first try used up the quota" {
+  with_server(() => {
+    studio = go_live(hire("ann", "host").client)
+    restart_with_quota(4)
+    expect send_bytes(studio.main, 0, 1, "1234").status() == 201
+    expect send_bytes(studio.main, 0, 1, "1234").status() == 200
+  })
+}
+
+test "footage that expires makes room in the quota, and footage that's kept doesn't" {
+  with_server(() => {
+    studio = go_live(hire("ann", "host").client)
+    restart_with_quota(10)
+    expect send_bytes(studio.main, 0, 1, "marked").status() == 201
+    expect send_bytes(studio.main, 1, 2, "idle").status() == 201
+    clip = studio.mark("tea", 0, 1)
+    expect send_bytes(studio.main, 2, 3, "a").status() == 403
+
+    let_footage_expire()
+    expect send_bytes(studio.main, 2, 3, "abcde").status() == 403
+    expect send_bytes(studio.main, 2, 3, "abcd").status() == 201
+
+    expect studio.host.delete(clip).status() == 204
+    wait(10s)
+    expect send_bytes(studio.main, 3, 4, "efghij").status() == 201
+  })
+}
+
+test "of two uploads at once that each fit the quota's last room, only one is saved" {
+  with_server(() => {
+    studio = go_live(hire("ann", "host").client)
+    restart_with_quota(10)
+    expect send_bytes(studio.main, 0, 1, "123456").status() == 201
+    encoders = [studio.main, studio.spare]
+    statuses = simulate(
+      only: [],
+      () => tasks.map_index(2, i => send_bytes(encoders[i], 1, 2, "{i}{i}{i}").status()),
+    )
+    expect statuses.sorted() == [201, 403]
+  })
+}
+
+// Leaves no free space, and then uses up the room that the store's journal had set aside.
+fn fill_disk(host: TestClient) {
+  scenarios.main_host().edit_disk(disk => disk.free_bytes = 0)
+  body = json.object().put("title", "满".repeat(200)).finish()
+  for _ in 0..5_000 {
+    status = host.post("/streams", body).status()
+    if status == 507 { return }
+    expect status == 201
+  }
+
+  panic("the disk never filled")
+}
+
+test "with the disk nearly full, a clip can be disputed and withdrawn, and its footage freed" {
+  with_server(() => {
+    (studio, sue) = (go_live(hire("ann", "host").client), hire("sue", "support").client)
+    record(studio.main, [0, 10])
+    clip = studio.mark("tea", 0, 10)
+    let_footage_expire()
+    fill_disk(studio.host)
+    expect send_bytes(studio.main, 10, 20, "video").status() == 507
+
+    dispute = open_dispute(sue, clip)
+    expect studio.host.delete(clip).status() == 204
+    wait(10s)
+    expect watch(sue, sue.get(dispute)) == "<ann-main 0-10>"
+
+    expect close_dispute(sue, dispute).status() == 200
+    wait(1m)
+    expect stored_rows("segments").is_empty() and count_files_containing("<ann-main 0-10>") == 0
+  })
+}
+
+test "with the disk nearly full, a withdrawal frees a clip that's long or ends in a gap" {
+  set_time_limit(2m)
+  (segment_count, end) = each((1, 2), (250, 250))  // Each takes more than one step to release.
+  with_server(() => {
+    studio = go_live(hire("ann", "host").client)
+    record(studio.main, List.filled_by(segment_count + 1, at => at))
+    clip = studio.mark("tea", 0, end)
+    let_footage_expire()
+    fill_disk(studio.host)
+
+    expect studio.host.delete(clip).status() == 204
+    wait(2m)
+    expect stored_rows("segments").is_empty() and stored_rows("releases").is_empty()
+  })
+}
+
+test "with the disk nearly full, a release gets past footage that another clip needs" {
+  set_time_limit(2m)
+  with_server(() => {
+    studio = go_live(hire("ann", "host").client)
+    record(studio.main, List.filled_by(111, at => at))
+    (whole, _) = (studio.mark("tea", 0, 110), studio.mark("wok", 0, 105))
+    let_footage_expire()
+    fill_disk(studio.host)
+
+    expect studio.host.delete(whole).status() == 204
+    wait(2m)
+    expect stored_rows("segments").size == 105 and stored_rows("releases").is_empty()
+  })
+}
+
+test "with the disk nearly full, unmarked footage still expires from behind a clip's" {
+  set_time_limit(2m)
+  with_server(() => {
+    studio = go_live(hire("ann", "host").client)
+    record(studio.main, List.filled_by(151, at => at))
+    clip = studio.mark("tea", 0, 149)
+    fill_disk(studio.host)
+
+    let_footage_expire()
+    wait(2m)
+    expect stored_rows("segments").size == 149
+    expect anonymous().get(clip).json_at("playlist.gaps") == "[]"
+  })
+}
