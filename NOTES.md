@@ -14,7 +14,7 @@
 4. A segment is never lost or changed while a live clip or an open dispute needs it.
 5. Footage that nothing needs expires, but never early, and shoppers can't fetch footage that no live clip touches.
 6. A disputed clip plays for support as it did when the dispute was opened, whatever its host does later.
-7. Only a stream's own encoders add to it, only its host marks it, and only support opens or closes a dispute.
+7. Only a stream's own encoders add to it, only its host marks it, only that host or support withdraws a clip, and only support opens or closes a dispute.
 8. No reply tells a shopper or a host of a dispute, apart from the footage that it keeps (see the first question). None tells a shopper or another host of unmarked footage.
 
 ## Other rules

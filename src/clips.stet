@@ -45,7 +45,7 @@ data Mark is Json { product: Product, start_ms: Millis, end_ms: Millis }
 fn mark(host: Host, request: Request, id: Str, new: Mark) -> Response {
   span = segments.requested_span(new.start_ms, new.end_ms)
   database.write(request, host.caller, (state, tx) => {
-    host.require_own_stream(state, id)
+    access.require_own_stream(state, tx, id)
     clip_id = tx.new_id()
     clip = Clip { stream: id, product: new.product, span }
     state.clips.insert(clip_id, clip)
@@ -57,7 +57,7 @@ fn withdraw(insider: Insider, request: Request, id: Str) -> Response {
   database.write(request, insider.caller, (state, tx) => {
     tx.allow_when_full()  // It adds rows, but only in order to free footage.
     clip = error.found(state.clips.get(id))
-    _ = insider.stream(state, clip.stream)
+    access.require_own_stream_or_support(state, tx, clip.stream)
     state.clips.remove(id)
     expiry.release(edit state, tx, id, clip.stream, clip.span)
     http.empty(204)

@@ -76,6 +76,25 @@ test "a host can't open, read or close a dispute" {
   })
 }
 
+test "someone who loses the support role while their request is arriving can't close a dispute" {
+  // The library stops the request of a member whose rank is lowered, but an admin's is higher.
+  (role, status) = each(("member", 503), ("admin", 403))
+  with_server(() => {
+    (studio, sue) = (go_live(hire("ann", "host").client), hire("sue", "support"))
+    dispute = open_dispute(sue.client, studio.mark("tea", 0, 10))
+    (reply, _) = tasks.all(
+      () => close_dispute(sue.client.with_slow_body(4s), dispute),
+      () => {
+        wait(1s)
+        give_role(logged_in("admin"), sue, role)
+      },
+    )
+
+    expect reply.status() == status
+    expect hire("sam", "support").client.get(dispute).json_at("dispute.closed") == "null"
+  })
+}
+
 test "whatever fails, a dispute that wins a race with a withdrawal has its footage" {
   set_time_limit(5m)
   with_server(() => {

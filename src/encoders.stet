@@ -25,8 +25,8 @@ pub fn sign_in(request: http.SignInRequest) -> auth.SignIn<Text> {
 // The new key replaces any that the encoder had.
 fn issue_key(host: Host, request: Request, id: Str, encoder: Encoder) -> Response {
   token = auth.new_token()
-  database.write(request, host.caller, (state, _) => {
-    host.require_own_stream(state, id)
+  database.write(request, host.caller, (state, tx) => {
+    access.require_own_stream(state, tx, id)
     key = EncoderKey { stream: id, encoder, hash: codec.hex(token.hash) }
     state.encoder_keys.put(encoder_id(id, encoder), key)
     http.json(201, "\{}").with_token("key", token)
@@ -34,8 +34,8 @@ fn issue_key(host: Host, request: Request, id: Str, encoder: Encoder) -> Respons
 }
 
 fn revoke_key(host: Host, request: Request, id: Str, encoder: Encoder) -> Response {
-  database.write(request, host.caller, (state, _) => {
-    host.require_own_stream(state, id)
+  database.write(request, host.caller, (state, tx) => {
+    access.require_own_stream(state, tx, id)
     state.encoder_keys.remove(encoder_id(id, encoder))
     http.empty(204)
   })

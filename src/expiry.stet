@@ -3,7 +3,7 @@
 import server/http
 import server/jobs
 import server/saved_state { Tx }
-import ./state { Release, State, database }
+import ./state { Release, Segment, State, database }
 import ./timeline { Encoder, Span }
 
 // How long a segment is stored after it arrives, if nothing needs it.
@@ -44,7 +44,14 @@ fn continue_release(edit state: State, edit tx: Tx, key: (Text, Text)) {
   tx.allow_when_full()  // Even a step that deletes nothing has to save its place.
   pending = state.releases.get(key) else panic("a row that's due is there")
   batch = state.segments_in(pending.stream, pending.encoder, pending.span, release_batch)
+  spec original = state.segments
   for (id, segment) in batch {
+    invariant every other: Text {
+      if state.segments.row(other) is some(row) {
+        original.row(other) is some(was) and row == Segment { ..was, is_kept: row.is_kept }
+      }
+    }
+
     if segment.is_kept { expire(edit state, edit tx, id) }
   }
 

@@ -6,6 +6,7 @@ import system
 import server/attachments { File }
 import server/saved_state { Tx }
 import server/store
+import ./access { Role }
 import ./timeline { Encoder, Span }
 
 const max_streams_per_host = 100_000
@@ -229,6 +230,25 @@ pub State is saved_state.Stored {
 
     kept_only_closed = tx.keeps_rule("a dispute is only ever closed", only_closed)
     proved require kept_only_closed
+
+    // These say who may do what, and are proved too.
+    kept_marks = tx.keeps_rule(
+      "a clip is marked by its stream's host, and never changed",
+      marks_are_by_host(before, after, tx),
+    )
+    proved require kept_marks
+
+    kept_withdrawals = tx.keeps_rule(
+      "only its host or support withdraws a clip",
+      withdrawals_are_allowed(before, after, tx),
+    )
+    proved require kept_withdrawals
+
+    kept_disputes = tx.keeps_rule(
+      "only support opens or closes a dispute, and in their own name",
+      disputes_are_by_support(before, after, tx),
+    )
+    proved require kept_disputes
   }
 }
 
@@ -297,14 +317,27 @@ fn all_added<Row: Copy + Owned + Equal, By: store.Indexes<Text, Row>>(
   })
 }
 
-fn clip_rules(before: State, after: State, edit tx: Tx) {
-  marked_by_host = after.clips.all_changes(before.clips, (_, was, now) => {
+fn marks_are_by_host(before: State, after: State, tx: Tx) -> Bool {
+  after.clips.all_changes(before.clips, (_, was, now) => {
     clip = now else return true
     was is none and after.is_host_of(tx.user_id, clip.stream)
   })
+}
 
-  tx.guard_rule("a clip is marked by its stream's host, and never changed", marked_by_host)
+fn withdrawals_are_allowed(before: State, after: State, tx: Tx) -> Bool {
+  after.clips.all_old_rows(before.clips, clip => {
+    tx.role == Role.support.rank or before.is_host_of(tx.user_id, clip.stream)
+  })
+}
 
+fn disputes_are_by_support(before: State, after: State, tx: Tx) -> Bool {
+  after.disputes.all_changes(before.disputes, (_, was, now) => {
+    name = if was is none { now?.opened_by } else { now?.closed?.closed_by }
+    tx.role == Role.support.rank and name == tx.user_id
+  })
+}
+
+fn clip_rules(before: State, after: State, edit tx: Tx) {
   within_quota = all_added(after.clips, before.clips, clip => {
     after.clips.count_by(it => it.stream, clip.stream) <= max_clips_per_stream
   })

@@ -25,7 +25,14 @@ fn segment_of(start: Int, end: Int) -> Segment {
 const main_encoder = encoder_id("s", :main)
 
 fn is_allowed(before: State, user_id: Str, make_edit: fn(edit State)) -> Bool {
-  var after = copy before, tx = saved_state.fake_tx(user_id, Moment.epoch())
+  role: Role = match user_id {
+    "ann" | "bo" => :host
+    "sue" | "sam" => :support
+    "admin" => :admin
+    else => :member
+  }
+
+  var after = copy before, tx = saved_state.fake_tx(user_id, Moment.epoch(), role.rank)
   make_edit(edit after)
   saved_state.run_rules(before, after, edit tx)
   tx.broken_rule is none
@@ -118,6 +125,22 @@ test "a clip's footage is released when it's withdrawn" {
   expect not is_allowed(before, "ann", state => state.clips.remove("c"))
 }
 
+fn with_clip() -> State {
+  var state = sample()
+  state.clips.put("c", clip_of(19, 25))
+  state
+}
+
+test "only its host or support withdraws a clip" {
+  user_id = each("ann", "sue", "bo", "admin", main_encoder, "")
+  may_withdraw = is_allowed(with_clip(), user_id, state => {
+    state.clips.remove("c")
+    release_clip(edit state, "c")
+  })
+
+  expect may_withdraw == (user_id == "ann" or user_id == "sue")
+}
+
 fn with_dispute() -> State {
   var state = sample()
   state.disputes.put("d", open_dispute())
@@ -135,15 +158,15 @@ fn open_dispute() -> Dispute {
   }
 }
 
-fn close_dispute(edit state: State) {
-  closed = Closing { outcome: "a", closed_by: "sue", closed_at: Moment.epoch() }
+fn close_dispute(edit state: State, closed_by: Str = "sue") {
+  closed = Closing { outcome: "a", closed_by, closed_at: Moment.epoch() }
   state.disputes.put("d", Dispute { ..open_dispute(), closed })
 }
 
-fn release_dispute(edit state: State) {
+fn release_clip(edit state: State, holder: Str) {
   for encoder in Encoder.all {
     release = Release { stream: "s", encoder, span: open_dispute().clip.span, due: Moment.epoch() }
-    state.releases.put(("d", encoder.name), release)
+    state.releases.put((holder, encoder.name), release)
   }
 }
 
@@ -154,15 +177,30 @@ test "an open dispute's footage can't be deleted" {
 test "a dispute is only ever closed, and its footage is released then" {
   expect is_allowed(with_dispute(), "sue", state => {
     close_dispute(edit state)
-    release_dispute(edit state)
+    release_clip(edit state, "d")
   })
 
   expect not is_allowed(with_dispute(), "sue", state => close_dispute(edit state))
   expect not is_allowed(with_dispute(), "sue", state => {
     state.disputes.remove("d")
-    release_dispute(edit state)
+    release_clip(edit state, "d")
   })
 
   narrower = Dispute { ..open_dispute(), clip: clip_of(20, 25) }
   expect not is_allowed(with_dispute(), "sue", state => state.disputes.put("d", narrower))
+}
+
+test "only support opens or closes a dispute, and in their own name" {
+  user_id = each("sue", "sam", "ann", "admin", main_encoder, "")
+  name = each(user_id, "sue")
+  is_right = name == user_id and (user_id == "sue" or user_id == "sam")
+  opened = Dispute { ..open_dispute(), opened_by: name }
+  expect is_allowed(with_clip(), user_id, state => state.disputes.put("d", opened)) == is_right
+
+  may_close = is_allowed(with_dispute(), user_id, state => {
+    close_dispute(edit state, name)
+    release_clip(edit state, "d")
+  })
+
+  expect may_close == is_right
 }
