@@ -1,5 +1,7 @@
 // The stored data, and the rules that it follows. Rows are kept in memory, and each change is
 // synced to a log on disk before its response is sent.
+part invariants
+
 import error
 import json { Json }
 import system
@@ -231,6 +233,19 @@ pub State is saved_state.Stored {
     kept_only_closed = tx.keeps_rule("a dispute is only ever closed", only_closed)
     proved require kept_only_closed
 
+    // These let a dispute tell its own footage from what came later.
+    kept_numbers = tx.keeps_rule(
+      "a new segment's number is higher than any before it",
+      numbers_only_rise(before, after),
+    )
+    proved require kept_numbers
+
+    kept_copies = tx.keeps_rule(
+      "a new dispute holds the live clip and the count of uploads",
+      disputes_copy_the_moment(before, after),
+    )
+    proved require kept_copies
+
     // These say who may do what, and are proved too.
     kept_marks = tx.keeps_rule(
       "a clip is marked by its stream's host, and never changed",
@@ -249,6 +264,12 @@ pub State is saved_state.Stored {
       disputes_are_by_support(before, after, tx),
     )
     proved require kept_disputes
+
+    // These are about all of the rows, so they're only proved. Tests skip them to break a rule.
+    if not tx.skips_proof {
+      proved require if before.has_valid_counts() { after.has_valid_counts() }
+      proved require if before.has_valid_counts() { preserves_evidence(before, after) }
+    }
   }
 }
 
@@ -303,6 +324,21 @@ fn segment_rules(before: State, after: State, edit tx: Tx) {
     within_quota,
     message: "This stream has too many segments. Start another.",
   )
+}
+
+fn numbers_only_rise(before: State, after: State) -> Bool {
+  before.upload_count <= after.upload_count
+    and all_added(after.segments, before.segments, segment => {
+      before.upload_count < segment.number <= after.upload_count
+    })
+}
+
+fn disputes_copy_the_moment(before: State, after: State) -> Bool {
+  all_added(after.disputes, before.disputes, dispute => {
+    before.clips.get(dispute.clip_id) == some(dispute.clip)
+      and dispute.upload_count == before.upload_count
+      and dispute.closed is none
+  })
 }
 
 fn all_added<Row: Copy + Owned + Equal, By: store.Indexes<Text, Row>>(

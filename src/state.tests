@@ -3,7 +3,7 @@
 
 // Ann hosts the stream "s", whose main encoder has sent the segment "a".
 fn sample() -> State {
-  var state = State {}
+  var state = State { upload_count: 1 }
   state.streams.insert("s", stream_of("ann"))
   state.segments.insert("a", segment_of(10, 20))
   state
@@ -20,6 +20,11 @@ fn segment_of(start: Int, end: Int) -> Segment {
     number: 1,
     expires_at: Moment.epoch(),
   }
+}
+
+fn upload(edit state: State, id: Str, segment: Segment) {
+  state.upload_count += 1
+  state.segments.insert(id, Segment { ..segment, number: state.upload_count })
 }
 
 const main_encoder = encoder_id("s", :main)
@@ -62,13 +67,13 @@ test "only a stream's host changes its keys" {
 
 test "only an encoder adds its segments, and they never overlap" {
   may_add = segment_of(20, 30)
-  expect is_allowed(sample(), main_encoder, state => state.segments.put("b", may_add))
+  expect is_allowed(sample(), main_encoder, state => upload(edit state, "b", may_add))
   for other in ["ann", encoder_id("s", :spare), encoder_id("t", :main)] {
-    expect not is_allowed(sample(), other, state => state.segments.put("b", may_add))
+    expect not is_allowed(sample(), other, state => upload(edit state, "b", may_add))
   }
 
   for overlapping in [segment_of(19, 30), segment_of(10, 11), segment_of(0, 11)] {
-    expect not is_allowed(sample(), main_encoder, state => state.segments.put("b", overlapping))
+    expect not is_allowed(sample(), main_encoder, state => upload(edit state, "b", overlapping))
   }
 }
 
@@ -83,9 +88,9 @@ test "a segment is never changed" {
 test "an encoder has at most 100,000 segments in a stream" {
   var before = sample()
   for i in 2..100_000 { before.segments.insert("{i}", segment_of(20 + i, 21 + i)) }
-  expect is_allowed(before, main_encoder, state => state.segments.insert("b", segment_of(0, 1)))
+  expect is_allowed(before, main_encoder, state => upload(edit state, "b", segment_of(0, 1)))
   before.segments.insert("b", segment_of(0, 1))
-  expect not is_allowed(before, main_encoder, state => state.segments.insert("c", segment_of(1, 2)))
+  expect not is_allowed(before, main_encoder, state => upload(edit state, "c", segment_of(1, 2)))
 }
 
 fn clip_of(start: Int, end: Int) -> Clip {
@@ -190,6 +195,21 @@ test "a dispute is only ever closed, and its footage is released then" {
   expect not is_allowed(with_dispute(), "sue", state => state.disputes.put("d", narrower))
 }
 
+test "closing a dispute can't alter it, or replace an earlier outcome" {
+  expect not is_allowed(with_dispute(), "sue", state => {
+    close_dispute(edit state)
+    release_clip(edit state, "d")
+    _ = state.disputes.update("d", dispute => { dispute.reason = "b" })
+  })
+
+  var closed = with_dispute()
+  close_dispute(edit closed, "sam")
+  expect not is_allowed(closed, "sue", state => {
+    close_dispute(edit state)
+    release_clip(edit state, "d")
+  })
+}
+
 test "only support opens or closes a dispute, and in their own name" {
   user_id = each("sue", "sam", "ann", "admin", main_encoder, "")
   name = each(user_id, "sue")
@@ -203,4 +223,27 @@ test "only support opens or closes a dispute, and in their own name" {
   })
 
   expect may_close == is_right
+}
+
+test "a new segment's number is higher than any before it" {
+  (number, count) = (each(1, 2, 3), each(1, 2))
+  may_add = is_allowed(sample(), main_encoder, state => {
+    state.segments.put("b", Segment { ..segment_of(20, 30), number })
+    state.upload_count = count
+  })
+
+  expect may_add == (number == 2 and count == 2)
+  expect not is_allowed(sample(), "", state => state.upload_count = 0)
+}
+
+test "a new dispute holds the live clip and the count of uploads" {
+  expect is_allowed(with_clip(), "sue", state => state.disputes.put("d", open_dispute()))
+  for wrong in [
+    Dispute { ..open_dispute(), upload_count: 0 },
+    Dispute { ..open_dispute(), upload_count: 2 },
+    Dispute { ..open_dispute(), clip: clip_of(20, 25) },
+    Dispute { ..open_dispute(), clip_id: "withdrawn" },
+  ] {
+    expect not is_allowed(with_clip(), "sue", state => state.disputes.put("d", wrong))
+  }
 }

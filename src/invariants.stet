@@ -1,0 +1,42 @@
+// What's true of the saved rows as a whole. None of this runs: `State.rules` proves that every
+// change keeps it true, and a new store starts out that way.
+part of state
+
+pub proof fn new_state_is_valid() { claim State {}.has_valid_counts() }
+
+// No row has a number that a later upload could be given.
+spec fn State.has_valid_counts(self) -> Bool {
+  every id: Text {
+    (if @segments.row(id) is some(segment) { segment.number <= @upload_count })
+      and (if @disputes.row(id) is some(dispute) { dispute.upload_count <= @upload_count })
+  }
+}
+
+// The segment with this id, if it has a moment of the clip. Whether it's being kept is left out.
+spec fn State.footage_of(self, clip: Clip, id: Str) -> Segment? {
+  segment = try @segments.row(id)
+  if shares_a_moment(clip, segment) { Segment { ..segment, is_kept: false } } else { none }
+}
+
+// The same, if a dispute's playlist is built from that segment.
+pub spec fn State.evidence_of(self, dispute: Dispute, id: Str) -> Segment? {
+  segment = try @footage_of(dispute.clip, id)
+  if segment.number <= dispute.upload_count { segment } else { none }
+}
+
+// A dispute starts with all the footage that its clip had, and none is added, changed or lost for
+// as long as it's open.
+spec fn preserves_evidence(before: State, after: State) -> Bool {
+  every dispute_id: Text {
+    if after.disputes.row(dispute_id) is some(dispute) and dispute.closed is none {
+      every id: Text {
+        if before.disputes.row(dispute_id) is some(earlier) {
+          after.evidence_of(dispute, id) == before.evidence_of(earlier, id)
+        } else {
+          before.clips.row(dispute.clip_id) is some(clip)
+            and after.evidence_of(dispute, id) == before.footage_of(clip, id)
+        }
+      }
+    }
+  }
+}
