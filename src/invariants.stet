@@ -2,7 +2,29 @@
 // change keeps it true, and a new store starts out that way.
 part of state
 
-pub proof fn new_state_is_valid() { claim State {}.has_valid_counts() }
+pub proof fn new_state_is_valid() {
+  claim State {}.has_valid_counts() and State {}.has_tracks_apart()
+}
+
+// One encoder's segments never overlap.
+pub spec fn State.has_tracks_apart(self) -> Bool {
+  every id: Text {
+    every other_id: Text {
+      if id != other_id
+          and @segments.row(id) is some(one)
+          and @segments.row(other_id) is some(other) {
+        not is_on_track(other, one.stream, one.encoder, one.span)
+      }
+    }
+  }
+}
+
+// Whether that encoder sent the segment to that stream, and it has some moment of the span.
+pub spec fn is_on_track(segment: Segment, stream: Str, encoder: Encoder, span: Span) -> Bool {
+  segment.stream == stream
+    and segment.encoder == encoder
+    and max(span.start, segment.span.start) < min(span.end, segment.span.end)
+}
 
 // No row has a number that a later upload could be given.
 spec fn State.has_valid_counts(self) -> Bool {

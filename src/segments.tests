@@ -65,6 +65,17 @@ test "a stretch plays across both encoders, and states its gaps" {
   })
 }
 
+test "the two encoders' footage stays apart at the ends of the timeline" {
+  with_server(() => {
+    (studio, last) = (go_live(hire("ann", "host").client), (1 << 53) - 1)
+    record(studio.main, [last - 1, last])
+    record(studio.spare, [0, 1])
+    play = scene.preview(studio.host, studio.stream, 0, last)
+    expect watch(studio.host, play, "") == "<ann-spare 0-1><ann-main {last - 1}-{last}>"
+    expect scene.preview(studio.host, studio.stream, 1, last - 1).int_at("segments.size") == 0
+  })
+}
+
 test "a host can't fetch another's segment, even through a stream of their own" {
   with_server(() => {
     (ann, bo) = (go_live(hire("ann", "host").client), go_live(hire("bo", "host").client))

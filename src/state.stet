@@ -1,6 +1,6 @@
 // The stored data, and the rules that it follows. Rows are kept in memory, and each change is
 // synced to a log on disk before its response is sent.
-part invariants
+part invariants, tracks
 
 import error
 import json { Json }
@@ -9,7 +9,7 @@ import server/attachments { File }
 import server/saved_state { Tx }
 import server/store
 import ./access { Role }
-import ./timeline { Encoder, Span }
+import ./timeline { Encoder, Millis, Span }
 
 const max_streams_per_host = 100_000
 const max_segments_per_encoder = 100_000
@@ -47,14 +47,14 @@ pub data Segment {
 // A track is what one encoder has sent to one stream.
 pub data SegmentIndexes {
   track: store.Index<(Text, Text)>,
-  start: store.Index<(Text, Text, Int)>,
+  start: store.Index<(Text, Int)>,
   expires: store.Due,
 }
 
 pub SegmentIndexes is store.Indexes<Text, Segment> {
   fn add_keys(edit self, _id: Text, segment: Segment) {
     @track.add((segment.stream, segment.encoder.name))
-    @start.add((segment.stream, segment.encoder.name, segment.span.start))
+    @start.add((segment.stream, position(segment.encoder, segment.span.start)))
     if not segment.is_kept { @expires.add(segment.expires_at) }
   }
 }
@@ -134,24 +134,6 @@ pub fn State.host_of(self, stream: Str) -> Text {
 
 pub fn State.is_host_of(self, member: Str, stream: Str) -> Bool {
   @streams.get(stream) is some(found) and found.host == member
-}
-
-// One encoder's segments that overlap `span`, in order, with their ids. At most `limit` of them
-// start inside it.
-pub fn State.segments_in(
-  self,
-  stream: Str,
-  encoder: Encoder,
-  span: Span,
-  limit: Int = system.no_limit,
-) -> List<(Text, Segment)> {
-  start = (stream, encoder.name, span.start)
-  end = (stream, encoder.name, span.end)
-
-  // Of those that start before the span, only the last can reach into it.
-  earlier = @segments.all_by(it => it.start).under((stream, encoder.name)).before(start)
-  reaching = earlier.reversed().limit(1).to_list().filter(row => row.1.span.overlaps(span))
-  reaching + @segments.all_by(it => it.start).from(start).before(end).limit(limit).to_list()
 }
 
 // Whether some moment of the clip is in the segment. It's for claims, so it doesn't call `needs`.
@@ -267,6 +249,7 @@ pub State is saved_state.Stored {
 
     // These are about all of the rows, so they're only proved. Tests skip them to break a rule.
     if not tx.skips_proof {
+      proved require if before.has_tracks_apart() { after.has_tracks_apart() }
       proved require if before.has_valid_counts() { after.has_valid_counts() }
       proved require if before.has_valid_counts() { preserves_evidence(before, after) }
     }
