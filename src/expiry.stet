@@ -31,10 +31,11 @@ fn expire(edit state: State, edit tx: Tx, id: Str) {
   }
 }
 
-// Call this in the change that ends `holder`'s need for a stretch of footage.
+// Call this in the change that ends `holder`'s need for a stretch of footage. A need ends only
+// once, so this never replaces a release that's under way.
 pub fn release(edit state: State, tx: Tx, holder: Str, stream: Str, span: Span) {
   for encoder in Encoder.all {
-    state.releases.put((holder, encoder.name), Release { stream, encoder, span, due: tx.now })
+    state.releases.insert((holder, encoder.name), Release { stream, encoder, span, due: tx.now })
   }
 }
 
@@ -45,7 +46,17 @@ fn continue_release(edit state: State, edit tx: Tx, key: (Text, Text)) {
   pending = state.releases.get(key) else panic("a row that's due is there")
   batch = state.segments_in(pending.stream, pending.encoder, pending.span, release_batch)
   spec original = state.segments
-  for (id, segment) in batch {
+  for at, (id, segment) in batch {
+    invariant every other: Text {
+      if state.segments.row(other) is some(row) and row.is_kept {
+        original.row(other) == some(row) or state.has_need_for(row)
+      }
+    }
+
+    invariant every i in 0..at {
+      if state.segments.row(batch[i].0) is some(row) and row.is_kept { state.has_need_for(row) }
+    }
+
     invariant every other: Text {
       if state.segments.row(other) is some(row) {
         original.row(other) is some(was) and row == Segment { ..was, is_kept: row.is_kept }

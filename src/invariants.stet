@@ -3,7 +3,9 @@
 part of state
 
 pub proof fn new_state_is_valid() {
-  claim State {}.has_valid_counts() and State {}.has_tracks_apart()
+  claim State {}.has_valid_counts()
+    and State {}.has_tracks_apart()
+    and State {}.keeps_nothing_stray()
 }
 
 // One encoder's segments never overlap.
@@ -24,6 +26,32 @@ pub spec fn is_on_track(segment: Segment, stream: Str, encoder: Encoder, span: S
   segment.stream == stream
     and segment.encoder == encoder
     and max(span.start, segment.span.start) < min(span.end, segment.span.end)
+}
+
+pub spec fn State.has_need_for(self, segment: Segment) -> Bool {
+  any id: Text {
+    (@clips.row(id) is some(clip) and shares_a_moment(clip, segment))
+      or (@disputes.row(id) is some(dispute)
+        and dispute.closed is none
+        and shares_a_moment(dispute.clip, segment))
+  }
+}
+
+pub spec fn State.will_release(self, segment: Segment) -> Bool {
+  any key: (Text, Text) {
+    @releases.row(key) is some(release)
+      and is_on_track(segment, release.stream, release.encoder, release.span)
+  }
+}
+
+// No footage is forgotten. A segment that isn't kept is due to expire, and one that's kept is
+// either still needed or waiting for a release.
+pub spec fn State.keeps_nothing_stray(self) -> Bool {
+  every id: Text {
+    if @segments.row(id) is some(segment) and segment.is_kept {
+      @has_need_for(segment) or @will_release(segment)
+    }
+  }
 }
 
 // No row has a number that a later upload could be given.

@@ -143,12 +143,7 @@ pub spec fn shares_a_moment(clip: Clip, segment: Segment) -> Bool {
 }
 
 pub fn State.is_needed(self, segment: Segment) -> Bool {
-  claim result == any id: Text {
-    (@clips.row(id) is some(clip) and shares_a_moment(clip, segment))
-      or (@disputes.row(id) is some(dispute)
-        and dispute.closed is none
-        and shares_a_moment(dispute.clip, segment))
-  }
+  claim result == @has_need_for(segment)
 
   clips = @clips.all_with_key(it => it.stream, segment.stream).values()
   disputes = @disputes.all_with_key(it => it.open_in_stream, segment.stream).values()
@@ -250,6 +245,10 @@ pub State is saved_state.Stored {
     // These are about all of the rows, so they're only proved. Tests skip them to break a rule.
     if not tx.skips_proof {
       proved require if before.has_tracks_apart() { after.has_tracks_apart() }
+      proved require if before.has_tracks_apart() and before.keeps_nothing_stray() {
+        after.keeps_nothing_stray()
+      }
+
       proved require if before.has_valid_counts() { after.has_valid_counts() }
       proved require if before.has_valid_counts() { preserves_evidence(before, after) }
     }
