@@ -6,7 +6,7 @@ import server/verbs { Verbs }
 import ./access { Host, Insider }
 import ./expiry
 import ./paging { Page, PageSize }
-import ./playback { PlaylistView }
+import ./playback { PlaylistView, Stretch }
 import ./segments
 import ./state { Clip, Product, State, database }
 import ./timeline { Millis }
@@ -93,13 +93,28 @@ data Replay is Json { clip: ClipView, playlist: PlaylistView }
 // The playlist is built on each request, so a segment that arrives late still fills its gap. It
 // can be megabytes long, so it's encoded inside the read, where that holds up no other request.
 fn show(_: Anyone, request: Request, id: Str) -> Response {
-  database.read(request, state => {
-    clip = error.found(state.clips.get(id))
-    footage = playback.footage(state, clip.stream, clip.span)
-    http.json_of(200, Replay {
-      clip: view(state, id, clip),
-      playlist: playback.playlist_view(clip.span, footage, "/clips/{id}"),
-    })
+  database.read(request, state => replay(state, id))
+}
+
+fn replay(state: State, id: Str) -> Response {
+  claim fails == (state.clips.row(id) is none)
+  claim if succeeds and state.clips.row(id) is some(clip) {
+    any sent: Replay {
+      playback.sends(result, sent)
+        and playback.is_playlist_for(
+          sent.playlist,
+          state,
+          Stretch { stream: clip.stream, span: clip.span },
+          "/clips/{id}",
+        )
+    }
+  }
+
+  clip = error.found(state.clips.get(id))
+  stretch = Stretch { stream: clip.stream, span: clip.span }
+  http.json_of(200, Replay {
+    clip: view(state, id, clip),
+    playlist: playback.playlist_for(state, stretch, "/clips/{id}"),
   })
 }
 

@@ -7,7 +7,8 @@ import ./access { Support }
 import ./clips { ClipView }
 import ./expiry
 import ./paging { Page, PageSize }
-import ./playback { PlaylistView }
+import ./playback { PlaylistView, Stretch }
+import ./playlist { Piece }
 import ./state { Closing, Dispute, DisputeStatus, Remark, State, database }
 
 pub fn add_routes(edit router: http.Router<Text>) {
@@ -87,20 +88,53 @@ fn list(_: Support, request: Request, search: Search) -> Page<DisputeView> {
 data Evidence { dispute: DisputeView, playlist: PlaylistView? }
 Evidence is Json { writes_null = true }
 
-// A closed dispute has no playlist, since its footage may be gone.
 fn show(_: Support, request: Request, id: Str) -> Response {
-  database.read(request, state => {
-    dispute = error.found(state.disputes.get(id))
-    playlist = if dispute.closed is none { playlist_when_opened(state, dispute) } else { none }
-    http.json_of(200, Evidence { dispute: view(state, id, dispute), playlist })
-  })
+  database.read(request, state => evidence(state, id))
+}
+
+// A closed dispute has no playlist, since its footage may be gone.
+fn evidence(state: State, id: Str) -> Response {
+  claim fails == (state.disputes.row(id) is none)
+  claim if succeeds and state.disputes.row(id) is some(dispute) and dispute.closed is none {
+    any sent: Evidence {
+      playback.sends(result, sent)
+        and sent.playlist is some(shown)
+        and playback.is_playlist_for(
+          shown,
+          state,
+          as_opened(dispute),
+          "/streams/{dispute.clip.stream}",
+        )
+    }
+  }
+
+  dispute = error.found(state.disputes.get(id))
+  path = "/streams/{dispute.clip.stream}"
+  shown = if dispute.closed is none {
+    playback.playlist_for(state, as_opened(dispute), path)
+  } else {
+    none
+  }
+
+  http.json_of(200, Evidence { dispute: view(state, id, dispute), playlist: shown })
 }
 
 // Later uploads are left out, or a host could displace what they said by sending other footage
 // for the same time through their second encoder.
-fn playlist_when_opened(state: State, dispute: Dispute) -> PlaylistView {
-  clip = dispute.clip
-  footage = playback.footage(state, clip.stream, clip.span)
-  earlier = footage.filter(((_, segment)) => segment.number <= dispute.upload_count)
-  playback.playlist_view(clip.span, earlier, "/streams/{clip.stream}")
+fn as_opened(dispute: Dispute) -> Stretch {
+  claim result.span == dispute.clip.span
+
+  Stretch {
+    stream: dispute.clip.stream,
+    span: dispute.clip.span,
+    upload_count: dispute.upload_count,
+  }
+}
+
+// A dispute plays from just the evidence that `State.rules` preserves.
+pub proof fn plays_its_evidence(state: State, dispute: Dispute, piece: Piece) {
+  claim playback.is_footage(state, as_opened(dispute), piece)
+    == (state.evidence_of(dispute, piece.id) is some(segment)
+      and segment.encoder == piece.encoder
+      and segment.span == piece.span)
 }

@@ -2,9 +2,9 @@
 import json { Json }
 import server/attachments
 import server/http
-import ./playlist { Piece }
+import ./playlist { Piece, Playlist }
 import ./state { Segment, State, database }
-import ./timeline { Encoder, Span }
+import ./timeline { Encoder, Millis, Span }
 
 pub data SegmentView is Json { encoder: Encoder, start_ms: Int, end_ms: Int, url: Text }
 pub data GapView is Json { start_ms: Int, end_ms: Int }
@@ -16,16 +16,106 @@ pub data PlaylistView is Json {
   gaps: List<GapView>,
 }
 
-// Both encoders' segments that overlap `span`, with their ids.
-pub fn footage(state: State, stream: Str, span: Span) -> List<(Text, Segment)> {
-  state.segments_in(stream, :main, span) + state.segments_in(stream, :spare, span)
+// What a playlist is asked for. With an `upload_count`, later uploads are left out.
+pub data Stretch { stream: Text, span: Span, upload_count: Int? = none }
+
+// Whether the piece is a stored segment that the stretch may be played from.
+pub spec fn is_footage(state: State, stretch: Stretch, piece: Piece) -> Bool {
+  state.segments.row(piece.id) is some(segment)
+    and segment.stream == stretch.stream
+    and segment.encoder == piece.encoder
+    and segment.span == piece.span
+    and playlist.shared_time(stretch.span, piece.span) > 0
+    and if stretch.upload_count is some(count) { segment.number <= count }
+}
+
+spec fn is_playable(state: State, stretch: Stretch, pieces: [Piece]) -> Bool {
+  playlist.plays_in_order(pieces) and every piece in pieces { is_footage(state, stretch, piece) }
+}
+
+// Rules 1 to 3 of NOTES.md, for the footage that's stored.
+spec fn is_best(state: State, stretch: Stretch, built: Playlist) -> Bool {
+  is_playable(state, stretch, built.pieces)
+    and playlist.are_apart(built.gaps)
+    and every moment: Millis {
+      playlist.is_in_gap(built.gaps, moment)
+        == (playlist.includes(stretch.span, moment)
+          and not playlist.is_played(built.pieces, moment))
+    }
+    and every rival: List<Piece> {
+      if state.has_tracks_apart() and is_playable(state, stretch, rival) {
+        not playlist.is_better(stretch.span, none, rival, built.pieces)
+      }
+    }
+}
+
+spec fn describes(view: PlaylistView, window: Span, built: Playlist, path: Str) -> Bool {
+  view.covered_ms == playlist.time_shown(window, built.pieces)
+    and view.switches == playlist.switches_after(none, built.pieces)
+    and view.segments.size == built.pieces.size
+    and every at, piece in built.pieces {
+      view.segments[at].encoder == piece.encoder
+        and view.segments[at].start_ms == piece.span.start
+        and view.segments[at].end_ms == piece.span.end
+        and view.segments[at].url == path + "/segments/" + piece.id
+    }
+    and view.gaps.size == built.gaps.size
+    and every at, gap in built.gaps {
+      view.gaps[at].start_ms == gap.start and view.gaps[at].end_ms == gap.end
+    }
+}
+
+pub spec fn is_playlist_for(view: PlaylistView, state: State, stretch: Stretch, path: Str) -> Bool {
+  any built: Playlist {
+    is_best(state, stretch, built) and describes(view, stretch.span, built, path)
+  }
+}
+
+pub spec fn sends<T: Json>(response: http.Response, value: T) -> Bool {
+  response.status == 200 and response.bytes() is some(body) and json.spells(body, value)
 }
 
 // Each segment's address is under `path`, whose route decides who may fetch it.
-pub fn playlist_view(window: Span, segments: [(Text, Segment)], path: Str) -> PlaylistView {
-  offered =
-    segments.map(((id, segment)) => Piece { id, encoder: segment.encoder, span: segment.span })
-  built = playlist.build(window, offered)
+pub fn playlist_for(state: State, stretch: Stretch, path: Str) -> PlaylistView {
+  claim is_playlist_for(result, state, stretch, path)
+
+  offered = footage(state, stretch)
+  built = playlist.build(stretch.span, offered)
+  prove every rival: List<Piece> {
+    if state.has_tracks_apart() and is_playable(state, stretch, rival) {
+      playlist.is_playlist_from(offered, stretch.span, rival)
+    }
+  }
+
+  prove is_best(state, stretch, built)
+  view(stretch.span, built, path)
+}
+
+fn footage(state: State, stretch: Stretch) -> List<Piece> {
+  claim every piece in result { is_footage(state, stretch, piece) }
+  claim every piece: Piece {
+    if state.has_tracks_apart() and is_footage(state, stretch, piece) { result.has(piece) }
+  }
+
+  rows = state.segments_in(stretch.stream, :main, stretch.span)
+    + state.segments_in(stretch.stream, :spare, stretch.span)
+  prove every id: Text {
+    if state.has_tracks_apart()
+        and state.segments.row(id) is some(segment)
+        and segment.stream == stretch.stream
+        and playlist.shared_time(stretch.span, segment.span) > 0 {
+      rows.has((id, segment))
+    }
+  }
+
+  rows
+    .filter(((_, segment)) => segment.number <= (stretch.upload_count else Int.max_value()))
+    .map(((id, segment)) => Piece { id, encoder: segment.encoder, span: segment.span })
+}
+
+fn view(window: Span, built: Playlist, path: Str) -> PlaylistView {
+  claim describes(result, window, built, path)
+
   PlaylistView {
     covered_ms: playlist.coverage(window, built.pieces),
     switches: playlist.switch_count(built.pieces),

@@ -11,47 +11,47 @@ pub data Playlist { pieces: List<Piece>, gaps: List<Span> }
 
 // The terms that the claims use. They share nothing with the code.
 
-spec fn includes(span: Span, moment: Int) -> Bool { span.start <= moment < span.end }
+pub spec fn includes(span: Span, moment: Int) -> Bool { span.start <= moment < span.end }
 
-spec fn shared_time(first: Span, second: Span) -> Int {
+pub spec fn shared_time(first: Span, second: Span) -> Int {
   max(0, min(first.end, second.end) - max(first.start, second.start))
 }
 
-spec fn plays_in_order(pieces: [Piece]) -> Bool {
+pub spec fn plays_in_order(pieces: [Piece]) -> Bool {
   every j in 0..pieces.size {
     every i in 0..j { pieces[i].span.end <= pieces[j].span.start }
   }
 }
 
-spec fn is_playlist_from(offered: [Piece], window: Span, pieces: [Piece]) -> Bool {
+pub spec fn is_playlist_from(offered: [Piece], window: Span, pieces: [Piece]) -> Bool {
   plays_in_order(pieces)
     and every piece in pieces { offered.has(piece) and shared_time(window, piece.span) > 0 }
 }
 
-spec fn is_played(pieces: [Piece], moment: Int) -> Bool {
+pub spec fn is_played(pieces: [Piece], moment: Int) -> Bool {
   any piece in pieces { includes(piece.span, moment) }
 }
 
-spec fn is_in_gap(gaps: [Span], moment: Int) -> Bool {
+pub spec fn is_in_gap(gaps: [Span], moment: Int) -> Bool {
   any gap in gaps { includes(gap, moment) }
 }
 
 // The gaps are in order and apart, so none is stated twice or in two parts.
-spec fn are_apart(gaps: [Span]) -> Bool {
+pub spec fn are_apart(gaps: [Span]) -> Bool {
   every i in 1..gaps.size { gaps[i - 1].end < gaps[i].start }
 }
 
-spec fn time_shown(window: Span, pieces: [Piece]) -> Int {
+pub spec fn time_shown(window: Span, pieces: [Piece]) -> Int {
   pieces.sum(piece => shared_time(window, piece.span))
 }
 
-spec fn switches_after(previous: Encoder?, pieces: [Piece]) -> Int {
+pub spec fn switches_after(previous: Encoder?, pieces: [Piece]) -> Int {
   first = pieces.first() else return 0
   is_switch = previous is some(encoder) and encoder != first.encoder
   switches_after(first.encoder, pieces[1..]) + if is_switch { 1 } else { 0 }
 }
 
-spec fn is_better(window: Span, previous: Encoder?, these: [Piece], those: [Piece]) -> Bool {
+pub spec fn is_better(window: Span, previous: Encoder?, these: [Piece], those: [Piece]) -> Bool {
   time_shown(window, these) > time_shown(window, those)
     or (time_shown(window, these) == time_shown(window, those)
       and switches_after(previous, these) < switches_after(previous, those))

@@ -9,7 +9,7 @@ import server/saved_state { Tx }
 import server/verbs { Verbs }
 import ./access { Insider }
 import ./expiry { Retention }
-import ./playback
+import ./playback { PlaylistView, Stretch }
 import ./state { Segment, State, database }
 import ./timeline { Millis, Span }
 
@@ -83,9 +83,17 @@ fn preview(insider: Insider, request: Request, id: Str, times: Times) -> Respons
   span = requested_span(times.start_ms, times.end_ms)
   database.read(request, state => {
     _ = insider.stream(state, id)
-    footage = playback.footage(state, id, span)
-    http.json_of(200, playback.playlist_view(span, footage, "/streams/{id}"))
+    play_stretch(state, id, span)
   })
+}
+
+fn play_stretch(state: State, stream: Str, span: Span) -> Response {
+  claim any sent: PlaylistView {
+    playback.sends(result, sent)
+      and playback.is_playlist_for(sent, state, Stretch { stream, span }, "/streams/{stream}")
+  }
+
+  http.json_of(200, playback.playlist_for(state, Stretch { stream, span }, "/streams/{stream}"))
 }
 
 fn download(insider: Insider, edit out: http.Stream, request: Request, id: Str, segment: Str) {
