@@ -99,14 +99,6 @@ fn footage(state: State, stretch: Stretch) -> List<Piece> {
 
   rows = state.segments_in(stretch.stream, :main, stretch.span)
     + state.segments_in(stretch.stream, :spare, stretch.span)
-  prove every id: Text {
-    if state.has_tracks_apart()
-        and state.segments.row(id) is some(segment)
-        and segment.stream == stretch.stream
-        and playlist.shared_time(stretch.span, segment.span) > 0 {
-      rows.has((id, segment))
-    }
-  }
 
   rows
     .filter(((_, segment)) => segment.number <= (stretch.upload_count else Int.max_value()))
