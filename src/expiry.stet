@@ -10,7 +10,8 @@ import ./timeline { Encoder, Span }
 pub data Retention { period: Duration }
 
 // Other writers wait for each step, so a long clip is released this many segments at a time.
-const release_batch = 100
+// Each of them may be compared with all of its stream's clips and open disputes.
+const release_batch = 25
 
 pub fn add_jobs(edit router: http.Router<Text>) {
   router.background(() => jobs.when_due(database, s => s.segments.times(it => it.expires), expire))

@@ -145,7 +145,7 @@ test "a long clip is released in batches, to its end and no further" {
     steps += 1
   }
 
-  expect steps == 13  // One finds nothing from the main encoder.
+  expect steps == 49  // One finds nothing from the main encoder.
   for i in 0..1_300 {
     expect state.segments.get("{i}")?.is_kept == if i < 1 or i > 1_200 { some(true) } else { none }
   }

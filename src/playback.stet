@@ -99,10 +99,10 @@ fn footage(state: State, stretch: Stretch) -> List<Piece> {
 
   rows = state.segments_in(stretch.stream, :main, stretch.span)
     + state.segments_in(stretch.stream, :spare, stretch.span)
-
-  rows
-    .filter(((_, segment)) => segment.number <= (stretch.upload_count else Int.max_value()))
-    .map(((id, segment)) => Piece { id, encoder: segment.encoder, span: segment.span })
+  rows.filter_map(((id, segment)) => {
+    if stretch.upload_count is some(count) and segment.number > count { return none }
+    Piece { id, encoder: segment.encoder, span: segment.span }
+  })
 }
 
 fn view(window: Span, built: Playlist, path: Str) -> PlaylistView {
