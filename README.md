@@ -69,18 +69,27 @@ Times are milliseconds on a timeline that a stream's encoders and host share, an
 NOTES.md has the finer rules and the limits.
 
 ## What's proved
-For any stretch, and any segments that the playlist builder is given:
-- The playlist is made of those segments, in order, and never repeats a moment.
-- Its gaps are exactly the moments of the stretch that it doesn't play, and each is stated once, whole.
-- No other playlist of those segments covers more, or covers as much with fewer switches.
+The proofs assume that the store library works as it says. Those about all of the saved rows show that a new store starts out right and that every change keeps it so. Nothing checks rows that were saved some other way.
 
-For every route and job, assuming that the store library works as it says:
+For the JSON that's built for a clip, an open dispute or any stretch of a stream:
+- The playlist is made of that stream's stored segments, with their own times and ids. It's in order, and never repeats a moment.
+- Its gaps are exactly the moments of the stretch that it doesn't play, and each is stated once, whole. `covered_ms` and `switches` are right.
+- No other playlist of the stream's stored segments covers more, or covers as much with fewer switches. For a dispute, only its evidence counts.
+- A clip or a dispute is refused only if there's none with that id.
+
+For every route and job:
 - A segment's row is never changed, apart from the mark that it's being kept. It's never deleted before its time is up, or while a live clip or an open dispute overlaps it.
+- A segment that's marked as kept is still needed, or is waiting for a release that will look at it again.
+- One encoder's segments in a stream never overlap.
+- A dispute's evidence is all the footage that its live clip had when it was opened. None is added, changed or lost while it's open.
 - A dispute is never removed or altered, except to be closed once.
+- Only support opens or closes a dispute, and in their own name. Only a stream's host marks a clip, a clip is never changed, and only that host or support withdraws it. This takes sign-in's word for who is calling, and for their role.
 
 The lookup behind shoppers' downloads returns a segment exactly when the live clip that they name overlaps it.
 
 ## What's only tested or checked
-- **Checked on every change, and tested:** only a stream's host marks it or changes its keys, only its encoders add to it, one encoder's segments never overlap, and the limits on counts.
-- **Tested:** finding a stretch's segments and writing the playlist as JSON, that the main encoder wins a tie, that unneeded footage does leave the disk, that a dispute's playlist ignores later uploads, and who may call each route. Uploads and disputes are also tested under races, crashes, power cuts and disk faults.
-- **Measured** by slow/largest_stream.stet, on four cores: a stream of 200,000 tiny segments uploads in under two minutes, gives a playlist of its whole length in 0.4 s, and is deleted in about seven minutes. The server takes about 320 MB meanwhile.
+- **Checked on every change, and tested:** only a stream's host changes its keys, only its encoders add to it, a stream is never changed, and the limits on counts.
+- **Tested against plain lists** in src/model.tests, over generated uploads, marks, withdrawals, disputes, expiry and restarts: that each route sends the playlist that was built for it, that the jobs do run and unneeded footage leaves the disk, that a segment's bytes come back, and that a dispute picks the same way between playlists that tie.
+- **Tested with and without the secret** in src/privacy.tests: no reply tells a shopper or a host that a live clip is disputed, and none tells a shopper or another host of unmarked footage. Timing isn't compared. A host who withdraws a disputed clip can see that its footage outlasts its time (see NOTES.md).
+- **Tested by examples:** that the main encoder wins a tie, who may call each route, and `HOST_QUOTA`. With the disk or memory nearly full, a clip can still be disputed and withdrawn, a dispute closed, and their footage freed. Uploads and disputes are also tested under races, crashes, power cuts and disk faults.
+- **Measured** by slow/largest_stream.stet, on four cores: a stream of 200,000 tiny segments uploads in under two minutes, gives a playlist of its whole length in about 0.5 s, and is deleted in five to six minutes. The server takes about 300 MB meanwhile.

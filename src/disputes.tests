@@ -7,7 +7,7 @@ import ./scene {
 
 with scenarios
 
-test "a withdrawn clip's footage lasts until its last dispute is closed, and only support sees it" {
+test "a withdrawn clip's footage lasts until its last dispute is closed, hidden from shoppers" {
   with_server(() => {
     (ann, sue) = (hire("ann", "host"), hire("sue", "support").client)
     studio = go_live(ann.client)

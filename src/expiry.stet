@@ -48,6 +48,7 @@ fn continue_release(edit state: State, edit tx: Tx, key: (Text, Text)) {
   batch = state.segments_in(pending.stream, pending.encoder, pending.span, release_batch)
   spec original = state.segments
   for at, (id, segment) in batch {
+    // No segment is left newly kept, or kept after its turn, unless it's needed.
     invariant every other: Text {
       if state.segments.row(other) is some(row) and row.is_kept {
         original.row(other) == some(row) or state.has_need_for(row)

@@ -44,8 +44,7 @@ pub spec fn State.will_release(self, segment: Segment) -> Bool {
   }
 }
 
-// No footage is forgotten. A segment that isn't kept is due to expire, and one that's kept is
-// either still needed or waiting for a release.
+// The expiry job passes over a kept segment, so each has to be needed or waiting for a release.
 pub spec fn State.keeps_nothing_stray(self) -> Bool {
   every id: Text {
     if @segments.row(id) is some(segment) and segment.is_kept {
