@@ -75,7 +75,7 @@ For the JSON that's built for a clip, an open dispute or any stretch of a stream
 - The playlist is made of that stream's stored segments, with their own times and ids. It's in order, and never repeats a moment.
 - Its gaps are exactly the moments of the stretch that it doesn't play, and each is stated once, whole. `covered_ms` and `switches` are right.
 - No other playlist of the stream's stored segments covers more, or covers as much with fewer switches. For a dispute, only its evidence counts.
-- A clip or a dispute is refused only if there's none with that id.
+- Building it is refused only if there's no such clip or dispute.
 
 For every route and job:
 - A segment's row is never changed, apart from the mark that it's being kept. It's never deleted before its time is up, or while a live clip or an open dispute overlaps it.
