@@ -1,5 +1,6 @@
-import server/scenarios
-import ./scene { give_role, hire, logged_in, signed_up, with_server }
+import tasks
+import server/scenarios { stored_rows, wait }
+import ./scene { give_role, go_live, hire, logged_in, signed_up, with_server }
 
 with scenarios
 
@@ -18,5 +19,23 @@ test "only an admin gives roles" {
   with_server(() => {
     ann = hire("ann", each("member", "host", "support"))
     expect give_role(ann.client, signed_up("bo"), "host").status() == 403
+  })
+}
+
+test "a host who's given another role while their request is arriving can't mark a clip" {
+  role = each("support", "admin")
+  with_server(() => {
+    ann = hire("ann", "host")
+    path = "/streams/{go_live(ann.client).stream}/clips"
+    body = `{"product":"tea","start_ms":0,"end_ms":10}`
+    (reply, _) = tasks.all(
+      () => ann.client.with_slow_body(4s).post(path, body),
+      () => {
+        wait(1s)
+        give_role(logged_in("admin"), ann, role)
+      },
+    )
+
+    expect reply.status() == 403 and stored_rows("clips").is_empty()
   })
 }
