@@ -22,20 +22,33 @@ test "only an admin gives roles" {
   })
 }
 
-test "a host who's given another role while their request is arriving can't mark a clip" {
+test "a host who's given another role while their request is arriving changes nothing" {
   role = each("support", "admin")
+  (method, route, body) = each(
+    ("POST", "/streams", `{"title":"Sale"}`),
+    ("POST", "/streams/:stream/encoders/main/key", `{}`),
+    ("DELETE", "/streams/:stream/encoders/main/key", `{}`),
+    ("POST", "/streams/:stream/clips", `{"product":"tea","start_ms":0,"end_ms":10}`),
+    ("DELETE", ":clip", `{}`),
+  )
+
   with_server(() => {
     ann = hire("ann", "host")
-    path = "/streams/{go_live(ann.client).stream}/clips"
-    body = `{"product":"tea","start_ms":0,"end_ms":10}`
+    studio = go_live(ann.client)
+    path = route.replace(":stream", studio.stream).replace(":clip", studio.mark("tea", 0, 10))
+    rows = hosted_rows()
     (reply, _) = tasks.all(
-      () => ann.client.with_slow_body(4s).post(path, body),
+      () => ann.client.with_slow_body(4s).call(method, path, body),
       () => {
         wait(1s)
         give_role(logged_in("admin"), ann, role)
       },
     )
 
-    expect reply.status() == 403 and stored_rows("clips").is_empty()
+    expect reply.status() == 403 and hosted_rows() == rows
   })
+}
+
+fn hosted_rows() -> List<scenarios.StoredRow> {
+  stored_rows("streams") + stored_rows("encoder_keys") + stored_rows("clips")
 }

@@ -242,6 +242,12 @@ pub State is saved_state.Stored {
     )
     proved require kept_disputes
 
+    kept_roles = tx.keeps_rule(
+      "streams, keys, clips and disputes are changed under the caller's present role",
+      uses_present_role(before, after, tx),
+    )
+    proved require kept_roles
+
     // These are about all of the rows, so they're only proved. Tests skip them to break a rule.
     if not tx.skips_proof {
       proved require if before.has_tracks_apart() { after.has_tracks_apart() }
@@ -353,6 +359,23 @@ fn disputes_are_by_support(before: State, after: State, tx: Tx) -> Bool {
     name = if was is none { now?.opened_by } else { now?.closed?.closed_by }
     tx.role == Role.support.rank and name == tx.user_id
   })
+}
+
+// `tx.role` is from when the request began, and the store only stops that if the rank has fallen.
+fn uses_present_role(before: State, after: State, tx: Tx) -> Bool {
+  present = tx.members.get(tx.user_id)?.role else return true
+  present == tx.role
+    or (is_untouched(after.streams, before.streams)
+      and is_untouched(after.encoder_keys, before.encoder_keys)
+      and is_untouched(after.clips, before.clips)
+      and is_untouched(after.disputes, before.disputes))
+}
+
+fn is_untouched<Row: Copy + Owned + Equal, By: store.Indexes<Text, Row>>(
+  after: store.Table<Text, Row, store.InMemory, By>,
+  before: store.Table<Text, Row, store.InMemory, By>,
+) -> Bool {
+  after.all_changes(before, (_, _, _) => false)
 }
 
 fn clip_rules(before: State, after: State, edit tx: Tx) {
