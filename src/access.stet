@@ -33,23 +33,24 @@ pub Host is verbs.Caller<Text> {
   }
 }
 
-// Another host's stream gets 404, as if it didn't exist. The checks inside a change read `tx`, and
-// not the route's caller, since that's who `State.rules` is about.
+// The checks inside a change read `tx`, and not the route's caller, since that's who `State.rules`
+// is about. `tx.role` is from when the request began, so the member's role is read again.
+fn has_role(tx: Tx, role: Role) -> Bool {
+  tx.role == role.rank and tx.members.get(tx.user_id)?.role == some(role.rank)
+}
+
+pub fn require_present_role(tx: Tx, role: Role) {
+  if not has_role(tx, role) { fail error.forbidden(code: "wrong_role") }
+}
+
+// Another host's stream gets 404, as if it didn't exist.
 pub fn require_own_stream(state: State, tx: Tx, id: Str) {
+  require_present_role(tx, :host)
   if not state.is_host_of(tx.user_id, id) { fail error.not_found() }
 }
 
-// `tx.role` is from when the request began, and the store only stops that if the rank has fallen.
-fn is_support(tx: Tx) -> Bool {
-  tx.role == Role.support.rank and tx.members.get(tx.user_id)?.role == some(Role.support.rank)
-}
-
-pub fn require_support(tx: Tx) {
-  if not is_support(tx) { fail error.forbidden(code: "wrong_role") }
-}
-
 pub fn require_own_stream_or_support(state: State, tx: Tx, id: Str) {
-  if not is_support(tx) { require_own_stream(state, tx, id) }
+  if not has_role(tx, :support) { require_own_stream(state, tx, id) }
 }
 
 pub check Support { pub readonly caller: SignedIn<Text> }

@@ -44,7 +44,7 @@ data NewDispute is Json { reason: Remark }
 
 fn open(support: Support, request: Request, id: Str, new: NewDispute) -> Response {
   database.write(request, support.caller, (state, tx) => {
-    access.require_support(tx)
+    access.require_present_role(tx, :support)
     tx.allow_when_full()  // Withdrawals still work then, so this has to as well.
     dispute = Dispute {
       clip_id: id,
@@ -65,7 +65,7 @@ data Verdict is Json { outcome: Remark }
 
 fn close(support: Support, request: Request, id: Str, verdict: Verdict) -> Response {
   database.write(request, support.caller, (state, tx) => {
-    access.require_support(tx)
+    access.require_present_role(tx, :support)
     tx.allow_when_full()  // It may be the only way to free some space.
     var dispute = error.found(state.disputes.get(id))
     if dispute.closed is not none { fail error.conflict("it's already closed", code: "closed") }

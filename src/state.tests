@@ -1,6 +1,8 @@
 // These tests break each rule in `State.rules` on purpose. The routes never do, so nothing else
 // would notice if a rule were weakened or removed.
 
+import server/members
+
 // Ann hosts the stream "s", whose main encoder has sent the segment "a".
 fn sample() -> State {
   var state = State { upload_count: 1 }
@@ -246,4 +248,28 @@ test "a new dispute holds the live clip and the count of uploads" {
   ] {
     expect not is_allowed(with_clip(), "sue", state => state.disputes.put("d", wrong))
   }
+}
+
+test "a stream, a key, a clip or a dispute is changed only under the caller's present role" {
+  (table, role) =
+    each(("streams", Role.host), ("keys", :host), ("clips", :host), ("disputes", :support))
+  present = each(Role.all)
+  var tx = saved_state.fake_tx("", Moment.epoch(), role.rank)
+  id = members.add_account(edit tx, "cy", members.no_password(), database).id
+  members.set_role(edit tx, id, present.rank, members.allowed_by_app(), database)
+  saved_state.act_as(edit tx, id)
+
+  var before = with_clip()
+  before.streams.put("s", stream_of(id))
+  var after = copy before
+  match table {
+    "streams" => after.streams.put("t", stream_of(id))
+    "keys" =>
+      after.encoder_keys.put(main_encoder, EncoderKey { stream: "s", encoder: :main, hash: "h" })
+    "clips" => after.clips.put("other", clip_of(0, 5))
+    else => after.disputes.put("d", Dispute { ..open_dispute(), opened_by: id })
+  }
+
+  saved_state.run_rules(before, after, edit tx)
+  expect (tx.broken_rule is none) == (present == role)
 }

@@ -21,6 +21,7 @@ fn view(id: Str, stream: Stream) -> StreamView {
 
 fn create(host: Host, request: Request, new: NewStream) -> Response {
   database.write(request, host.caller, (state, tx) => {
+    access.require_present_role(tx, :host)
     id = tx.new_id()
     stream = Stream { host: tx.user_id, title: new.title }
     state.streams.insert(id, stream)
