@@ -155,3 +155,16 @@ test "with the disk nearly full, unmarked footage still expires from behind a cl
     expect anonymous().get(clip).json_at("playlist.gaps") == "[]"
   })
 }
+
+test "a quota that's too large to count is refused as a bad setting" {
+  with_server(() => {
+    studio = go_live(hire("ann", "host").client)
+    restart_with_quota(1 << 56)
+    record(studio.main, [0, 10])
+
+    kill()
+    since = scenarios.checkpoint()
+    start(["HOST_QUOTA={(1 << 56) + 1}"])
+    expect since.exit_codes() == [2] and since.was_logged("HOST_QUOTA has to be a size")
+  })
+}
