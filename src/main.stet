@@ -44,7 +44,7 @@ fn main() {
   http_config = http.Config { max_body: 65_536, staff_role: Role.admin.rank, logged_params: ["id"] }
   retention = Retention { period: settings.duration("RETENTION") else 72h }
   files = attachments.Options {
-    max_bytes_per_owner: settings.size("HOST_QUOTA", :binary, min: 1, unit: 1)
+    max_bytes_per_owner: settings.size("HOST_QUOTA", :binary, min: 1, max: Size.largest(), unit: 1)
       else default_host_quota,
     max_files_per_owner: 10_000_000,
   }
