@@ -5,7 +5,7 @@ import server/scenarios {
   anonymous, count_files_containing, kill, move_clock, power_loss, start, stored_rows, wait,
 }
 import ./scene { go_live, hire, let_footage_expire, preview, record, watch, with_server }
-import ./state { Segment }
+import ./state { Clip, Dispute, Segment }
 
 test "unmarked footage lasts for three days from its arrival, and then leaves the disk"
     with scenarios {
@@ -149,4 +149,56 @@ test "a long clip is released in batches, to its end and no further" {
   for i in 0..1_300 {
     expect state.segments.get("{i}")?.is_kept == if i < 1 or i > 1_200 { some(true) } else { none }
   }
+}
+
+// A stream with 2,000 kept segments, which run from 100,000 to 102,000.
+fn with_kept_footage() -> State {
+  var state = State {}
+  file = attachments.fake_file()
+  for i in 0..2_000 {
+    span = Span { start: 100_000 + i, end: 100_001 + i }
+    state.segments.insert("{i}", Segment {
+      stream: "s",
+      encoder: :main,
+      span,
+      file,
+      number: i + 1,
+      expires_at: Moment.epoch(),
+      is_kept: true,
+    })
+  }
+
+  state
+}
+
+fn dispute_of(clip: Clip) -> Dispute {
+  Dispute {
+    clip_id: "c",
+    clip,
+    upload_count: 0,
+    reason: "说".repeat(300),
+    opened_by: "sue",
+    opened_at: Moment.epoch(),
+  }
+}
+
+// Every other writer waits for this work, so it has a limit. Returns how many segments are left.
+fn release_quickly(state: State) -> Int {
+  tasks.isolated(limits: tasks.Limits { cpu: :total(2s) }, () => {
+    var after = copy state, tx = saved_state.fake_tx("", Moment.epoch())
+    release(edit after, tx, "clip", "s", Span { start: 100_000, end: 102_000 })
+    while after.releases.all().keys().first() is some(key) {
+      continue_release(edit after, edit tx, key)
+    }
+
+    after.segments.size()
+  })
+}
+
+test "a clip's footage is freed quickly, though another of its stream's has 10,000 disputes" {
+  set_time_limit(2m)
+  var state = with_kept_footage()
+  clip = Clip { stream: "s", product: "tea", span: Span { start: 0, end: 10 } }
+  for i in 0..10_000 { state.disputes.insert("{i}", dispute_of(clip)) }
+  expect release_quickly(state) == 0
 }
