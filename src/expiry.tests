@@ -183,22 +183,49 @@ fn dispute_of(clip: Clip) -> Dispute {
 }
 
 // Every other writer waits for this work, so it has a limit. Returns how many segments are left.
-fn release_quickly(state: State) -> Int {
+fn free_quickly(state: State, by_release: Bool) -> Int {
   tasks.isolated(limits: tasks.Limits { cpu: :total(2s) }, () => {
     var after = copy state, tx = saved_state.fake_tx("", Moment.epoch())
-    release(edit after, tx, "clip", "s", Span { start: 100_000, end: 102_000 })
-    while after.releases.all().keys().first() is some(key) {
-      continue_release(edit after, edit tx, key)
+    if by_release {
+      release(edit after, tx, "clip", "s", Span { start: 100_000, end: 102_000 })
+      while after.releases.all().keys().first() is some(key) {
+        continue_release(edit after, edit tx, key)
+      }
+    } else {
+      for id in state.segments.all().keys() { expire(edit after, edit tx, id) }
     }
 
+    saved_state.run_rules(state, after, edit tx)
+    expect tx.broken_rule is none
     after.segments.size()
   })
 }
 
-test "a clip's footage is freed quickly, though another of its stream's has 10,000 disputes" {
+type Crowd = same | before | after | on_both_sides | on_half
+
+// The stretch of the crowd's member number `i`.
+fn Crowd.span(self, i: Int) -> Span {
+  match self {
+    :same => Span { start: 0, end: 10 }
+    :before => Span { start: 9 * i, end: 100_000 }
+    :after => Span { start: 102_000, end: 102_001 + i * i }
+    :on_both_sides => if i % 2 == 0 { Crowd.before.span(i) } else { Crowd.after.span(i) }
+    :on_half => Span { start: 9 * i, end: 101_000 }
+  }
+}
+
+test "footage is checked quickly, however many clips and disputes its stream has, and wherever" {
   set_time_limit(2m)
+  (crowd, is_disputed, by_release) = (each(Crowd.all), each(true, false), each(true, false))
   var state = with_kept_footage()
-  clip = Clip { stream: "s", product: "tea", span: Span { start: 0, end: 10 } }
-  for i in 0..10_000 { state.disputes.insert("{i}", dispute_of(clip)) }
-  expect release_quickly(state) == 0
+  for i in 0..10_000 {
+    clip = Clip { stream: "s", product: "tea", span: crowd.span(i) }
+    if is_disputed {
+      state.disputes.insert("{i}", dispute_of(clip))
+    } else {
+      state.clips.insert("{i}", clip)
+    }
+  }
+
+  expect free_quickly(state, by_release) == if crowd is :on_half { 1_000 } else { 0 }
 }
