@@ -10,7 +10,6 @@ import ./timeline { Encoder, Span }
 pub data Retention { period: Duration }
 
 // Other writers wait for each step, so a long clip is released this many segments at a time.
-// Each of them may be compared with all of its stream's clips and open disputes.
 const release_batch = 25
 
 pub fn add_jobs(edit router: http.Router<Text>) {

@@ -1,6 +1,6 @@
 // The stored data, and the rules that it follows. Rows are kept in memory, and each change is
 // synced to a log on disk before its response is sent.
-part invariants, tracks
+part invariants, needs, tracks
 
 import error
 import json { Json }
@@ -63,12 +63,19 @@ pub SegmentIndexes is store.Indexes<Text, Segment> {
 pub type Product = Text where 1 <= it.char_count() <= 200
 
 pub data Clip { stream: Text, product: Product, span: Span }
-pub data ClipIndexes { stream: store.Index<Text>, product: store.Index<Text> }
+
+pub data ClipIndexes {
+  stream: store.Index<Text>,
+  product: store.Index<Text>,
+  block: store.Index<(Text, Int)>,
+}
 
 pub ClipIndexes is store.Indexes<Text, Clip> {
   fn add_keys(edit self, _id: Text, clip: Clip) {
     @stream.add(clip.stream)
     @product.add(clip.product)
+    @block.add((clip.stream, first_block(clip.span)))
+    @block.add((clip.stream, last_block(clip.span)))
   }
 }
 
@@ -92,13 +99,14 @@ pub data Dispute {
 }
 
 pub type DisputeStatus = open | closed
-pub data DisputeIndexes { status: store.Index<Text>, open_in_stream: store.Index<Text> }
+pub data DisputeIndexes { status: store.Index<Text>, open_block: store.Index<(Text, Int)> }
 
 pub DisputeIndexes is store.Indexes<Text, Dispute> {
   fn add_keys(edit self, _id: Text, dispute: Dispute) {
     if dispute.closed is none {
       @status.add(DisputeStatus.open.name)
-      @open_in_stream.add(dispute.clip.stream)
+      @open_block.add((dispute.clip.stream, first_block(dispute.clip.span)))
+      @open_block.add((dispute.clip.stream, last_block(dispute.clip.span)))
     } else {
       @status.add(DisputeStatus.closed.name)
     }
@@ -140,14 +148,6 @@ pub fn State.is_host_of(self, member: Str, stream: Str) -> Bool {
 pub spec fn shares_a_moment(clip: Clip, segment: Segment) -> Bool {
   clip.stream == segment.stream
     and max(clip.span.start, segment.span.start) < min(clip.span.end, segment.span.end)
-}
-
-pub fn State.is_needed(self, segment: Segment) -> Bool {
-  claim result == @has_need_for(segment)
-
-  clips = @clips.all_with_key(it => it.stream, segment.stream).values()
-  disputes = @disputes.all_with_key(it => it.open_in_stream, segment.stream).values()
-  clips.any(clip => clip.needs(segment)) or disputes.any(dispute => dispute.clip.needs(segment))
 }
 
 pub State is saved_state.Stored {

@@ -273,3 +273,18 @@ test "a stream, a key, a clip or a dispute is changed only under the caller's pr
   saved_state.run_rules(before, after, edit tx)
   expect (tx.broken_rule is none) == (present == role)
 }
+
+test "a clip or a dispute of any length needs its first, middle and last moments, and none beside" {
+  (power, extra, is_disputed) = (each(1..53), each(-1, 0, 1), each(true, false))
+  (start, end) = (7, 7 + (1 << power) + extra)
+  var state = State {}
+  if is_disputed {
+    state.disputes.put("d", Dispute { ..open_dispute(), clip: clip_of(start, end) })
+  } else {
+    state.clips.put("c", clip_of(start, end))
+  }
+
+  for moment in [0, start - 1, start, (start + end) / 2, end - 1, end, (1 << 53) - 2] {
+    expect state.is_needed(segment_of(moment, moment + 1)) == (start <= moment < end)
+  }
+}
