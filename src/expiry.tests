@@ -229,3 +229,26 @@ test "footage is checked quickly, however many clips and disputes its stream has
 
   expect free_quickly(state, by_release) == if crowd is :on_half { 1_000 } else { 0 }
 }
+
+test "a host's live uploads aren't held up while a long clip of theirs is freed" with scenarios {
+  set_time_limit(5m)
+  with_server(() => {
+    studio = go_live(hire("ann", "host").client)
+    record(studio.main, List.filled_by(1_001, at => at))
+    clip = studio.mark("tea", 0, 1_000)
+    let_footage_expire()
+
+    live = go_live(studio.host)
+    scenarios.set_disk_fault(:slow(10ms))  // as a spinning disk is
+    expect studio.host.delete(clip).status() == 204
+    for at in 0..10 {
+      wait(200ms)
+      started = Clock.monotonic()
+      record(live.main, [at, at + 1])
+      expect Clock.monotonic() - started < 250ms  // It takes about 50 ms by itself.
+    }
+
+    wait(10s)
+    expect stored_rows("segments").size == 10
+  })
+}
