@@ -2,9 +2,13 @@ import tasks
 import server/attachments
 import server/saved_state
 import server/scenarios {
-  anonymous, count_files_containing, kill, move_clock, power_loss, start, stored_rows, wait,
+  TestClient, anonymous, count_files_containing, kill, move_clock, power_loss, start, stored_rows,
+  wait,
 }
-import ./scene { go_live, hire, let_footage_expire, preview, record, watch, with_server }
+import ./scene {
+  close_dispute, go_live, hire, let_footage_expire, open_dispute, preview, record, watch,
+  with_server,
+}
 import ./state { Clip, Dispute, Segment }
 
 test "unmarked footage lasts for three days from its arrival, and then leaves the disk"
@@ -230,25 +234,46 @@ test "footage is checked quickly, however many clips and disputes its stream has
   expect free_quickly(state, by_release) == if crowd is :on_half { 1_000 } else { 0 }
 }
 
-test "a host's live uploads aren't held up while a long clip of theirs is freed" with scenarios {
-  set_time_limit(5m)
-  with_server(() => {
-    studio = go_live(hire("ann", "host").client)
-    record(studio.main, List.filled_by(1_001, at => at))
-    clip = studio.mark("tea", 0, 1_000)
-    let_footage_expire()
+// Ends a need for some footage, by closing its dispute or withdrawing its clip.
+fn end_need(support: TestClient, path: Str) {
+  if path.starts_with("/disputes") {
+    expect close_dispute(support, path).status() == 200
+  } else {
+    expect support.delete(path).status() == 204
+  }
+}
 
-    live = go_live(studio.host)
-    scenarios.set_disk_fault(:slow(10ms))  // as a spinning disk is
-    expect studio.host.delete(clip).status() == 204
-    for at in 0..10 {
-      wait(200ms)
-      started = Clock.monotonic()
-      record(live.main, [at, at + 1])
-      expect Clock.monotonic() - started < 250ms  // It takes about 50 ms by itself.
+test "a host's live uploads aren't held up by releases, however many there are" with scenarios {
+  set_time_limit(5m)
+  (count, is_disputed) = (each(1, 5, 40), each(true, false))
+  with_server(() => {
+    (studio, sue) = (go_live(hire("ann", "host").client), hire("sue", "support").client)
+    record(studio.main, List.filled_by(1_001, at => at))
+    var needs = List<Text>()
+    for i in 0..count {
+      clip = studio.mark("tea", i * 1_000 / count, (i + 1) * 1_000 / count)
+      needs.push(if is_disputed { open_dispute(sue, clip) } else { clip })
+      if is_disputed { end_need(sue, clip) }
     }
 
+    let_footage_expire()
+    live = go_live(studio.host)
+    scenarios.set_disk_fault(:slow(10ms))  // as a spinning disk is
+    _ = tasks.all(
+      () => {
+        for path in needs { end_need(sue, path) }
+      },
+      () => {
+        for at in 0..20 {
+          wait(100ms)
+          started = Clock.monotonic()
+          record(live.main, [at, at + 1])
+          expect Clock.monotonic() - started < 250ms  // It takes about 50 ms by itself.
+        }
+      },
+    )
+
     wait(10s)
-    expect stored_rows("segments").size == 10
+    expect stored_rows("segments").size == 20
   })
 }
