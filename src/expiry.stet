@@ -12,6 +12,10 @@ pub data Retention { period: Duration }
 // Other writers wait for each step, so a long clip is released this many segments at a time.
 const release_batch = 25
 
+// The store holds up a host's uploads for as long as it has files of theirs to delete, so it needs
+// time to catch up between steps.
+const release_pause = 100ms
+
 pub fn add_jobs(edit router: http.Router<Text>) {
   router.background(() => jobs.when_due(database, s => s.segments.times(it => it.expires), expire))
   router.background(() => {
@@ -35,9 +39,13 @@ fn expire(edit state: State, edit tx: Tx, id: Str) {
 // once, so this never replaces a release that's under way.
 pub fn release(edit state: State, tx: Tx, holder: Str, stream: Str, span: Span) {
   for encoder in Encoder.all {
-    state.releases.insert((holder, encoder.name), Release { stream, encoder, span, due: tx.now })
+    due = next_turn(state, tx)
+    state.releases.insert((holder, encoder.name), Release { stream, encoder, span, due })
   }
 }
+
+// Releases take turns, so that many of them together delete no faster than one.
+fn next_turn(state: State, tx: Tx) -> Moment { tx.now + release_pause * state.releases.size() }
 
 // Looks at some kept segments again. They're deleted in this change, and not just made due, since a
 // store that's nearly full refuses a large change that removes nothing.
@@ -45,6 +53,7 @@ fn continue_release(edit state: State, edit tx: Tx, key: (Text, Text)) {
   tx.allow_when_full()  // Even a step that deletes nothing has to save its place.
   pending = state.releases.get(key) else panic("a row that's due is there")
   batch = state.segments_in(pending.stream, pending.encoder, pending.span, release_batch)
+  count_before = state.segments.size()
   spec original = state.segments
   for at, (id, segment) in batch {
     // No segment is left newly kept, or kept after its turn, unless it's needed.
@@ -69,7 +78,9 @@ fn continue_release(edit state: State, edit tx: Tx, key: (Text, Text)) {
 
   if batch.last() is some((_, last)) and last.span.end < pending.span.end {
     rest = Span { start: last.span.end, end: pending.span.end }
-    state.releases.put(key, Release { ..pending, span: rest, due: pending.due + 1ms })
+    has_deleted = state.segments.size() < count_before
+    due = if has_deleted { next_turn(state, tx) } else { pending.due + 1ms }
+    state.releases.put(key, Release { ..pending, span: rest, due })
   } else {
     state.releases.remove(key)
   }

@@ -277,3 +277,15 @@ test "a host's live uploads aren't held up by releases, however many there are" 
     expect stored_rows("segments").size == 20
   })
 }
+
+test "a release that deletes nothing doesn't wait for its turn again" with scenarios {
+  with_server(() => {
+    studio = go_live(hire("ann", "host").client)
+    record(studio.main, List.filled_by(301, at => at))
+    (clip, _) = (studio.mark("tea", 0, 300), studio.mark("wok", 0, 300))
+    let_footage_expire()
+    expect studio.host.delete(clip).status() == 204
+    wait(500ms)
+    expect stored_rows("releases").is_empty()
+  })
+}
