@@ -344,13 +344,14 @@ fn all_added<Row: Copy + Owned + Equal, By: store.Indexes<Text, Row>>(
 fn marks_are_by_host(before: State, after: State, tx: Tx) -> Bool {
   after.clips.all_changes(before.clips, (_, was, now) => {
     clip = now else return true
-    was is none and after.is_host_of(tx.user_id, clip.stream)
+    was is none and tx.role == Role.host.rank and after.is_host_of(tx.user_id, clip.stream)
   })
 }
 
 fn withdrawals_are_allowed(before: State, after: State, tx: Tx) -> Bool {
   after.clips.all_old_rows(before.clips, clip => {
-    tx.role == Role.support.rank or before.is_host_of(tx.user_id, clip.stream)
+    tx.role == Role.support.rank
+      or (tx.role == Role.host.rank and before.is_host_of(tx.user_id, clip.stream))
   })
 }
 

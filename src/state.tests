@@ -148,6 +148,19 @@ test "only its host or support withdraws a clip" {
   expect may_withdraw == (user_id == "ann" or user_id == "sue")
 }
 
+test "a stream's owner who's no longer a host can't mark or withdraw its clips" {
+  owner = each("ann", "admin", "cy")
+  var before = with_clip()
+  before.streams.put("s", stream_of(owner))
+  may_mark = is_allowed(before, owner, state => state.clips.put("other", clip_of(0, 5)))
+  may_withdraw = is_allowed(before, owner, state => {
+    state.clips.remove("c")
+    release_clip(edit state, "c")
+  })
+
+  expect may_mark == (owner == "ann") and may_withdraw == (owner == "ann")
+}
+
 fn with_dispute() -> State {
   var state = sample()
   state.disputes.put("d", open_dispute())
