@@ -2,6 +2,10 @@
 
 ## Open questions
 - **Must a dispute stay secret from a host who withdraws the clip?** No reply names it, but the host can infer it, since the footage outlasts its time. They can still play that or mark it again, it still refuses an overlapping upload, and it still counts against their quota. Hiding that would take a separate store for evidence.
+- **Should support see the footage that a playlist leaves out?** Here they can't. If only the spare caught a pitch, its host can send other footage for that time through the main encoder before a dispute is opened, and that's what plays. The spare's is kept, but no route lists it. A dispute could list all of its segments.
+- **Should a segment's length be limited?** It isn't. One with a wildly wrong end counts as covering all of that time, hides the other encoder's gaps and footage, and blocks its own encoder's later uploads. Nobody can delete it, so the host has to start another stream.
+- **May a former host settle disputes about their own clips?** Here they may, once an admin has moved them to support.
+- **Do players need part of a segment?** A plain `Range` header is ignored, and the whole segment is sent. That suits a player that fetches whole segments, and not one that seeks inside them.
 - **May a playlist change encoder where the two share no boundary?** Here it may, but only across a gap that it states. Otherwise a main encoder that died for good, beside a spare that's out of step, would lose the rest of the pitch. Such a change counts as a switch.
 - **How long is a clip live?** Until it's withdrawn. Clips don't expire with age.
 - **Should support be able to dispute a clip that was just withdrawn?** Here they can't, so a host who withdraws an old clip before any dispute is opened destroys its footage.
@@ -14,7 +18,7 @@
 4. A segment is never lost or changed while a live clip or an open dispute needs it.
 5. Footage that nothing needs expires, but never early, and shoppers can't fetch footage that no live clip touches.
 6. A disputed clip plays for support as it did when the dispute was opened, whatever its host does later.
-7. Only a stream's own encoders add to it, only its host marks it, only that host or support withdraws a clip, and only support opens or closes a dispute.
+7. Only a stream's own encoders add to it, only its host marks it, only that host or support withdraws a clip, and only support opens or closes a dispute. A write is refused if its caller has lost the role for it meanwhile.
 8. No reply tells a shopper or a host of a dispute, apart from the footage that it keeps (see the first question). None tells a shopper or another host of unmarked footage.
 
 ## Other rules
@@ -25,9 +29,11 @@
 - A product is any text, compared exactly. It isn't checked against a catalog.
 - A segment that repeats one of its encoder's, with the same times and bytes, gets 200 and is stored once. Any other overlap with that encoder's footage gets 409 `overlap`, and an empty segment gets 400.
 - Expiry runs in the background. Until a segment has been deleted, it can still be played, and a new mark saves it. Changing `RETENTION` only affects later uploads.
+- Footage that a withdrawal or a closed dispute frees is deleted at about 250 segments a second, across all hosts, so that it doesn't hold up uploads. It counts against the quota until then.
+- Unmarked footage that came due while the server was down is deleted at full speed when it starts. Its host's uploads wait for that, and may get a 500 or a 503, so encoders have to retry. A day of one stream takes about 15 s.
 - A disputed clip can be withdrawn. Shoppers then lose it, and the dispute keeps its footage.
 - A clip may have several disputes. A closed one stays on record, without a playlist, and can't be reopened.
-- A member has one role, and a new one's is `member`, which allows nothing more than a shopper can do. Support can't host, and an admin only gives roles. An admin can't change another admin's role.
+- A member has one role, and a new one's is `member`, which allows nothing more than a shopper can do. Support can't host, and an admin only gives roles. An admin can't change an admin's role, even their own. A read is judged by the role that its caller had when it began.
 - While a stream's owner isn't a host, its keys are refused. Its clips stay live until support withdraws them.
 - Streams and accounts are never deleted, and a key works until it's replaced or revoked.
 - An upload past `HOST_QUOTA` gets 403 `over_quota`. Kept footage counts, and a repeat of a stored segment doesn't.

@@ -13,7 +13,7 @@ An HTTP service that merges video segments from a main and a spare encoder, and 
 | `DATA` | data | The folder for its rows and video |
 | `ADMIN_NAME`, `ADMIN_PASSWORD` | | The first admin, who appoints hosts and support |
 | `RETENTION` | 72h | How long a segment lasts from its arrival, if nothing needs it |
-| `HOST_QUOTA` | 1TiB | How much video each host may store |
+| `HOST_QUOTA` | 1TiB | How much video each host may store, up to 64PiB |
 
 In another shell, appoint a host, upload from both encoders, mark a pitch and play it:
 
@@ -83,13 +83,13 @@ For every route and job:
 - One encoder's segments in a stream never overlap.
 - A dispute's evidence is all the footage that its live clip had when it was opened. None is added, changed or lost while it's open.
 - A dispute is never removed or altered, except to be closed once.
-- Only support opens or closes a dispute, and in their own name. Only a stream's host marks a clip, a clip is never changed, and only that host or support withdraws it. This takes sign-in's word for who is calling, and for their role.
+- Only support opens or closes a dispute, and in their own name. Only a stream's host marks a clip, a clip is never changed, and only that host or support withdraws it. None of them can do so after being given another role, even in a request that was already under way. This takes sign-in's word for who is calling.
 
 The lookup behind shoppers' downloads returns a segment exactly when the live clip that they name overlaps it.
 
 ## What's only tested or checked
 - **Checked on every change, and tested:** only a stream's host changes its keys, only its encoders add to it, a stream is never changed, and the limits on counts.
-- **Tested against plain lists** in src/model.tests, over generated uploads, marks, withdrawals, disputes, expiry and restarts: that each route sends the playlist that was built for it, that the jobs do run and unneeded footage leaves the disk, that a segment's bytes come back, and that a dispute picks the same way between playlists that tie.
+- **Tested against plain lists** in src/model.tests, over generated uploads, marks, withdrawals, disputes, expiry and restarts: that uploads and marks are saved with the times that were sent, that a segment's time is up after `RETENTION`, that each route sends the playlist that was built for it, that the jobs do run and unneeded footage leaves the disk, that a segment's bytes come back, and that a dispute picks the same way between playlists that tie.
 - **Tested with and without the secret** in src/privacy.tests: no reply tells a shopper or a host that a live clip is disputed, and none tells a shopper or another host of unmarked footage. Timing isn't compared. A host who withdraws a disputed clip can see that its footage outlasts its time (see NOTES.md).
-- **Tested by examples:** that the main encoder wins a tie, who may call each route, and `HOST_QUOTA`. With the disk or memory nearly full, a clip can still be disputed and withdrawn, a dispute closed, and their footage freed. Uploads and disputes are also tested under races, crashes, power cuts and disk faults.
-- **Measured** by slow/largest_stream.stet, on four cores: a stream of 200,000 tiny segments uploads in under two minutes, gives a playlist of its whole length in about 0.5 s, and is deleted in five to six minutes. The server takes about 300 MB meanwhile.
+- **Tested by examples:** that the main encoder wins a tie, who may call each route, and `HOST_QUOTA`. Freeing a clip's footage doesn't hold up uploads, even in a stream with thousands of disputes. With the disk or memory nearly full, a clip can still be disputed and withdrawn, a dispute closed, and their footage freed. Uploads and disputes are also tested under races, crashes, power cuts and disk faults.
+- **Measured** by slow/largest_stream.stet, on four cores: a stream of 200,000 tiny segments uploads in about a minute, gives a playlist of its whole length in about 0.5 s, and is deleted in about 14 minutes, since releases pause to let uploads through. The server takes about 300 MB meanwhile.
