@@ -1,8 +1,8 @@
 import tasks
-import server/scenarios { anonymous, stored_rows, wait }
+import server/scenarios { TestClient, anonymous, kill, move_clock, start, stored_rows, wait }
 import ./scene {
-  close_dispute, give_role, go_live, hire, let_footage_expire, logged_in, open_dispute, record,
-  watch, with_server,
+  close_dispute, give_role, go_live, hire, let_footage_expire, logged_in, open_dispute, received_at,
+  record, send, signed_up, watch, with_server,
 }
 
 with scenarios
@@ -62,6 +62,77 @@ test "later uploads don't change what a dispute plays" {
     expect watch(sue, sue.get(clip)) == "<ann-main 0-20>"
     expect watch(sue, sue.get(dispute)) == "<ann-spare 0-10>"
     expect sue.get(dispute).json_at("playlist.gaps") == `[{"start_ms":10,"end_ms":20}]`
+  })
+}
+
+// The footage that a dispute lists, with the bytes that support gets from each address.
+fn footage_of(support: TestClient, dispute: Str) -> List<Text> {
+  reply = support.get(dispute)
+  List.filled_by(reply.int_at("footage.size"), at => {
+    item = "footage.{at}"
+    times = "{reply.int_at("{item}.start_ms")}-{reply.int_at("{item}.end_ms")}"
+    "{reply.text_at("{item}.encoder")} {times} {support.get(reply.text_at("{item}.url")).body}"
+  })
+}
+
+test "a dispute lists the footage that its host has covered with a later upload" {
+  with_server(() => {
+    (studio, sue) = (go_live(hire("ann", "host").client), hire("sue", "support").client)
+    clip = studio.mark("tea", 0, 8_000)
+    record(studio.spare, [0, 4_000, 8_000, 12_000])
+    move_clock(1m)
+    record(studio.main, [0, 8_000])
+    dispute = open_dispute(sue, clip)
+
+    reply = sue.get(dispute)
+    expect watch(sue, reply) == "<ann-main 0-8000>"
+    expect footage_of(sue, dispute) == [
+      "main 0-8000 <ann-main 0-8000>",
+      "spare 0-4000 <ann-spare 0-4000>",
+      "spare 4000-8000 <ann-spare 4000-8000>",
+    ]
+
+    for at in 1..3 {
+      expect 1m <= received_at(reply, 0) - received_at(reply, at) < 61s
+    }
+
+    for at in 0..3 {
+      url = reply.text_at("footage.{at}.url")
+      expect anonymous().get(url).status() == 401
+      expect signed_up("shopper{at}").client.get(url).status() == 403
+    }
+  })
+}
+
+test "a dispute's footage stays as it was until it's closed, whatever happens later" {
+  with_server(() => {
+    (studio, sue) = (go_live(hire("ann", "host").client), hire("sue", "support").client)
+    clip = studio.mark("tea", 1_000, 9_000)
+    record(studio.spare, [0, 4_000])
+    dispute = open_dispute(sue, clip)
+    listed = sue.get(dispute).json_at("footage")
+
+    move_clock(1m)
+    expect send(studio.spare, 0, 4_000).status() == 200
+    record(studio.main, [0, 4_000, 8_000])
+    expect studio.host.delete(clip).status() == 204
+    let_footage_expire()
+    kill()
+    start(["RETENTION=1h"])
+    wait(10s)
+    expect sue.get(dispute).json_at("footage") == listed
+    expect footage_of(sue, dispute) == ["spare 0-4000 <ann-spare 0-4000>"]
+
+    expect close_dispute(sue, dispute).status() == 200
+    closed = sue.get(dispute)
+    expect closed.json_at("footage") == "null" and closed.json_at("playlist") == "null"
+  })
+}
+
+test "a dispute about a clip that has no segments lists none" {
+  with_server(() => {
+    (studio, sue) = (go_live(hire("ann", "host").client), hire("sue", "support").client)
+    expect sue.get(open_dispute(sue, studio.mark("tea", 0, 10))).json_at("footage") == "[]"
   })
 }
 

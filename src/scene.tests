@@ -1,5 +1,6 @@
 // Helpers for the tests that run the real server on a simulated network, disk and clock.
 import json
+import time
 import server/scenarios { Reply, TestClient, anonymous, as_user, move_clock, wait }
 import ./main
 
@@ -95,4 +96,9 @@ pub fn open_dispute(support: TestClient, clip: Str) -> Text {
 
 pub fn close_dispute(support: TestClient, dispute: Str) -> Reply {
   support.post("{dispute}/close", `{"outcome":"refunded"}`)
+}
+
+// When the segment at this place in a dispute's footage arrived.
+pub fn received_at(dispute: Reply, at: Int) -> Moment {
+  time.parse(dispute.text_at("footage.{at}.received_at")) else panic("it isn't a time")
 }
