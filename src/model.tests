@@ -7,7 +7,7 @@ import server/scenarios {
 }
 import ./playlist { Piece }
 import ./scene {
-  Studio, close_dispute, go_live, hire, open_dispute, preview, send_bytes, with_server,
+  Studio, close_dispute, go_live, hire, open_dispute, preview, received_at, send_bytes, with_server,
 }
 import ./timeline { Encoder, Span }
 
@@ -17,7 +17,17 @@ with scenarios
 const moments = 12
 
 data Stretch { stream: Int, span: Span }
-data Upload { id: Text, encoder: Encoder, stretch: Stretch, video: Text, days_left: Int = 3 }
+
+data Upload {
+  id: Text,
+  encoder: Encoder,
+  stretch: Stretch,
+  video: Text,
+  sent_at: Moment,
+  answered_at: Moment,
+  days_left: Int = 3,
+}
+
 data Pitch { path: Text, stretch: Stretch }
 data Case { path: Text, stretch: Stretch, evidence: List<Upload> }
 
@@ -42,17 +52,21 @@ fn random_stretch(longest: Int) -> Stretch {
   Stretch { stream: Sim.below(4) / 3, span }
 }
 
+fn server_time() -> Moment { Moment.from_ms(scenarios.checkpoint().at) }
+
 fn Model.upload(edit self) {
   (stretch, encoder) = (random_stretch(longest: 3), Encoder.all[Sim.below(2)])
   studio = @studios[stretch.stream]
   video = "<video {@stored.size + @expired.size}>"
   sender = if encoder is :main { studio.main } else { studio.spare }
+  sent_at = server_time()
   reply = send_bytes(sender, stretch.span.start, stretch.span.end, video)
   if @stored.any(it => it.encoder == encoder and it.stretch.meets(stretch)) {
     expect reply.status() == 409
   } else {
     expect reply.status() == 201
-    @stored.push(Upload { id: reply.text_at("id"), encoder, stretch, video })
+    id = reply.text_at("id")
+    @stored.push(Upload { id, encoder, stretch, video, sent_at, answered_at: server_time() })
   }
 }
 
@@ -137,6 +151,21 @@ fn Model.expect_same_playlists(self) {
     == playlist_json(@stored, stretch, @stream_path(stretch))
 }
 
+// Support is led to every upload that a disputed clip had, and to no other.
+fn Model.expect_same_footage(self, dispute: Case) {
+  had = dispute.evidence.filter(it => it.stretch.meets(dispute.stretch))
+  reply = @support.get(dispute.path)
+  expect reply.int_at("footage.size") == had.size
+  for at, upload in had.sorted_by(it => (it.stretch.span.start, it.encoder is :spare)) {
+    item = "footage.{at}"
+    expect reply.text_at("{item}.encoder") == upload.encoder.name
+    expect reply.int_at("{item}.start_ms") == upload.stretch.span.start
+    expect reply.int_at("{item}.end_ms") == upload.stretch.span.end
+    expect upload.sent_at <= received_at(reply, at) <= upload.answered_at
+    expect @support.get(reply.text_at("{item}.url")).body == upload.video
+  }
+}
+
 // A restart may come before the background jobs have followed up on the last step.
 fn Model.settle_and_compare(edit self) {
   if Sim.below(6) == 0 {
@@ -148,6 +177,7 @@ fn Model.settle_and_compare(edit self) {
   @expire()
   expect stored_rows("segments").size == @stored.size and stored_rows("releases").is_empty()
   @expect_same_playlists()
+  for dispute in @disputes { @expect_same_footage(dispute) }
 }
 
 fn Model.expect_same_video(self) {
