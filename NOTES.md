@@ -2,7 +2,6 @@
 
 ## Open questions
 - **Must a dispute stay secret from a host who withdraws the clip?** No reply names it, but the host can infer it, since the footage outlasts its time. They can still play that or mark it again, it still refuses an overlapping upload, and it still counts against their quota. Hiding that would take a separate store for evidence.
-- **Should support see the footage that a playlist leaves out?** Here they can't. If only the spare caught a pitch, its host can send other footage for that time through the main encoder before a dispute is opened, and that's what plays. The spare's is kept, but no route lists it. A dispute could list all of its segments.
 - **Should a segment's length be limited?** It isn't. One with a wildly wrong end counts as covering all of that time, hides the other encoder's gaps and footage, and blocks its own encoder's later uploads. Nobody can delete it, so the host has to start another stream.
 - **May a former host settle disputes about their own clips?** Here they may, once an admin has moved them to support.
 - **Do players need part of a segment?** A plain `Range` header is ignored, and the whole segment is sent. That suits a player that fetches whole segments, and not one that seeks inside them.
@@ -17,7 +16,7 @@
 3. A playlist shows as much of the pitch as any could, and among those that show as much it switches encoder least.
 4. A segment is never lost or changed while a live clip or an open dispute needs it.
 5. Footage that nothing needs expires, but never early, and shoppers can't fetch footage that no live clip touches.
-6. A disputed clip plays for support as it did when the dispute was opened, whatever its host does later.
+6. A disputed clip plays for support as it did when the dispute was opened, whatever its host does later. An open dispute lists exactly the footage that its clip had then, and support can fetch all of it.
 7. Only a stream's own encoders add to it, only its host marks it, only that host or support withdraws a clip, and only support opens or closes a dispute. A write is refused if its caller has lost the role for it meanwhile.
 8. No reply tells a shopper or a host of a dispute, apart from the footage that it keeps (see the first question). None tells a shopper or another host of unmarked footage.
 
@@ -32,7 +31,7 @@
 - Footage that a withdrawal or a closed dispute frees is deleted at about 250 segments a second, across all hosts, so that it doesn't hold up uploads. It counts against the quota until then.
 - Unmarked footage that came due while the server was down is deleted at full speed when it starts. Its host's uploads wait for that, and may get a 500 or a 503, so encoders have to retry. A day of one stream takes about 15 s.
 - A disputed clip can be withdrawn. Shoppers then lose it, and the dispute keeps its footage.
-- A clip may have several disputes. A closed one stays on record, without a playlist, and can't be reopened.
+- A clip may have several disputes. A closed one stays on record, without a playlist or footage, and can't be reopened.
 - A member has one role, and a new one's is `member`, which allows nothing more than a shopper can do. Support can't host, and an admin only gives roles. An admin can't change an admin's role, even their own. A read is judged by the role that its caller had when it began.
 - While a stream's owner isn't a host, its keys are refused. Its clips stay live until support withdraws them.
 - Streams and accounts are never deleted, and a key works until it's replaced or revoked.

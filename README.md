@@ -63,8 +63,10 @@ Times are milliseconds on a timeline that a stream's encoders and host share, an
 | | `DELETE /clips/:id` | Withdraws a clip |
 | Support | `POST /clips/:id/disputes` `{reason}` | Opens a dispute |
 | | `GET /disputes?status=` | Lists the `open` disputes, or the `closed` |
-| | `GET /disputes/:id` | A dispute, and the playlist as it was when that was opened |
+| | `GET /disputes/:id` | A dispute, with its clip's `playlist` and `footage` as they were when it was opened |
 | | `POST /disputes/:id/close` `{outcome}` | Closes it |
+
+A dispute's `footage` is every segment of either encoder that overlapped the clip, played or not, by `start_ms` and with the main's first on a tie. An item is `{encoder, start_ms, end_ms, received_at, url}`. `received_at` is when it was first stored, so a late upload stands out, and is null for one that a release from before this field stored. Once a dispute is closed, `footage` and `playlist` are null.
 
 NOTES.md has the finer rules and the limits.
 
@@ -76,6 +78,8 @@ For the JSON that's built for a clip, an open dispute or any stretch of a stream
 - Its gaps are exactly the moments of the stretch that it doesn't play, and each is stated once, whole. `covered_ms` and `switches` are right.
 - No other playlist of the stream's stored segments covers more, or covers as much with fewer switches. For a dispute, only its evidence counts.
 - Building it is refused only if there's no such clip or dispute.
+
+An open dispute's `footage` has all of its evidence and nothing else, each with its stored times and id.
 
 For every route and job:
 - A segment's row is never changed, apart from the mark that it's being kept. It's never deleted before its time is up, or while a live clip or an open dispute overlaps it.
@@ -89,7 +93,7 @@ The lookup behind shoppers' downloads returns a segment exactly when the live cl
 
 ## What's only tested or checked
 - **Checked on every change, and tested:** only a stream's host changes its keys, only its encoders add to it, a stream is never changed, and the limits on counts.
-- **Tested against plain lists** in src/model.tests, over generated uploads, marks, withdrawals, disputes, expiry and restarts: that uploads and marks are saved with the times that were sent, that a segment's time is up after `RETENTION`, that each route sends the playlist that was built for it, that the jobs do run and unneeded footage leaves the disk, that a segment's bytes come back, and that a dispute picks the same way between playlists that tie.
+- **Tested against plain lists** in src/model.tests, over generated uploads, marks, withdrawals, disputes, expiry and restarts: that uploads and marks are saved with the times that were sent, that a segment's time is up after `RETENTION`, that each route sends the playlist that was built for it, that the jobs do run and unneeded footage leaves the disk, that a segment's bytes come back, that a dispute lists its footage in order, once each and with its times of arrival, that support can fetch all of it, and that a dispute picks the same way between playlists that tie.
 - **Tested with and without the secret** in src/privacy.tests: no reply tells a shopper or a host that a live clip is disputed, and none tells a shopper or another host of unmarked footage. Timing isn't compared. A host who withdraws a disputed clip can see that its footage outlasts its time (see NOTES.md).
 - **Tested by examples:** that the main encoder wins a tie, who may call each route, and `HOST_QUOTA`. Freeing a clip's footage doesn't hold up uploads, even in a stream with thousands of disputes. With the disk or memory nearly full, a clip can still be disputed and withdrawn, a dispute closed, and their footage freed. Uploads and disputes are also tested under races, crashes, power cuts and disk faults.
 - **Measured** by slow/largest_stream.stet, on four cores: a stream of 200,000 tiny segments uploads in about a minute, gives a playlist of its whole length in about 0.5 s, and is deleted in about 14 minutes, since releases pause to let uploads through. The server takes about 300 MB meanwhile.

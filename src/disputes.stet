@@ -7,7 +7,7 @@ import ./access { Support }
 import ./clips { ClipView }
 import ./expiry
 import ./paging { Page, PageSize }
-import ./playback { PlaylistView, Stretch }
+import ./playback { FootageView, PlaylistView, Stretch }
 import ./playlist { Piece }
 import ./state { Closing, Dispute, DisputeStatus, Remark, State, database }
 
@@ -85,14 +85,14 @@ fn list(_: Support, request: Request, search: Search) -> Page<DisputeView> {
   })
 }
 
-data Evidence { dispute: DisputeView, playlist: PlaylistView? }
+data Evidence { dispute: DisputeView, playlist: PlaylistView?, footage: List<FootageView>? }
 Evidence is Json { writes_null = true }
 
 fn show(_: Support, request: Request, id: Str) -> Response {
   database.read(request, state => evidence(state, id))
 }
 
-// A closed dispute has no playlist, since its footage may be gone.
+// A closed dispute has no playlist and lists no footage, since that may be gone.
 fn evidence(state: State, id: Str) -> Response {
   claim fails == (state.disputes.row(id) is none)
   claim if succeeds and state.disputes.row(id) is some(dispute) and dispute.closed is none {
@@ -105,18 +105,24 @@ fn evidence(state: State, id: Str) -> Response {
           as_opened(dispute),
           "/streams/{dispute.clip.stream}",
         )
+        and sent.footage is some(listed)
+        and playback.lists_footage(
+          listed,
+          state,
+          as_opened(dispute),
+          "/streams/{dispute.clip.stream}",
+        )
     }
   }
 
   dispute = error.found(state.disputes.get(id))
   path = "/streams/{dispute.clip.stream}"
-  shown = if dispute.closed is none {
-    playback.playlist_for(state, as_opened(dispute), path)
-  } else {
-    none
-  }
-
-  http.json_of(200, Evidence { dispute: view(state, id, dispute), playlist: shown })
+  (stretch, is_open) = (as_opened(dispute), dispute.closed is none)
+  http.json_of(200, Evidence {
+    dispute: view(state, id, dispute),
+    playlist: if is_open { playback.playlist_for(state, stretch, path) } else { none },
+    footage: if is_open { playback.list_footage(state, stretch, path) } else { none },
+  })
 }
 
 // Later uploads are left out, or a host could displace what they said by sending other footage
@@ -131,7 +137,7 @@ fn as_opened(dispute: Dispute) -> Stretch {
   }
 }
 
-// A dispute plays from just the evidence that `State.rules` preserves.
+// A dispute plays and lists just the evidence that `State.rules` preserves.
 pub proof fn plays_its_evidence(state: State, dispute: Dispute, piece: Piece) {
   claim playback.is_footage(state, as_opened(dispute), piece)
     == (state.evidence_of(dispute, piece.id) is some(segment)

@@ -1,9 +1,12 @@
 import tasks
+import server/attachments
 import server/scenarios { TestClient, anonymous, kill, move_clock, start, stored_rows, wait }
 import ./scene {
   close_dispute, give_role, go_live, hire, let_footage_expire, logged_in, open_dispute, received_at,
   record, send, signed_up, watch, with_server,
 }
+import ./state { Clip, Segment, Stream }
+import ./timeline { Span }
 
 with scenarios
 
@@ -134,6 +137,33 @@ test "a dispute about a clip that has no segments lists none" {
     (studio, sue) = (go_live(hire("ann", "host").client), hire("sue", "support").client)
     expect sue.get(open_dispute(sue, studio.mark("tea", 0, 10))).json_at("footage") == "[]"
   })
+}
+
+test "a segment from before arrivals were recorded is listed with a null time" {
+  var state = State { upload_count: 1 }
+  (span, now) = (Span { start: 0, end: 10 }, Moment.epoch())
+  state.streams.insert("s", Stream { host: "ann", title: "Sale" })
+  state.segments.insert("a", Segment {
+    stream: "s",
+    encoder: :spare,
+    span,
+    file: attachments.fake_file(),
+    number: 1,
+    expires_at: now,
+  })
+
+  state.disputes.insert("d", Dispute {
+    clip_id: "c",
+    clip: Clip { stream: "s", product: "tea", span },
+    upload_count: 1,
+    reason: "a",
+    opened_by: "sue",
+    opened_at: now,
+  })
+
+  item =
+    `"encoder":"spare","start_ms":0,"end_ms":10,"received_at":null,"url":"/streams/s/segments/a"`
+  expect evidence(state, "d").bytes() is some(body) and body.ends_with("\"footage\":[\{{item}}]}")
 }
 
 test "a host can't open, read or close a dispute" {

@@ -16,6 +16,16 @@ pub data PlaylistView is Json {
   gaps: List<GapView>,
 }
 
+pub data FootageView {
+  encoder: Encoder,
+  start_ms: Int,
+  end_ms: Int,
+  received_at: Moment?,
+  url: Text,
+}
+
+pub FootageView is Json { writes_null = true }
+
 // What a playlist is asked for. With an `upload_count`, later uploads are left out.
 pub data Stretch { stream: Text, span: Span, upload_count: Int? = none }
 
@@ -119,6 +129,45 @@ fn view(window: Span, built: Playlist, path: Str) -> PlaylistView {
     }),
     gaps: built.gaps.map(gap => GapView { start_ms: gap.start, end_ms: gap.end }),
   }
+}
+
+spec fn stands_for(item: FootageView, state: State, piece: Piece, path: Str) -> Bool {
+  item.encoder == piece.encoder
+    and item.start_ms == piece.span.start
+    and item.end_ms == piece.span.end
+    and item.url == path + "/segments/" + piece.id
+    and state.segments.row(piece.id) is some(segment)
+    and item.received_at == segment.received_at
+}
+
+// Whether the items are the stretch's footage, with none missing and none added.
+pub spec fn lists_footage(items: [FootageView], state: State, stretch: Stretch, path: Str) -> Bool {
+  any pieces: List<Piece> {
+    items.size == pieces.size
+      and every at, piece in pieces {
+        is_footage(state, stretch, piece) and stands_for(items[at], state, piece, path)
+      }
+      and every piece: Piece {
+        if state.has_tracks_apart() and is_footage(state, stretch, piece) { pieces.has(piece) }
+      }
+  }
+}
+
+// Both encoders' segments, played or not, by their starts and with the main's first on a tie.
+pub fn list_footage(state: State, stretch: Stretch, path: Str) -> List<FootageView> {
+  claim lists_footage(result, state, stretch, path)
+
+  pieces = footage(state, stretch).sorted_by(piece => (piece.span.start, Int(piece.encoder)))
+  pieces.map(piece => {
+    segment = state.segments.get(piece.id) else panic("footage is stored")
+    FootageView {
+      encoder: piece.encoder,
+      start_ms: piece.span.start,
+      end_ms: piece.span.end,
+      received_at: segment.received_at,
+      url: "{path}/segments/{piece.id}",
+    }
+  })
 }
 
 pub fn send_video(request: http.Request, segment: Segment, edit out: http.Stream) {

@@ -72,6 +72,7 @@ fn save(edit state: State, edit tx: Tx, span: Span, file: File, retention: Reten
     span,
     file,
     number: state.upload_count,
+    received_at: tx.now,
     expires_at: tx.now + retention.period,
   })
 

@@ -39,7 +39,8 @@ pub data Segment {
   encoder: Encoder,
   span: Span,
   file: File,
-  number: Int,  // the State's `upload_count` once this had arrived
+  number: Int,                  // the State's `upload_count` once this had arrived
+  received_at: Moment? = none,  // Older releases didn't record this.
   expires_at: Moment,
   is_kept: Bool = false,  // Its time is up, but it was needed when that was last checked.
 }
