@@ -1,5 +1,5 @@
 import tasks
-import server/scenarios { stored_rows }
+import server/scenarios { anonymous, stored_rows }
 import ./scene { go_live, hire, record, send, send_bytes, watch, with_server }
 
 with scenarios
@@ -35,6 +35,22 @@ test "a segment needs bytes, and times that are in order and in range" {
     for (start, end) in [(2, 2), (3, 2), (-1, 2), (0, 1 << 53)] {
       expect send(studio.main, start, end).status() == 400
     }
+  })
+}
+
+test "a segment with a wildly wrong end is refused, and hides no gap" {
+  with_server(() => {
+    studio = go_live(hire("ann", "host").client)
+    record(studio.main, [0, 60_000])
+    for (start, end) in [(60_000, 120_001), (0, 1_799_353_200_000)] {
+      refused = send(studio.main, start, end)
+      expect refused.status() == 400 and refused.text_at("error") == "too_long"
+    }
+
+    record(studio.main, [60_000, 64_000])
+    clip = anonymous().get(studio.mark("tea", 0, 200_000))
+    expect clip.int_at("playlist.covered_ms") == 64_000 and clip.int_at("playlist.switches") == 0
+    expect clip.json_at("playlist.gaps") == `[{"start_ms":64000,"end_ms":200000}]`
   })
 }
 
