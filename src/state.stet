@@ -14,6 +14,7 @@ import ./timeline { Encoder, Millis, Span }
 const max_streams_per_host = 100_000
 const max_segments_per_encoder = 100_000
 const max_clips_per_stream = 2_000
+pub const max_segment_ms = 60_000
 
 pub type Title = Text where 1 <= it.char_count() <= 200
 
@@ -200,6 +201,14 @@ pub State is saved_state.Stored {
 
     kept_never_changed = tx.keeps_rule("a segment is never changed", never_changed)
     proved require kept_never_changed
+
+    // This isn't a `where` on Segment, since older releases stored longer ones.
+    only_short = all_added(after.segments, before.segments, segment => {
+      segment.span.end - segment.span.start <= max_segment_ms
+    })
+
+    kept_only_short = tx.keeps_rule("a new segment's length is limited", only_short)
+    proved require kept_only_short
 
     only_closed = after.disputes.all_changes(before.disputes, (_, was, now) => {
       earlier = was else return true

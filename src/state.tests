@@ -79,6 +79,22 @@ test "only an encoder adds its segments, and they never overlap" {
   }
 }
 
+test "a new segment is at most a minute long" {
+  (start, length) = (each(20, 1 << 52), each(1, 60_000, 60_001, 1 << 50))
+  segment = segment_of(start, start + length)
+  may_add = is_allowed(sample(), main_encoder, state => upload(edit state, "b", segment))
+  expect may_add == (length <= 60_000)
+}
+
+test "a longer segment from an older release is still found, kept and deleted" {
+  (long, span) = (segment_of(4_000, 1 << 40), Span { start: 600_000, end: 700_000 })
+  var before = sample()
+  before.segments.put("a", long)
+  expect before.segments_in("s", :main, span) == [("a", long)]
+  expect is_allowed(before, "", state => state.segments.put("a", Segment { ..long, is_kept: true }))
+  expect is_allowed(before, "", state => state.segments.remove("a"))
+}
+
 test "a segment is never changed" {
   expect not is_allowed(
     sample(),
