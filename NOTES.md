@@ -2,7 +2,6 @@
 
 ## Open questions
 - **Must a dispute stay secret from a host who withdraws the clip?** No reply names it, but the host can infer it, since the footage outlasts its time. They can still play that or mark it again, it still refuses an overlapping upload, and it still counts against their quota. Hiding that would take a separate store for evidence.
-- **Should a segment's length be limited?** It isn't. One with a wildly wrong end counts as covering all of that time, hides the other encoder's gaps and footage, and blocks its own encoder's later uploads. Nobody can delete it, so the host has to start another stream.
 - **May a former host settle disputes about their own clips?** Here they may, once an admin has moved them to support.
 - **Do players need part of a segment?** A plain `Range` header is ignored, and the whole segment is sent. That suits a player that fetches whole segments, and not one that seeks inside them.
 - **May a playlist change encoder where the two share no boundary?** Here it may, but only across a gap that it states. Otherwise a main encoder that died for good, beside a spare that's out of step, would lose the rest of the pitch. Such a change counts as a switch.
@@ -19,6 +18,7 @@
 6. A disputed clip plays for support as it did when the dispute was opened, whatever its host does later. An open dispute lists exactly the footage that its clip had then, and support can fetch all of it.
 7. Only a stream's own encoders add to it, only its host marks it, only that host or support withdraws a clip, and only support opens or closes a dispute. A write is refused if its caller has lost the role for it meanwhile.
 8. No reply tells a shopper or a host of a dispute, apart from the footage that it keeps (see the first question). None tells a shopper or another host of unmarked footage.
+9. No segment that's longer than 60,000 ms is accepted. Longer ones that an older release stored stay, and play.
 
 ## Other rules
 - Between playlists that tie on coverage and switches, the one with the least time on the spare is chosen. Only time inside the clip counts as coverage.
@@ -26,7 +26,7 @@
 - A clip or a dispute keeps both encoders' segments, even those that aren't being played.
 - A clip may be marked before its footage arrives, may overlap other clips, and can't be edited. Footage that has already expired shows as a gap.
 - A product is any text, compared exactly. It isn't checked against a catalog.
-- A segment that repeats one of its encoder's, with the same times and bytes, gets 200 and is stored once. Any other overlap with that encoder's footage gets 409 `overlap`, and an empty segment gets 400.
+- A segment that repeats one of its encoder's, with the same times and bytes, gets 200 and is stored once. Any other overlap with that encoder's footage gets 409 `overlap`, and an empty segment gets 400. One that's too long gets 400 `too_long`, even if it overlaps or repeats another.
 - Expiry runs in the background. Until a segment has been deleted, it can still be played, and a new mark saves it. Changing `RETENTION` only affects later uploads.
 - Footage that a withdrawal or a closed dispute frees is deleted at about 250 segments a second, across all hosts, so that it doesn't hold up uploads. It counts against the quota until then.
 - Unmarked footage that came due while the server was down is deleted at full speed when it starts. Its host's uploads wait for that, and may get a 500 or a 503, so encoders have to retry. A day of one stream takes about 15 s.
@@ -37,4 +37,4 @@
 - Streams and accounts are never deleted, and a key works until it's replaced or revoked.
 - An upload past `HOST_QUOTA` gets 403 `over_quota`. Kept footage counts, and a repeat of a stored segment doesn't.
 - When the disk or memory is nearly full, uploads and marks get 507. Withdrawals, opening and closing disputes, and the deletion of footage go on for as long as the store's reserve lasts.
-- Limits: 64 MiB in a segment, 100,000 stored segments for each encoder of a stream, and 2,000 live clips in a stream. A host may have 100,000 streams and 10 million segments. Times are under 2^53. A title or a product has up to 200 characters, and a reason or an outcome 2,000.
+- Limits: 64 MiB and 60,000 ms in a segment, 100,000 stored segments for each encoder of a stream, and 2,000 live clips in a stream. A host may have 100,000 streams and 10 million segments. Times are under 2^53, and a clip may be any length. A title or a product has up to 200 characters, and a reason or an outcome 2,000.

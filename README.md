@@ -56,7 +56,7 @@ Times are milliseconds on a timeline that a stream's encoders and host share, an
 | Host | `POST /streams` `{title}`, `GET /streams` | Starts a stream, or lists their own |
 | | `POST`, `DELETE /streams/:id/encoders/:encoder/key` | Issues or revokes the key of `main` or `spare`. A new key replaces the old |
 | | `POST /streams/:id/clips` `{product, start_ms, end_ms}` | Marks a pitch |
-| Encoder | `POST /segments?start_ms=&end_ms=` | Stores the body as a segment |
+| Encoder | `POST /segments?start_ms=&end_ms=` | Stores the body as a segment. One that's longer than 60,000 ms gets 400 `too_long` |
 | Its host, or support | `GET /streams/:id`, `GET /streams/:id/clips` | A stream, and its live clips |
 | | `GET /streams/:id/playlist?start_ms=&end_ms=` | The playlist for any stretch |
 | | `GET /streams/:id/segments/:segment` | Any segment's bytes |
@@ -84,7 +84,7 @@ An open dispute's `footage` has all of its evidence and nothing else, each with 
 For every route and job:
 - A segment's row is never changed, apart from the mark that it's being kept. It's never deleted before its time is up, or while a live clip or an open dispute overlaps it.
 - A segment that's marked as kept is still needed, or is waiting for a release that will look at it again.
-- One encoder's segments in a stream never overlap.
+- One encoder's segments in a stream never overlap, and no new one is longer than 60,000 ms.
 - A dispute's evidence is all the footage that its live clip had when it was opened. None is added, changed or lost while it's open.
 - A dispute is never removed or altered, except to be closed once.
 - Only support opens or closes a dispute, and in their own name. Only a stream's host marks a clip, a clip is never changed, and only that host or support withdraws it. None of them can do so after being given another role, even in a request that was already under way. This takes sign-in's word for who is calling.

@@ -10,7 +10,7 @@ import server/verbs { Verbs }
 import ./access { Insider }
 import ./expiry { Retention }
 import ./playback { PlaylistView, Stretch }
-import ./state { Segment, State, database }
+import ./state { Segment, State, database, max_segment_ms }
 import ./timeline { Millis, Span }
 
 const max_segment_bytes = 64 << 20
@@ -38,6 +38,10 @@ data Saved is Json { id: Text, sha256: Text }
 // The caller's key says which stream and which encoder this is.
 fn upload(caller: SignedIn<Text>, edit out: http.Stream, request: Request, times: Times) {
   span = requested_span(times.start_ms, times.end_ms)
+  if span.end - span.start > max_segment_ms {
+    fail error.bad_request("a segment can't be longer than a minute", code: "too_long")
+  }
+
   retention = settings.Given<Retention>.get()
   attachments.receive(
     request,
