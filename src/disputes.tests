@@ -177,6 +177,34 @@ test "a host can't open, read or close a dispute" {
   })
 }
 
+test "a former host can open and read a dispute about their own clip, but not close it" {
+  with_server(() => {
+    (ann, sue) = (hire("ann", "host"), hire("sue", "support").client)
+    (studio, bo) = (go_live(ann.client), go_live(hire("bo", "host").client))
+    record(studio.main, [0, 10])
+    clip = studio.mark("tea", 0, 10)
+    (own, others) = (open_dispute(sue, clip), open_dispute(sue, bo.mark("wok", 0, 10)))
+    expect give_role(logged_in("admin"), ann, "support").status() == 204
+
+    before = sue.get(own).body
+    refused = close_dispute(ann.client, own)
+    expect refused.status() == 403 and refused.text_at("error") == "own_clip"
+    expect sue.get(own).body == before
+    expect footage_of(ann.client, own) == ["main 0-10 <ann-main 0-10>"]
+
+    expect close_dispute(ann.client, others).status() == 200
+    expect close_dispute(sue, own).status() == 200
+    (by_ann, by_sue) = (close_dispute(ann.client, own), close_dispute(sue, own))
+    expect by_ann.status() == 403 and by_ann.text_at("error") == "own_clip"
+    expect by_sue.status() == 409 and by_sue.text_at("error") == "closed"
+
+    // The clip is still her own once it has been withdrawn.
+    second = open_dispute(ann.client, clip)
+    expect ann.client.delete(clip).status() == 204
+    expect close_dispute(ann.client, second).text_at("error") == "own_clip"
+  })
+}
+
 test "someone who loses the support role while their request is arriving can't close a dispute" {
   // The library stops the request of a member whose rank is lowered, but an admin's is higher.
   (role, status) = each(("member", 503), ("admin", 403))
