@@ -252,6 +252,12 @@ pub State is saved_state.Stored {
     )
     proved require kept_disputes
 
+    kept_closers = tx.keeps_rule(
+      "nobody closes a dispute about their own clip",
+      closers_are_impartial(before, after, tx),
+    )
+    proved require kept_closers
+
     kept_roles = tx.keeps_rule(
       "streams, keys, clips and disputes are changed under the caller's present role",
       uses_present_role(before, after, tx),
@@ -369,6 +375,12 @@ fn disputes_are_by_support(before: State, after: State, tx: Tx) -> Bool {
   after.disputes.all_changes(before.disputes, (_, was, now) => {
     name = if was is none { now?.opened_by } else { now?.closed?.closed_by }
     tx.role == Role.support.rank and name == tx.user_id
+  })
+}
+
+fn closers_are_impartial(before: State, after: State, tx: Tx) -> Bool {
+  after.disputes.all_old_rows(before.disputes, dispute => {
+    not before.is_host_of(tx.user_id, dispute.clip.stream)
   })
 }
 

@@ -256,6 +256,18 @@ test "only support opens or closes a dispute, and in their own name" {
   expect may_close == is_right
 }
 
+test "nobody closes a dispute about their own clip" {
+  owner = each("ann", "sue", "sam")
+  var before = with_dispute()
+  before.streams.put("s", stream_of(owner))
+  may_close = is_allowed(before, "sue", state => {
+    close_dispute(edit state)
+    release_clip(edit state, "d")
+  })
+
+  expect may_close == (owner != "sue")
+}
+
 test "a new segment's number is higher than any before it" {
   (number, count) = (each(1, 2, 3), each(1, 2))
   may_add = is_allowed(sample(), main_encoder, state => {
