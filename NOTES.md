@@ -2,7 +2,6 @@
 
 ## Open questions
 - **Must a dispute stay secret from a host who withdraws the clip?** No reply names it, but the host can infer it, since the footage outlasts its time. They can still play that or mark it again, it still refuses an overlapping upload, and it still counts against their quota. Hiding that would take a separate store for evidence.
-- **May a former host settle disputes about their own clips?** Here they may, once an admin has moved them to support.
 - **Do players need part of a segment?** A plain `Range` header is ignored, and the whole segment is sent. That suits a player that fetches whole segments, and not one that seeks inside them.
 - **May a playlist change encoder where the two share no boundary?** Here it may, but only across a gap that it states. Otherwise a main encoder that died for good, beside a spare that's out of step, would lose the rest of the pitch. Such a change counts as a switch.
 - **How long is a clip live?** Until it's withdrawn. Clips don't expire with age.
@@ -19,6 +18,7 @@
 7. Only a stream's own encoders add to it, only its host marks it, only that host or support withdraws a clip, and only support opens or closes a dispute. A write is refused if its caller has lost the role for it meanwhile.
 8. No reply tells a shopper or a host of a dispute, apart from the footage that it keeps (see the first question). None tells a shopper or another host of unmarked footage.
 9. No segment that's longer than 60,000 ms is accepted. Longer ones that an older release stored stay, and play.
+10. Nobody closes a dispute about their own clip.
 
 ## Other rules
 - Between playlists that tie on coverage and switches, the one with the least time on the spare is chosen. Only time inside the clip counts as coverage.
@@ -32,6 +32,7 @@
 - Unmarked footage that came due while the server was down is deleted at full speed when it starts. Its host's uploads wait for that, and may get a 500 or a 503, so encoders have to retry. A day of one stream takes about 15 s.
 - A disputed clip can be withdrawn. Shoppers then lose it, and the dispute keeps its footage.
 - A clip may have several disputes. A closed one stays on record, without a playlist or footage, and can't be reopened.
+- A former host who's now support gets 403 `own_clip` for closing a dispute about a clip of their own stream, even a closed one. They may still open and read it.
 - A member has one role, and a new one's is `member`, which allows nothing more than a shopper can do. Support can't host, and an admin only gives roles. An admin can't change an admin's role, even their own. A read is judged by the role that its caller had when it began.
 - While a stream's owner isn't a host, its keys are refused. Its clips stay live until support withdraws them.
 - Streams and accounts are never deleted, and a key works until it's replaced or revoked.

@@ -64,7 +64,7 @@ Times are milliseconds on a timeline that a stream's encoders and host share, an
 | Support | `POST /clips/:id/disputes` `{reason}` | Opens a dispute |
 | | `GET /disputes?status=` | Lists the `open` disputes, or the `closed` |
 | | `GET /disputes/:id` | A dispute, with its clip's `playlist` and `footage` as they were when it was opened |
-| | `POST /disputes/:id/close` `{outcome}` | Closes it |
+| | `POST /disputes/:id/close` `{outcome}` | Closes it, unless it's about a clip of their own stream |
 
 A dispute's `footage` is every segment of either encoder that overlapped the clip, played or not, by `start_ms` and with the main's first on a tie. An item is `{encoder, start_ms, end_ms, received_at, url}`. `received_at` is when it was first stored, so a late upload stands out, and is null for one that a release from before this field stored. Once a dispute is closed, `footage` and `playlist` are null.
 
@@ -87,7 +87,7 @@ For every route and job:
 - One encoder's segments in a stream never overlap, and no new one is longer than 60,000 ms.
 - A dispute's evidence is all the footage that its live clip had when it was opened. None is added, changed or lost while it's open.
 - A dispute is never removed or altered, except to be closed once.
-- Only support opens or closes a dispute, and in their own name. Only a stream's host marks a clip, a clip is never changed, and only that host or support withdraws it. None of them can do so after being given another role, even in a request that was already under way. This takes sign-in's word for who is calling.
+- Only support opens or closes a dispute, and in their own name. Nobody closes one about a clip of their own stream. Only a stream's host marks a clip, a clip is never changed, and only that host or support withdraws it. None of them can do so after being given another role, even in a request that was already under way. This takes sign-in's word for who is calling.
 
 The lookup behind shoppers' downloads returns a segment exactly when the live clip that they name overlaps it.
 

@@ -4,7 +4,7 @@ import json { Json }
 import server/http { SignedIn }
 import server/saved_state { Tx }
 import server/verbs { NoDatabase }
-import ./state { Segment, State, Stream, shares_a_moment }
+import ./state { Clip, Segment, State, Stream, shares_a_moment }
 import ./timeline { Encoder }
 
 // A member has one role, and a higher rank doesn't include the lower ones. So nobody both sells
@@ -51,6 +51,13 @@ pub fn require_own_stream(state: State, tx: Tx, id: Str) {
 
 pub fn require_own_stream_or_support(state: State, tx: Tx, id: Str) {
   if not has_role(tx, :support) { require_own_stream(state, tx, id) }
+}
+
+// A stream's owner may have been moved to support since they marked the clip.
+pub fn require_impartial(state: State, tx: Tx, clip: Clip) {
+  if state.is_host_of(tx.user_id, clip.stream) {
+    fail error.forbidden("the dispute is about your own clip", code: "own_clip")
+  }
 }
 
 pub check Support { pub readonly caller: SignedIn<Text> }

@@ -68,6 +68,7 @@ fn close(support: Support, request: Request, id: Str, verdict: Verdict) -> Respo
     access.require_present_role(tx, :support)
     tx.allow_when_full()  // It may be the only way to free some space.
     var dispute = error.found(state.disputes.get(id))
+    access.require_impartial(state, tx, dispute.clip)
     if dispute.closed is not none { fail error.conflict("it's already closed", code: "closed") }
     dispute.closed = Closing { outcome: verdict.outcome, closed_by: tx.user_id, closed_at: tx.now }
     state.disputes.put(id, dispute)
