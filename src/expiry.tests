@@ -278,6 +278,30 @@ test "a host's live uploads aren't held up by releases, however many there are" 
   })
 }
 
+test "after downtime, a host's live uploads aren't held up by their overdue footage"
+    with scenarios {
+  set_time_limit(5m)
+  with_server(() => {
+    studio = go_live(hire("ann", "host").client)
+    (live, clip) = (go_live(studio.host), studio.mark("tea", 0, 10))
+    record(studio.main, List.filled_by(1_011, at => at))
+    kill()
+    move_clock(72h)
+    scenarios.set_disk_fault(:slow(10ms))
+    start([])
+    for at in 0..20 {
+      started = Clock.monotonic()
+      record(live.main, [at, at + 1])
+      expect Clock.monotonic() - started < 250ms
+      wait(200ms)
+    }
+
+    wait(20s)
+    expect stored_rows("segments").size == 10 + 20
+    expect anonymous().get(clip).int_at("playlist.covered_ms") == 10
+  })
+}
+
 test "a release that deletes nothing doesn't wait for its turn again" with scenarios {
   with_server(() => {
     studio = go_live(hire("ann", "host").client)
