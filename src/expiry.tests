@@ -302,6 +302,55 @@ test "after downtime, a host's live uploads aren't held up by their overdue foot
   })
 }
 
+test "no backlog holds up a host's live uploads, however it arose and however slow the disk is"
+    with scenarios {
+  set_time_limit(5m)
+
+  // Of 600 segments, this many are in clips that have just been withdrawn.
+  (released, was_down) = each((0, false), (300, false), (300, true), (600, true))
+  sync = each(10ms, 40ms)
+  with_server(() => {
+    studio = go_live(hire("ann", "host").client)
+    live = go_live(studio.host)
+    record(studio.main, List.filled_by(released + 1, at => at))
+    clips = List.filled_by(released / 25, i => studio.mark("tea", 25 * i, 25 * (i + 1)))
+    let_footage_expire()
+    record(studio.spare, List.filled_by(600 - released + 1, at => 1_000 + at))
+    for clip in clips { expect studio.host.delete(clip).status() == 204 }
+
+    if was_down { kill() }
+    scenarios.set_disk_fault(:slow(sync))
+    move_clock(72h)
+    if was_down { start([]) }
+    for at in 0..20 {
+      started = Clock.monotonic()
+      record(live.main, [at, at + 1])
+      expect Clock.monotonic() - started < sync * 15  // It takes about five by itself.
+      wait(100ms)
+    }
+
+    wait(30s)
+    expect stored_rows("segments").size == 20
+  })
+}
+
+test "expiry keeps up with a host's uploads, however fast they come and whoever else is overdue"
+    with scenarios {
+  set_time_limit(5m)
+  with_server(() => {
+    (bo, ann) = (go_live(hire("bo", "host").client), go_live(hire("ann", "host").client))
+    record(bo.main, List.filled_by(501, at => at))
+    record(ann.main, List.filled_by(201, at => at))
+    live = go_live(ann.host)
+    kill()
+    move_clock(72h)
+    start([])
+
+    _ = tasks.map_index(200, at => record(live.main, [at, at + 1]))
+    expect preview(ann.host, ann.stream, 0, 200).int_at("covered_ms") == 0
+  })
+}
+
 test "a release that deletes nothing doesn't wait for its turn again" with scenarios {
   with_server(() => {
     studio = go_live(hire("ann", "host").client)

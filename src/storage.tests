@@ -63,6 +63,25 @@ test "footage that expires makes room in the quota, and footage that's kept does
   })
 }
 
+test "after downtime, a host's overdue footage makes room in their quota at once" {
+  set_time_limit(2m)
+  with_server(() => {
+    (bo, ann) = (go_live(hire("bo", "host").client), go_live(hire("ann", "host").client))
+    record(bo.main, List.filled_by(301, at => at))
+    for at in 0..5 {
+      expect send_bytes(ann.main, at, at + 1, "12").status() == 201
+    }
+
+    clip = ann.mark("tea", 0, 1)
+    kill()
+    scenarios.move_clock(72h)
+    start(["HOST_QUOTA=10"])
+
+    expect send_bytes(ann.spare, 10, 11, "abcde").status() == 201
+    expect watch(anonymous(), anonymous().get(clip)) == "12"
+  })
+}
+
 test "of two uploads at once that each fit the quota's last room, only one is saved" {
   with_server(() => {
     studio = go_live(hire("ann", "host").client)
