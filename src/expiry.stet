@@ -1,26 +1,93 @@
 // Deletes footage once its time is up and nothing needs it. A segment that's needed then is kept,
 // and is only looked at again when something that needed it has ended.
+import tasks
 import server/http
-import server/jobs
+import server/rules
 import server/saved_state { Tx }
+import server/store
 import ./state { Release, Segment, State, database }
 import ./timeline { Encoder, Span }
 
 // How long a segment is stored after it arrives, if nothing needs it.
 pub data Retention { period: Duration }
 
-// Other writers wait for each step, so a long clip is released this many segments at a time.
+// A turn is one change, which looks at this many segments at most, since other writers wait for it.
+const expiry_batch = 100
 const release_batch = 25
 
-// The store holds up a host's uploads for as long as it has files of theirs to delete, so it needs
-// time to catch up between steps.
-const release_pause = 100ms
+// A turn also ends at about this much video, since large files take longer to delete.
+const turn_bytes = 128 << 20
 
+const pause = 100ms
+const pause_after_failure = 1s
+
+// These don't use `jobs.when_due`, which runs all that's overdue without a pause.
 pub fn add_jobs(edit router: http.Router<Text>) {
-  router.background(() => jobs.when_due(database, s => s.segments.times(it => it.expires), expire))
   router.background(() => {
-    jobs.when_due(database, s => s.releases.times(it => it.due), continue_release)
+    take_turns(due_segments, (state, tx, ids) => expire_until(edit state, edit tx, ids, turn_bytes))
   })
+
+  router.background(() => {
+    take_turns(due_release, (state, tx, keys) => continue_release(edit state, edit tx, keys[0]))
+  })
+}
+
+fn due_segments(state: State, now: Moment, cursor: Str) -> store.Page<Text> {
+  due = state.segments.all_by(it => it.expires).through(now)
+  due.page<Text>(cursor, expiry_batch, (id, _) => id)
+}
+
+fn due_release(state: State, now: Moment, cursor: Str) -> store.Page<(Text, Text)> {
+  due = state.releases.all_by(it => it.due).through(now)
+  due.page<(Text, Text)>(cursor, 1, (key, _) => key)
+}
+
+// Runs `step` on the first page of rows that are due, until the server stops. A page that can't be
+// saved, as on a full disk, is passed over until the rest have had their turns.
+fn take_turns<Id: Copy + Owned>(
+  find_due: fn(State, Moment, Str) -> store.Page<Id>,
+  step: saved_state.EditWith<State, [Id]>,
+) {
+  var cursor = ""
+  while not tasks.is_canceled() {
+    due = find_due(database.state(), Clock.now(), cursor)
+    if due.next is none { cursor = "" }
+    if due.items.is_empty() {
+      _ = tasks.sleep(pause)
+      continue
+    }
+
+    take_turn((state, tx) => step(edit state, edit tx, due.items)) catch e {
+      Log.line("couldn't expire some footage: {e}")
+      cursor = due.next else ""
+      _ = tasks.sleep(pause_after_failure)
+    }
+  }
+}
+
+// The store holds up a host's uploads for as long as it has files of theirs to delete, so a turn
+// that deletes any is followed by time to catch up. That's longer if the disk is slow.
+fn take_turn(step: saved_state.Edit<State>) {
+  started = Clock.monotonic()
+  has_deleted = database.change(rules.no_caller(), (state, tx) => {
+    count_before = state.segments.size()
+    step(edit state, edit tx)
+    state.segments.size() < count_before
+  })
+
+  took = Clock.monotonic() - started
+  if has_deleted { _ = tasks.sleep(max(pause, took * 8)) }
+}
+
+// Expires these segments in order, until it has deleted that many bytes.
+fn expire_until(edit state: State, edit tx: Tx, ids: [Text], bytes: Int) {
+  var deleted = 0
+  for id in ids {
+    if deleted >= bytes { return }
+    size = state.segments.get(id)?.file.blob.size else continue  // Another change has deleted it.
+    expire(edit state, edit tx, id)
+    if not state.segments.has(id) { deleted += size }
+  }
 }
 
 // This is the only function that deletes a segment, and the store then deletes its file.
@@ -39,21 +106,24 @@ fn expire(edit state: State, edit tx: Tx, id: Str) {
 // once, so this never replaces a release that's under way.
 pub fn release(edit state: State, tx: Tx, holder: Str, stream: Str, span: Span) {
   for encoder in Encoder.all {
-    due = next_turn(state, tx)
-    state.releases.insert((holder, encoder.name), Release { stream, encoder, span, due })
+    state.releases.insert((holder, encoder.name), Release { stream, encoder, span, due: tx.now })
   }
 }
 
-// Releases take turns, so that many of them together delete no faster than one.
-fn next_turn(state: State, tx: Tx) -> Moment { tx.now + release_pause * state.releases.size() }
+// How many of a release's segments fit in its next turn.
+fn release_limit(state: State, pending: Release) -> Int {
+  ahead = state.segments_in(pending.stream, pending.encoder, pending.span, release_batch)
+  largest = ahead.map(((_, segment)) => segment.file.blob.size).max() else 0
+  if largest <= turn_bytes / release_batch { release_batch } else { turn_bytes.ceil_div(largest) }
+}
 
 // Looks at some kept segments again. They're deleted in this change, and not just made due, since a
 // store that's nearly full refuses a large change that removes nothing.
 fn continue_release(edit state: State, edit tx: Tx, key: (Text, Text)) {
   tx.allow_when_full()  // Even a step that deletes nothing has to save its place.
   pending = state.releases.get(key) else panic("a row that's due is there")
-  batch = state.segments_in(pending.stream, pending.encoder, pending.span, release_batch)
-  count_before = state.segments.size()
+  limit = release_limit(state, pending)
+  batch = state.segments_in(pending.stream, pending.encoder, pending.span, limit)
   spec original = state.segments
   for at, (id, segment) in batch {
     // No segment is left newly kept, or kept after its turn, unless it's needed.
@@ -78,9 +148,7 @@ fn continue_release(edit state: State, edit tx: Tx, key: (Text, Text)) {
 
   if batch.last() is some((_, last)) and last.span.end < pending.span.end {
     rest = Span { start: last.span.end, end: pending.span.end }
-    has_deleted = state.segments.size() < count_before
-    due = if has_deleted { next_turn(state, tx) } else { pending.due + 1ms }
-    state.releases.put(key, Release { ..pending, span: rest, due })
+    state.releases.put(key, Release { ..pending, span: rest, due: tx.now })  // It goes last.
   } else {
     state.releases.remove(key)
   }

@@ -50,7 +50,7 @@ pub data Segment {
 pub data SegmentIndexes {
   track: store.Index<(Text, Text)>,
   start: store.Index<(Text, Int)>,
-  expires: store.Due,
+  expires: store.Index<Moment>,
 }
 
 pub SegmentIndexes is store.Indexes<Text, Segment> {
@@ -116,9 +116,9 @@ pub DisputeIndexes is store.Indexes<Text, Dispute> {
 }
 
 // A stretch that something has stopped needing, whose kept segments are still to be checked again.
-// Its key is the id of what needed it, and the encoder's name.
+// Its key is the id of what needed it, and the encoder's name. Releases take turns by `due`.
 pub data Release { stream: Text, encoder: Encoder, span: Span, due: Moment }
-pub data ReleaseIndexes { due: store.Due }
+pub data ReleaseIndexes { due: store.Index<Moment> }
 
 pub ReleaseIndexes is store.Indexes<(Text, Text), Release> {
   fn add_keys(edit self, _key: (Text, Text), release: Release) { @due.add(release.due) }
