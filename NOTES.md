@@ -19,6 +19,7 @@
 8. No reply tells a shopper or a host of a dispute, apart from the footage that it keeps (see the first question). None tells a shopper or another host of unmarked footage.
 9. No segment that's longer than 60,000 ms is accepted. Longer ones that an older release stored stay, and play.
 10. Nobody closes a dispute about their own clip.
+11. Deleting footage doesn't hold up a live upload, and expiry doesn't fall behind a host's uploads for good.
 
 ## Other rules
 - Between playlists that tie on coverage and switches, the one with the least time on the spare is chosen. Only time inside the clip counts as coverage.
@@ -28,8 +29,9 @@
 - A product is any text, compared exactly. It isn't checked against a catalog.
 - A segment that repeats one of its encoder's, with the same times and bytes, gets 200 and is stored once. Any other overlap with that encoder's footage gets 409 `overlap`, and an empty segment gets 400. One that's too long gets 400 `too_long`, even if it overlaps or repeats another.
 - Expiry runs in the background. Until a segment has been deleted, it can still be played, and a new mark saves it. Changing `RETENTION` only affects later uploads.
-- Footage that a withdrawal or a closed dispute frees is deleted at about 250 segments a second, across all hosts, so that it doesn't hold up uploads. It counts against the quota until then.
-- Unmarked footage that came due while the server was down is deleted at full speed when it starts. Its host's uploads wait for that, and may get a 500 or a 503, so encoders have to retry. A day of one stream takes about 15 s.
+- Footage that a withdrawal or a closed dispute frees is deleted in turns, at most ten a second across all hosts. A turn takes about 25 segments at most, from one encoder of one clip. So long clips go at about 250 segments a second, and clips with two segments from each encoder at 20. It counts against the quota until then.
+- Unmarked footage is deleted in turns too, oldest first, at up to 1,000 segments a second across all hosts. After downtime, a day of one stream takes about a minute. Both kinds go more slowly if the disk is slow or the segments are very large.
+- Each upload also deletes at least as many bytes of its own host's overdue unmarked footage as it adds, if the host's 100 oldest overdue segments have that much. So that footage makes room in the quota at once. Segments from before `received_at` was recorded only go in turns.
 - A disputed clip can be withdrawn. Shoppers then lose it, and the dispute keeps its footage.
 - A clip may have several disputes. A closed one stays on record, without a playlist or footage, and can't be reopened.
 - A former host who's now support gets 403 `own_clip` for closing a dispute about a clip of their own stream, even a closed one. They may still open and read it.

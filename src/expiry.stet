@@ -79,6 +79,14 @@ fn take_turn(step: saved_state.Edit<State>) {
   if has_deleted { _ = tasks.sleep(max(pause, took * 8)) }
 }
 
+// Call this in the change that stores a segment. The job's pace is limited, so each upload also
+// expires as much of its host's overdue footage as it adds, and expiry can't fall behind them.
+pub fn make_room(edit state: State, edit tx: Tx, host: Str, bytes: Int) {
+  overdue = state.segments.all_by(it => it.host_expires).under(host).through((host, tx.now))
+  ids = overdue.limit(expiry_batch).keys()
+  expire_until(edit state, edit tx, ids, bytes)
+}
+
 // Expires these segments in order, until it has deleted that many bytes.
 fn expire_until(edit state: State, edit tx: Tx, ids: [Text], bytes: Int) {
   var deleted = 0

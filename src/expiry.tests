@@ -175,6 +175,29 @@ fn with_kept_footage() -> State {
   state
 }
 
+test "a turn deletes only a few of the largest segments" {
+  var state = State {}, tx = saved_state.fake_tx("", Moment.epoch())
+  file = attachments.fake_file("a".repeat(64 << 20))
+  for i in 0..30 {
+    state.segments.insert("{i}", Segment {
+      stream: "s",
+      encoder: :main,
+      span: Span { start: i, end: i + 1 },
+      file,
+      number: i + 1,
+      expires_at: tx.now,
+      is_kept: i < 15,
+    })
+  }
+
+  expire_until(edit state, edit tx, due_segments(state, tx.now, "").items, turn_bytes)
+  expect state.segments.size() == 28
+
+  release(edit state, tx, "clip", "s", Span { start: 0, end: 15 })
+  continue_release(edit state, edit tx, ("clip", "main"))
+  expect state.segments.size() == 26
+}
+
 fn dispute_of(clip: Clip) -> Dispute {
   Dispute {
     clip_id: "c",

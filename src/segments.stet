@@ -76,10 +76,12 @@ fn save(edit state: State, edit tx: Tx, span: Span, file: File, retention: Reten
     span,
     file,
     number: state.upload_count,
+    host: uploader.host,
     received_at: tx.now,
     expires_at: tx.now + retention.period,
   })
 
+  expiry.make_room(edit state, edit tx, uploader.host, file.blob.size)
   Created(Saved { id, sha256: file.sha256 }).respond()
 }
 

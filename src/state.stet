@@ -40,8 +40,9 @@ pub data Segment {
   encoder: Encoder,
   span: Span,
   file: File,
-  number: Int,                  // the State's `upload_count` once this had arrived
-  received_at: Moment? = none,  // Older releases didn't record this.
+  number: Int,         // the State's `upload_count` once this had arrived
+  host: Text? = none,  // the stream's. Older releases didn't record this, or `received_at`.
+  received_at: Moment? = none,
   expires_at: Moment,
   is_kept: Bool = false,  // Its time is up, but it was needed when that was last checked.
 }
@@ -51,13 +52,17 @@ pub data SegmentIndexes {
   track: store.Index<(Text, Text)>,
   start: store.Index<(Text, Int)>,
   expires: store.Index<Moment>,
+  host_expires: store.Index<(Text, Moment)>,
 }
 
 pub SegmentIndexes is store.Indexes<Text, Segment> {
   fn add_keys(edit self, _id: Text, segment: Segment) {
     @track.add((segment.stream, segment.encoder.name))
     @start.add((segment.stream, position(segment.encoder, segment.span.start)))
-    if not segment.is_kept { @expires.add(segment.expires_at) }
+    if not segment.is_kept {
+      @expires.add(segment.expires_at)
+      if segment.host is some(host) { @host_expires.add((host, segment.expires_at)) }
+    }
   }
 }
 
