@@ -31,7 +31,7 @@
 - Expiry runs in the background. Until a segment has been deleted, it can still be played, and a new mark saves it. Changing `RETENTION` only affects later uploads.
 - Footage that a withdrawal or a closed dispute frees is deleted in turns, at most ten a second across all hosts. A turn takes about 25 segments at most, from one encoder of one clip. So long clips go at about 250 segments a second, and clips with two segments from each encoder at 20. It counts against the quota until then.
 - Unmarked footage is deleted in turns too, oldest first, at up to 1,000 segments a second across all hosts. After downtime, a day of one stream takes about a minute. Both kinds go more slowly if the disk is slow or the segments are very large.
-- Each upload also deletes at least as many bytes of its own host's overdue unmarked footage as it adds, if the host's 100 oldest overdue segments have that much. So that footage makes room in the quota at once. Segments from before `received_at` was recorded only go in turns.
+- Each upload also deletes at least as many bytes of its own host's overdue unmarked footage as it adds, if the host's 25 oldest overdue segments have that much. So that footage makes room in the quota at once. Segments from before `received_at` was recorded only go in turns.
 - A disputed clip can be withdrawn. Shoppers then lose it, and the dispute keeps its footage.
 - A clip may have several disputes. A closed one stays on record, without a playlist or footage, and can't be reopened.
 - A former host who's now support gets 403 `own_clip` for closing a dispute about a clip of their own stream, even a closed one. They may still open and read it.

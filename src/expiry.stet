@@ -15,6 +15,9 @@ pub data Retention { period: Duration }
 const expiry_batch = 100
 const release_batch = 25
 
+// An upload looks at this many at most. Many may arrive together, and the next waits for them all.
+const upload_batch = 25
+
 // A turn also ends at about this much video, since large files take longer to delete.
 const turn_bytes = 128 << 20
 
@@ -83,7 +86,7 @@ fn take_turn(step: saved_state.Edit<State>) {
 // expires as much of its host's overdue footage as it adds, and expiry can't fall behind them.
 pub fn make_room(edit state: State, edit tx: Tx, host: Str, bytes: Int) {
   overdue = state.segments.all_by(it => it.host_expires).under(host).through((host, tx.now))
-  ids = overdue.limit(expiry_batch).keys()
+  ids = overdue.limit(upload_batch).keys()
   expire_until(edit state, edit tx, ids, bytes)
 }
 
