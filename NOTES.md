@@ -1,12 +1,7 @@
 # Notes
 
 ## Open questions
-- **Must a dispute stay secret from a host who withdraws the clip?** No reply names it, but the host can infer it, since the footage outlasts its time. They can still play that or mark it again, it still refuses an overlapping upload, and it still counts against their quota. Hiding that would take a separate store for evidence.
-- **Do players need part of a segment?** A plain `Range` header is ignored, and the whole segment is sent. That suits a player that fetches whole segments, and not one that seeks inside them.
-- **May a playlist change encoder where the two share no boundary?** Here it may, but only across a gap that it states. Otherwise a main encoder that died for good, beside a spare that's out of step, would lose the rest of the pitch. Such a change counts as a switch.
-- **How long is a clip live?** Until it's withdrawn. Clips don't expire with age.
-- **Should support be able to dispute a clip that was just withdrawn?** Here they can't, so a host who withdraws an old clip before any dispute is opened destroys its footage.
-- **Does "the stretches around product pitches" ask for a margin?** None is added. A clip keeps the whole of each segment that overlaps its mark, and a host who wants a lead-in marks one.
+None.
 
 ## Rules that must always hold
 1. A playlist never repeats a moment.
@@ -16,13 +11,17 @@
 5. Footage that nothing needs expires, but never early, and shoppers can't fetch footage that no live clip touches.
 6. A disputed clip plays for support as it did when the dispute was opened, whatever its host does later. An open dispute lists exactly the footage that its clip had then, and support can fetch all of it.
 7. Only a stream's own encoders add to it, only its host marks it, only that host or support withdraws a clip, and only support opens or closes a dispute. A write is refused if its caller has lost the role for it meanwhile.
-8. No reply tells a shopper or a host of a dispute, apart from the footage that it keeps (see the first question). None tells a shopper or another host of unmarked footage.
-9. No segment that's longer than 60,000 ms is accepted. Longer ones that an older release stored stay, and play.
+8. No reply tells a shopper or a host of a dispute, apart from the footage that it keeps. None tells a shopper or another host of unmarked footage.
+9. No segment that's longer than 60,000 ms is accepted. Longer ones that an older build stored stay, and play.
 10. Nobody closes a dispute about their own clip.
 11. Deleting footage doesn't hold up a live upload, and expiry doesn't fall behind a host's uploads for good.
 
 ## Other rules
 - Between playlists that tie on coverage and switches, the one with the least time on the spare is chosen. Only time inside the clip counts as coverage.
+- A playlist may change encoder where the two share no boundary, but only across a gap that it states. That counts as a switch.
+- Players fetch whole segments, so a plain `Range` header is ignored.
+- A clip is live until it's withdrawn, and doesn't expire with age.
+- A mark gets no margin. A clip keeps the whole of each segment that overlaps it, and a host who wants a lead-in marks one.
 - A clip's playlist is built on each request, so a late segment can fill a gap or change the encoder. Links from an earlier playlist go on working.
 - A clip or a dispute keeps both encoders' segments, even those that aren't being played.
 - A clip may be marked before its footage arrives, may overlap other clips, and can't be edited. Footage that has already expired shows as a gap.
@@ -32,7 +31,8 @@
 - Footage that a withdrawal or a closed dispute frees is deleted in turns, at most ten a second across all hosts. A turn takes about 25 segments at most, from one encoder of one clip. So long clips go at about 250 segments a second, and clips with two segments from each encoder at 20. It counts against the quota until then.
 - Unmarked footage is deleted in turns too, oldest first, at up to 1,000 segments a second across all hosts. After downtime, a day of one stream takes about a minute. Both kinds go more slowly if the disk is slow or the segments are very large.
 - Each upload also deletes at least as many bytes of its own host's overdue unmarked footage as it adds, if the host's 25 oldest overdue segments have that much. So that footage makes room in the quota at once. Segments from before `received_at` was recorded only go in turns.
-- A disputed clip can be withdrawn. Shoppers then lose it, and the dispute keeps its footage.
+- A disputed clip can be withdrawn. Shoppers then lose it, and the dispute keeps its footage. Its host may infer the dispute from footage that outlasts its time: they can still play that or mark it again, it still refuses an overlapping upload, and it still counts against their quota.
+- A withdrawn clip can't be disputed, so a host who withdraws an old clip before any dispute is opened destroys its footage.
 - A clip may have several disputes. A closed one stays on record, without a playlist or footage, and can't be reopened.
 - A former host who's now support gets 403 `own_clip` for closing a dispute about a clip of their own stream, even a closed one. They may still open and read it.
 - A member has one role, and a new one's is `member`, which allows nothing more than a shopper can do. Support can't host, and an admin only gives roles. An admin can't change an admin's role, even their own. A read is judged by the role that its caller had when it began.

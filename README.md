@@ -66,7 +66,7 @@ Times are milliseconds on a timeline that a stream's encoders and host share, an
 | | `GET /disputes/:id` | A dispute, with its clip's `playlist` and `footage` as they were when it was opened |
 | | `POST /disputes/:id/close` `{outcome}` | Closes it, unless it's about a clip of their own stream |
 
-A dispute's `footage` is every segment of either encoder that overlapped the clip, played or not, by `start_ms` and with the main's first on a tie. An item is `{encoder, start_ms, end_ms, received_at, url}`. `received_at` is when it was first stored, so a late upload stands out, and is null for one that a release from before this field stored. Once a dispute is closed, `footage` and `playlist` are null.
+A dispute's `footage` is every segment of either encoder that overlapped the clip, played or not, by `start_ms` and with the main's first on a tie. An item is `{encoder, start_ms, end_ms, received_at, url}`. `received_at` is when it was first stored, so a late upload stands out, and is null for one that a build from before this field stored. Once a dispute is closed, `footage` and `playlist` are null.
 
 NOTES.md has the finer rules and the limits.
 

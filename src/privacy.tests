@@ -52,7 +52,7 @@ test "a shopper can't tell that a dispute is keeping a withdrawn clip's footage"
   })
 }
 
-// This is the exception that NOTES.md asks the owner about.
+// This is the exception that NOTES.md allows.
 test "a host still sees the footage that only a dispute is keeping" {
   with_server(() => {
     studio = go_live(hire("ann", "host").client)

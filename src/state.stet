@@ -41,7 +41,7 @@ pub data Segment {
   span: Span,
   file: File,
   number: Int,         // the State's `upload_count` once this had arrived
-  host: Text? = none,  // the stream's. Older releases didn't record this, or `received_at`.
+  host: Text? = none,  // the stream's. Older builds didn't record this, or `received_at`.
   received_at: Moment? = none,
   expires_at: Moment,
   is_kept: Bool = false,  // Its time is up, but it was needed when that was last checked.
@@ -207,7 +207,7 @@ pub State is saved_state.Stored {
     kept_never_changed = tx.keeps_rule("a segment is never changed", never_changed)
     proved require kept_never_changed
 
-    // This isn't a `where` on Segment, since older releases stored longer ones.
+    // This isn't a `where` on Segment, since older builds stored longer ones.
     only_short = all_added(after.segments, before.segments, segment => {
       segment.span.end - segment.span.start <= max_segment_ms
     })

@@ -86,7 +86,7 @@ test "a new segment is at most a minute long" {
   expect may_add == (length <= 60_000)
 }
 
-test "a longer segment from an older release is still found, kept and deleted" {
+test "a longer segment from an older build is still found, kept and deleted" {
   (long, span) = (segment_of(4_000, 1 << 40), Span { start: 600_000, end: 700_000 })
   var before = sample()
   before.segments.put("a", long)
