@@ -95,5 +95,5 @@ The lookup behind shoppers' downloads returns a segment exactly when the live cl
 - **Checked on every change, and tested:** only a stream's host changes its keys, only its encoders add to it, a stream is never changed, and the limits on counts.
 - **Tested against plain lists** in src/model.tests, over generated uploads, marks, withdrawals, disputes, expiry and restarts: that uploads and marks are saved with the times that were sent, that a segment's time is up after `RETENTION`, that each route sends the playlist that was built for it, that the jobs do run and unneeded footage leaves the disk, that a segment's bytes come back, that a dispute lists its footage in order, once each and with its times of arrival, that support can fetch all of it, and that a dispute picks the same way between playlists that tie.
 - **Tested with and without the secret** in src/privacy.tests: no reply tells a shopper or a host that a live clip is disputed, and none tells a shopper or another host of unmarked footage. Timing isn't compared. A host who withdraws a disputed clip can see that its footage outlasts its time (see NOTES.md).
-- **Tested by examples:** that the main encoder wins a tie, who may call each route, and `HOST_QUOTA`. Deleting footage doesn't hold up uploads, even after downtime, on a slow disk or in a stream with thousands of disputes, and expiry keeps up with a host's uploads. With the disk or memory nearly full, a clip can still be disputed and withdrawn, a dispute closed, and their footage freed. Uploads and disputes are also tested under races, crashes, power cuts and disk faults.
-- **Measured** by slow/largest_stream.stet, on four cores: a stream of 200,000 tiny segments uploads in about a minute, gives a playlist of its whole length in about 0.5 s, and is deleted in about 14 minutes, since releases pause to let uploads through. The server takes about 300 MB meanwhile. By slow/downtime.stet, 43,200 segments that came due while the server was down go in about a minute, and the host's slowest upload meanwhile takes about 30 ms.
+- **Tested by examples:** that the main encoder wins a tie, who may call each route, `HOST_QUOTA`, and the replies `too_long` and `own_clip`. Deleting footage doesn't hold up uploads, even after downtime, on a slow disk or in a stream with thousands of disputes, and expiry keeps up with a host's uploads. With the disk or memory nearly full, a clip can still be disputed and withdrawn, a dispute closed, and their footage freed. Uploads and disputes are also tested under races, crashes, power cuts and disk faults.
+- **Measured** by slow/largest_stream.stet, on four cores: a stream of 200,000 tiny segments uploads in about a minute, gives a playlist of its whole length in about 0.5 s, or a dispute with all of its footage in 0.7 s, and is deleted in about 14 minutes, since releases pause to let uploads through. The server takes about 350 MB meanwhile. By slow/downtime.stet, 43,200 segments that came due while the server was down go in about a minute, and the host's slowest upload meanwhile takes about 30 ms.

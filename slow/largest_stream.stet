@@ -42,6 +42,10 @@ fn main() {
   dispute = support.post_json<Created>("/clips/{clip}/disputes", `{"reason":"a"}`).id
   timed("clip", () => expect_whole(server.playlist(server.guest(), "/clips/{clip}")))
   timed("dispute", () => expect_whole(server.playlist(support, "/disputes/{dispute}")))
+  if server.footage(support, dispute).size != 2 * segments_per_encoder {
+    panic("the dispute's footage is wrong")
+  }
+
   timed("preview", () => expect_whole(server.preview(host, stream, length)))
 
   _ = host.request("/clips/{clip}", web.Request { method: "DELETE" })

@@ -89,6 +89,12 @@ pub fn playlist(viewer: web.Client, path: Url) -> Playlist {
   viewer.request(path, large).parse_json<Replay>().playlist
 }
 
+data Evidence is Json { footage: List<Segment> }
+
+pub fn footage(support: web.Client, dispute: Str) -> List<Segment> {
+  support.request("/disputes/{dispute}", large).parse_json<Evidence>().footage
+}
+
 pub fn preview(host: web.Client, stream: Str, end_ms: Int) -> Playlist {
   host.request(
     "/streams/{stream}/playlist?start_ms=0&end_ms={end_ms}",
