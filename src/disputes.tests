@@ -224,15 +224,14 @@ test "someone who loses the support role while their request is arriving can't c
   })
 }
 
-test "whatever fails, a dispute that wins a race with a withdrawal has its footage" {
-  set_time_limit(5m)
+fn race_dispute_with_withdrawal(replay: Str = "") {
   with_server(() => {
     (studio, sue) = (go_live(hire("ann", "host").client), hire("sue", "support").client)
     record(studio.main, [0, 10])
     clip = studio.mark("tea", 0, 10)
     let_footage_expire()
 
-    opened = simulate(() => {
+    opened = simulate(replay: replay, () => {
       (reply, _) = tasks.all(
         () => sue.post("{clip}/disputes", `{"reason":"a"}`),
         () => studio.host.delete(clip),
@@ -250,4 +249,14 @@ test "whatever fails, a dispute that wins a race with a withdrawal has its foota
       expect stored_rows("segments").is_empty()
     }
   })
+}
+
+test "whatever fails, a dispute that wins a race with a withdrawal has its footage" {
+  set_time_limit(5m)
+  race_dispute_with_withdrawal()
+}
+
+test "a release is finished by a turn that seemed to fail" {
+  faults = [3, 4, 5].map(call => "task_panic(Disk.sync_yielding, {call})")
+  race_dispute_with_withdrawal(faults.join(", "))
 }
