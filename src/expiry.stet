@@ -132,7 +132,7 @@ fn release_limit(state: State, pending: Release) -> Int {
 // store that's nearly full refuses a large change that removes nothing.
 fn continue_release(edit state: State, edit tx: Tx, key: (Text, Text)) {
   tx.allow_when_full()  // Even a step that deletes nothing has to save its place.
-  pending = state.releases.get(key) else panic("a row that's due is there")
+  pending = state.releases.get(key) else return  // A turn that seemed to fail has finished it.
   limit = release_limit(state, pending)
   batch = state.segments_in(pending.stream, pending.encoder, pending.span, limit)
   spec original = state.segments
