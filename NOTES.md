@@ -1,20 +1,25 @@
 # Notes
 
 ## Open questions
-None.
+- Should a dispute keep uploads that it doesn't show? It always has, so one about a held clip does too, though the hold itself doesn't. Disputing a withdrawn mark that ran far too long therefore keeps the rest of the show until the dispute is closed, and its host may infer the dispute from that.
 
 ## Rules that must always hold
 1. A playlist never repeats a moment.
 2. A playlist states every gap exactly: each moment of the clip is either played or in a stated gap, and never both.
 3. A playlist shows as much of the pitch as any could, and among those that show as much it switches encoder least.
-4. A segment is never lost or changed while a live clip or an open dispute needs it.
+4. A segment is never lost or changed while a live clip, a held clip or an open dispute needs it.
 5. Footage that nothing needs expires, but never early, and shoppers can't fetch footage that no live clip touches.
-6. A disputed clip plays for support as it did when the dispute was opened, whatever its host does later. An open dispute lists exactly the footage that its clip had then, and support can fetch all of it.
+6. A disputed clip plays for support as it did when the dispute was opened, or at its withdrawal if it was held then, whatever its host does later. An open dispute lists exactly the footage that its clip had then, and support can fetch all of it.
 7. Only a stream's own encoders add to it, only its host marks it, only that host or support withdraws a clip, and only support opens or closes a dispute. A write is refused if its caller has lost the role for it meanwhile.
 8. No reply tells a shopper or a host of a dispute, apart from the footage that it keeps. None tells a shopper or another host of unmarked footage.
 9. No segment that's longer than 60,000 ms is accepted. Longer ones that an older build stored stay, and play.
 10. Nobody closes a dispute about their own clip.
 11. Deleting footage doesn't hold up a live upload, and expiry doesn't fall behind a host's uploads for good.
+12. Footage that shoppers could fetch stays stored for the whole hold after they lose it, and support can find and dispute it, whatever its host does. Only a restore ends a hold early, and nothing changes its `held_until`.
+13. A held clip shows shoppers nothing, and tells its host nothing of a dispute. It neither shows nor keeps uploads from after its withdrawal.
+14. From `held_until` on, a clip is in no list, blocks nothing and gets 404 everywhere. Its footage that nothing else needs then expires, without holding up live uploads.
+15. A host restores only what they withdrew. Support restores only what was taken down, and never in a stream of their own.
+16. While a taken-down clip is held, its host can't mark or restore a clip that shares a moment with it in that stream.
 
 ## Other rules
 - Between playlists that tie on coverage and switches, the one with the least time on the spare is chosen. Only time inside the clip counts as coverage.
@@ -28,16 +33,18 @@ None.
 - A product is any text, compared exactly. It isn't checked against a catalog.
 - A segment that repeats one of its encoder's, with the same times and bytes, gets 200 and is stored once. Any other overlap with that encoder's footage gets 409 `overlap`, and an empty segment gets 400. One that's too long gets 400 `too_long`, even if it overlaps or repeats another.
 - Expiry runs in the background. Until a segment has been deleted, it can still be played, and a new mark saves it. Changing `RETENTION` only affects later uploads.
-- Footage that a withdrawal or a closed dispute frees is deleted in turns, at most ten a second across all hosts. A turn takes about 25 segments at most, from one encoder of one clip. So long clips go at about 250 segments a second, and clips with two segments from each encoder at 20. It counts against the quota until then.
+- Footage that the end of a hold, a withdrawal with no hold or a closed dispute frees is deleted in turns, at most ten a second across all hosts. A turn takes about 25 segments at most, from one encoder of one clip. So long clips go at about 250 segments a second, and clips with two segments from each encoder at 20. It counts against the quota until then.
 - Unmarked footage is deleted in turns too, oldest first, at up to 1,000 segments a second across all hosts. After downtime, a day of one stream takes about a minute. Both kinds go more slowly if the disk is slow or the segments are very large.
 - Each upload also deletes at least as many bytes of its own host's overdue unmarked footage as it adds, if the host's 25 oldest overdue segments have that much. So that footage makes room in the quota at once. Segments from before `received_at` was recorded only go in turns.
 - A disputed clip can be withdrawn. Shoppers then lose it, and the dispute keeps its footage. Its host may infer the dispute from footage that outlasts its time: they can still play that or mark it again, it still refuses an overlapping upload, and it still counts against their quota.
-- A withdrawn clip can't be disputed, so a host who withdraws an old clip before any dispute is opened destroys its footage.
+- Changing `HOLD` only affects later withdrawals, including that of a restored clip. With `HOLD=0`, a host who withdraws an old clip before any dispute is opened destroys its footage, and a takedown blocks nothing. Clips that were withdrawn before there were holds stay gone.
+- A dispute doesn't stop a restore, and a restore doesn't change a dispute.
+- A clip is taken down if whoever withdrew it was support at the time, even its own former host. Clips that overlap it stay live, and support may restore one takedown while another that overlaps it is held.
 - A clip may have several disputes. A closed one stays on record, without a playlist or footage, and can't be reopened.
 - A former host who's now support gets 403 `own_clip` for closing a dispute about a clip of their own stream, even a closed one. They may still open and read it.
 - A member has one role, and a new one's is `member`, which allows nothing more than a shopper can do. Support can't host, and an admin only gives roles. An admin can't change an admin's role, even their own. A read is judged by the role that its caller had when it began.
 - While a stream's owner isn't a host, its keys are refused. Its clips stay live until support withdraws them.
 - Streams and accounts are never deleted, and a key works until it's replaced or revoked.
-- An upload past `HOST_QUOTA` gets 403 `over_quota`. Kept footage counts, and a repeat of a stored segment doesn't.
-- When the disk or memory is nearly full, uploads and marks get 507. Withdrawals, opening and closing disputes, and the deletion of footage go on for as long as the store's reserve lasts.
-- Limits: 64 MiB and 60,000 ms in a segment, 100,000 stored segments for each encoder of a stream, and 2,000 live clips in a stream. A host may have 100,000 streams and 10 million segments. Times are under 2^53, and a clip may be any length. A title or a product has up to 200 characters, and a reason or an outcome 2,000.
+- An upload past `HOST_QUOTA` gets 403 `over_quota`. Kept and held footage counts and is never deleted to make room, and a repeat of a stored segment doesn't count.
+- When the disk or memory is nearly full, uploads, marks and restores get 507. Withdrawals, opening and closing disputes, the ending of holds and the deletion of footage go on for as long as the store's reserve lasts.
+- Limits: 64 MiB and 60,000 ms in a segment, 100,000 stored segments for each encoder of a stream, and 2,000 clips in a stream, live and held together. A host may have 100,000 streams and 10 million segments. Times are under 2^53, and a clip may be any length. A title or a product has up to 200 characters, and a reason or an outcome 2,000.
