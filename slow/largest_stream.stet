@@ -20,7 +20,7 @@ fn expect_whole(playlist: server.Playlist) {
 }
 
 fn main() {
-  process = server.start(retention: "1s")
+  process = server.start(retention: "1s", hold: "30s")
   (host, support) = (server.hire("ann", "host"), server.hire("sue", "support"))
   stream = server.new_stream(host)
   encoders = [server.encoder(host, stream, "main"), server.encoder(host, stream, "spare")]

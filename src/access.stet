@@ -53,6 +53,9 @@ pub fn require_own_stream_or_support(state: State, tx: Tx, id: Str) {
   if not has_role(tx, :support) { require_own_stream(state, tx, id) }
 }
 
+// A withdrawal by support is a takedown.
+pub fn takes_down(tx: Tx) -> Bool { has_role(tx, :support) }
+
 // A stream's owner may have been moved to support since they marked the clip.
 pub fn require_impartial(state: State, tx: Tx, clip: Clip) {
   if state.is_host_of(tx.user_id, clip.stream) {

@@ -1,14 +1,16 @@
 // Hosts mark the stretch in which a product was shown, and anyone can play it.
 import error
 import json { Json }
+import settings
 import server/http { Anyone, Created, Reply, Request, Response }
+import server/saved_state { Tx }
 import server/verbs { Verbs }
 import ./access { Host, Insider }
-import ./expiry
+import ./expiry { Retention }
 import ./paging { Page, PageSize }
 import ./playback { PlaylistView, Stretch }
 import ./segments
-import ./state { Clip, Product, State, database }
+import ./state { Clip, Hold, Product, State, database }
 import ./timeline { Millis }
 
 pub fn add_routes(edit router: http.Router<Text>) {
@@ -54,13 +56,29 @@ fn mark(host: Host, request: Request, id: Str, new: Mark) -> Response {
 }
 
 fn withdraw(insider: Insider, request: Request, id: Str) -> Response {
+  retention = settings.Given<Retention>.get()
   database.write(request, insider.caller, (state, tx) => {
-    tx.allow_when_full()  // It adds rows, but only in order to free footage.
+    tx.allow_when_full()  // It adds rows, but its footage can only be freed this way.
     clip = error.found(state.clips.get(id))
     access.require_own_stream_or_support(state, tx, clip.stream)
     state.clips.remove(id)
-    expiry.release(edit state, tx, id, clip.stream, clip.span)
+    hold(edit state, edit tx, id, clip, retention.hold)
     http.empty(204)
+  })
+}
+
+fn hold(edit state: State, edit tx: Tx, id: Str, clip: Clip, period: Duration) {
+  if period == 0s {
+    return expiry.release(edit state, tx, id, clip.stream, clip.span)
+  }
+
+  state.holds.insert(id, Hold {
+    clip,
+    upload_count: state.upload_count,
+    withdrawal: tx.new_id(),
+    withdrawn_at: tx.now,
+    held_until: tx.now + period,
+    is_taken_down: access.takes_down(tx),
   })
 }
 

@@ -3,7 +3,7 @@ import server/attachments
 import server/scenarios { TestClient, anonymous, kill, move_clock, start, stored_rows, wait }
 import ./scene {
   close_dispute, give_role, go_live, hire, let_footage_expire, logged_in, open_dispute, received_at,
-  record, send, signed_up, watch, with_server,
+  record, send, signed_up, watch, with_server, without_holds,
 }
 import ./state { Clip, Segment, Stream }
 import ./timeline { Span }
@@ -11,7 +11,7 @@ import ./timeline { Span }
 with scenarios
 
 test "a withdrawn clip's footage lasts until its last dispute is closed, hidden from shoppers" {
-  with_server(() => {
+  without_holds(() => {
     (ann, sue) = (hire("ann", "host"), hire("sue", "support").client)
     studio = go_live(ann.client)
     record(studio.main, [0, 10, 20, 30])
@@ -108,7 +108,7 @@ test "a dispute lists the footage that its host has covered with a later upload"
 }
 
 test "a dispute's footage stays as it was until it's closed, whatever happens later" {
-  with_server(() => {
+  without_holds(() => {
     (studio, sue) = (go_live(hire("ann", "host").client), hire("sue", "support").client)
     clip = studio.mark("tea", 1_000, 9_000)
     record(studio.spare, [0, 4_000])
@@ -225,7 +225,7 @@ test "someone who loses the support role while their request is arriving can't c
 }
 
 fn race_dispute_with_withdrawal(replay: Str = "") {
-  with_server(() => {
+  without_holds(() => {
     (studio, sue) = (go_live(hire("ann", "host").client), hire("sue", "support").client)
     record(studio.main, [0, 10])
     clip = studio.mark("tea", 0, 10)

@@ -8,12 +8,17 @@ import server/store
 import ./state { Release, Segment, State, database }
 import ./timeline { Encoder, Span }
 
-// How long a segment is stored after it arrives, if nothing needs it.
-pub data Retention { period: Duration }
+pub data Retention {
+  period: Duration,  // how long a segment is stored after it arrives, if nothing needs it
+  hold: Duration,    // how long a clip is held after it's withdrawn
+}
 
 // A turn is one change, which looks at this many segments at most, since other writers wait for it.
 const expiry_batch = 100
 const release_batch = 25
+
+// A turn ends this many holds at most.
+const hold_batch = 25
 
 // An upload looks at this many at most. Many may arrive together, and the next waits for them all.
 const upload_batch = 25
@@ -33,6 +38,10 @@ pub fn add_jobs(edit router: http.Router<Text>) {
   router.background(() => {
     take_turns(due_release, (state, tx, keys) => continue_release(edit state, edit tx, keys[0]))
   })
+
+  router.background(
+    () => take_turns(due_holds, (state, tx, ids) => end_holds(edit state, edit tx, ids))
+  )
 }
 
 fn due_segments(state: State, now: Moment, cursor: Str) -> store.Page<Text> {
@@ -43,6 +52,11 @@ fn due_segments(state: State, now: Moment, cursor: Str) -> store.Page<Text> {
 fn due_release(state: State, now: Moment, cursor: Str) -> store.Page<(Text, Text)> {
   due = state.releases.all_by(it => it.due).through(now)
   due.page<(Text, Text)>(cursor, 1, (key, _) => key)
+}
+
+fn due_holds(state: State, now: Moment, cursor: Str) -> store.Page<Text> {
+  due = state.holds.all_by(it => it.ends).through(now)
+  due.page<Text>(cursor, hold_batch, (id, _) => id)
 }
 
 // Runs `step` on the first page of rows that are due, until the server stops. A page that can't be
@@ -118,6 +132,16 @@ fn expire(edit state: State, edit tx: Tx, id: Str) {
 pub fn release(edit state: State, tx: Tx, holder: Str, stream: Str, span: Span) {
   for encoder in Encoder.all {
     state.releases.insert((holder, encoder.name), Release { stream, encoder, span, due: tx.now })
+  }
+}
+
+fn end_holds(edit state: State, edit tx: Tx, ids: [Text]) {
+  tx.allow_when_full()  // It adds rows, but only in order to free footage.
+  for id in ids {
+    if state.holds.get(id) is some(hold) and hold.is_over(tx.now) {
+      state.holds.remove(id)
+      release(edit state, tx, id, hold.clip.stream, hold.clip.span)
+    }
   }
 }
 

@@ -7,9 +7,9 @@ import server/scenarios {
 }
 import ./scene {
   close_dispute, go_live, hire, let_footage_expire, open_dispute, preview, record, watch,
-  with_server,
+  with_server, pass, with_day_holds, without_holds,
 }
-import ./state { Clip, Dispute, Segment }
+import ./state { Clip, Dispute, Hold, Segment }
 
 test "unmarked footage lasts for three days from its arrival, and then leaves the disk"
     with scenarios {
@@ -55,7 +55,7 @@ test "a clip keeps just the segments that it overlaps, from both encoders" with 
 }
 
 test "a segment lasts until the last clip that needs it is withdrawn" with scenarios {
-  with_server(() => {
+  without_holds(() => {
     studio = go_live(hire("ann", "host").client)
     record(studio.main, [0, 10, 20, 30])
     record(studio.spare, [0, 5])
@@ -75,8 +75,37 @@ test "a segment lasts until the last clip that needs it is withdrawn" with scena
   })
 }
 
-test "withdrawing a clip doesn't expire its footage early" with scenarios {
+test "a withdrawn clip's footage is held for 30 days, and then leaves the disk" with scenarios {
   with_server(() => {
+    studio = go_live(hire("ann", "host").client)
+    record(studio.main, [0, 10, 20])
+    record(studio.spare, [5, 15])
+    clip = studio.mark("tea", 0, 10)
+    let_footage_expire()
+    expect studio.host.delete(clip).status() == 204
+
+    pass(30 * 24h - 1m)
+    expect stored_rows("segments").size == 2 and count_files_containing("<ann-spare 5-15>") == 1
+
+    wait(2m)
+    expect stored_rows("segments").is_empty() and count_files_containing("<ann-spare 5-15>") == 0
+    expect stored_rows("holds").is_empty() and stored_rows("releases").is_empty()
+  })
+}
+
+test "a withdrawn mark that ran far too long doesn't keep the rest of the show" with scenarios {
+  with_day_holds(() => {
+    studio = go_live(hire("ann", "host").client)
+    record(studio.main, [0, 10])
+    expect studio.host.delete(studio.mark("tea", 0, 1 << 50)).status() == 204
+    record(studio.main, [10, 20, 30])
+    pass(2h)
+    expect watch(studio.host, preview(studio.host, studio.stream, 0, 30), "") == "<ann-main 0-10>"
+  })
+}
+
+test "withdrawing a clip doesn't expire its footage early" with scenarios {
+  without_holds(() => {
     studio = go_live(hire("ann", "host").client)
     record(studio.main, [0, 10])
     expect studio.host.delete(studio.mark("tea", 0, 10)).status() == 204
@@ -87,7 +116,7 @@ test "withdrawing a clip doesn't expire its footage early" with scenarios {
 
 test "footage that's released after the clock was set back waits for its time again"
     with scenarios {
-  with_server(() => {
+  without_holds(() => {
     studio = go_live(hire("ann", "host").client)
     record(studio.main, [0, 10])
     clip = studio.mark("tea", 0, 10)
@@ -104,7 +133,7 @@ test "footage that's released after the clock was set back waits for its time ag
 }
 
 test "a mark that races with a withdrawal keeps whatever it first played" with scenarios {
-  with_server(() => {
+  without_holds(() => {
     studio = go_live(hire("ann", "host").client)
     record(studio.main, [0, 10, 20])
     first = studio.mark("tea", 0, 20)
@@ -257,6 +286,25 @@ test "footage is checked quickly, however many clips and disputes its stream has
   expect free_quickly(state, by_release) == if crowd is :on_half { 1_000 } else { 0 }
 }
 
+test "footage is checked quickly, wherever its stream's 2,000 holds are, and whenever they began" {
+  set_time_limit(2m)
+  (crowd, upload_count, by_release) = (each(Crowd.all), each(0, 500, 2_000), each(true, false))
+  var state = with_kept_footage()
+  for i in 0..2_000 {
+    state.holds.insert("{i}", Hold {
+      clip: Clip { stream: "s", product: "茶".repeat(200), span: crowd.span(i) },
+      upload_count,
+      withdrawal: "{i}",
+      withdrawn_at: Moment.epoch(),
+      held_until: Moment.epoch() + 24h,
+      is_taken_down: false,
+    })
+  }
+
+  expect free_quickly(state, by_release)
+    == if crowd is :on_half { min(upload_count, 1_000) } else { 0 }
+}
+
 // Ends a need for some footage, by closing its dispute or withdrawing its clip.
 fn end_need(support: TestClient, path: Str) {
   if path.starts_with("/disputes") {
@@ -269,7 +317,7 @@ fn end_need(support: TestClient, path: Str) {
 test "a host's live uploads aren't held up by releases, however many there are" with scenarios {
   set_time_limit(5m)
   (count, is_disputed) = (each(1, 5, 40), each(true, false))
-  with_server(() => {
+  without_holds(() => {
     (studio, sue) = (go_live(hire("ann", "host").client), hire("sue", "support").client)
     record(studio.main, List.filled_by(1_001, at => at))
     var needs = List<Text>()
@@ -332,7 +380,7 @@ test "no backlog holds up a host's live uploads, however it arose and however sl
   // Of 600 segments, this many are in clips that have just been withdrawn.
   (released, was_down) = each((0, false), (300, false), (300, true), (600, true))
   sync = each(10ms, 40ms)
-  with_server(() => {
+  without_holds(() => {
     studio = go_live(hire("ann", "host").client)
     live = go_live(studio.host)
     record(studio.main, List.filled_by(released + 1, at => at))
@@ -375,7 +423,7 @@ test "expiry keeps up with a host's uploads, however fast they come and whoever 
 }
 
 test "a release that deletes nothing doesn't wait for its turn again" with scenarios {
-  with_server(() => {
+  without_holds(() => {
     studio = go_live(hire("ann", "host").client)
     record(studio.main, List.filled_by(301, at => at))
     (clip, _) = (studio.mark("tea", 0, 300), studio.mark("wok", 0, 300))

@@ -31,6 +31,9 @@ pub spec fn is_on_track(segment: Segment, stream: Str, encoder: Encoder, span: S
 pub spec fn State.has_need_for(self, segment: Segment) -> Bool {
   any id: Text {
     (@clips.row(id) is some(clip) and shares_a_moment(clip, segment))
+      or (@holds.row(id) is some(hold)
+        and segment.number <= hold.upload_count
+        and shares_a_moment(hold.clip, segment))
       or (@disputes.row(id) is some(dispute)
         and dispute.closed is none
         and shares_a_moment(dispute.clip, segment))

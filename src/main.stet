@@ -18,6 +18,7 @@ import ./segments
 import ./state { database }
 import ./streams
 
+const default_hold = 30 * 24h
 const default_host_quota = 1 << 40
 
 fn add_routes(edit router: http.Router<Text>) {
@@ -42,7 +43,11 @@ fn main() {
   host = settings.host("HOST") else "127.0.0.1"
   port = settings.port("PORT") else 8080
   http_config = http.Config { max_body: 65_536, staff_role: Role.admin.rank, logged_params: ["id"] }
-  retention = Retention { period: settings.duration("RETENTION") else 72h }
+  retention = Retention {
+    period: settings.duration("RETENTION") else 72h,
+    hold: settings.duration("HOLD") else default_hold,
+  }
+
   files = attachments.Options {
     max_bytes_per_owner: settings.size("HOST_QUOTA", :binary, min: 1, max: Size.largest(), unit: 1)
       else default_host_quota,

@@ -7,7 +7,8 @@ import server/scenarios {
 }
 import ./playlist { Piece }
 import ./scene {
-  Studio, close_dispute, go_live, hire, open_dispute, preview, received_at, send_bytes, with_server,
+  Studio, close_dispute, go_live, hire, open_dispute, preview, received_at, send_bytes,
+  with_settings,
 }
 import ./timeline { Encoder, Span }
 
@@ -29,14 +30,17 @@ data Upload {
 }
 
 data Pitch { path: Text, stretch: Stretch }
+data Held { clip: Pitch, footage: List<Upload>, days_left: Int }
 data Case { path: Text, stretch: Stretch, evidence: List<Upload> }
 
 type Model {
   studios: List<Studio>,
   support: TestClient,
+  hold_days: Int,
   stored: List<Upload> = [],
   expired: List<Upload> = [],
-  clips: List<Pitch> = [],    // the live ones
+  clips: List<Pitch> = [],  // the live ones
+  holds: List<Held> = [],
   disputes: List<Case> = [],  // the open ones
 }
 
@@ -81,6 +85,8 @@ fn Model.withdraw(edit self) {
   clip = @clips.remove(Sim.below(@clips.size))
   client = if Sim.below(2) == 0 { @studios[clip.stretch.stream].host } else { @support }
   expect client.delete(clip.path).status() == 204
+  footage = @stored.filter(it => it.stretch.meets(clip.stretch))
+  @holds.push(Held { clip, footage, days_left: @hold_days })
 }
 
 fn Model.dispute(edit self) {
@@ -99,12 +105,15 @@ fn Model.close(edit self) {
 fn Model.pass_two_days(edit self) {
   move_clock(48h)
   for edit upload in @stored { upload.days_left -= 2 }
+  for edit held in @holds { held.days_left -= 2 }
 }
 
 fn Model.expire(edit self) {
+  @holds.retain(held => held.days_left > 0)
   needed = @clips.map(it => it.stretch) + @disputes.map(it => it.stretch)
   for upload in replace(edit @stored, []) {
-    if upload.days_left > 0 or needed.any(it => it.meets(upload.stretch)) {
+    is_held = @holds.any(held => held.footage.any(it => it.id == upload.id))
+    if upload.days_left > 0 or is_held or needed.any(it => it.meets(upload.stretch)) {
       @stored.push(upload)
     } else {
       @expired.push(upload)
@@ -189,12 +198,14 @@ fn Model.expect_same_video(self) {
   for upload in @expired { expect count_files_containing(upload.video) == 0 }
 }
 
-test "the server agrees with plain lists, after any order of steps and restarts" (_run: u8) {
+test "the server agrees with plain lists, after any order of steps and restarts" (run: u8) {
   set_time_limit(5m)
-  with_server(() => {
+  hold_days = [0, 3, 5, 7][run % 4]
+  with_settings(["HOLD={hold_days}d"], () => {
     var model = Model {
       studios: [go_live(hire("ann", "host").client), go_live(hire("bo", "host").client)],
       support: hire("sue", "support").client,
+      hold_days,
     }
 
     for _ in 0..30 {
@@ -217,6 +228,11 @@ test "the server agrees with plain lists, after any order of steps and restarts"
     model.settle_and_compare()
     while not model.clips.is_empty() or not model.disputes.is_empty() {
       if not model.clips.is_empty() and Sim.below(3) > 0 { model.withdraw() } else { model.close() }
+      model.settle_and_compare()
+    }
+
+    while not model.holds.is_empty() {
+      model.pass_two_days()
       model.settle_and_compare()
     }
 

@@ -1,5 +1,5 @@
-// Finds whether a live clip or an open dispute needs a segment. Other writers wait for the answer,
-// and a stream may have any number of disputes, so it doesn't read them all.
+// Finds whether a live clip, a hold or an open dispute needs a segment. Other writers wait for the
+// answer, and a stream may have any number of disputes, so it doesn't read them all.
 //
 // An index can't find the stretches that overlap a segment, but it can find blocks of one length,
 // by their starts. So a stretch is indexed as two blocks whose length is a power of two, one at
@@ -41,6 +41,14 @@ pub fn State.is_needed(self, segment: Segment) -> Bool {
     }
 
     invariant every id: Text {
+      if @holds.row(id) is some(hold)
+          and segment.number <= hold.upload_count
+          and shares_a_moment(hold.clip, segment) {
+        level_of(hold.clip.span) >= level
+      }
+    }
+
+    invariant every id: Text {
       if @disputes.row(id) is some(dispute)
           and dispute.closed is none
           and shares_a_moment(dispute.clip, segment) {
@@ -52,6 +60,7 @@ pub fn State.is_needed(self, segment: Segment) -> Bool {
     to = block_key(level, segment.span.end)
     if not @clip_between(segment.stream, from, to).is_empty() { return true }
     if not @dispute_between(segment.stream, from, to).is_empty() { return true }
+    if @has_hold_between(segment, from, to) { return true }
   }
 
   false
@@ -85,4 +94,13 @@ fn State.dispute_between(self, stream: Str, from: Int, to: Int) -> List<(Text, D
   }
 
   @disputes.all_by(it => it.open_block).from((stream, from)).before((stream, to)).limit(1).to_list()
+}
+
+// Whether a hold that began after the segment arrived has a block whose key is in the range.
+fn State.has_hold_between(self, segment: Segment, from: Int, to: Int) -> Bool {
+  @holds
+    .all_by(it => it.block)
+    .from((segment.stream, from))
+    .before((segment.stream, to))
+    .any(row => row.read(hold => segment.number <= hold.upload_count))
 }

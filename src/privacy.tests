@@ -4,7 +4,7 @@ import server/scenarios { anonymous }
 import server/two_worlds
 import ./scene {
   close_dispute, go_live, hire, let_footage_expire, open_dispute, preview, record, send, watch,
-  with_server,
+  with_server, without_holds,
 }
 
 with scenarios
@@ -37,7 +37,7 @@ test "neither a shopper nor its host can tell that a live clip is or was dispute
 
 test "a shopper can't tell that a dispute is keeping a withdrawn clip's footage" {
   set_time_limit(5m)
-  two_worlds.run(with_server, worlds => {
+  two_worlds.run(without_holds, worlds => {
     (studio, sue) = (go_live(hire("ann", "host").client), hire("sue", "support").client)
     record(studio.main, [0, 10, 20])
     (withdrawn, live) = (studio.mark("tea", 0, 10), studio.mark("tea", 10, 20))
@@ -54,7 +54,7 @@ test "a shopper can't tell that a dispute is keeping a withdrawn clip's footage"
 
 // This is the exception that NOTES.md allows.
 test "a host still sees the footage that only a dispute is keeping" {
-  with_server(() => {
+  without_holds(() => {
     studio = go_live(hire("ann", "host").client)
     record(studio.main, [0, 10, 20])
     clip = studio.mark("tea", 0, 10)

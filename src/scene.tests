@@ -4,9 +4,14 @@ import time
 import server/scenarios { Reply, TestClient, anonymous, as_user, move_clock, wait }
 import ./main
 
-pub fn with_server(scene: fn()) {
-  scenarios.run(main.main, settings: ["ADMIN_NAME=admin", "ADMIN_PASSWORD=admin password"], scene)
+pub fn with_settings(settings: List<Text>, scene: fn()) {
+  admin: List<Text> = ["ADMIN_NAME=admin", "ADMIN_PASSWORD=admin password"]
+  scenarios.run(main.main, settings: admin + settings, scene)
 }
+
+pub fn with_server(scene: fn()) { with_settings([], scene) }
+pub fn without_holds(scene: fn()) { with_settings(["HOLD=0"], scene) }
+pub fn with_day_holds(scene: fn()) { with_settings(["RETENTION=1h", "HOLD=24h"], scene) }
 
 pub data Person { id: Text, client: TestClient }
 
@@ -84,10 +89,13 @@ pub fn Studio.mark(self, product: Str, start: Int, end: Int) -> Text {
   "/clips/{@host.post("/streams/{@stream}/clips", body).text_at("id")}"
 }
 
-pub fn let_footage_expire() {
-  move_clock(72h)
+// Moves the clock on, and lets the jobs catch up.
+pub fn pass(period: Duration) {
+  move_clock(period)
   wait(10s)
 }
+
+pub fn let_footage_expire() { pass(72h) }
 
 // Returns the new dispute's path.
 pub fn open_dispute(support: TestClient, clip: Str) -> Text {

@@ -91,6 +91,29 @@ pub fn Clip.needs(self, segment: Segment) -> Bool {
   @stream == segment.stream and @span.overlaps(segment.span)
 }
 
+// A withdrawn clip, under the id that it had.
+pub data Hold {
+  clip: Clip,
+  upload_count: Int,  // the State's, when the clip was withdrawn
+  withdrawal: Text,   // an id, which puts withdrawals in order even if their times don't
+  withdrawn_at: Moment,
+  held_until: Moment,
+  is_taken_down: Bool,  // Support withdrew it.
+}
+
+pub data HoldIndexes { ends: store.Index<Moment>, block: store.Index<(Text, Int)> }
+
+pub HoldIndexes is store.Indexes<Text, Hold> {
+  fn add_keys(edit self, _id: Text, hold: Hold) {
+    @ends.add(hold.held_until)
+    @block.add((hold.clip.stream, first_block(hold.clip.span)))
+    @block.add((hold.clip.stream, last_block(hold.clip.span)))
+  }
+}
+
+// A hold's row stays until a job gets to it, but all that it does by then is keep its footage.
+pub fn Hold.is_over(self, now: Moment) -> Bool { @held_until <= now }
+
 pub type Remark = Text where 1 <= it.char_count() <= 2_000
 pub data Closing is Json { outcome: Remark, closed_by: Text, closed_at: Moment }
 
@@ -134,6 +157,7 @@ pub type State {
   pub encoder_keys: store.Table<Text, EncoderKey, store.InMemory, KeyIndexes> = store.Table(),
   pub segments: store.Table<Text, Segment, store.InMemory, SegmentIndexes> = store.Table(),
   pub clips: store.Table<Text, Clip, store.InMemory, ClipIndexes> = store.Table(),  // the live ones
+  pub holds: store.Table<Text, Hold, store.InMemory, HoldIndexes> = store.Table(),
   pub disputes: store.Table<Text, Dispute, store.InMemory, DisputeIndexes> = store.Table(),
   pub releases: store.Table<(Text, Text), Release, store.InMemory, ReleaseIndexes> = store.Table(),
   pub upload_count: Int = 0,
@@ -176,6 +200,7 @@ pub State is saved_state.Stored {
       encoder_keys: _,
       segments: _,
       clips: _,
+      holds: _,
       disputes: _,
       releases: _,
       upload_count: _,
@@ -237,6 +262,15 @@ pub State is saved_state.Stored {
       disputes_copy_the_moment(before, after),
     )
     proved require kept_copies
+
+    kept_new_holds = tx.keeps_rule(
+      "a hold records its clip's withdrawal, and is never changed",
+      holds_copy_the_moment(before, after, tx),
+    )
+    proved require kept_new_holds
+
+    kept_holds = tx.keeps_rule("a hold lasts until its time is up", holds_last(before, after, tx))
+    proved require kept_holds
 
     // These say who may do what, and are proved too.
     kept_marks = tx.keeps_rule(
@@ -350,6 +384,22 @@ fn disputes_copy_the_moment(before: State, after: State) -> Bool {
   })
 }
 
+fn holds_copy_the_moment(before: State, after: State, tx: Tx) -> Bool {
+  after.holds.all_changes(before.holds, (id, was, now) => {
+    hold = now else return true
+    was is none
+      and before.clips.get(id) == some(hold.clip)
+      and not after.clips.has(id)
+      and hold.upload_count == before.upload_count
+      and hold.withdrawn_at == tx.now
+      and hold.is_taken_down == (tx.role == Role.support.rank)
+  })
+}
+
+fn holds_last(before: State, after: State, tx: Tx) -> Bool {
+  after.holds.all_old_rows(before.holds, hold => hold.held_until <= tx.now)
+}
+
 fn all_added<Row: Copy + Owned + Equal, By: store.Indexes<Text, Row>>(
   after: store.Table<Text, Row, store.InMemory, By>,
   before: store.Table<Text, Row, store.InMemory, By>,
@@ -421,10 +471,16 @@ fn clip_rules(before: State, after: State, edit tx: Tx) {
 // Without these, kept segments would stay for ever.
 fn release_rules(before: State, after: State, edit tx: Tx) {
   clips_release = after.clips.all_changes(before.clips, (id, _, now) => {
+    now is not none or after.holds.has(id) or after.releases.count_under(id) == Encoder.all.size
+  })
+
+  tx.guard_rule("a clip's footage is held or released when it's withdrawn", clips_release)
+
+  holds_release = after.holds.all_changes(before.holds, (id, _, now) => {
     now is not none or after.releases.count_under(id) == Encoder.all.size
   })
 
-  tx.guard_rule("a clip's footage is released when it's withdrawn", clips_release)
+  tx.guard_rule("a clip's footage is released when its hold is over", holds_release)
 
   disputes_release = after.disputes.all_changes(before.disputes, (id, _, now) => {
     now?.closed is none or after.releases.count_under(id) == Encoder.all.size

@@ -142,7 +142,7 @@ test "a segment is deleted only once its time is up and nothing needs it" {
   expect not is_allowed(before, "", state => state.segments.remove("a"))
 }
 
-test "a clip's footage is released when it's withdrawn" {
+test "a clip's footage is held or released when it's withdrawn" {
   var before = sample()
   before.clips.put("c", clip_of(0, 5))
   expect not is_allowed(before, "ann", state => state.clips.remove("c"))
@@ -328,4 +328,57 @@ test "a clip or a dispute of any length needs its first, middle and last moments
   for moment in [0, start - 1, start, (start + end) / 2, end - 1, end, (1 << 53) - 2] {
     expect state.is_needed(segment_of(moment, moment + 1)) == (start <= moment < end)
   }
+}
+
+// The clip of `with_clip`, as its host withdraws it now.
+fn new_hold() -> Hold {
+  Hold {
+    clip: clip_of(19, 25),
+    upload_count: 1,
+    withdrawal: "w",
+    withdrawn_at: Moment.epoch(),
+    held_until: Moment.epoch() + 1ms,
+    is_taken_down: false,
+  }
+}
+
+fn with_hold(left: Duration = 1ms, is_taken_down: Bool = false) -> State {
+  var state = sample()
+  state.holds.put("c", Hold { ..new_hold(), held_until: Moment.epoch() + left, is_taken_down })
+  state
+}
+
+fn may_withdraw_as(user_id: Str, hold: Hold) -> Bool {
+  is_allowed(with_clip(), user_id, state => {
+    state.clips.remove("c")
+    state.holds.put("c", hold)
+  })
+}
+
+test "a hold records its clip's withdrawal, and is never changed" {
+  expect may_withdraw_as("ann", new_hold()) and not may_withdraw_as("sue", new_hold())
+  expect may_withdraw_as("sue", Hold { ..new_hold(), is_taken_down: true })
+  for wrong in [
+    Hold { ..new_hold(), clip: clip_of(20, 25) },
+    Hold { ..new_hold(), upload_count: 0 },
+    Hold { ..new_hold(), upload_count: 2 },
+    Hold { ..new_hold(), withdrawn_at: Moment.epoch() - 1ms },
+    Hold { ..new_hold(), is_taken_down: true },
+  ] {
+    expect not may_withdraw_as("ann", wrong)
+    expect not is_allowed(with_hold(), "ann", state => state.holds.put("c", wrong))
+  }
+
+  expect not is_allowed(with_clip(), "ann", state => state.holds.put("c", new_hold()))
+}
+
+test "a hold lasts until its time is up, and its footage is released then" {
+  (left, releases) = (each(0ms, 1ms), each(true, false))
+  may_end = is_allowed(with_hold(left), "", state => {
+    state.holds.remove("c")
+    if releases { release_clip(edit state, "c") }
+  })
+
+  expect may_end == (left == 0ms and releases)
+  expect not is_allowed(with_hold(), "", state => state.segments.remove("a"))
 }

@@ -6,7 +6,7 @@ import server/scenarios {
 }
 import ./scene {
   close_dispute, go_live, hire, let_footage_expire, open_dispute, record, send_bytes, watch,
-  with_server,
+  with_server, without_holds,
 }
 
 with scenarios
@@ -45,7 +45,7 @@ test "an encoder's retry is acknowledged even if the first try used up the quota
 }
 
 test "footage that expires makes room in the quota, and footage that's kept doesn't" {
-  with_server(() => {
+  without_holds(() => {
     studio = go_live(hire("ann", "host").client)
     restart_with_quota(10)
     expect send_bytes(studio.main, 0, 1, "marked").status() == 201
@@ -110,7 +110,7 @@ fn fill_disk(host: TestClient) {
 }
 
 test "with the disk nearly full, a clip can be disputed and withdrawn, and its footage freed" {
-  with_server(() => {
+  without_holds(() => {
     (studio, sue) = (go_live(hire("ann", "host").client), hire("sue", "support").client)
     record(studio.main, [0, 10])
     clip = studio.mark("tea", 0, 10)
@@ -132,7 +132,7 @@ test "with the disk nearly full, a clip can be disputed and withdrawn, and its f
 test "with the disk nearly full, a withdrawal frees a clip that's long or ends in a gap" {
   set_time_limit(2m)
   (segment_count, end) = each((1, 2), (250, 250))  // Each takes more than one step to release.
-  with_server(() => {
+  without_holds(() => {
     studio = go_live(hire("ann", "host").client)
     record(studio.main, List.filled_by(segment_count + 1, at => at))
     clip = studio.mark("tea", 0, end)
@@ -147,7 +147,7 @@ test "with the disk nearly full, a withdrawal frees a clip that's long or ends i
 
 test "with the disk nearly full, a release gets past footage that another clip needs" {
   set_time_limit(2m)
-  with_server(() => {
+  without_holds(() => {
     studio = go_live(hire("ann", "host").client)
     record(studio.main, List.filled_by(111, at => at))
     (whole, _) = (studio.mark("tea", 0, 110), studio.mark("wok", 0, 105))

@@ -1,5 +1,5 @@
 // Fills the built server's memory, which a simulation can't do, and checks that a clip can still be
-// disputed and withdrawn, and that its footage is then freed.
+// disputed and withdrawn, and that its footage is freed once its hold is over.
 import exec
 import json
 import tasks
@@ -24,7 +24,7 @@ fn fill(host: web.Client) {
 }
 
 fn main() {
-  process = server.start(retention: "1s", memory: "96M")
+  process = server.start(retention: "1s", hold: "5s", memory: "96M")
   (host, support) = (server.hire("ann", "host"), server.hire("sue", "support"))
   stream = server.new_stream(host)
   encoder = server.encoder(host, stream, "main")

@@ -10,7 +10,7 @@ import web
 const password = "a long password"
 
 // Returns once the server says that it's ready.
-pub fn start(retention: Setting, memory: Setting = "2G") -> exec.Child {
+pub fn start(retention: Setting, hold: Setting = "30d", memory: Setting = "2G") -> exec.Child {
   program = settings.program("PROGRAM") else panic("PROGRAM isn't set")
   options = exec.Start {
     output: :pipe,
@@ -19,6 +19,7 @@ pub fn start(retention: Setting, memory: Setting = "2G") -> exec.Child {
       exec.EnvVar { name: "ADMIN_NAME", value: "admin" },
       exec.EnvVar { name: "ADMIN_PASSWORD", value: password },
       exec.EnvVar { name: "RETENTION", value: retention },
+      exec.EnvVar { name: "HOLD", value: hold },
       exec.EnvVar { name: "STET_MEMORY", value: memory },
     ],
     overrides: exec.any_environment(),
