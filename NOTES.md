@@ -36,6 +36,7 @@
 - Footage that the end of a hold, a withdrawal with no hold or a closed dispute frees is deleted in turns, at most ten a second across all hosts. A turn takes about 25 segments at most, from one encoder of one clip. So long clips go at about 250 segments a second, and clips with two segments from each encoder at 20. It counts against the quota until then.
 - Unmarked footage is deleted in turns too, oldest first, at up to 1,000 segments a second across all hosts. After downtime, a day of one stream takes about a minute. Both kinds go more slowly if the disk is slow or the segments are very large.
 - Each upload also deletes at least as many bytes of its own host's overdue unmarked footage as it adds, if the host's 25 oldest overdue segments have that much. So that footage makes room in the quota at once. Segments from before `received_at` was recorded only go in turns.
+- Footage that dozens of held clips overlap may go more slowly in both ways. With 2,000 of them, that's down to some tens of segments a second, and one for each upload.
 - A disputed clip can be withdrawn. Shoppers then lose it, and the dispute keeps its footage. Its host may infer the dispute from footage that outlasts its time: they can still play that or mark it again, it still refuses an overlapping upload, and it still counts against their quota.
 - Changing `HOLD` only affects later withdrawals, including that of a restored clip. With `HOLD=0`, a host who withdraws an old clip before any dispute is opened destroys its footage, and a takedown blocks nothing. Clips that were withdrawn before there were holds stay gone.
 - A dispute doesn't stop a restore, and a restore doesn't change a dispute.

@@ -26,13 +26,20 @@ const upload_batch = 25
 // A turn also ends at about this much video, since large files take longer to delete.
 const turn_bytes = 128 << 20
 
+// Each also ends after reading about this many holds, since thousands may overlap one segment.
+const turn_reads = 20_000
+const upload_reads = 1_500
+
 const pause = 100ms
 const pause_after_failure = 1s
 
 // These don't use `jobs.when_due`, which runs all that's overdue without a pause.
 pub fn add_jobs(edit router: http.Router<Text>) {
   router.background(() => {
-    take_turns(due_segments, (state, tx, ids) => expire_until(edit state, edit tx, ids, turn_bytes))
+    take_turns(
+      due_segments,
+      (state, tx, ids) => expire_until(edit state, edit tx, ids, turn_bytes, turn_reads),
+    )
   })
 
   router.background(() => {
@@ -101,17 +108,18 @@ fn take_turn(step: saved_state.Edit<State>) {
 pub fn make_room(edit state: State, edit tx: Tx, host: Str, bytes: Int) {
   overdue = state.segments.all_by(it => it.host_expires).under(host).through((host, tx.now))
   ids = overdue.limit(upload_batch).keys()
-  expire_until(edit state, edit tx, ids, bytes)
+  expire_until(edit state, edit tx, ids, bytes, upload_reads)
 }
 
-// Expires these segments in order, until it has deleted that many bytes.
-fn expire_until(edit state: State, edit tx: Tx, ids: [Text], bytes: Int) {
-  var deleted = 0
+// Expires these segments in order, until it has deleted that many bytes or read that many holds.
+fn expire_until(edit state: State, edit tx: Tx, ids: [Text], bytes: Int, reads: Int) {
+  var deleted = 0, holds_read = 0
   for id in ids {
-    if deleted >= bytes { return }
-    size = state.segments.get(id)?.file.blob.size else continue  // Another change has deleted it.
+    if deleted >= bytes or holds_read >= reads { return }
+    segment = state.segments.get(id) else continue  // Another change has deleted it.
+    holds_read += state.holds_to_read(segment)
     expire(edit state, edit tx, id)
-    if not state.segments.has(id) { deleted += size }
+    if not state.segments.has(id) { deleted += segment.file.blob.size }
   }
 }
 

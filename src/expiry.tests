@@ -219,7 +219,7 @@ test "a turn deletes only a few of the largest segments" {
     })
   }
 
-  expire_until(edit state, edit tx, due_segments(state, tx.now, "").items, turn_bytes)
+  expire_until(edit state, edit tx, due_segments(state, tx.now, "").items, turn_bytes, turn_reads)
   expect state.segments.size() == 28
 
   release(edit state, tx, "clip", "s", Span { start: 0, end: 15 })
@@ -286,19 +286,43 @@ test "footage is checked quickly, however many clips and disputes its stream has
   expect free_quickly(state, by_release) == if crowd is :on_half { 1_000 } else { 0 }
 }
 
+fn hold_of(span: Span, upload_count: Int) -> Hold {
+  Hold {
+    clip: Clip { stream: "s", product: "茶".repeat(200), span },
+    upload_count,
+    withdrawal: "w",
+    withdrawn_at: Moment.epoch(),
+    held_until: Moment.epoch() + 24h,
+    is_taken_down: false,
+  }
+}
+
+test "a turn or an upload expires fewer segments only if it has to read many holds for each" {
+  (later, by_turn, by_upload) = each((0, 100, 25), (50, 100, 25), (1_000, 10, 1))
+  var state = with_kept_footage(), tx = saved_state.fake_tx("", Moment.epoch())
+  for id, segment in state.segments.all().to_map() {
+    state.segments.put(id, Segment { ..segment, host: "ann", is_kept: false })
+  }
+
+  // None needs any footage: those that overlap it were withdrawn before it arrived.
+  (beside, over) = (Span { start: 0, end: 10 }, Span { start: 0, end: (1 << 30) + 1 })
+  for i in 0..2_000 {
+    state.holds.insert("{i}", if i < later { hold_of(beside, 2_000) } else { hold_of(over, 0) })
+  }
+
+  expire_until(edit state, edit tx, due_segments(state, tx.now, "").items, turn_bytes, turn_reads)
+  expect state.segments.size() == 2_000 - by_turn
+
+  make_room(edit state, edit tx, "ann", 64 << 20)
+  expect state.segments.size() == 2_000 - by_turn - by_upload
+}
+
 test "footage is checked quickly, wherever its stream's 2,000 holds are, and whenever they began" {
   set_time_limit(2m)
   (crowd, upload_count, by_release) = (each(Crowd.all), each(0, 500, 2_000), each(true, false))
   var state = with_kept_footage()
   for i in 0..2_000 {
-    state.holds.insert("{i}", Hold {
-      clip: Clip { stream: "s", product: "茶".repeat(200), span: crowd.span(i) },
-      upload_count,
-      withdrawal: "{i}",
-      withdrawn_at: Moment.epoch(),
-      held_until: Moment.epoch() + 24h,
-      is_taken_down: false,
-    })
+    state.holds.insert("{i}", hold_of(crowd.span(i), upload_count))
   }
 
   expect free_quickly(state, by_release)

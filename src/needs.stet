@@ -25,6 +25,11 @@ fn last_block(span: Span) -> Int {
   block_key(level, span.end - block_length(level))
 }
 
+// The range of keys of this level's blocks that overlap the span.
+fn blocks_over(span: Span, level: Level) -> (Int, Int) {
+  (block_key(level, max(span.start - block_length(level) + 1, 0)), block_key(level, span.end))
+}
+
 spec fn has_block_between(clip: Clip, stream: Str, from: Int, to: Int) -> Bool {
   clip.stream == stream
     and (from <= first_block(clip.span) < to or from <= last_block(clip.span) < to)
@@ -41,14 +46,6 @@ pub fn State.is_needed(self, segment: Segment) -> Bool {
     }
 
     invariant every id: Text {
-      if @holds.row(id) is some(hold)
-          and segment.number <= hold.upload_count
-          and shares_a_moment(hold.clip, segment) {
-        level_of(hold.clip.span) >= level
-      }
-    }
-
-    invariant every id: Text {
       if @disputes.row(id) is some(dispute)
           and dispute.closed is none
           and shares_a_moment(dispute.clip, segment) {
@@ -56,14 +53,12 @@ pub fn State.is_needed(self, segment: Segment) -> Bool {
       }
     }
 
-    from = block_key(level, max(segment.span.start - block_length(level) + 1, 0))
-    to = block_key(level, segment.span.end)
+    (from, to) = blocks_over(segment.span, level)
     if not @clip_between(segment.stream, from, to).is_empty() { return true }
     if not @dispute_between(segment.stream, from, to).is_empty() { return true }
-    if @has_hold_between(segment, from, to) { return true }
   }
 
-  false
+  @is_held(segment)
 }
 
 // Each of these returns one row that has a block whose key is in the range, if there is any.
@@ -96,11 +91,44 @@ fn State.dispute_between(self, stream: Str, from: Int, to: Int) -> List<(Text, D
   @disputes.all_by(it => it.open_block).from((stream, from)).before((stream, to)).limit(1).to_list()
 }
 
-// Whether a hold that began after the segment arrived has a block whose key is in the range.
-fn State.has_hold_between(self, segment: Segment, from: Int, to: Int) -> Bool {
-  @holds
-    .all_by(it => it.block)
-    .from((segment.stream, from))
-    .before((segment.stream, to))
-    .any(row => row.read(hold => segment.number <= hold.upload_count))
+// A hold has to overlap the segment and to have begun after it arrived, and no index finds both.
+// Reading this many that began later is quicker than searching every level.
+const few_holds = 50
+
+fn State.is_held(self, segment: Segment) -> Bool {
+  if @count_later_holds(segment) <= few_holds { return @has_later_hold_over(segment) }
+  for level in 0..53 {
+    (from, to) = blocks_over(segment.span, level)
+    if @has_later_hold_between(segment, from, to) { return true }
+  }
+
+  false
+}
+
+// The most holds that `is_needed` reads for this segment.
+pub fn State.holds_to_read(self, segment: Segment) -> Int {
+  later = @count_later_holds(segment)
+  if later <= few_holds { return later }
+  var count = 0
+  for level in 0..53 {
+    (from, to) = blocks_over(segment.span, level)
+    blocks = @holds.all_by(it => it.block)
+    count += blocks.from((segment.stream, from)).before((segment.stream, to)).count()
+  }
+
+  count
+}
+
+fn State.count_later_holds(self, segment: Segment) -> Int {
+  @holds.all_by(it => it.began).under(segment.stream).from((segment.stream, segment.number)).count()
+}
+
+fn State.has_later_hold_over(self, segment: Segment) -> Bool {
+  later = @holds.all_by(it => it.began).under(segment.stream).from((segment.stream, segment.number))
+  later.any(row => row.read(hold => hold.clip.needs(segment)))
+}
+
+fn State.has_later_hold_between(self, segment: Segment, from: Int, to: Int) -> Bool {
+  near = @holds.all_by(it => it.block).from((segment.stream, from)).before((segment.stream, to))
+  near.any(row => row.read(hold => segment.number <= hold.upload_count))
 }

@@ -101,10 +101,15 @@ pub data Hold {
   is_taken_down: Bool,  // Support withdrew it.
 }
 
-pub data HoldIndexes { ends: store.Index<Moment>, block: store.Index<(Text, Int)> }
+pub data HoldIndexes {
+  began: store.Index<(Text, Int)>,
+  ends: store.Index<Moment>,
+  block: store.Index<(Text, Int)>,
+}
 
 pub HoldIndexes is store.Indexes<Text, Hold> {
   fn add_keys(edit self, _id: Text, hold: Hold) {
+    @began.add((hold.clip.stream, hold.upload_count))
     @ends.add(hold.held_until)
     @block.add((hold.clip.stream, first_block(hold.clip.span)))
     @block.add((hold.clip.stream, last_block(hold.clip.span)))

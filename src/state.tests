@@ -382,3 +382,21 @@ test "a hold lasts until its time is up, and its footage is released then" {
   expect may_end == (left == 0ms and releases)
   expect not is_allowed(with_hold(), "", state => state.segments.remove("a"))
 }
+
+test "a hold of any length needs just the earlier uploads that it overlaps, among few holds or many" {
+  (power, extra, others) = (each(1..53), each(-1, 0, 1), each(0, few_holds + 1))
+  (start, end) = (7, 7 + (1 << power) + extra)
+  var state = State {}
+  state.holds.put("c", Hold { ..new_hold(), clip: clip_of(start, end), upload_count: 2 })
+  for i in 0..others {
+    state.holds.put("{i}", Hold { ..new_hold(), clip: clip_of(1, 2), upload_count: 3 })
+  }
+
+  for moment in [0, start - 1, start, (start + end) / 2, end - 1, end, (1 << 53) - 2] {
+    for number in 1..=3 {
+      segment = Segment { ..segment_of(moment, moment + 1), number }
+      expect state.is_needed(segment) == (start <= moment < end and number <= 2)
+      expect not state.is_needed(Segment { ..segment, stream: "r" })
+    }
+  }
+}
