@@ -97,7 +97,7 @@ fn list_for_stream(
   })
 }
 
-data Search is http.Query { product: Product, from: Text = "", limit: PageSize = 50 }
+pub data Search is http.Query { product: Product, from: Text = "", limit: PageSize = 50 }
 
 fn list_for_product(_: Anyone, request: Request, search: Search) -> Page<ClipView> {
   database.read(request, state => {

@@ -2,8 +2,8 @@ import tasks
 import server/attachments
 import server/scenarios { TestClient, anonymous, kill, move_clock, start, stored_rows, wait }
 import ./scene {
-  close_dispute, give_role, go_live, hire, let_footage_expire, logged_in, open_dispute, received_at,
-  record, send, signed_up, watch, with_server, without_holds,
+  close_dispute, footage_of, give_role, go_live, hire, let_footage_expire, logged_in, open_dispute,
+  received_at, record, send, signed_up, watch, with_server, without_holds,
 }
 import ./state { Clip, Segment, Stream }
 import ./timeline { Span }
@@ -65,16 +65,6 @@ test "later uploads don't change what a dispute plays" {
     expect watch(sue, sue.get(clip)) == "<ann-main 0-20>"
     expect watch(sue, sue.get(dispute)) == "<ann-spare 0-10>"
     expect sue.get(dispute).json_at("playlist.gaps") == `[{"start_ms":10,"end_ms":20}]`
-  })
-}
-
-// The footage that a dispute lists, with the bytes that support gets from each address.
-fn footage_of(support: TestClient, dispute: Str) -> List<Text> {
-  reply = support.get(dispute)
-  List.filled_by(reply.int_at("footage.size"), at => {
-    item = "footage.{at}"
-    times = "{reply.int_at("{item}.start_ms")}-{reply.int_at("{item}.end_ms")}"
-    "{reply.text_at("{item}.encoder")} {times} {support.get(reply.text_at("{item}.url")).body}"
   })
 }
 

@@ -14,6 +14,7 @@ import ./clips
 import ./disputes
 import ./encoders
 import ./expiry { Retention }
+import ./holds
 import ./segments
 import ./state { database }
 import ./streams
@@ -27,6 +28,7 @@ fn add_routes(edit router: http.Router<Text>) {
   encoders.add_routes(edit router)
   segments.add_routes(edit router)
   clips.add_routes(edit router)
+  holds.add_routes(edit router)
   disputes.add_routes(edit router)
   expiry.add_jobs(edit router)
   router.health("/healthz", () => true)

@@ -3,7 +3,7 @@ import server/access_test { Customer }
 import server/request_search
 import server/scenarios
 import ./scene {
-  close_dispute, go_live, hire, logged_in, open_dispute, preview, record, watch, with_server,
+  close_dispute, go_live, held, hire, logged_in, open_dispute, preview, record, watch, with_server,
 }
 
 with scenarios
@@ -20,10 +20,14 @@ fn set_up_customer(name: Str) -> Customer {
   _ = support.get(open_dispute(support, clip))
   _ = close_dispute(support, open_dispute(support, clip))
   _ = host.get("/clips?product={name}-tea")
+  withdrawn = studio.mark("{name}-tea", 0, 2)
+  _ = host.delete(withdrawn)
+  _ = watch(host, host.get(held(withdrawn)))
+  _ = support.get("/withdrawn?product={name}-tea")
   Customer {
     people: [host, studio.main, studio.spare],
     staff: [support, logged_in("admin")],
-    staff_only: ["/members/*", "/disputes/*", "/clips/:id/disputes"],
+    staff_only: ["/members/*", "/disputes/*", "/clips/:id/disputes", "/withdrawn"],
     leavers: [(spare, spare.new_request("POST", "/logout", ""))],
   }
 }

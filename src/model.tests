@@ -7,8 +7,8 @@ import server/scenarios {
 }
 import ./playlist { Piece }
 import ./scene {
-  Studio, close_dispute, go_live, hire, open_dispute, preview, received_at, send_bytes,
-  with_settings,
+  Studio, close_dispute, go_live, held, hire, listed, open_dispute, preview, received_at,
+  send_bytes, with_settings,
 }
 import ./timeline { Encoder, Span }
 
@@ -105,14 +105,14 @@ fn Model.close(edit self) {
 fn Model.pass_two_days(edit self) {
   move_clock(48h)
   for edit upload in @stored { upload.days_left -= 2 }
-  for edit held in @holds { held.days_left -= 2 }
+  for edit hold in @holds { hold.days_left -= 2 }
 }
 
 fn Model.expire(edit self) {
-  @holds.retain(held => held.days_left > 0)
+  @holds.retain(hold => hold.days_left > 0)
   needed = @clips.map(it => it.stretch) + @disputes.map(it => it.stretch)
   for upload in replace(edit @stored, []) {
-    is_held = @holds.any(held => held.footage.any(it => it.id == upload.id))
+    is_held = @holds.any(hold => hold.footage.any(it => it.id == upload.id))
     if upload.days_left > 0 or is_held or needed.any(it => it.meets(upload.stretch)) {
       @stored.push(upload)
     } else {
@@ -143,15 +143,40 @@ fn Model.stream_path(self, stretch: Stretch) -> Text {
   "/streams/{@studios[stretch.stream].stream}"
 }
 
+// A held clip is read as a dispute is.
+fn Model.cases(self) -> List<Case> {
+  @disputes + @holds.map(it => Case {
+    path: held(it.clip.path),
+    stretch: it.clip.stretch,
+    evidence: it.footage,
+  })
+}
+
+fn Model.expect_same_holds(self) {
+  latest_first = @holds.reversed().map(it => it.clip)
+  expect listed(@support.get("/withdrawn?product=tea")) == latest_first.map(it => it.path)
+  for stream, studio in @studios {
+    expect listed(studio.host.get("/streams/{studio.stream}/withdrawn"))
+      == latest_first.filter(it => it.stretch.stream == stream).map(it => it.path)
+  }
+
+  for hold in @holds {
+    expect anonymous().get(hold.clip.path).status() == 404
+    for upload in hold.footage {
+      expect anonymous().get("{hold.clip.path}/segments/{upload.id}").status() == 404
+    }
+  }
+}
+
 fn Model.expect_same_playlists(self) {
   for clip in @clips {
     expect anonymous().get(clip.path).json_at("playlist")
       == playlist_json(@stored, clip.stretch, clip.path)
   }
 
-  for dispute in @disputes {
-    expect @support.get(dispute.path).json_at("playlist")
-      == playlist_json(dispute.evidence, dispute.stretch, @stream_path(dispute.stretch))
+  for case in @cases() {
+    expect @support.get(case.path).json_at("playlist")
+      == playlist_json(case.evidence, case.stretch, @stream_path(case.stretch))
   }
 
   stretch = random_stretch(longest: moments)
@@ -160,10 +185,10 @@ fn Model.expect_same_playlists(self) {
     == playlist_json(@stored, stretch, @stream_path(stretch))
 }
 
-// Support is led to every upload that a disputed clip had, and to no other.
-fn Model.expect_same_footage(self, dispute: Case) {
-  had = dispute.evidence.filter(it => it.stretch.meets(dispute.stretch))
-  reply = @support.get(dispute.path)
+// Support is led to every upload that a disputed or held clip had, and to no other.
+fn Model.expect_same_footage(self, case: Case) {
+  had = case.evidence.filter(it => it.stretch.meets(case.stretch))
+  reply = @support.get(case.path)
   expect reply.int_at("footage.size") == had.size
   for at, upload in had.sorted_by(it => (it.stretch.span.start, it.encoder is :spare)) {
     item = "footage.{at}"
@@ -186,7 +211,8 @@ fn Model.settle_and_compare(edit self) {
   @expire()
   expect stored_rows("segments").size == @stored.size and stored_rows("releases").is_empty()
   @expect_same_playlists()
-  for dispute in @disputes { @expect_same_footage(dispute) }
+  @expect_same_holds()
+  for case in @cases() { @expect_same_footage(case) }
 }
 
 fn Model.expect_same_video(self) {

@@ -89,6 +89,9 @@ pub fn Studio.mark(self, product: Str, start: Int, end: Int) -> Text {
   "/clips/{@host.post("/streams/{@stream}/clips", body).text_at("id")}"
 }
 
+// The path of a clip while it's held.
+pub fn held(clip: Str) -> Text { clip.replace("/clips/", "/withdrawn/") }
+
 // Moves the clock on, and lets the jobs catch up.
 pub fn pass(period: Duration) {
   move_clock(period)
@@ -109,4 +112,23 @@ pub fn close_dispute(support: TestClient, dispute: Str) -> Reply {
 // When the segment at this place in a dispute's footage arrived.
 pub fn received_at(dispute: Reply, at: Int) -> Moment {
   time.parse(dispute.text_at("footage.{at}.received_at")) else panic("it isn't a time")
+}
+
+// The footage that a dispute or a held clip lists, with the bytes at each address.
+pub fn footage_of(client: TestClient, path: Str) -> List<Text> {
+  reply = client.get(path)
+  List.filled_by(reply.int_at("footage.size"), at => {
+    item = "footage.{at}"
+    times = "{reply.int_at("{item}.start_ms")}-{reply.int_at("{item}.end_ms")}"
+    "{reply.text_at("{item}.encoder")} {times} {client.get(reply.text_at("{item}.url")).body}"
+  })
+}
+
+// The paths of the clips on a page of held ones.
+pub fn listed(page: Reply) -> List<Text> {
+  List.filled_by(page.int_at("items.size"), at => "/clips/{page.text_at("items.{at}.clip.id")}")
+}
+
+pub fn is_refused(reply: Reply, status: Int, code: Str) -> Bool {
+  reply.status() == status and reply.text_at("error") == code
 }

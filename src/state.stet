@@ -102,6 +102,8 @@ pub data Hold {
 }
 
 pub data HoldIndexes {
+  stream: store.Index<(Text, Text)>,
+  product: store.Index<(Text, Text)>,
   began: store.Index<(Text, Int)>,
   ends: store.Index<Moment>,
   block: store.Index<(Text, Int)>,
@@ -109,6 +111,8 @@ pub data HoldIndexes {
 
 pub HoldIndexes is store.Indexes<Text, Hold> {
   fn add_keys(edit self, _id: Text, hold: Hold) {
+    @stream.add((hold.clip.stream, hold.withdrawal))
+    @product.add((hold.clip.product, hold.withdrawal))
     @began.add((hold.clip.stream, hold.upload_count))
     @ends.add(hold.held_until)
     @block.add((hold.clip.stream, first_block(hold.clip.span)))
@@ -178,6 +182,11 @@ pub fn State.host_of(self, stream: Str) -> Text {
 
 pub fn State.is_host_of(self, member: Str, stream: Str) -> Bool {
   @streams.get(stream) is some(found) and found.host == member
+}
+
+pub fn State.held(self, clip_id: Str, now: Moment) -> Hold? {
+  hold = try @holds.get(clip_id)
+  if hold.is_over(now) { none } else { hold }
 }
 
 // Whether some moment of the clip is in the segment. It's for claims, so it doesn't call `needs`.

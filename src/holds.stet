@@ -1,0 +1,86 @@
+// A withdrawn clip is held for a time, in which its host and support can still find it.
+import error
+import format
+import json { Json }
+import server/http { Request, Response }
+import server/verbs { Verbs }
+import ./access { Insider, Support }
+import ./clips { ClipView, Search }
+import ./paging { Page }
+import ./playback { FootageView, PlaylistView, Stretch }
+import ./state { Hold, State, database }
+
+pub fn add_routes(edit router: http.Router<Text>) {
+  router.read("GET /withdrawn", list_for_product)
+  router.read("GET /streams/:id/withdrawn", list_for_stream)
+  router.read("GET /withdrawn/:id", show)
+}
+
+data HoldView is Json { clip: ClipView, withdrawn_at: Moment, held_until: Moment, taken_down: Bool }
+
+fn view(state: State, id: Str, hold: Hold) -> HoldView {
+  HoldView {
+    clip: clips.view(state, id, hold.clip),
+    withdrawn_at: hold.withdrawn_at,
+    held_until: hold.held_until,
+    taken_down: hold.is_taken_down,
+  }
+}
+
+fn list_item(state: State, id: Str, hold: Hold, now: Moment) -> HoldView? {
+  if hold.is_over(now) { none } else { view(state, id, hold) }
+}
+
+fn list_for_product(_: Support, request: Request, search: Search) -> Page<HoldView> {
+  now = Clock.now()
+  database.read(request, state => {
+    latest_first = state.holds.all_by(it => it.product).under(search.product).reversed()
+    paging.reply(
+      latest_first.page(search.from, search.limit, (id, hold) => list_item(state, id, hold, now))
+    )
+  })
+}
+
+fn list_for_stream(
+  insider: Insider,
+  request: Request,
+  id: Str,
+  wanted: paging.Wanted,
+) -> Page<HoldView> {
+  now = Clock.now()
+  database.read(request, state => {
+    _ = insider.stream(state, id)
+    latest_first = state.holds.all_by(it => it.stream).under(id).reversed()
+    paging.reply(
+      latest_first.page(wanted.from, wanted.limit, (key, hold) => list_item(state, key, hold, now))
+    )
+  })
+}
+
+data Replay is Json {
+  hold: format.Flat<HoldView>,
+  playlist: PlaylistView,
+  footage: List<FootageView>,
+}
+
+fn show(insider: Insider, request: Request, id: Str) -> Response {
+  now = Clock.now()
+  database.read(request, state => {
+    hold = error.found(state.held(id, now))
+    _ = insider.stream(state, hold.clip.stream)
+    replay(state, id, hold)
+  })
+}
+
+fn replay(state: State, id: Str, hold: Hold) -> Response {
+  path = "/streams/{hold.clip.stream}"
+  http.json_of(200, Replay {
+    hold: format.Flat { value: view(state, id, hold) },
+    playlist: playback.playlist_for(state, as_withdrawn(hold), path),
+    footage: playback.list_footage(state, as_withdrawn(hold), path),
+  })
+}
+
+fn as_withdrawn(hold: Hold) -> Stretch {
+  Stretch { stream: hold.clip.stream, span: hold.clip.span, upload_count: hold.upload_count }
+}

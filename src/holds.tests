@@ -1,0 +1,128 @@
+import time
+import server/scenarios { Reply, TestClient, anonymous, kill, move_clock, start, stored_rows, wait }
+import ./scene {
+  footage_of, go_live, held, hire, is_refused, listed, logged_in, pass, record, signed_up, watch,
+  with_day_holds, without_holds,
+}
+
+with scenarios
+
+fn time_at(reply: Reply, path: Str) -> Moment {
+  time.parse(reply.text_at(path)) else panic("it isn't a time")
+}
+
+test "its host and support can play a withdrawn clip until the time that was set at its withdrawal" {
+  with_day_holds(() => {
+    (studio, sue) = (go_live(hire("ann", "host").client), hire("sue", "support").client)
+    clip = studio.mark("tea", 1_000, 9_000)
+    record(studio.main, [0, 4_000])
+    record(studio.spare, [0, 4_000, 7_000])
+    record(studio.spare, [9_000, 12_000])
+    pass(2h)
+    live = anonymous().get(clip)
+    expect studio.host.delete(clip).status() == 204
+    for url in [
+      clip,
+      live.text_at("playlist.segments.0.url"),
+      live.text_at("playlist.segments.1.url"),
+    ] {
+      expect anonymous().get(url).status() == 404
+    }
+
+    start(["HOLD=1h"])
+    pass(23h)
+    for client in [studio.host, sue] {
+      expect client.delete(clip).status() == 404
+      reply = client.get(held(clip))
+      expect reply.json_at("clip") == live.json_at("clip")
+        and reply.json_at("taken_down") == "false"
+      expect time_at(reply, "held_until") - time_at(reply, "withdrawn_at") == 24h
+      expect watch(client, reply) == "<ann-spare 0-4000><ann-spare 4000-7000>"
+      expect reply.int_at("playlist.covered_ms") == 6_000 and reply.int_at("playlist.switches") == 0
+      expect reply.json_at("playlist.gaps") == `[{"start_ms":7000,"end_ms":9000}]`
+      expect footage_of(client, held(clip)) == [
+        "main 0-4000 <ann-main 0-4000>",
+        "spare 0-4000 <ann-spare 0-4000>",
+        "spare 4000-7000 <ann-spare 4000-7000>",
+      ]
+    }
+
+    move_clock(
+      time_at(sue.get(held(clip)), "held_until") - Moment.from_ms(scenarios.checkpoint().at)
+    )
+    expect studio.host.get(held(clip)).status() == 404 and sue.get(held(clip)).status() == 404
+    wait(10s)
+    expect stored_rows("segments").is_empty()
+  })
+}
+
+test "a held clip neither shows nor keeps later uploads" {
+  with_day_holds(() => {
+    studio = go_live(hire("ann", "host").client)
+    clip = studio.mark("tea", 0, 8_000)
+    record(studio.spare, [0, 4_000])
+    expect studio.host.delete(clip).status() == 204
+    record(studio.main, [0, 8_000])
+
+    for _ in 0..2 {
+      reply = studio.host.get(held(clip))
+      expect watch(studio.host, reply) == "<ann-spare 0-4000>"
+      expect reply.json_at("playlist.gaps") == `[{"start_ms":4000,"end_ms":8000}]`
+      expect footage_of(studio.host, held(clip)) == ["spare 0-4000 <ann-spare 0-4000>"]
+      pass(2h)
+      expect stored_rows("segments").size == 1
+    }
+  })
+}
+
+test "held clips are listed by product and by stream, with the latest withdrawal first" {
+  with_day_holds(() => {
+    (ann, bo) = (go_live(hire("ann", "host").client), go_live(hire("bo", "host").client))
+    sue = hire("sue", "support").client
+    (a, b, c) = (ann.mark("tea", 0, 10), ann.mark("wok", 0, 10), ann.mark("tea", 0, 10))
+    d = bo.mark("tea", 0, 10)
+    expect bo.host.delete(bo.mark("teapot", 0, 10)).status() == 204
+    for (studio, clip) in [(ann, c), (bo, d), (ann, b), (ann, a)] {
+      expect studio.host.delete(clip).status() == 204
+      move_clock(-2m)  // The order doesn't depend on the clock.
+    }
+
+    first = sue.get("/withdrawn?product=tea&limit=2")
+    second = sue.get("/withdrawn?product=tea&limit=2&from={first.text_at("next")}")
+    expect listed(first) == [a, d] and listed(second) == [c] and second.json_at("next") == "null"
+    for client in [ann.host, sue] {
+      expect listed(client.get("/streams/{ann.stream}/withdrawn")) == [a, b, c]
+    }
+  })
+}
+
+test "only support lists a product's held clips, and only they or its host see a stream's" {
+  with_day_holds(() => {
+    (ann, bo) = (go_live(hire("ann", "host").client), hire("bo", "host").client)
+    others = [signed_up("cy").client, logged_in("admin")]
+    clip = ann.mark("tea", 0, 10)
+    expect ann.host.get(held(clip)).status() == 404
+    expect ann.host.delete(clip).status() == 204
+
+    (by_product, by_stream) = ("/withdrawn?product=tea", "/streams/{ann.stream}/withdrawn")
+    expect is_refused(ann.host.get(by_product), 403, "wrong_role")
+    expect bo.get(by_stream).status() == 404 and bo.get(held(clip)).status() == 404
+    for path in [held(clip), by_stream, by_product] {
+      expect anonymous().get(path).status() == 401
+      for other in others { expect is_refused(other.get(path), 403, "wrong_role") }
+    }
+  })
+}
+
+test "the longest HOLD that can be set still gives a clip that can be read" {
+  with_day_holds(() => {
+    studio = go_live(hire("ann", "host").client)
+    start(["HOLD=13000000d"])
+    clip = studio.mark("tea", 0, 10)
+    expect studio.host.delete(clip).status() == 204
+    start([])
+
+    // This is the last year that a Moment can have.
+    expect studio.host.get(held(clip)).text_at("held_until").starts_with("+020237-")
+  })
+}
