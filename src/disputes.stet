@@ -9,7 +9,7 @@ import ./expiry
 import ./paging { Page, PageSize }
 import ./playback { FootageView, PlaylistView, Stretch }
 import ./playlist { Piece }
-import ./state { Closing, Dispute, DisputeStatus, Remark, State, database }
+import ./state { Clip, Closing, Dispute, DisputeStatus, Remark, State, database }
 
 pub fn add_routes(edit router: http.Router<Text>) {
   router.write("POST /clips/:id/disputes", open)
@@ -46,10 +46,11 @@ fn open(support: Support, request: Request, id: Str, new: NewDispute) -> Respons
   database.write(request, support.caller, (state, tx) => {
     access.require_present_role(tx, :support)
     tx.allow_when_full()  // Withdrawals still work then, so this has to as well.
+    (clip, upload_count) = error.found(subject(state, id, tx.now))
     dispute = Dispute {
       clip_id: id,
-      clip: error.found(state.clips.get(id)),
-      upload_count: state.upload_count,
+      clip,
+      upload_count,
       reason: new.reason,
       opened_by: tx.user_id,
       opened_at: tx.now,
@@ -59,6 +60,13 @@ fn open(support: Support, request: Request, id: Str, new: NewDispute) -> Respons
     state.disputes.insert(dispute_id, dispute)
     Created(view(state, dispute_id, dispute)).respond()
   })
+}
+
+// The live or held clip for a new dispute, and the count of uploads at which its evidence ends.
+fn subject(state: State, id: Str, now: Moment) -> (Clip, Int)? {
+  if state.clips.get(id) is some(clip) { return (clip, state.upload_count) }
+  hold = try state.held(id, now)
+  (hold.clip, hold.upload_count)
 }
 
 data Verdict is Json { outcome: Remark }

@@ -1,8 +1,8 @@
 import time
 import server/scenarios { Reply, TestClient, anonymous, kill, move_clock, start, stored_rows, wait }
 import ./scene {
-  footage_of, go_live, held, hire, is_refused, listed, logged_in, pass, record, signed_up, watch,
-  with_day_holds, without_holds,
+  Studio, close_dispute, open_dispute, footage_of, go_live, held, hire, is_refused, listed,
+  logged_in, pass, record, signed_up, watch, with_day_holds, without_holds,
 }
 
 with scenarios
@@ -51,19 +51,26 @@ test "its host and support can play a withdrawn clip until the time that was set
       time_at(sue.get(held(clip)), "held_until") - Moment.from_ms(scenarios.checkpoint().at)
     )
     expect studio.host.get(held(clip)).status() == 404 and sue.get(held(clip)).status() == 404
+    expect sue.post("{clip}/disputes", `{"reason":"a"}`).status() == 404
     wait(10s)
     expect stored_rows("segments").is_empty()
   })
 }
 
+// Returns the clip, and a link that a shopper was given to the spare's segment.
+fn withdraw_between_uploads(studio: Studio) -> (Text, Text) {
+  clip = studio.mark("tea", 0, 8_000)
+  record(studio.spare, [0, 4_000])
+  link = anonymous().get(clip).text_at("playlist.segments.0.url")
+  expect studio.host.delete(clip).status() == 204
+  record(studio.main, [0, 8_000])
+  (clip, link)
+}
+
 test "a held clip neither shows nor keeps later uploads" {
   with_day_holds(() => {
     studio = go_live(hire("ann", "host").client)
-    clip = studio.mark("tea", 0, 8_000)
-    record(studio.spare, [0, 4_000])
-    expect studio.host.delete(clip).status() == 204
-    record(studio.main, [0, 8_000])
-
+    (clip, _) = withdraw_between_uploads(studio)
     for _ in 0..2 {
       reply = studio.host.get(held(clip))
       expect watch(studio.host, reply) == "<ann-spare 0-4000>"
@@ -72,6 +79,31 @@ test "a held clip neither shows nor keeps later uploads" {
       pass(2h)
       expect stored_rows("segments").size == 1
     }
+  })
+}
+
+test "a dispute about a held clip has the footage from its withdrawal, and outlasts the hold" {
+  with_day_holds(() => {
+    (studio, sue) = (go_live(hire("ann", "host").client), hire("sue", "support").client)
+    (clip, _) = withdraw_between_uploads(studio)
+    undisputed = studio.host.get(held(clip))
+    opened = sue.post("{clip}/disputes", `{"reason":"a"}`)
+    expect opened.status() == 201 and studio.host.get(held(clip)).body == undisputed.body
+
+    dispute = "/disputes/{opened.text_at("id")}"
+    evidence = sue.get(dispute)
+    for part in ["playlist", "footage"] {
+      expect evidence.json_at(part) == undisputed.json_at(part)
+    }
+
+    pass(48h)
+    expect studio.host.get(held(clip)).status() == 404 and sue.get(dispute).body == evidence.body
+    expect watch(sue, evidence) == "<ann-spare 0-4000>"
+    expect footage_of(sue, dispute) == ["spare 0-4000 <ann-spare 0-4000>"]
+
+    expect close_dispute(sue, dispute).status() == 200
+    wait(10s)
+    expect stored_rows("segments").is_empty()
   })
 }
 

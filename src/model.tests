@@ -96,6 +96,13 @@ fn Model.dispute(edit self) {
   @disputes.push(Case { path, stretch: clip.stretch, evidence: @stored })
 }
 
+fn Model.dispute_held(edit self) {
+  if @holds.is_empty() { return }
+  hold = @holds[Sim.below(@holds.size)]
+  path = open_dispute(@support, hold.clip.path)
+  @disputes.push(Case { path, stretch: hold.clip.stretch, evidence: hold.footage })
+}
+
 fn Model.close(edit self) {
   if @disputes.is_empty() { return }
   dispute = @disputes.remove(Sim.below(@disputes.size))
@@ -235,12 +242,13 @@ test "the server agrees with plain lists, after any order of steps and restarts"
     }
 
     for _ in 0..30 {
-      match Sim.below(14) {
+      match Sim.below(15) {
         0..=4 => model.upload()
         5 | 6 => model.mark()
         7 | 8 => model.withdraw()
         9 | 10 => model.dispute()
         11 => model.close()
+        12 => model.dispute_held()
         else => model.pass_two_days()
       }
 

@@ -130,7 +130,7 @@ pub data Closing is Json { outcome: Remark, closed_by: Text, closed_at: Moment }
 pub data Dispute {
   clip_id: Text,
   clip: Clip,
-  upload_count: Int,  // the State's, when this was opened
+  upload_count: Int,  // the State's when this was opened, or the hold's if the clip was held
   reason: Remark,
   opened_by: Text,
   opened_at: Moment,
@@ -272,8 +272,8 @@ pub State is saved_state.Stored {
     proved require kept_numbers
 
     kept_copies = tx.keeps_rule(
-      "a new dispute holds the live clip and the count of uploads",
-      disputes_copy_the_moment(before, after),
+      "a new dispute copies a live or held clip, and its count of uploads",
+      disputes_copy_the_moment(before, after, tx),
     )
     proved require kept_copies
 
@@ -390,11 +390,15 @@ fn numbers_only_rise(before: State, after: State) -> Bool {
     })
 }
 
-fn disputes_copy_the_moment(before: State, after: State) -> Bool {
+fn disputes_copy_the_moment(before: State, after: State, tx: Tx) -> Bool {
   all_added(after.disputes, before.disputes, dispute => {
-    before.clips.get(dispute.clip_id) == some(dispute.clip)
+    copies_live = before.clips.get(dispute.clip_id) == some(dispute.clip)
       and dispute.upload_count == before.upload_count
-      and dispute.closed is none
+    copies_held = before.holds.get(dispute.clip_id) is some(hold)
+      and tx.now < hold.held_until
+      and dispute.clip == hold.clip
+      and dispute.upload_count == hold.upload_count
+    (copies_live or copies_held) and dispute.closed is none
   })
 }
 

@@ -400,3 +400,12 @@ test "a hold of any length needs just the earlier uploads that it overlaps, amon
     }
   }
 }
+
+test "a dispute about a held clip copies its hold, which can't be over" {
+  (left, upload_count, start) = (each(0ms, 1ms), each(1, 2), each(19, 20))
+  var before = with_hold(left)
+  upload(edit before, "later", segment_of(20, 30))
+  dispute = Dispute { ..open_dispute(), clip: clip_of(start, 25), upload_count }
+  may_open = is_allowed(before, "sue", state => state.disputes.put("d", dispute))
+  expect may_open == (left == 1ms and upload_count == 1 and start == 19)
+}
