@@ -47,5 +47,5 @@
 - While a stream's owner isn't a host, its keys are refused. Its clips stay live until support withdraws them.
 - Streams and accounts are never deleted, and a key works until it's replaced or revoked.
 - An upload past `HOST_QUOTA` gets 403 `over_quota`. Kept and held footage counts and is never deleted to make room, and a repeat of a stored segment doesn't count.
-- When the disk or memory is nearly full, uploads, marks and restores get 507. Withdrawals, opening and closing disputes, the ending of holds and the deletion of footage go on for as long as the store's reserve lasts.
+- When the disk or memory is nearly full, uploads and marks get 507. So does a restore, though a small one may get through if it's only memory that's short. Withdrawals, opening and closing disputes, the ending of holds and the deletion of footage go on for as long as the store's reserve lasts.
 - Limits: 64 MiB and 60,000 ms in a segment, 100,000 stored segments for each encoder of a stream, and 2,000 clips in a stream, live and held together. A host may have 100,000 streams and 10 million segments. Times are under 2^53, and a clip may be any length. A title or a product has up to 200 characters, and a reason or an outcome 2,000.

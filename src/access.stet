@@ -4,7 +4,7 @@ import json { Json }
 import server/http { SignedIn }
 import server/saved_state { Tx }
 import server/verbs { NoDatabase }
-import ./state { Clip, Segment, State, Stream, shares_a_moment }
+import ./state { Clip, Hold, Segment, State, Stream, shares_a_moment }
 import ./timeline { Encoder }
 
 // A member has one role, and a higher rank doesn't include the lower ones. So nobody both sells
@@ -60,6 +60,18 @@ pub fn takes_down(tx: Tx) -> Bool { has_role(tx, :support) }
 pub fn require_impartial(state: State, tx: Tx, clip: Clip) {
   if state.is_host_of(tx.user_id, clip.stream) {
     fail error.forbidden("the dispute is about your own clip", code: "own_clip")
+  }
+}
+
+// A host undoes their own withdrawal, and support undoes a takedown.
+pub fn require_restorer(state: State, tx: Tx, hold: Hold) {
+  if not has_role(tx, :support) {
+    require_own_stream(state, tx, hold.clip.stream)
+    if hold.is_taken_down { fail error.conflict("it was taken down", code: "taken_down") }
+  } else if state.is_host_of(tx.user_id, hold.clip.stream) {
+    fail error.forbidden("it's your own clip", code: "own_clip")
+  } else if not hold.is_taken_down {
+    fail error.forbidden("its host withdrew it", code: "wrong_role")
   }
 }
 

@@ -72,7 +72,7 @@ fn hold(edit state: State, edit tx: Tx, id: Str, clip: Clip, period: Duration) {
     return expiry.release(edit state, tx, id, clip.stream, clip.span)
   }
 
-  state.holds.insert(id, Hold {
+  state.holds.put(id, Hold {
     clip,
     upload_count: state.upload_count,
     withdrawal: tx.new_id(),

@@ -148,7 +148,9 @@ fn end_holds(edit state: State, edit tx: Tx, ids: [Text]) {
   for id in ids {
     if state.holds.get(id) is some(hold) and hold.is_over(tx.now) {
       state.holds.remove(id)
-      release(edit state, tx, id, hold.clip.stream, hold.clip.span)
+      if not hold.is_restored {
+        release(edit state, tx, id, hold.clip.stream, hold.clip.span)
+      }
     }
   }
 }

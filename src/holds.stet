@@ -1,4 +1,4 @@
-// A withdrawn clip is held for a time, in which its host and support can still find it.
+// A withdrawn clip is held for a time, in which its host and support can still find and restore it.
 import error
 import format
 import json { Json }
@@ -14,6 +14,7 @@ pub fn add_routes(edit router: http.Router<Text>) {
   router.read("GET /withdrawn", list_for_product)
   router.read("GET /streams/:id/withdrawn", list_for_stream)
   router.read("GET /withdrawn/:id", show)
+  router.write("POST /clips/:id/restore", restore)
 }
 
 data HoldView is Json { clip: ClipView, withdrawn_at: Moment, held_until: Moment, taken_down: Bool }
@@ -83,4 +84,17 @@ fn replay(state: State, id: Str, hold: Hold) -> Response {
 
 fn as_withdrawn(hold: Hold) -> Stretch {
   Stretch { stream: hold.clip.stream, span: hold.clip.span, upload_count: hold.upload_count }
+}
+
+// Live clips are listed by their ids, so it gets its old place back.
+fn restore(insider: Insider, request: Request, id: Str) -> Response {
+  database.write(request, insider.caller, (state, tx) => {
+    hold = error.found(state.held(id, tx.now))
+    access.require_restorer(state, tx, hold)
+
+    // The row is left for the job, since a store that's nearly full lets a removal through.
+    state.holds.put(id, Hold { ..hold, is_restored: true })
+    state.clips.insert(id, hold.clip)
+    http.json_of(200, clips.view(state, id, hold.clip))
+  })
 }

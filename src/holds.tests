@@ -1,8 +1,9 @@
+import tasks
 import time
 import server/scenarios { Reply, TestClient, anonymous, kill, move_clock, start, stored_rows, wait }
 import ./scene {
-  Studio, close_dispute, open_dispute, footage_of, go_live, held, hire, is_refused, listed,
-  logged_in, pass, record, signed_up, watch, with_day_holds, without_holds,
+  restore_clip, give_role, Studio, close_dispute, open_dispute, footage_of, go_live, held, hire,
+  is_refused, listed, logged_in, pass, record, signed_up, watch, with_day_holds, without_holds,
 }
 
 with scenarios
@@ -52,6 +53,7 @@ test "its host and support can play a withdrawn clip until the time that was set
     )
     expect studio.host.get(held(clip)).status() == 404 and sue.get(held(clip)).status() == 404
     expect sue.post("{clip}/disputes", `{"reason":"a"}`).status() == 404
+    expect restore_clip(studio.host, clip).status() == 404
     wait(10s)
     expect stored_rows("segments").is_empty()
   })
@@ -107,6 +109,94 @@ test "a dispute about a held clip has the footage from its withdrawal, and outla
   })
 }
 
+test "a restored clip is live as before, and withdrawing it again starts a new hold" {
+  with_day_holds(() => {
+    (studio, sue) = (go_live(hire("ann", "host").client), hire("sue", "support").client)
+    (clip, link) = withdraw_between_uploads(studio)
+    written = sue.get(held(clip)).json_at("clip")
+    expect restore_clip(hire("bo", "host").client, clip).status() == 404
+    expect is_refused(restore_clip(sue, clip), 403, "wrong_role")
+    restored = restore_clip(studio.host, clip)
+    expect restored.status() == 200 and restored.body == written
+    expect restore_clip(studio.host, clip).status() == 404
+
+    live = anonymous().get(clip)
+    expect watch(anonymous(), live) == "<ann-main 0-8000>" and live.json_at("playlist.gaps") == "[]"
+    expect anonymous().get(link).body == "<ann-spare 0-4000>"
+    for path in ["/withdrawn?product=tea", "/streams/{studio.stream}/withdrawn"] {
+      expect listed(sue.get(path)).is_empty()
+    }
+
+    pass(20h)
+    expect studio.host.delete(clip).status() == 204
+    pass(10h)
+    expect footage_of(sue, held(clip))
+      == ["main 0-8000 <ann-main 0-8000>", "spare 0-4000 <ann-spare 0-4000>"]
+  })
+}
+
+test "a clip that's withdrawn straight after its restore gets a whole new hold" {
+  with_day_holds(() => {
+    studio = go_live(hire("ann", "host").client)
+    (clip, _) = withdraw_between_uploads(studio)
+    for _ in 0..3 {
+      pass(23h)
+      expect restore_clip(studio.host, clip).status() == 200
+      expect studio.host.delete(clip).status() == 204
+    }
+
+    expect watch(studio.host, studio.host.get(held(clip))) == "<ann-spare 0-4000>"
+    pass(24h)
+    expect stored_rows("segments").is_empty() and stored_rows("holds").is_empty()
+  })
+}
+
+test "a dispute doesn't stop a restore, and isn't changed by it" {
+  with_day_holds(() => {
+    (studio, sue) = (go_live(hire("ann", "host").client), hire("sue", "support").client)
+    (clip, _) = withdraw_between_uploads(studio)
+    dispute = open_dispute(sue, clip)
+    evidence = sue.get(dispute).body
+    expect restore_clip(studio.host, clip).status() == 200 and sue.get(dispute).body == evidence
+  })
+}
+
+test "anyone in support restores a takedown, except the former host of its stream" {
+  with_day_holds(() => {
+    (ann, sue) = (hire("ann", "host"), hire("sue", "support").client)
+    studio = go_live(ann.client)
+    (withdrawn, taken_down) = (studio.mark("tea", 0, 10), studio.mark("tea", 10, 20))
+    expect ann.client.delete(withdrawn).status() == 204 and sue.delete(taken_down).status() == 204
+    expect give_role(logged_in("admin"), ann, "support").status() == 204
+    for clip in [withdrawn, taken_down] {
+      expect is_refused(restore_clip(ann.client, clip), 403, "own_clip")
+    }
+
+    expect restore_clip(hire("sam", "support").client, taken_down).status() == 200
+  })
+}
+
+test "whatever fails, a clip that's restored, disputed and withdrawn at once is never lost" {
+  set_time_limit(5m)
+  with_day_holds(() => {
+    (studio, sue) = (go_live(hire("ann", "host").client), hire("sue", "support").client)
+    (clip, _) = withdraw_between_uploads(studio)
+    pass(2h)
+    (_, _, opened) = simulate(
+      () => tasks.all(
+        () => restore_clip(studio.host, clip),
+        () => studio.host.delete(clip),
+        () => sue.post("{clip}/disputes", `{"reason":"a"}`),
+      )
+    )
+
+    wait(2m)
+    expect opened.end is not :status(404)
+    found = [sue.get(clip), sue.get(held(clip))].filter(reply => reply.status() == 200)
+    expect found.size == 1 and watch(sue, found[0]) == "<ann-spare 0-4000>"
+  })
+}
+
 test "held clips are listed by product and by stream, with the latest withdrawal first" {
   with_day_holds(() => {
     (ann, bo) = (go_live(hire("ann", "host").client), go_live(hire("bo", "host").client))
@@ -125,6 +215,10 @@ test "held clips are listed by product and by stream, with the latest withdrawal
     for client in [ann.host, sue] {
       expect listed(client.get("/streams/{ann.stream}/withdrawn")) == [a, b, c]
     }
+
+    for clip in [c, a] { expect restore_clip(ann.host, clip).status() == 200 }
+    live = anonymous().get("/clips?product=tea")
+    expect [0, 1].map(at => "/clips/{live.text_at("items.{at}.id")}") == [c, a]
   })
 }
 

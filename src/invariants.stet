@@ -32,6 +32,7 @@ pub spec fn State.has_need_for(self, segment: Segment) -> Bool {
   any id: Text {
     (@clips.row(id) is some(clip) and shares_a_moment(clip, segment))
       or (@holds.row(id) is some(hold)
+        and not hold.is_restored
         and segment.number <= hold.upload_count
         and shares_a_moment(hold.clip, segment))
       or (@disputes.row(id) is some(dispute)

@@ -3,7 +3,8 @@ import server/access_test { Customer }
 import server/request_search
 import server/scenarios
 import ./scene {
-  close_dispute, go_live, held, hire, logged_in, open_dispute, preview, record, watch, with_server,
+  close_dispute, go_live, held, hire, logged_in, open_dispute, preview, record, restore_clip, watch,
+  with_server,
 }
 
 with scenarios
@@ -21,6 +22,8 @@ fn set_up_customer(name: Str) -> Customer {
   _ = close_dispute(support, open_dispute(support, clip))
   _ = host.get("/clips?product={name}-tea")
   withdrawn = studio.mark("{name}-tea", 0, 2)
+  _ = host.delete(withdrawn)
+  _ = restore_clip(host, withdrawn)
   _ = host.delete(withdrawn)
   _ = watch(host, host.get(held(withdrawn)))
   _ = support.get("/withdrawn?product={name}-tea")

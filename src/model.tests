@@ -7,8 +7,8 @@ import server/scenarios {
 }
 import ./playlist { Piece }
 import ./scene {
-  Studio, close_dispute, go_live, held, hire, listed, open_dispute, preview, received_at,
-  send_bytes, with_settings,
+  restore_clip, Studio, close_dispute, go_live, held, hire, listed, open_dispute, preview,
+  received_at, send_bytes, with_settings,
 }
 import ./timeline { Encoder, Span }
 
@@ -30,7 +30,7 @@ data Upload {
 }
 
 data Pitch { path: Text, stretch: Stretch }
-data Held { clip: Pitch, footage: List<Upload>, days_left: Int }
+data Held { clip: Pitch, footage: List<Upload>, days_left: Int, is_taken_down: Bool }
 data Case { path: Text, stretch: Stretch, evidence: List<Upload> }
 
 type Model {
@@ -83,10 +83,19 @@ fn Model.mark(edit self) {
 fn Model.withdraw(edit self) {
   if @clips.is_empty() { return }
   clip = @clips.remove(Sim.below(@clips.size))
-  client = if Sim.below(2) == 0 { @studios[clip.stretch.stream].host } else { @support }
+  is_taken_down = Sim.below(2) == 0
+  client = if is_taken_down { @support } else { @studios[clip.stretch.stream].host }
   expect client.delete(clip.path).status() == 204
   footage = @stored.filter(it => it.stretch.meets(clip.stretch))
-  @holds.push(Held { clip, footage, days_left: @hold_days })
+  @holds.push(Held { clip, footage, days_left: @hold_days, is_taken_down })
+}
+
+fn Model.restore(edit self) {
+  if @holds.is_empty() { return }
+  hold = @holds.remove(Sim.below(@holds.size))
+  client = if hold.is_taken_down { @support } else { @studios[hold.clip.stretch.stream].host }
+  expect restore_clip(client, hold.clip.path).status() == 200
+  @clips.push(hold.clip)
 }
 
 fn Model.dispute(edit self) {
@@ -242,13 +251,14 @@ test "the server agrees with plain lists, after any order of steps and restarts"
     }
 
     for _ in 0..30 {
-      match Sim.below(15) {
+      match Sim.below(16) {
         0..=4 => model.upload()
         5 | 6 => model.mark()
         7 | 8 => model.withdraw()
         9 | 10 => model.dispute()
         11 => model.close()
         12 => model.dispute_held()
+        13 => model.restore()
         else => model.pass_two_days()
       }
 

@@ -83,14 +83,20 @@ pub fn watch(client: TestClient, reply: Reply, path: Str = "playlist.") -> Text 
   video
 }
 
+pub fn Studio.try_to_mark(self, product: Str, start: Int, end: Int) -> Reply {
+  body = json.object().put("product", product).put("start_ms", start).put("end_ms", end).finish()
+  @host.post("/streams/{@stream}/clips", body)
+}
+
 // Returns the new clip's path.
 pub fn Studio.mark(self, product: Str, start: Int, end: Int) -> Text {
-  body = json.object().put("product", product).put("start_ms", start).put("end_ms", end).finish()
-  "/clips/{@host.post("/streams/{@stream}/clips", body).text_at("id")}"
+  "/clips/{@try_to_mark(product, start, end).text_at("id")}"
 }
 
 // The path of a clip while it's held.
 pub fn held(clip: Str) -> Text { clip.replace("/clips/", "/withdrawn/") }
+
+pub fn restore_clip(client: TestClient, clip: Str) -> Reply { client.post("{clip}/restore", "") }
 
 // Moves the clock on, and lets the jobs catch up.
 pub fn pass(period: Duration) {

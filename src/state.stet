@@ -99,6 +99,7 @@ pub data Hold {
   withdrawn_at: Moment,
   held_until: Moment,
   is_taken_down: Bool,  // Support withdrew it.
+  is_restored: Bool = false,
 }
 
 pub data HoldIndexes {
@@ -111,6 +112,7 @@ pub data HoldIndexes {
 
 pub HoldIndexes is store.Indexes<Text, Hold> {
   fn add_keys(edit self, _id: Text, hold: Hold) {
+    if hold.is_restored { return @ends.add(Moment.epoch()) }
     @stream.add((hold.clip.stream, hold.withdrawal))
     @product.add((hold.clip.product, hold.withdrawal))
     @began.add((hold.clip.stream, hold.upload_count))
@@ -120,8 +122,8 @@ pub HoldIndexes is store.Indexes<Text, Hold> {
   }
 }
 
-// A hold's row stays until a job gets to it, but all that it does by then is keep its footage.
-pub fn Hold.is_over(self, now: Moment) -> Bool { @held_until <= now }
+// Its row stays until a job gets to it, and so does the footage of one whose time is up.
+pub fn Hold.is_over(self, now: Moment) -> Bool { @is_restored or @held_until <= now }
 
 pub type Remark = Text where 1 <= it.char_count() <= 2_000
 pub data Closing is Json { outcome: Remark, closed_by: Text, closed_at: Moment }
@@ -278,12 +280,15 @@ pub State is saved_state.Stored {
     proved require kept_copies
 
     kept_new_holds = tx.keeps_rule(
-      "a hold records its clip's withdrawal, and is never changed",
+      "a hold records its clip's withdrawal, and only a restore changes it",
       holds_copy_the_moment(before, after, tx),
     )
     proved require kept_new_holds
 
-    kept_holds = tx.keeps_rule("a hold lasts until its time is up", holds_last(before, after, tx))
+    kept_holds = tx.keeps_rule(
+      "a hold lasts until its time is up, or its clip is restored",
+      holds_last(before, after, tx),
+    )
     proved require kept_holds
 
     // These say who may do what, and are proved too.
@@ -298,6 +303,12 @@ pub State is saved_state.Stored {
       withdrawals_are_allowed(before, after, tx),
     )
     proved require kept_withdrawals
+
+    kept_restores = tx.keeps_rule(
+      "a held clip is restored by its host or, after a takedown, by support",
+      restores_are_allowed(before, after, tx),
+    )
+    proved require kept_restores
 
     kept_disputes = tx.keeps_rule(
       "only support opens or closes a dispute, and in their own name",
@@ -405,7 +416,12 @@ fn disputes_copy_the_moment(before: State, after: State, tx: Tx) -> Bool {
 fn holds_copy_the_moment(before: State, after: State, tx: Tx) -> Bool {
   after.holds.all_changes(before.holds, (id, was, now) => {
     hold = now else return true
-    was is none
+    if was is some(earlier) and not earlier.is_restored {
+      return hold == Hold { ..earlier, is_restored: true }
+        and after.clips.get(id) == some(hold.clip)
+    }
+
+    not hold.is_restored
       and before.clips.get(id) == some(hold.clip)
       and not after.clips.has(id)
       and hold.upload_count == before.upload_count
@@ -415,7 +431,10 @@ fn holds_copy_the_moment(before: State, after: State, tx: Tx) -> Bool {
 }
 
 fn holds_last(before: State, after: State, tx: Tx) -> Bool {
-  after.holds.all_old_rows(before.holds, hold => hold.held_until <= tx.now)
+  after.holds.all_changes(before.holds, (_, was, now) => {
+    (some(removed), none) = (was, now) else return true
+    removed.is_restored or removed.held_until <= tx.now
+  })
 }
 
 fn all_added<Row: Copy + Owned + Equal, By: store.Indexes<Text, Row>>(
@@ -431,9 +450,26 @@ fn all_added<Row: Copy + Owned + Equal, By: store.Indexes<Text, Row>>(
 }
 
 fn marks_are_by_host(before: State, after: State, tx: Tx) -> Bool {
-  after.clips.all_changes(before.clips, (_, was, now) => {
+  after.clips.all_changes(before.clips, (id, was, now) => {
     clip = now else return true
-    was is none and tx.role == Role.host.rank and after.is_host_of(tx.user_id, clip.stream)
+    by_host = tx.role == Role.host.rank and after.is_host_of(tx.user_id, clip.stream)
+    is_restore = before.holds.get(id)?.is_restored == false  // That has its own rule.
+    was is none and (by_host or is_restore)
+  })
+}
+
+fn restores_are_allowed(before: State, after: State, tx: Tx) -> Bool {
+  after.clips.all_changes(before.clips, (id, _, now) => {
+    (some(clip), some(hold)) = (now, before.holds.get(id)) else return true
+    if hold.is_restored { return true }
+    is_own = before.is_host_of(tx.user_id, clip.stream)
+    may_restore = if hold.is_taken_down {
+      tx.role == Role.support.rank and not is_own
+    } else {
+      tx.role == Role.host.rank and is_own
+    }
+
+    may_restore and tx.now < hold.held_until and after.holds.get(id)?.is_restored == true
   })
 }
 
@@ -494,8 +530,10 @@ fn release_rules(before: State, after: State, edit tx: Tx) {
 
   tx.guard_rule("a clip's footage is held or released when it's withdrawn", clips_release)
 
-  holds_release = after.holds.all_changes(before.holds, (id, _, now) => {
-    now is not none or after.releases.count_under(id) == Encoder.all.size
+  holds_release = after.holds.all_changes(before.holds, (id, was, now) => {
+    now is not none
+      or was?.is_restored == true
+      or after.releases.count_under(id) == Encoder.all.size
   })
 
   tx.guard_rule("a clip's footage is released when its hold is over", holds_release)

@@ -355,7 +355,7 @@ fn may_withdraw_as(user_id: Str, hold: Hold) -> Bool {
   })
 }
 
-test "a hold records its clip's withdrawal, and is never changed" {
+test "a hold records its clip's withdrawal, and only a restore changes it" {
   expect may_withdraw_as("ann", new_hold()) and not may_withdraw_as("sue", new_hold())
   expect may_withdraw_as("sue", Hold { ..new_hold(), is_taken_down: true })
   for wrong in [
@@ -364,6 +364,7 @@ test "a hold records its clip's withdrawal, and is never changed" {
     Hold { ..new_hold(), upload_count: 2 },
     Hold { ..new_hold(), withdrawn_at: Moment.epoch() - 1ms },
     Hold { ..new_hold(), is_taken_down: true },
+    Hold { ..new_hold(), is_restored: true },
   ] {
     expect not may_withdraw_as("ann", wrong)
     expect not is_allowed(with_hold(), "ann", state => state.holds.put("c", wrong))
@@ -408,4 +409,28 @@ test "a dispute about a held clip copies its hold, which can't be over" {
   dispute = Dispute { ..open_dispute(), clip: clip_of(start, 25), upload_count }
   may_open = is_allowed(before, "sue", state => state.disputes.put("d", dispute))
   expect may_open == (left == 1ms and upload_count == 1 and start == 19)
+}
+
+fn may_restore_as(before: State, user_id: Str, clip: Clip) -> Bool {
+  is_allowed(before, user_id, state => {
+    _ = state.holds.update("c", hold => { hold.is_restored = true })
+    state.clips.put("c", clip)
+  })
+}
+
+test "a host restores what they withdrew, and support what was taken down from someone else" {
+  (user_id, owner) = (each("ann", "bo", "sue", "sam", "admin", ""), each("ann", "sam"))
+  is_taken_down = each(true, false)
+  var before = with_hold(is_taken_down: is_taken_down)
+  before.streams.put("s", stream_of(owner))
+  expect may_restore_as(before, user_id, new_hold().clip)
+    == ((user_id, owner, is_taken_down) is ("ann", "ann", false)
+      | ("sue", _, true)
+      | ("sam", "ann", true))
+}
+
+test "a clip is restored as it was, in place of a hold that isn't over" {
+  expect not may_restore_as(with_hold(), "ann", clip_of(20, 25))
+  expect not may_restore_as(with_hold(left: 0ms), "ann", new_hold().clip)
+  expect not is_allowed(with_hold(), "ann", state => state.clips.put("c", new_hold().clip))
 }

@@ -5,8 +5,8 @@ import server/scenarios {
   TestClient, anonymous, count_files_containing, kill, start, stored_rows, wait,
 }
 import ./scene {
-  close_dispute, go_live, hire, let_footage_expire, open_dispute, record, send_bytes, watch,
-  with_server, without_holds,
+  pass, restore_clip, with_day_holds, held, close_dispute, go_live, hire, let_footage_expire,
+  open_dispute, record, send_bytes, watch, with_server, without_holds,
 }
 
 with scenarios
@@ -126,6 +126,30 @@ test "with the disk nearly full, a clip can be disputed and withdrawn, and its f
     expect close_dispute(sue, dispute).status() == 200
     wait(1m)
     expect stored_rows("segments").is_empty() and count_files_containing("<ann-main 0-10>") == 0
+  })
+}
+
+test "with the disk nearly full, holds begin, are disputed and end, but a restore is refused" {
+  set_time_limit(2m)
+  product = "t".repeat(each(1, 200))
+  with_day_holds(() => {
+    (studio, sue) = (go_live(hire("ann", "host").client), hire("sue", "support").client)
+    record(studio.main, List.filled_by(61, at => at))
+    clips = List.filled_by(60, at => studio.mark(product, at, at + 1))
+    pass(2h)
+    fill_disk(studio.host)
+
+    expect sue.delete(clips[0]).status() == 204
+    for clip in clips[1..] { expect studio.host.delete(clip).status() == 204 }
+    expect studio.try_to_mark("tea", 1, 2).status() == 507
+    expect restore_clip(sue, clips[0]).status() == 507
+    expect restore_clip(studio.host, clips[1]).status() == 507
+    expect watch(sue, sue.get(held(clips[1]))) == "<ann-main 1-2>"
+    dispute = open_dispute(sue, clips[1])
+
+    pass(24h)
+    wait(2m)
+    expect stored_rows("segments").size == 1 and watch(sue, sue.get(dispute)) == "<ann-main 1-2>"
   })
 }
 
