@@ -12,6 +12,16 @@ fn time_at(reply: Reply, path: Str) -> Moment {
   time.parse(reply.text_at(path)) else panic("it isn't a time")
 }
 
+// This clip can't be read, disputed or restored, and no other is listed either.
+fn expect_gone(studio: Studio, support: TestClient, clip: Str) {
+  expect studio.host.get(held(clip)).status() == 404 and support.get(held(clip)).status() == 404
+  expect support.post("{clip}/disputes", `{"reason":"a"}`).status() == 404
+  expect restore_clip(studio.host, clip).status() == 404
+  for path in ["/withdrawn?product=tea", "/streams/{studio.stream}/withdrawn"] {
+    expect support.get(path).body == `{"items":[],"next":null}`
+  }
+}
+
 test "its host and support can play a withdrawn clip until the time that was set at its withdrawal" {
   with_day_holds(() => {
     (studio, sue) = (go_live(hire("ann", "host").client), hire("sue", "support").client)
@@ -51,9 +61,7 @@ test "its host and support can play a withdrawn clip until the time that was set
     move_clock(
       time_at(sue.get(held(clip)), "held_until") - Moment.from_ms(scenarios.checkpoint().at)
     )
-    expect studio.host.get(held(clip)).status() == 404 and sue.get(held(clip)).status() == 404
-    expect sue.post("{clip}/disputes", `{"reason":"a"}`).status() == 404
-    expect restore_clip(studio.host, clip).status() == 404
+    expect_gone(studio, sue, clip)
     wait(10s)
     expect stored_rows("segments").is_empty()
   })
@@ -237,6 +245,24 @@ test "only support lists a product's held clips, and only they or its host see a
       expect anonymous().get(path).status() == 401
       for other in others { expect is_refused(other.get(path), 403, "wrong_role") }
     }
+  })
+}
+
+test "with HOLD=0 a withdrawn clip is gone at once, even if it had been held before" {
+  was_held = each(false, true)
+  with_day_holds(() => {
+    (studio, sue) = (go_live(hire("ann", "host").client), hire("sue", "support").client)
+    record(studio.main, [0, 10])
+    clip = studio.mark("tea", 0, 10)
+    pass(2h)
+    if was_held { expect studio.host.delete(clip).status() == 204 }
+    start(["HOLD=0"])
+    if was_held { expect restore_clip(studio.host, clip).status() == 200 }
+
+    expect studio.host.delete(clip).status() == 204
+    expect_gone(studio, sue, clip)
+    wait(1s)
+    expect stored_rows("segments").is_empty()
   })
 }
 

@@ -107,6 +107,7 @@ pub data HoldIndexes {
   product: store.Index<(Text, Text)>,
   began: store.Index<(Text, Int)>,
   ends: store.Index<Moment>,
+  stream_ends: store.Index<(Text, Moment)>,
   block: store.Index<(Text, Int)>,
 }
 
@@ -117,6 +118,7 @@ pub HoldIndexes is store.Indexes<Text, Hold> {
     @product.add((hold.clip.product, hold.withdrawal))
     @began.add((hold.clip.stream, hold.upload_count))
     @ends.add(hold.held_until)
+    @stream_ends.add((hold.clip.stream, hold.held_until))
     @block.add((hold.clip.stream, first_block(hold.clip.span)))
     @block.add((hold.clip.stream, last_block(hold.clip.span)))
   }
@@ -510,9 +512,17 @@ fn is_untouched<Row: Copy + Owned + Equal, By: store.Indexes<Text, Row>>(
   after.all_changes(before, (_, _, _) => false)
 }
 
+// The stream's live and held clips together.
+fn State.clip_count(self, stream: Str, now: Moment) -> Int {
+  @clips.count_by(it => it.stream, stream)
+    + @holds.all_by(it => it.stream_ends).under(stream).after((stream, now)).count()
+}
+
 fn clip_rules(before: State, after: State, edit tx: Tx) {
-  within_quota = all_added(after.clips, before.clips, clip => {
-    after.clips.count_by(it => it.stream, clip.stream) <= max_clips_per_stream
+  within_quota = after.clips.all_changes(before.clips, (id, _, now) => {
+    clip = now else return true
+    is_restore = before.held(id, tx.now) is not none
+    is_restore or after.clip_count(clip.stream, tx.now) <= max_clips_per_stream
   })
 
   tx.guard_rule(

@@ -434,3 +434,12 @@ test "a clip is restored as it was, in place of a hold that isn't over" {
   expect not may_restore_as(with_hold(left: 0ms), "ann", new_hold().clip)
   expect not is_allowed(with_hold(), "ann", state => state.clips.put("c", new_hold().clip))
 }
+
+test "a held clip counts toward its stream's limit until its time is up, or it's restored" {
+  left = each(0ms, 1ms)
+  var before = with_hold(left)
+  before.holds.put("1", Hold { ..new_hold(), is_restored: true })
+  for i in 1..2_000 { before.clips.insert("{i}", new_hold().clip) }
+  may_mark = is_allowed(before, "ann", state => state.clips.insert("last", clip_of(0, 5)))
+  expect may_mark == (left == 0ms)
+}

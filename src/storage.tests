@@ -5,8 +5,8 @@ import server/scenarios {
   TestClient, anonymous, count_files_containing, kill, start, stored_rows, wait,
 }
 import ./scene {
-  pass, restore_clip, with_day_holds, held, close_dispute, go_live, hire, let_footage_expire,
-  open_dispute, record, send_bytes, watch, with_server, without_holds,
+  is_refused, listed, pass, restore_clip, with_day_holds, held, close_dispute, go_live, hire,
+  let_footage_expire, open_dispute, record, send_bytes, watch, with_server, without_holds,
 }
 
 with scenarios
@@ -60,6 +60,31 @@ test "footage that expires makes room in the quota, and footage that's kept does
     expect studio.host.delete(clip).status() == 204
     wait(10s)
     expect send_bytes(studio.main, 3, 4, "efghij").status() == 201
+  })
+}
+
+test "a held clip counts against the quota and the limit of clips, until its hold is over" {
+  set_time_limit(2m)
+  with_day_holds(() => {
+    studio = go_live(hire("ann", "host").client)
+    restart_with_quota(1 << 20)
+    for _ in 1..2_000 { _ = studio.mark("wok", 100, 101) }
+    clip = studio.mark("tea", 0, 4)
+    for at in 0..4 {
+      expect send_bytes(studio.main, at, at + 1, "{at}".repeat(250_000)).status() == 201
+    }
+
+    pass(2h)
+    expect studio.host.delete(clip).status() == 204
+    fifth = "4".repeat(250_000)
+    expect is_refused(studio.try_to_mark("tea", 4, 5), 409, "conflict")
+    expect is_refused(send_bytes(studio.main, 4, 5, fifth), 403, "over_quota")
+    expect restore_clip(studio.host, clip).status() == 200
+    expect studio.host.delete(clip).status() == 204
+
+    pass(25h)
+    expect studio.try_to_mark("tea", 4, 5).status() == 201
+    expect send_bytes(studio.main, 4, 5, fifth).status() == 201
   })
 }
 
