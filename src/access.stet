@@ -63,11 +63,18 @@ pub fn require_impartial(state: State, tx: Tx, clip: Clip) {
   }
 }
 
+// A host may make a clip of their own stream live, unless support has taken some of it down.
+pub fn require_publisher(state: State, tx: Tx, clip: Clip) {
+  require_own_stream(state, tx, clip.stream)
+  if state.repeats_takedown(clip, tx.now) {
+    fail error.conflict("support has taken down a clip of that time", code: "taken_down")
+  }
+}
+
 // A host undoes their own withdrawal, and support undoes a takedown.
 pub fn require_restorer(state: State, tx: Tx, hold: Hold) {
   if not has_role(tx, :support) {
-    require_own_stream(state, tx, hold.clip.stream)
-    if hold.is_taken_down { fail error.conflict("it was taken down", code: "taken_down") }
+    require_publisher(state, tx, hold.clip)
   } else if state.is_host_of(tx.user_id, hold.clip.stream) {
     fail error.forbidden("it's your own clip", code: "own_clip")
   } else if not hold.is_taken_down {

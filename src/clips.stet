@@ -47,9 +47,9 @@ data Mark is Json { product: Product, start_ms: Millis, end_ms: Millis }
 fn mark(host: Host, request: Request, id: Str, new: Mark) -> Response {
   span = segments.requested_span(new.start_ms, new.end_ms)
   database.write(request, host.caller, (state, tx) => {
-    access.require_own_stream(state, tx, id)
-    clip_id = tx.new_id()
     clip = Clip { stream: id, product: new.product, span }
+    access.require_publisher(state, tx, clip)
+    clip_id = tx.new_id()
     state.clips.insert(clip_id, clip)
     Created(view(state, clip_id, clip)).respond()
   })

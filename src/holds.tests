@@ -184,6 +184,43 @@ test "anyone in support restores a takedown, except the former host of its strea
   })
 }
 
+test "a host can't publish a moment of a taken-down clip until support has restored it" {
+  with_day_holds(() => {
+    (ann, sue, admin) = (hire("ann", "host"), hire("sue", "support").client, logged_in("admin"))
+    studio = go_live(ann.client)
+    (x, y) = (studio.mark("tea", 4_000, 8_000), studio.mark("tea", 0, 6_000))
+    expect sue.delete(x).status() == 204
+    expect sue.get(held(x)).json_at("taken_down") == "true" and anonymous().get(y).status() == 200
+
+    expect is_refused(restore_clip(ann.client, x), 409, "taken_down")
+    expect is_refused(studio.try_to_mark("wok", 7_999, 9_000), 409, "taken_down")
+    expect studio.try_to_mark("wok", 8_000, 9_000).status() == 201
+    expect go_live(ann.client).try_to_mark("tea", 4_000, 8_000).status() == 201
+    expect ann.client.delete(y).status() == 204
+    expect is_refused(restore_clip(ann.client, y), 409, "taken_down")
+
+    expect give_role(admin, ann, "support").status() == 204
+    expect is_refused(restore_clip(ann.client, x), 403, "own_clip")
+    expect restore_clip(sue, x).status() == 200
+    expect give_role(admin, ann, "host").status() == 204
+    expect restore_clip(ann.client, y).status() == 200
+  })
+}
+
+test "a takedown is the reason given even at the limit of clips, and blocks nothing once it's over" {
+  set_time_limit(2m)
+  with_day_holds(() => {
+    studio = go_live(hire("ann", "host").client)
+    for _ in 1..2_000 { _ = studio.mark("wok", 100, 101) }
+    expect hire("sue", "support").client.delete(studio.mark("tea", 0, 10)).status() == 204
+    expect is_refused(studio.try_to_mark("tea", 9, 20), 409, "taken_down")
+    expect is_refused(studio.try_to_mark("tea", 10, 20), 409, "conflict")
+
+    move_clock(24h)
+    expect studio.try_to_mark("tea", 9, 20).status() == 201
+  })
+}
+
 test "whatever fails, a clip that's restored, disputed and withdrawn at once is never lost" {
   set_time_limit(5m)
   with_day_holds(() => {

@@ -7,8 +7,8 @@ import server/scenarios {
 }
 import ./playlist { Piece }
 import ./scene {
-  restore_clip, Studio, close_dispute, go_live, held, hire, listed, open_dispute, preview,
-  received_at, send_bytes, with_settings,
+  restore_clip, Studio, close_dispute, go_live, held, hire, is_refused, listed, open_dispute,
+  preview, received_at, send_bytes, with_settings,
 }
 import ./timeline { Encoder, Span }
 
@@ -74,10 +74,18 @@ fn Model.upload(edit self) {
   }
 }
 
+fn Model.is_taken_down(self, stretch: Stretch) -> Bool {
+  @holds.any(hold => hold.is_taken_down and hold.clip.stretch.meets(stretch))
+}
+
 fn Model.mark(edit self) {
   stretch = random_stretch(longest: 8)
-  path = @studios[stretch.stream].mark("tea", stretch.span.start, stretch.span.end)
-  @clips.push(Pitch { path, stretch })
+  reply = @studios[stretch.stream].try_to_mark("tea", stretch.span.start, stretch.span.end)
+  if @is_taken_down(stretch) {
+    expect is_refused(reply, 409, "taken_down")
+  } else {
+    @clips.push(Pitch { path: "/clips/{reply.text_at("id")}", stretch })
+  }
 }
 
 fn Model.withdraw(edit self) {
@@ -92,10 +100,18 @@ fn Model.withdraw(edit self) {
 
 fn Model.restore(edit self) {
   if @holds.is_empty() { return }
-  hold = @holds.remove(Sim.below(@holds.size))
-  client = if hold.is_taken_down { @support } else { @studios[hold.clip.stretch.stream].host }
-  expect restore_clip(client, hold.clip.path).status() == 200
-  @clips.push(hold.clip)
+  (at, by_support) = (Sim.below(@holds.size), Sim.below(2) == 0)
+  clip = @holds[at].clip
+  client = if by_support { @support } else { @studios[clip.stretch.stream].host }
+  reply = restore_clip(client, clip.path)
+  if by_support and not @holds[at].is_taken_down {
+    expect is_refused(reply, 403, "wrong_role")
+  } else if not by_support and @is_taken_down(clip.stretch) {
+    expect is_refused(reply, 409, "taken_down")
+  } else {
+    expect reply.status() == 200
+    @clips.push(@holds.remove(at).clip)
+  }
 }
 
 fn Model.dispute(edit self) {
@@ -251,14 +267,14 @@ test "the server agrees with plain lists, after any order of steps and restarts"
     }
 
     for _ in 0..30 {
-      match Sim.below(16) {
+      match Sim.below(17) {
         0..=4 => model.upload()
         5 | 6 => model.mark()
         7 | 8 => model.withdraw()
         9 | 10 => model.dispute()
         11 => model.close()
         12 => model.dispute_held()
-        13 => model.restore()
+        13 | 14 => model.restore()
         else => model.pass_two_days()
       }
 

@@ -105,6 +105,7 @@ pub data Hold {
 pub data HoldIndexes {
   stream: store.Index<(Text, Text)>,
   product: store.Index<(Text, Text)>,
+  taken_down: store.Index<Text>,
   began: store.Index<(Text, Int)>,
   ends: store.Index<Moment>,
   stream_ends: store.Index<(Text, Moment)>,
@@ -116,6 +117,7 @@ pub HoldIndexes is store.Indexes<Text, Hold> {
     if hold.is_restored { return @ends.add(Moment.epoch()) }
     @stream.add((hold.clip.stream, hold.withdrawal))
     @product.add((hold.clip.product, hold.withdrawal))
+    if hold.is_taken_down { @taken_down.add(hold.clip.stream) }
     @began.add((hold.clip.stream, hold.upload_count))
     @ends.add(hold.held_until)
     @stream_ends.add((hold.clip.stream, hold.held_until))
@@ -191,6 +193,12 @@ pub fn State.is_host_of(self, member: Str, stream: Str) -> Bool {
 pub fn State.held(self, clip_id: Str, now: Moment) -> Hold? {
   hold = try @holds.get(clip_id)
   if hold.is_over(now) { none } else { hold }
+}
+
+// Whether the clip shares a moment with one that was taken down, and is still held.
+pub fn State.repeats_takedown(self, clip: Clip, now: Moment) -> Bool {
+  takedowns = @holds.all_with_key(it => it.taken_down, clip.stream).values()
+  takedowns.any(hold => not hold.is_over(now) and hold.clip.span.overlaps(clip.span))
 }
 
 // Whether some moment of the clip is in the segment. It's for claims, so it doesn't call `needs`.
@@ -311,6 +319,12 @@ pub State is saved_state.Stored {
       restores_are_allowed(before, after, tx),
     )
     proved require kept_restores
+
+    kept_takedowns = tx.keeps_rule(
+      "only support publishes a moment that's held after a takedown",
+      takedowns_stick(before, after, tx),
+    )
+    proved require kept_takedowns
 
     kept_disputes = tx.keeps_rule(
       "only support opens or closes a dispute, and in their own name",
@@ -473,6 +487,11 @@ fn restores_are_allowed(before: State, after: State, tx: Tx) -> Bool {
 
     may_restore and tx.now < hold.held_until and after.holds.get(id)?.is_restored == true
   })
+}
+
+fn takedowns_stick(before: State, after: State, tx: Tx) -> Bool {
+  tx.role == Role.support.rank
+    or all_added(after.clips, before.clips, clip => not before.repeats_takedown(clip, tx.now))
 }
 
 fn withdrawals_are_allowed(before: State, after: State, tx: Tx) -> Bool {

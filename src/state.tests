@@ -443,3 +443,14 @@ test "a held clip counts toward its stream's limit until its time is up, or it's
   may_mark = is_allowed(before, "ann", state => state.clips.insert("last", clip_of(0, 5)))
   expect may_mark == (left == 0ms)
 }
+
+test "a host can't mark a moment that's held after a takedown" {
+  (left, is_taken_down) = (each(0ms, 1ms), each(true, false))
+  (start, end, overlaps) =
+    each((0, 19, false), (0, 20, true), (0, 30, true), (24, 30, true), (25, 30, false))
+  may_mark = is_allowed(with_hold(left, is_taken_down), "ann", state => {
+    state.clips.put("other", clip_of(start, end))
+  })
+
+  expect may_mark == not (left == 1ms and is_taken_down and overlaps)
+}
