@@ -303,6 +303,40 @@ test "with HOLD=0 a withdrawn clip is gone at once, even if it had been held bef
   })
 }
 
+test "2,000 holds that end while the server is down are gone at once, and hold up no upload" {
+  set_time_limit(10m)
+  with_day_holds(() => {
+    (studio, sue) = (go_live(hire("ann", "host").client), hire("sue", "support").client)
+    live = go_live(studio.host)
+    for encoder in [studio.main, studio.spare] { record(encoder, List.filled_by(2_001, at => at)) }
+    marked = List.filled_by(2_000, at => studio.mark("tea", at, at + 1))
+    for clip in marked { expect studio.host.delete(clip).status() == 204 }
+    dispute = open_dispute(sue, marked[7])
+    pass(2h)
+    expect stored_rows("segments").size == 4_000
+
+    kill()
+    move_clock(24h)
+    scenarios.set_disk_fault(:slow(10ms))
+    start([])
+    expect_gone(studio, sue, marked[1_999])
+    expect not stored_rows("holds").is_empty()  // So that didn't depend on the job.
+    var at = 0
+    while not stored_rows("releases").is_empty() {
+      for _ in 0..200 {
+        started = Clock.monotonic()
+        record(live.main, [at, at + 1])
+        expect Clock.monotonic() - started < 250ms
+        wait(200ms)
+        at += 1
+      }
+    }
+
+    expect stored_rows("segments").size == 2 + at
+    expect footage_of(sue, dispute) == ["main 7-8 <ann-main 7-8>", "spare 7-8 <ann-spare 7-8>"]
+  })
+}
+
 test "the longest HOLD that can be set still gives a clip that can be read" {
   with_day_holds(() => {
     studio = go_live(hire("ann", "host").client)

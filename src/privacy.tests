@@ -3,8 +3,8 @@
 import server/scenarios { anonymous }
 import server/two_worlds
 import ./scene {
-  close_dispute, go_live, hire, let_footage_expire, open_dispute, preview, record, send, watch,
-  with_server, without_holds,
+  close_dispute, go_live, held, restore_clip, hire, let_footage_expire, open_dispute, preview,
+  record, send, watch, with_server, without_holds,
 }
 
 with scenarios
@@ -30,6 +30,36 @@ test "neither a shopper nor its host can tell that a live clip is or was dispute
     worlds.also_get([
       "/clips?product=tea",
       "/disputes?status=closed",
+      "/streams/{studio.stream}/playlist?start_ms=0&end_ms=20",
+    ])
+  })
+}
+
+test "neither a shopper nor its host can tell that a held clip is or was disputed" {
+  set_time_limit(5m)
+  two_worlds.run(with_server, worlds => {
+    (studio, sue) = (go_live(hire("ann", "host").client), hire("sue", "support").client)
+    record(studio.main, [0, 10])
+    clip = studio.mark("tea", 0, 10)
+    expect studio.host.delete(clip).status() == 204
+    opened = worlds.secretly(owner: sue, outsiders: [studio.host, anonymous()], () => {
+      expect close_dispute(sue, open_dispute(sue, clip)).status() == 200
+      sue.get(open_dispute(sue, clip))
+    })
+
+    let_footage_expire()
+    _ = watch(studio.host, studio.host.get(held(clip)))
+    expect restore_clip(studio.host, clip).status() == 200
+    expect studio.host.delete(clip).status() == 204
+    for outsider in [studio.host, anonymous()] {
+      _ = close_dispute(outsider, "/disputes/{opened.text_at("dispute.id")}")
+    }
+
+    worlds.also_get([
+      held(clip),
+      "/withdrawn?product=tea",
+      "/streams/{studio.stream}/withdrawn",
+      "/clips?product=tea",
       "/streams/{studio.stream}/playlist?start_ms=0&end_ms=20",
     ])
   })

@@ -178,6 +178,23 @@ test "with the disk nearly full, holds begin, are disputed and end, but a restor
   })
 }
 
+test "with the disk nearly full, a whole stream's holds end together and free their footage" {
+  set_time_limit(5m)
+  with_day_holds(() => {
+    studio = go_live(hire("ann", "host").client)
+    record(studio.main, [1_999, 2_000])  // Only the last to end frees any space.
+    for at in 0..2_000 {
+      expect studio.host.delete(studio.mark("tea", at, at + 1)).status() == 204
+    }
+
+    pass(2h)
+    fill_disk(studio.host)
+    pass(24h)
+    wait(5m)
+    for table in ["holds", "releases", "segments"] { expect stored_rows(table).size == 0 }
+  })
+}
+
 test "with the disk nearly full, a withdrawal frees a clip that's long or ends in a gap" {
   set_time_limit(2m)
   (segment_count, end) = each((1, 2), (250, 250))  // Each takes more than one step to release.
