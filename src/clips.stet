@@ -50,6 +50,7 @@ fn mark(host: Host, request: Request, id: Str, new: Mark) -> Response {
     clip = Clip { stream: id, product: new.product, span }
     access.require_publisher(state, tx, clip)
     clip_id = tx.new_id()
+    if state.holds.has(clip_id) { panic("ids are never used twice") }
     state.clips.insert(clip_id, clip)
     Created(view(state, clip_id, clip)).respond()
   })
@@ -72,6 +73,7 @@ fn hold(edit state: State, edit tx: Tx, id: Str, clip: Clip, period: Duration) {
     return expiry.release(edit state, tx, id, clip.stream, clip.span)
   }
 
+  if state.holds.get(id)?.is_restored == false { panic("a live clip isn't held") }
   state.holds.put(id, Hold {
     clip,
     upload_count: state.upload_count,

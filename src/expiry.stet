@@ -145,7 +145,15 @@ pub fn release(edit state: State, tx: Tx, holder: Str, stream: Str, span: Span) 
 
 fn end_holds(edit state: State, edit tx: Tx, ids: [Text]) {
   tx.allow_when_full()  // It adds rows, but only in order to free footage.
+  spec original = state.holds
   for id in ids {
+    invariant every other: Text {
+      if original.row(other) is some(hold) {
+        state.holds.row(other) == some(hold)
+          or (state.holds.row(other) is none and hold.is_over(tx.now))
+      }
+    }
+
     if state.holds.get(id) is some(hold) and hold.is_over(tx.now) {
       state.holds.remove(id)
       if not hold.is_restored {

@@ -1,6 +1,5 @@
 // A withdrawn clip is held for a time, in which its host and support can still find and restore it.
 import error
-import format
 import json { Json }
 import server/http { Request, Response }
 import server/verbs { Verbs }
@@ -8,6 +7,7 @@ import ./access { Insider, Support }
 import ./clips { ClipView, Search }
 import ./paging { Page }
 import ./playback { FootageView, PlaylistView, Stretch }
+import ./playlist { Piece }
 import ./state { Hold, State, database }
 
 pub fn add_routes(edit router: http.Router<Text>) {
@@ -59,7 +59,10 @@ fn list_for_stream(
 }
 
 data Replay is Json {
-  hold: format.Flat<HoldView>,
+  clip: ClipView,
+  withdrawn_at: Moment,
+  held_until: Moment,
+  taken_down: Bool,
   playlist: PlaylistView,
   footage: List<FootageView>,
 }
@@ -74,9 +77,29 @@ fn show(insider: Insider, request: Request, id: Str) -> Response {
 }
 
 fn replay(state: State, id: Str, hold: Hold) -> Response {
+  claim any sent: Replay {
+    playback.sends(result, sent)
+      and playback.is_playlist_for(
+        sent.playlist,
+        state,
+        as_withdrawn(hold),
+        "/streams/{hold.clip.stream}",
+      )
+      and playback.lists_footage(
+        sent.footage,
+        state,
+        as_withdrawn(hold),
+        "/streams/{hold.clip.stream}",
+      )
+  }
+
+  HoldView { clip, withdrawn_at, held_until, taken_down } = view(state, id, hold)
   path = "/streams/{hold.clip.stream}"
   http.json_of(200, Replay {
-    hold: format.Flat { value: view(state, id, hold) },
+    clip,
+    withdrawn_at,
+    held_until,
+    taken_down,
     playlist: playback.playlist_for(state, as_withdrawn(hold), path),
     footage: playback.list_footage(state, as_withdrawn(hold), path),
   })
@@ -84,6 +107,15 @@ fn replay(state: State, id: Str, hold: Hold) -> Response {
 
 fn as_withdrawn(hold: Hold) -> Stretch {
   Stretch { stream: hold.clip.stream, span: hold.clip.span, upload_count: hold.upload_count }
+}
+
+// A held clip plays and lists just the footage that `State.rules` preserves.
+pub proof fn plays_its_footage(state: State, hold: Hold, piece: Piece) {
+  claim as_withdrawn(hold).span == hold.clip.span
+  claim playback.is_footage(state, as_withdrawn(hold), piece)
+    == (state.held_footage_of(hold, piece.id) is some(segment)
+      and segment.encoder == piece.encoder
+      and segment.span == piece.span)
 }
 
 // Live clips are listed by their ids, so it gets its old place back.

@@ -6,6 +6,7 @@ pub proof fn new_state_is_valid() {
   claim State {}.has_valid_counts()
     and State {}.has_tracks_apart()
     and State {}.keeps_nothing_stray()
+    and State {}.hides_held_clips()
 }
 
 // One encoder's segments never overlap.
@@ -28,13 +29,16 @@ pub spec fn is_on_track(segment: Segment, stream: Str, encoder: Encoder, span: S
     and max(span.start, segment.span.start) < min(span.end, segment.span.end)
 }
 
+spec fn is_kept_by(hold: Hold, segment: Segment) -> Bool {
+  not hold.is_restored
+    and segment.number <= hold.upload_count
+    and shares_a_moment(hold.clip, segment)
+}
+
 pub spec fn State.has_need_for(self, segment: Segment) -> Bool {
   any id: Text {
     (@clips.row(id) is some(clip) and shares_a_moment(clip, segment))
-      or (@holds.row(id) is some(hold)
-        and not hold.is_restored
-        and segment.number <= hold.upload_count
-        and shares_a_moment(hold.clip, segment))
+      or (@holds.row(id) is some(hold) and is_kept_by(hold, segment))
       or (@disputes.row(id) is some(dispute)
         and dispute.closed is none
         and shares_a_moment(dispute.clip, segment))
@@ -61,6 +65,7 @@ pub spec fn State.keeps_nothing_stray(self) -> Bool {
 spec fn State.has_valid_counts(self) -> Bool {
   every id: Text {
     (if @segments.row(id) is some(segment) { segment.number <= @upload_count })
+      and (if @holds.row(id) is some(hold) { hold.upload_count <= @upload_count })
       and (if @disputes.row(id) is some(dispute) { dispute.upload_count <= @upload_count })
   }
 }
@@ -77,17 +82,49 @@ pub spec fn State.evidence_of(self, dispute: Dispute, id: Str) -> Segment? {
   if segment.number <= dispute.upload_count { segment } else { none }
 }
 
-// A dispute starts with all the footage that its clip had, and none is added, changed or lost for
-// as long as it's open.
+// The same, for a held clip's playlist.
+pub spec fn State.held_footage_of(self, hold: Hold, id: Str) -> Segment? {
+  segment = try @footage_of(hold.clip, id)
+  if segment.number <= hold.upload_count { segment } else { none }
+}
+
+// A hold starts with all the footage that its live clip had, and none is added, changed or lost for
+// as long as it lasts.
+spec fn preserves_held_footage(before: State, after: State) -> Bool {
+  every clip_id: Text {
+    if after.holds.row(clip_id) is some(hold) and not hold.is_restored {
+      every id: Text {
+        if before.holds.row(clip_id) is some(earlier) and not earlier.is_restored {
+          after.held_footage_of(hold, id) == before.held_footage_of(earlier, id)
+        } else {
+          before.clips.row(clip_id) is some(clip)
+            and after.held_footage_of(hold, id) == before.footage_of(clip, id)
+        }
+      }
+    }
+  }
+}
+
+// Shoppers are only shown live clips.
+spec fn State.hides_held_clips(self) -> Bool {
+  every id: Text {
+    if @holds.row(id) is some(hold) and not hold.is_restored { @clips.row(id) is none }
+  }
+}
+
+// A dispute starts with all the footage that its live or held clip had, and none is added, changed
+// or lost for as long as it's open.
 spec fn preserves_evidence(before: State, after: State) -> Bool {
   every dispute_id: Text {
     if after.disputes.row(dispute_id) is some(dispute) and dispute.closed is none {
       every id: Text {
         if before.disputes.row(dispute_id) is some(earlier) {
           after.evidence_of(dispute, id) == before.evidence_of(earlier, id)
+        } else if before.clips.row(dispute.clip_id) is some(clip) {
+          after.evidence_of(dispute, id) == before.footage_of(clip, id)
         } else {
-          before.clips.row(dispute.clip_id) is some(clip)
-            and after.evidence_of(dispute, id) == before.footage_of(clip, id)
+          before.holds.row(dispute.clip_id) is some(hold)
+            and after.evidence_of(dispute, id) == before.held_footage_of(hold, id)
         }
       }
     }

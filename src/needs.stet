@@ -95,11 +95,24 @@ fn State.dispute_between(self, stream: Str, from: Int, to: Int) -> List<(Text, D
 // Reading this many that began later is quicker than searching every level.
 const few_holds = 50
 
+spec fn State.has_hold_for(self, segment: Segment) -> Bool {
+  any id: Text { @holds.row(id) is some(hold) and is_kept_by(hold, segment) }
+}
+
 fn State.is_held(self, segment: Segment) -> Bool {
+  claim result == @has_hold_for(segment)
+
   if @count_later_holds(segment) <= few_holds { return @has_later_hold_over(segment) }
   for level in 0..53 {
+    invariant every id: Text {
+      if @holds.row(id) is some(hold) and is_kept_by(hold, segment) {
+        level_of(hold.clip.span) >= level
+      }
+    }
+
     (from, to) = blocks_over(segment.span, level)
-    if @has_later_hold_between(segment, from, to) { return true }
+    if @is_held_by_first_block(segment, from, to) { return true }
+    if @is_held_by_last_block(segment, from, to) { return true }
   }
 
   false
@@ -112,8 +125,10 @@ pub fn State.holds_to_read(self, segment: Segment) -> Int {
   var count = 0
   for level in 0..53 {
     (from, to) = blocks_over(segment.span, level)
-    blocks = @holds.all_by(it => it.block)
-    count += blocks.from((segment.stream, from)).before((segment.stream, to)).count()
+    low = (segment.stream, from)
+    high = (segment.stream, to)
+    count += @holds.all_by(it => it.first_block).from(low).before(high).count()
+    count += @holds.all_by(it => it.last_block).from(low).before(high).count()
   }
 
   count
@@ -124,11 +139,39 @@ fn State.count_later_holds(self, segment: Segment) -> Int {
 }
 
 fn State.has_later_hold_over(self, segment: Segment) -> Bool {
+  claim result == @has_hold_for(segment)
+
   later = @holds.all_by(it => it.began).under(segment.stream).from((segment.stream, segment.number))
   later.any(row => row.read(hold => hold.clip.needs(segment)))
 }
 
-fn State.has_later_hold_between(self, segment: Segment, from: Int, to: Int) -> Bool {
-  near = @holds.all_by(it => it.block).from((segment.stream, from)).before((segment.stream, to))
+spec fn began_after(hold: Hold, segment: Segment) -> Bool {
+  not hold.is_restored
+    and hold.clip.stream == segment.stream
+    and segment.number <= hold.upload_count
+}
+
+// Each end's blocks have an index of their own, since the prover can't follow one that has both.
+fn State.is_held_by_first_block(self, segment: Segment, from: Int, to: Int) -> Bool {
+  claim result == any id: Text {
+    @holds.row(id) is some(hold)
+      and began_after(hold, segment)
+      and from <= first_block(hold.clip.span) < to
+  }
+
+  near =
+    @holds.all_by(it => it.first_block).from((segment.stream, from)).before((segment.stream, to))
+  near.any(row => row.read(hold => segment.number <= hold.upload_count))
+}
+
+fn State.is_held_by_last_block(self, segment: Segment, from: Int, to: Int) -> Bool {
+  claim result == any id: Text {
+    @holds.row(id) is some(hold)
+      and began_after(hold, segment)
+      and from <= last_block(hold.clip.span) < to
+  }
+
+  near =
+    @holds.all_by(it => it.last_block).from((segment.stream, from)).before((segment.stream, to))
   near.any(row => row.read(hold => segment.number <= hold.upload_count))
 }

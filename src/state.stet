@@ -109,7 +109,8 @@ pub data HoldIndexes {
   began: store.Index<(Text, Int)>,
   ends: store.Index<Moment>,
   stream_ends: store.Index<(Text, Moment)>,
-  block: store.Index<(Text, Int)>,
+  first_block: store.Index<(Text, Int)>,
+  last_block: store.Index<(Text, Int)>,
 }
 
 pub HoldIndexes is store.Indexes<Text, Hold> {
@@ -121,8 +122,8 @@ pub HoldIndexes is store.Indexes<Text, Hold> {
     @began.add((hold.clip.stream, hold.upload_count))
     @ends.add(hold.held_until)
     @stream_ends.add((hold.clip.stream, hold.held_until))
-    @block.add((hold.clip.stream, first_block(hold.clip.span)))
-    @block.add((hold.clip.stream, last_block(hold.clip.span)))
+    @first_block.add((hold.clip.stream, first_block(hold.clip.span)))
+    @last_block.add((hold.clip.stream, last_block(hold.clip.span)))
   }
 }
 
@@ -191,12 +192,26 @@ pub fn State.is_host_of(self, member: Str, stream: Str) -> Bool {
 }
 
 pub fn State.held(self, clip_id: Str, now: Moment) -> Hold? {
+  claim result == match @holds.row(clip_id) {
+    some(hold) if not hold.is_restored and now < hold.held_until => some(hold)
+    else => none
+  }
+
   hold = try @holds.get(clip_id)
   if hold.is_over(now) { none } else { hold }
 }
 
 // Whether the clip shares a moment with one that was taken down, and is still held.
 pub fn State.repeats_takedown(self, clip: Clip, now: Moment) -> Bool {
+  claim result == any id: Text {
+    @holds.row(id) is some(hold)
+      and hold.is_taken_down
+      and not hold.is_restored
+      and now < hold.held_until
+      and hold.clip.stream == clip.stream
+      and max(hold.clip.span.start, clip.span.start) < min(hold.clip.span.end, clip.span.end)
+  }
+
   takedowns = @holds.all_with_key(it => it.taken_down, clip.stream).values()
   takedowns.any(hold => not hold.is_over(now) and hold.clip.span.overlaps(clip.span))
 }
@@ -347,12 +362,16 @@ pub State is saved_state.Stored {
     // These are about all of the rows, so they're only proved. Tests skip them to break a rule.
     if not tx.skips_proof {
       proved require if before.has_tracks_apart() { after.has_tracks_apart() }
-      proved require if before.has_tracks_apart() and before.keeps_nothing_stray() {
+      proved require if before.has_tracks_apart()
+          and before.has_valid_counts()
+          and before.keeps_nothing_stray() {
         after.keeps_nothing_stray()
       }
 
       proved require if before.has_valid_counts() { after.has_valid_counts() }
       proved require if before.has_valid_counts() { preserves_evidence(before, after) }
+      proved require if before.has_valid_counts() { preserves_held_footage(before, after) }
+      proved require if before.hides_held_clips() { after.hides_held_clips() }
     }
   }
 }
@@ -422,6 +441,7 @@ fn disputes_copy_the_moment(before: State, after: State, tx: Tx) -> Bool {
     copies_live = before.clips.get(dispute.clip_id) == some(dispute.clip)
       and dispute.upload_count == before.upload_count
     copies_held = before.holds.get(dispute.clip_id) is some(hold)
+      and not hold.is_restored
       and tx.now < hold.held_until
       and dispute.clip == hold.clip
       and dispute.upload_count == hold.upload_count
