@@ -95,6 +95,19 @@ test "a host still sees the footage that only a dispute is keeping" {
   })
 }
 
+// This is the open question in NOTES.md.
+test "a dispute about a held clip also keeps later uploads, where its host can see them" {
+  with_server(() => {
+    studio = go_live(hire("ann", "host").client)
+    clip = studio.mark("tea", 0, 10)
+    expect studio.host.delete(clip).status() == 204
+    _ = open_dispute(hire("sue", "support").client, clip)
+    record(studio.main, [0, 10, 20])
+    let_footage_expire()
+    expect watch(studio.host, preview(studio.host, studio.stream, 0, 20), "") == "<ann-main 0-10>"
+  })
+}
+
 test "neither a shopper nor another host can tell that there's unmarked footage" {
   set_time_limit(5m)
   two_worlds.run(with_server, worlds => {
