@@ -42,11 +42,20 @@ fn main() {
   dispute = support.post_json<Created>("/clips/{clip}/disputes", `{"reason":"a"}`).id
   timed("clip", () => expect_whole(server.playlist(server.guest(), "/clips/{clip}")))
   timed("dispute", () => expect_whole(server.playlist(support, "/disputes/{dispute}")))
-  if server.footage(support, dispute).size != 2 * segments_per_encoder {
+  if server.footage(support, "/disputes/{dispute}").size != 2 * segments_per_encoder {
     panic("the dispute's footage is wrong")
   }
 
   timed("preview", () => expect_whole(server.preview(host, stream, length)))
+
+  _ = host.request("/clips/{clip}", web.Request { method: "DELETE" })
+  timed("held", () => expect_whole(server.playlist(host, "/withdrawn/{clip}")))
+  if server.footage(host, "/withdrawn/{clip}").size != 2 * segments_per_encoder {
+    panic("the held clip's footage is wrong")
+  }
+
+  _ = host.request("/clips/{clip}/restore", web.Request { method: "POST" })
+  expect_whole(server.playlist(server.guest(), "/clips/{clip}"))
 
   _ = host.request("/clips/{clip}", web.Request { method: "DELETE" })
   _ = support.post("/disputes/{dispute}/close", :json(`{"outcome":"a"}`))

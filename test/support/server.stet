@@ -92,8 +92,9 @@ pub fn playlist(viewer: web.Client, path: Url) -> Playlist {
 
 data Evidence is Json { footage: List<Segment> }
 
-pub fn footage(support: web.Client, dispute: Str) -> List<Segment> {
-  support.request("/disputes/{dispute}", large).parse_json<Evidence>().footage
+// Fetches a held clip's or a dispute's footage.
+pub fn footage(viewer: web.Client, path: Url) -> List<Segment> {
+  viewer.request(path, large).parse_json<Evidence>().footage
 }
 
 pub fn preview(host: web.Client, stream: Str, end_ms: Int) -> Playlist {
