@@ -7,8 +7,8 @@ import server/scenarios {
 }
 import ./playlist { Piece }
 import ./scene {
-  restore_clip, Studio, close_dispute, go_live, held, hire, is_refused, listed, open_dispute,
-  preview, received_at, send_bytes, with_settings,
+  restore_clip, Studio, close_dispute, go_live, held, hire, is_refused, listed, logged_in,
+  open_dispute, preview, received_at, send_bytes, with_settings,
 }
 import ./timeline { Encoder, Span }
 
@@ -138,6 +138,10 @@ fn Model.pass_two_days(edit self) {
   move_clock(48h)
   for edit upload in @stored { upload.days_left -= 2 }
   for edit hold in @holds { hold.days_left -= 2 }
+
+  // A session lasts 30 days, and a run may take longer.
+  @support = logged_in("sue")
+  for edit studio in @studios { studio.host = logged_in(studio.host.name) }
 }
 
 fn Model.expire(edit self) {
