@@ -95,7 +95,7 @@ test "a host still sees the footage that only a dispute is keeping" {
   })
 }
 
-// This is the open question in NOTES.md.
+// The owner has accepted this too, as NOTES.md says.
 test "a dispute about a held clip also keeps later uploads, where its host can see them" {
   with_server(() => {
     studio = go_live(hire("ann", "host").client)
