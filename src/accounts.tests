@@ -29,6 +29,7 @@ test "a host who's given another role while their request is arriving changes no
     ("POST", "/streams/:stream/encoders/main/key", `{}`),
     ("DELETE", "/streams/:stream/encoders/main/key", `{}`),
     ("POST", "/streams/:stream/clips", `{"product":"tea","start_ms":0,"end_ms":10}`),
+    ("PUT", ":clip/times", `{"start_ms":0,"end_ms":20}`),
     ("DELETE", ":clip", `{}`),
   )
 

@@ -16,6 +16,7 @@ import ./timeline { Millis }
 pub fn add_routes(edit router: http.Router<Text>) {
   router.write("POST /streams/:id/clips", mark)
   router.read("GET /streams/:id/clips", list_for_stream)
+  router.write("PUT /clips/:id/times", correct)
   router.write("DELETE /clips/:id", withdraw)
   router.read("GET /clips", list_for_product)
   router.read("GET /clips/:id", show)
@@ -53,6 +54,19 @@ fn mark(host: Host, request: Request, id: Str, new: Mark) -> Response {
     if state.holds.has(clip_id) { panic("ids are never used twice") }
     state.clips.insert(clip_id, clip)
     Created(view(state, clip_id, clip)).respond()
+  })
+}
+
+data Times is Json { start_ms: Millis, end_ms: Millis }
+
+fn correct(host: Host, request: Request, id: Str, times: Times) -> Response {
+  span = segments.requested_span(times.start_ms, times.end_ms)
+  database.write(request, host.caller, (state, tx) => {
+    clip = error.found(state.clips.get(id))
+    access.require_own_stream(state, tx, clip.stream)
+    corrected = Clip { ..clip, span }
+    state.clips.put(id, corrected)
+    http.json_of(200, view(state, id, corrected))
   })
 }
 

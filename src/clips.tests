@@ -1,5 +1,8 @@
-import server/scenarios { anonymous }
-import ./scene { go_live, hire, record, send, watch, with_server }
+import server/scenarios { anonymous, kill, start, stored_rows }
+import ./scene {
+  correct_clip, footage_of, go_live, hire, is_refused, logged_in, open_dispute, pass, record,
+  restore_clip, send, times_at, watch, with_server, with_settings,
+}
 
 with scenarios
 
@@ -74,5 +77,133 @@ test "a mark needs a product, and an end that's after its start" {
     ] {
       expect studio.host.post("/streams/{studio.stream}/clips", body).status() == 400
     }
+  })
+}
+
+fn with_short_retention(scene: fn()) { with_settings(["RETENTION=1h"], scene) }
+
+test "a corrected clip keeps its id and its links, and plays and keeps its new footage" {
+  with_short_retention(() => {
+    (studio, shopper) = (go_live(hire("ann", "host").client), anonymous())
+    record(studio.main, [0, 4_000, 8_000])
+    record(studio.spare, [8_000, 12_000])
+    clip = studio.mark("tea", 5_000, 7_000)
+    earlier = shopper.get(clip)
+    reply = correct_clip(studio.host, clip, 3_000, 13_000)
+    expect reply.status() == 200
+    expect reply.body
+      == earlier.json_at("clip").replace(":5000", ":3000").replace(":7000", ":13000")
+
+    corrected = shopper.get(clip)
+    expect corrected.json_at("clip") == reply.body
+    expect corrected.int_at("playlist.covered_ms") == 9_000
+    expect corrected.int_at("playlist.switches") == 1
+    expect corrected.json_at("playlist.gaps") == `[{"start_ms":12000,"end_ms":13000}]`
+    expect watch(shopper, earlier) == "<ann-main 4000-8000>"
+
+    kill()
+    start([])
+    pass(2h)
+    expect shopper.get(clip).body == corrected.body
+    expect watch(shopper, corrected)
+      == "<ann-main 0-4000><ann-main 4000-8000><ann-spare 8000-12000>"
+  })
+}
+
+test "once a generous end is corrected, the clip neither opens nor keeps what comes after it" {
+  with_short_retention(() => {
+    (studio, shopper) = (go_live(hire("ann", "host").client), anonymous())
+    clip = studio.mark("tea", 0, 3_600_000)
+    record(studio.main, [0, 4_000, 8_000])
+    expect correct_clip(studio.host, clip, 1_000, 7_000).status() == 200
+    third = send(studio.main, 8_000, 12_000).text_at("id")
+    reply = shopper.get(clip)
+    expect reply.int_at("playlist.covered_ms") == 6_000 and reply.json_at("playlist.gaps") == "[]"
+    expect shopper.get("{clip}/segments/{third}").status() == 404
+
+    pass(2h)
+    expect studio.host.get("/streams/{studio.stream}/segments/{third}").status() == 404
+    expect watch(shopper, reply) == "<ann-main 0-4000><ann-main 4000-8000>"
+  })
+}
+
+test "footage that expired before a correction shows as a gap" {
+  with_short_retention(() => {
+    studio = go_live(hire("ann", "host").client)
+    record(studio.main, [0, 4_000, 8_000])
+    clip = studio.mark("tea", 4_000, 8_000)
+    pass(2h)
+    expect correct_clip(studio.host, clip, 0, 8_000).status() == 200
+    reply = anonymous().get(clip)
+    expect watch(anonymous(), reply) == "<ann-main 4000-8000>"
+    expect reply.int_at("playlist.covered_ms") == 4_000
+    expect reply.json_at("playlist.gaps") == `[{"start_ms":0,"end_ms":4000}]`
+  })
+}
+
+test "a clip keeps its place when it's corrected, even twice and in a full stream" {
+  set_time_limit(2m)
+  with_short_retention(() => {
+    studio = go_live(hire("ann", "host").client)
+    marked = List.filled_by(3, _ => studio.mark("tea", 0, 4_000))
+    for _ in 0..1_997 { _ = studio.mark("wok", 0, 4_000) }
+    first = correct_clip(studio.host, marked[0], 0, 8_000)
+    again = correct_clip(studio.host, marked[0], 0, 8_000)
+    expect first.status() == 200 and again.status() == 200 and again.body == first.body
+
+    found = anonymous().get("/clips?product=tea")
+    expect found.int_at("items.size") == 3 and times_at(found, "items.2.") == (0, 8_000)
+    expect [2, 1, 0].map(at => "/clips/{found.text_at("items.{at}.id")}") == marked
+    expect is_refused(studio.try_to_mark("tea", 0, 4_000), 409, "conflict")
+  })
+}
+
+test "only its host corrects a clip, with times that a mark could have" {
+  with_short_retention(() => {
+    ann = hire("ann", "host").client
+    clip = go_live(ann).mark("tea", 0, 4_000)
+    rows = stored_rows("clips")
+    expect correct_clip(anonymous(), clip, 0, 8_000).status() == 401
+    expect correct_clip(hire("bo", "host").client, clip, 0, 8_000).status() == 404
+    for other in [hire("sue", "support").client, logged_in("admin")] {
+      expect is_refused(correct_clip(other, clip, 0, 8_000), 403, "wrong_role")
+    }
+
+    for (from, to) in [(4_000, 4_000), (4_000, 0), (0, 1 << 53), (-1, 4_000)] {
+      expect is_refused(correct_clip(ann, clip, from, to), 400, "bad_request")
+    }
+
+    for (body, code) in [
+      (`{"start_ms":0}`, "bad_request"),
+      (`{"end_ms":8000}`, "bad_request"),
+      (`{"product":"wok","start_ms":0,"end_ms":8000}`, "unknown_name"),
+    ] {
+      expect is_refused(ann.put("{clip}/times", body), 400, code)
+    }
+
+    expect correct_clip(ann, "/clips/unknown", 0, 8_000).status() == 404
+    expect stored_rows("clips") == rows and times_at(anonymous().get(clip)) == (0, 4_000)
+  })
+}
+
+test "a correction leaves open disputes alone, and later disputes and holds have its times" {
+  with_short_retention(() => {
+    (studio, sue) = (go_live(hire("ann", "host").client), hire("sue", "support").client)
+    record(studio.main, [0, 4_000, 8_000])
+    clip = studio.mark("tea", 0, 4_000)
+    first = open_dispute(sue, clip)
+    evidence = sue.get(first).body
+    expect correct_clip(studio.host, clip, 0, 8_000).status() == 200
+    expect sue.get(first).body == evidence
+
+    second = open_dispute(sue, clip)
+    expect times_at(sue.get(second), "dispute.clip.") == (0, 8_000)
+    expect footage_of(sue, second)
+      == ["main 0-4000 <ann-main 0-4000>", "main 4000-8000 <ann-main 4000-8000>"]
+
+    expect studio.host.delete(clip).status() == 204
+    expect correct_clip(studio.host, clip, 0, 9_000).status() == 404
+    expect restore_clip(studio.host, clip).status() == 200
+    expect times_at(anonymous().get(clip)) == (0, 8_000)
   })
 }

@@ -3,8 +3,8 @@ import server/access_test { Customer }
 import server/request_search
 import server/scenarios
 import ./scene {
-  close_dispute, go_live, held, hire, logged_in, open_dispute, preview, record, restore_clip, watch,
-  with_server,
+  close_dispute, correct_clip, go_live, held, hire, logged_in, open_dispute, preview, record,
+  restore_clip, watch, with_server,
 }
 
 with scenarios
@@ -16,6 +16,7 @@ fn set_up_customer(name: Str) -> Customer {
   record(studio.spare, [1, 4, 6])
   _ = watch(host, preview(host, studio.stream, 0, 6), "")
   clip = studio.mark("{name}-tea", 2, 5)
+  _ = correct_clip(host, clip, 2, 6)
   _ = watch(host, host.get(clip))
   support = hire("{name}-support", "support").client
   _ = support.get(open_dispute(support, clip))

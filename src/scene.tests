@@ -93,6 +93,15 @@ pub fn Studio.mark(self, product: Str, start: Int, end: Int) -> Text {
   "/clips/{@try_to_mark(product, start, end).text_at("id")}"
 }
 
+pub fn correct_clip(client: TestClient, clip: Str, start: Int, end: Int) -> Reply {
+  client.put("{clip}/times", json.object().put("start_ms", start).put("end_ms", end).finish())
+}
+
+// The times of the clip that's at `path` in the reply.
+pub fn times_at(reply: Reply, path: Str = "clip.") -> (Int, Int) {
+  (reply.int_at("{path}start_ms"), reply.int_at("{path}end_ms"))
+}
+
 // The path of a clip while it's held.
 pub fn held(clip: Str) -> Text { clip.replace("/clips/", "/withdrawn/") }
 

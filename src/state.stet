@@ -317,11 +317,15 @@ pub State is saved_state.Stored {
     proved require kept_holds
 
     // These say who may do what, and are proved too.
-    kept_marks = tx.keeps_rule(
-      "a clip is marked by its stream's host, and never changed",
-      marks_are_by_host(before, after, tx),
-    )
+    kept_marks =
+      tx.keeps_rule("a clip is marked by its stream's host", marks_are_by_host(before, after, tx))
     proved require kept_marks
+
+    kept_corrections = tx.keeps_rule(
+      "only its host changes a clip, and only its times",
+      corrections_are_by_host(before, after, tx),
+    )
+    proved require kept_corrections
 
     kept_withdrawals = tx.keeps_rule(
       "only its host or support withdraws a clip",
@@ -487,16 +491,25 @@ fn all_added<Row: Copy + Owned + Equal, By: store.Indexes<Text, Row>>(
 
 fn marks_are_by_host(before: State, after: State, tx: Tx) -> Bool {
   after.clips.all_changes(before.clips, (id, was, now) => {
-    clip = now else return true
+    (none, some(clip)) = (was, now) else return true
     by_host = tx.role == Role.host.rank and after.is_host_of(tx.user_id, clip.stream)
     is_restore = before.holds.get(id)?.is_restored == false  // That has its own rule.
-    was is none and (by_host or is_restore)
+    by_host or is_restore
+  })
+}
+
+fn corrections_are_by_host(before: State, after: State, tx: Tx) -> Bool {
+  after.clips.all_changes(before.clips, (_, was, now) => {
+    (some(earlier), some(later)) = (was, now) else return true
+    tx.role == Role.host.rank
+      and before.is_host_of(tx.user_id, earlier.stream)
+      and later == Clip { ..earlier, span: later.span }
   })
 }
 
 fn restores_are_allowed(before: State, after: State, tx: Tx) -> Bool {
-  after.clips.all_changes(before.clips, (id, _, now) => {
-    (some(clip), some(hold)) = (now, before.holds.get(id)) else return true
+  after.clips.all_changes(before.clips, (id, was, now) => {
+    (none, some(clip), some(hold)) = (was, now, before.holds.get(id)) else return true
     if hold.is_restored { return true }
     is_own = before.is_host_of(tx.user_id, clip.stream)
     may_restore = if hold.is_taken_down {
@@ -558,8 +571,8 @@ fn State.clip_count(self, stream: Str, now: Moment) -> Int {
 }
 
 fn clip_rules(before: State, after: State, edit tx: Tx) {
-  within_quota = after.clips.all_changes(before.clips, (id, _, now) => {
-    clip = now else return true
+  within_quota = after.clips.all_changes(before.clips, (id, was, now) => {
+    (none, some(clip)) = (was, now) else return true
     is_restore = before.held(id, tx.now) is not none
     is_restore or after.clip_count(clip.stream, tx.now) <= max_clips_per_stream
   })

@@ -115,12 +115,22 @@ fn clip_of(start: Int, end: Int) -> Clip {
   Clip { stream: "s", product: "tea", span: Span { start, end } }
 }
 
-test "a clip is marked by its stream's host, and never changed" {
-  var before = sample()
-  expect is_allowed(before, "ann", state => state.clips.put("c", clip_of(0, 5)))
-  expect not is_allowed(before, "bo", state => state.clips.put("c", clip_of(0, 5)))
-  before.clips.put("c", clip_of(0, 5))
-  expect not is_allowed(before, "ann", state => state.clips.put("c", clip_of(0, 4)))
+test "a clip is marked by its stream's host" {
+  expect is_allowed(sample(), "ann", state => state.clips.put("c", clip_of(0, 5)))
+  expect not is_allowed(sample(), "bo", state => state.clips.put("c", clip_of(0, 5)))
+}
+
+test "only its host changes a clip, and only its times" {
+  (user_id, owner) = (each("ann", "bo", "sue", "admin", main_encoder, ""), each("ann", "sue"))
+  var before = with_clip()
+  before.streams.put("s", stream_of(owner))
+  before.streams.put("t", stream_of(owner))
+  longer = clip_of(0, 30)
+  expect is_allowed(before, user_id, state => state.clips.put("c", longer))
+    == (user_id == "ann" and owner == "ann")
+  for wrong in [Clip { ..longer, stream: "t" }, Clip { ..longer, product: "wok" }] {
+    expect not is_allowed(before, user_id, state => state.clips.put("c", wrong))
+  }
 }
 
 test "a stream has at most 2,000 clips" {

@@ -5,8 +5,9 @@ import server/scenarios {
   TestClient, anonymous, count_files_containing, kill, start, stored_rows, wait,
 }
 import ./scene {
-  is_refused, listed, pass, restore_clip, with_day_holds, held, close_dispute, go_live, hire,
-  let_footage_expire, open_dispute, record, send_bytes, watch, with_server, without_holds,
+  correct_clip, is_refused, listed, pass, restore_clip, with_day_holds, held, close_dispute,
+  go_live, hire, let_footage_expire, open_dispute, record, send_bytes, watch, with_server,
+  with_settings, without_holds,
 }
 
 with scenarios
@@ -175,6 +176,22 @@ test "with the disk nearly full, holds begin, are disputed and end, but a restor
     pass(24h)
     wait(2m)
     expect stored_rows("segments").size == 1 and watch(sue, sue.get(dispute)) == "<ann-main 1-2>"
+  })
+}
+
+test "with the disk nearly full, a correction is refused, whichever way it goes" {
+  set_time_limit(2m)
+  (product, hold) = ("t".repeat(each(1, 200)), each("0", "24h"))
+  with_settings(["HOLD={hold}"], () => {
+    studio = go_live(hire("ann", "host").client)
+    record(studio.main, [0, 10, 20])
+    clip = studio.mark(product, 0, 1 << 40)
+    marked = anonymous().get(clip).body
+    fill_disk(studio.host)
+    for end in [1 << 50, (1 << 40) + 1, 20, 10, 1 << 40] {
+      expect correct_clip(studio.host, clip, 0, end).status() == 507
+      expect anonymous().get(clip).body == marked
+    }
   })
 }
 
