@@ -5,7 +5,7 @@ import server/http { SignedIn }
 import server/saved_state { Tx }
 import server/verbs { NoDatabase }
 import ./state { Clip, Hold, Segment, State, Stream, shares_a_moment }
-import ./timeline { Encoder }
+import ./timeline { Encoder, Span }
 
 // A member has one role, and a higher rank doesn't include the lower ones. So nobody both sells
 // products and settles disputes about them. Ranks are saved with the accounts, so keep them fixed.
@@ -66,9 +66,17 @@ pub fn require_impartial(state: State, tx: Tx, clip: Clip) {
 // A host may make a clip of their own stream live, unless support has taken some of it down.
 pub fn require_publisher(state: State, tx: Tx, clip: Clip) {
   require_own_stream(state, tx, clip.stream)
-  if state.repeats_takedown(clip, tx.now) {
-    fail error.conflict("support has taken down a clip of that time", code: "taken_down")
-  }
+  if state.repeats_takedown(clip, tx.now) { fail taken_down() }
+}
+
+// A clip that overlaps a takedown stays live, so only what its correction adds is checked.
+pub fn require_corrector(state: State, tx: Tx, clip: Clip, span: Span) {
+  require_own_stream(state, tx, clip.stream)
+  if state.adds_takedown(clip, span, tx.now) { fail taken_down() }
+}
+
+fn taken_down() -> error.Error {
+  error.conflict("support has taken down a clip of that time", code: "taken_down")
 }
 
 // A host undoes their own withdrawal, and support undoes a takedown.

@@ -63,7 +63,7 @@ fn correct(host: Host, request: Request, id: Str, times: Times) -> Response {
   span = segments.requested_span(times.start_ms, times.end_ms)
   database.write(request, host.caller, (state, tx) => {
     clip = error.found(state.clips.get(id))
-    access.require_own_stream(state, tx, clip.stream)
+    access.require_corrector(state, tx, clip, span)
     corrected = Clip { ..clip, span }
     state.clips.put(id, corrected)
     http.json_of(200, view(state, id, corrected))

@@ -2,8 +2,9 @@ import tasks
 import time
 import server/scenarios { Reply, TestClient, anonymous, kill, move_clock, start, stored_rows, wait }
 import ./scene {
-  restore_clip, give_role, Studio, close_dispute, open_dispute, footage_of, go_live, held, hire,
-  is_refused, listed, logged_in, pass, record, signed_up, watch, with_day_holds, without_holds,
+  correct_clip, times_at, restore_clip, give_role, Studio, close_dispute, open_dispute, footage_of,
+  go_live, held, hire, is_refused, listed, logged_in, pass, record, signed_up, watch,
+  with_day_holds, without_holds,
 }
 
 with scenarios
@@ -204,6 +205,38 @@ test "a host can't publish a moment of a taken-down clip until support has resto
     expect restore_clip(sue, x).status() == 200
     expect give_role(admin, ann, "host").status() == 204
     expect restore_clip(ann.client, y).status() == 200
+  })
+}
+
+test "a correction can't add a moment of a held takedown, but may keep or trim those it has" {
+  with_day_holds(() => {
+    (studio, sue) = (go_live(hire("ann", "host").client), hire("sue", "support").client)
+    (beside, inside) = (studio.mark("wok", 0, 10), studio.mark("wok", 50, 70))
+    expect sue.delete(studio.mark("tea", 40, 80)).status() == 204
+    rows = stored_rows("clips")
+    for (clip, from, to) in [
+      (beside, 0, 41),
+      (beside, 79, 90),
+      (beside, 0, 90),
+      (inside, 49, 70),
+      (inside, 60, 71),
+    ] {
+      expect is_refused(correct_clip(studio.host, clip, from, to), 409, "taken_down")
+    }
+
+    expect stored_rows("clips") == rows
+    for (clip, from, to) in [
+      (beside, 0, 40),
+      (beside, 80, 90),
+      (inside, 50, 70),
+      (inside, 55, 65),
+    ] {
+      expect correct_clip(studio.host, clip, from, to).status() == 200
+    }
+
+    expect is_refused(correct_clip(studio.host, inside, 50, 70), 409, "taken_down")
+    move_clock(24h)
+    expect correct_clip(studio.host, inside, 0, 90).status() == 200
   })
 }
 

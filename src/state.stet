@@ -216,6 +216,13 @@ pub fn State.repeats_takedown(self, clip: Clip, now: Moment) -> Bool {
   takedowns.any(hold => not hold.is_over(now) and hold.clip.span.overlaps(clip.span))
 }
 
+// Whether these times would give the clip such a moment that it doesn't have already.
+pub fn State.adds_takedown(self, clip: Clip, span: Span, now: Moment) -> Bool {
+  [span.before(clip.span), span.after(clip.span)].any(part => {
+    part is some(added) and @repeats_takedown(Clip { ..clip, span: added }, now)
+  })
+}
+
 // Whether some moment of the clip is in the segment. It's for claims, so it doesn't call `needs`.
 pub spec fn shares_a_moment(clip: Clip, segment: Segment) -> Bool {
   clip.stream == segment.stream
@@ -523,8 +530,11 @@ fn restores_are_allowed(before: State, after: State, tx: Tx) -> Bool {
 }
 
 fn takedowns_stick(before: State, after: State, tx: Tx) -> Bool {
-  tx.role == Role.support.rank
-    or all_added(after.clips, before.clips, clip => not before.repeats_takedown(clip, tx.now))
+  tx.role == Role.support.rank or after.clips.all_changes(before.clips, (_, was, now) => {
+    clip = now else return true
+    earlier = was else return not before.repeats_takedown(clip, tx.now)
+    not before.adds_takedown(earlier, clip.span, tx.now)
+  })
 }
 
 fn withdrawals_are_allowed(before: State, after: State, tx: Tx) -> Bool {

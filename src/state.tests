@@ -464,3 +464,16 @@ test "a host can't mark a moment that's held after a takedown" {
 
   expect may_mark == not (left == 1ms and is_taken_down and overlaps)
 }
+
+test "a correction adds no moment that's held after a takedown" {
+  times = [0, 19, 20, 24, 25, 30]
+  (old_start, old_end, start, end) = (each(times), each(times), each(times), each(times))
+  if old_start >= old_end or start >= end { return }
+  var before = with_hold(is_taken_down: true)
+  before.segments.remove("a")
+  before.clips.put("other", clip_of(old_start, old_end))
+  expect is_allowed(before, "ann", state => state.clips.put("other", clip_of(start, end)))
+    == every moment in 19..25 {
+      if start <= moment < end { old_start <= moment < old_end }
+    }
+}

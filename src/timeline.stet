@@ -9,5 +9,14 @@ pub data Span { start: Millis, end: Millis } where start < end
 
 pub fn Span.overlaps(self, other: Span) -> Bool { @start < other.end and other.start < @end }
 
+// The parts of this span that are before and after the other.
+pub fn Span.before(self, other: Span) -> Span? {
+  if @start < other.start { Span { start: @start, end: min(@end, other.start) } } else { none }
+}
+
+pub fn Span.after(self, other: Span) -> Span? {
+  if other.end < @end { Span { start: max(@start, other.end), end: @end } } else { none }
+}
+
 pub type Encoder = main | spare
 pub Encoder is Json
