@@ -11,7 +11,7 @@ import ./paging { Page, PageSize }
 import ./playback { PlaylistView, Stretch }
 import ./segments
 import ./state { Clip, Hold, Product, State, database }
-import ./timeline { Millis }
+import ./timeline { Millis, Span }
 
 pub fn add_routes(edit router: http.Router<Text>) {
   router.write("POST /streams/:id/clips", mark)
@@ -61,13 +61,25 @@ data Times is Json { start_ms: Millis, end_ms: Millis }
 
 fn correct(host: Host, request: Request, id: Str, times: Times) -> Response {
   span = segments.requested_span(times.start_ms, times.end_ms)
+  retention = settings.Given<Retention>.get()
   database.write(request, host.caller, (state, tx) => {
     clip = error.found(state.clips.get(id))
     access.require_corrector(state, tx, clip, span)
-    corrected = Clip { ..clip, span }
-    state.clips.put(id, corrected)
-    http.json_of(200, view(state, id, corrected))
+    set_times(edit state, edit tx, id, clip, span, retention.hold)
+    http.json_of(200, view(state, id, Clip { ..clip, span }))
   })
+}
+
+// Footage that shoppers lose is held, or a host could destroy a pitch by moving its clip off it.
+// If they lose none, the clip still needs all that it kept, so there's nothing to release either.
+fn set_times(edit state: State, edit tx: Tx, id: Str, clip: Clip, span: Span, period: Duration) {
+  if state.cuts_footage(clip, span) {
+    hold_id = tx.new_id()
+    if state.clips.has(hold_id) { panic("ids are never used twice") }
+    hold(edit state, edit tx, hold_id, clip, period, corrected_clip: id)
+  }
+
+  state.clips.put(id, Clip { ..clip, span })
 }
 
 fn withdraw(insider: Insider, request: Request, id: Str) -> Response {
@@ -82,7 +94,14 @@ fn withdraw(insider: Insider, request: Request, id: Str) -> Response {
   })
 }
 
-fn hold(edit state: State, edit tx: Tx, id: Str, clip: Clip, period: Duration) {
+fn hold(
+  edit state: State,
+  edit tx: Tx,
+  id: Str,
+  clip: Clip,
+  period: Duration,
+  corrected_clip: Str? = none,
+) {
   if period == 0s {
     return expiry.release(edit state, tx, id, clip.stream, clip.span)
   }
@@ -95,6 +114,7 @@ fn hold(edit state: State, edit tx: Tx, id: Str, clip: Clip, period: Duration) {
     withdrawn_at: tx.now,
     held_until: tx.now + period,
     is_taken_down: access.takes_down(tx),
+    corrected_clip,
   })
 }
 

@@ -116,6 +116,7 @@ test "once a generous end is corrected, the clip neither opens nor keeps what co
     clip = studio.mark("tea", 0, 3_600_000)
     record(studio.main, [0, 4_000, 8_000])
     expect correct_clip(studio.host, clip, 1_000, 7_000).status() == 200
+    expect stored_rows("holds").is_empty()
     third = send(studio.main, 8_000, 12_000).text_at("id")
     reply = shopper.get(clip)
     expect reply.int_at("playlist.covered_ms") == 6_000 and reply.json_at("playlist.gaps") == "[]"

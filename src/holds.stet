@@ -1,4 +1,6 @@
 // A withdrawn clip is held for a time, in which its host and support can still find and restore it.
+// So are a clip's earlier times, if a correction cut footage out of it, though they aren't
+// restored.
 import error
 import json { Json }
 import server/http { Request, Response }
@@ -17,7 +19,13 @@ pub fn add_routes(edit router: http.Router<Text>) {
   router.write("POST /clips/:id/restore", restore)
 }
 
-data HoldView is Json { clip: ClipView, withdrawn_at: Moment, held_until: Moment, taken_down: Bool }
+data HoldView is Json {
+  clip: ClipView,
+  withdrawn_at: Moment,
+  held_until: Moment,
+  taken_down: Bool,
+  corrected_clip: Text?,
+}
 
 fn view(state: State, id: Str, hold: Hold) -> HoldView {
   HoldView {
@@ -25,6 +33,7 @@ fn view(state: State, id: Str, hold: Hold) -> HoldView {
     withdrawn_at: hold.withdrawn_at,
     held_until: hold.held_until,
     taken_down: hold.is_taken_down,
+    corrected_clip: hold.corrected_clip,
   }
 }
 
@@ -63,6 +72,7 @@ data Replay is Json {
   withdrawn_at: Moment,
   held_until: Moment,
   taken_down: Bool,
+  corrected_clip: Text?,
   playlist: PlaylistView,
   footage: List<FootageView>,
 }
@@ -93,13 +103,14 @@ fn replay(state: State, id: Str, hold: Hold) -> Response {
       )
   }
 
-  HoldView { clip, withdrawn_at, held_until, taken_down } = view(state, id, hold)
+  HoldView { clip, withdrawn_at, held_until, taken_down, corrected_clip } = view(state, id, hold)
   path = "/streams/{hold.clip.stream}"
   http.json_of(200, Replay {
     clip,
     withdrawn_at,
     held_until,
     taken_down,
+    corrected_clip,
     playlist: playback.playlist_for(state, as_withdrawn(hold), path),
     footage: playback.list_footage(state, as_withdrawn(hold), path),
   })
@@ -123,6 +134,12 @@ fn restore(insider: Insider, request: Request, id: Str) -> Response {
   database.write(request, insider.caller, (state, tx) => {
     hold = error.found(state.held(id, tx.now))
     access.require_restorer(state, tx, hold)
+    if hold.corrected_clip is not none {
+      fail error.conflict(
+        "these are a clip's earlier times, so correct that clip",
+        code: "corrected",
+      )
+    }
 
     // The row is left for the job, since a store that's nearly full lets a removal through.
     state.holds.put(id, Hold { ..hold, is_restored: true })

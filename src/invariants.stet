@@ -97,7 +97,7 @@ spec fn preserves_held_footage(before: State, after: State) -> Bool {
         if before.holds.row(clip_id) is some(earlier) and not earlier.is_restored {
           after.held_footage_of(hold, id) == before.held_footage_of(earlier, id)
         } else {
-          before.clips.row(clip_id) is some(clip)
+          before.clips.row(hold.corrected_clip else clip_id) is some(clip)
             and after.held_footage_of(hold, id) == before.footage_of(clip, id)
         }
       }

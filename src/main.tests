@@ -16,7 +16,7 @@ fn set_up_customer(name: Str) -> Customer {
   record(studio.spare, [1, 4, 6])
   _ = watch(host, preview(host, studio.stream, 0, 6), "")
   clip = studio.mark("{name}-tea", 2, 5)
-  _ = correct_clip(host, clip, 2, 6)
+  _ = correct_clip(host, clip, 2, 4)
   _ = watch(host, host.get(clip))
   support = hire("{name}-support", "support").client
   _ = support.get(open_dispute(support, clip))

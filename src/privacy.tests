@@ -3,8 +3,8 @@
 import server/scenarios { anonymous }
 import server/two_worlds
 import ./scene {
-  close_dispute, go_live, held, restore_clip, hire, let_footage_expire, open_dispute, preview,
-  record, send, watch, with_server, without_holds,
+  close_dispute, correct_clip, go_live, held, restore_clip, hire, let_footage_expire, open_dispute,
+  preview, record, send, watch, with_server, without_holds,
 }
 
 with scenarios
@@ -22,6 +22,10 @@ test "neither a shopper nor its host can tell that a live clip is or was dispute
 
     record(studio.spare, [0, 5])
     let_footage_expire()
+    for from in [5, 0] {
+      expect correct_clip(studio.host, clip, from, 10).status() == 200
+    }
+
     _ = watch(anonymous(), anonymous().get(clip))
     for outsider in [studio.host, anonymous()] {
       _ = close_dispute(outsider, "/disputes/{opened.text_at("dispute.id")}")

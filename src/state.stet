@@ -91,7 +91,8 @@ pub fn Clip.needs(self, segment: Segment) -> Bool {
   @stream == segment.stream and @span.overlaps(segment.span)
 }
 
-// A withdrawn clip, under the id that it had.
+// A withdrawn clip, under the id that it had. A correction that cuts footage out of a clip
+// withdraws its earlier times in the same way, under a new id.
 pub data Hold {
   clip: Clip,
   upload_count: Int,  // the State's, when the clip was withdrawn
@@ -100,6 +101,7 @@ pub data Hold {
   held_until: Moment,
   is_taken_down: Bool,  // Support withdrew it.
   is_restored: Bool = false,
+  corrected_clip: Text? = none,  // the clip's own id, if these are its times before a correction
 }
 
 pub data HoldIndexes {
@@ -121,7 +123,7 @@ pub HoldIndexes is store.Indexes<Text, Hold> {
     if hold.is_taken_down { @taken_down.add(hold.clip.stream) }
     @began.add((hold.clip.stream, hold.upload_count))
     @ends.add(hold.held_until)
-    @stream_ends.add((hold.clip.stream, hold.held_until))
+    if hold.corrected_clip is none { @stream_ends.add((hold.clip.stream, hold.held_until)) }
     @first_block.add((hold.clip.stream, first_block(hold.clip.span)))
     @last_block.add((hold.clip.stream, last_block(hold.clip.span)))
   }
@@ -312,7 +314,7 @@ pub State is saved_state.Stored {
     proved require kept_copies
 
     kept_new_holds = tx.keeps_rule(
-      "a hold records its clip's withdrawal, and only a restore changes it",
+      "a hold records its clip's withdrawal or correction, and only a restore changes it",
       holds_copy_the_moment(before, after, tx),
     )
     proved require kept_new_holds
@@ -469,7 +471,8 @@ fn holds_copy_the_moment(before: State, after: State, tx: Tx) -> Bool {
     }
 
     not hold.is_restored
-      and before.clips.get(id) == some(hold.clip)
+      and before.clips.get(hold.corrected_clip else id) == some(hold.clip)
+      and after.clips.get(hold.corrected_clip else id) != some(hold.clip)
       and not after.clips.has(id)
       and hold.upload_count == before.upload_count
       and hold.withdrawn_at == tx.now
@@ -525,7 +528,10 @@ fn restores_are_allowed(before: State, after: State, tx: Tx) -> Bool {
       tx.role == Role.host.rank and is_own
     }
 
-    may_restore and tx.now < hold.held_until and after.holds.get(id)?.is_restored == true
+    may_restore
+      and hold.corrected_clip is none
+      and tx.now < hold.held_until
+      and after.holds.get(id)?.is_restored == true
   })
 }
 

@@ -477,3 +477,18 @@ test "a correction adds no moment that's held after a takedown" {
       if start <= moment < end { old_start <= moment < old_end }
     }
 }
+
+test "a correction's hold has its clip's earlier times, and can't be restored" {
+  (named, held_start, new_start) = (each("c", "other"), each(19, 20), each(19, 20))
+  hold = Hold { ..new_hold(), clip: clip_of(held_start, 25), corrected_clip: named }
+  may_hold = is_allowed(with_clip(), "ann", state => {
+    state.clips.put("c", clip_of(new_start, 25))
+    state.holds.put("h", hold)
+  })
+
+  expect may_hold == (named == "c" and held_start == 19 and new_start == 20)
+
+  var before = sample()
+  before.holds.put("c", hold)
+  expect not may_restore_as(before, "ann", hold.clip)
+}

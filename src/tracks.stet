@@ -41,6 +41,19 @@ pub fn State.segments_in(
   earlier.filter(row => row.1.span.overlaps(span)) + @first_between(stream, start, end, limit)
 }
 
+// Whether the clip has a segment that it wouldn't have with these times.
+pub fn State.cuts_footage(self, clip: Clip, span: Span) -> Bool {
+  @cuts_track(clip, :main, span) or @cuts_track(clip, :spare, span)
+}
+
+// Other writers wait for this, so it reads only the start of each part that's cut off.
+fn State.cuts_track(self, clip: Clip, encoder: Encoder, span: Span) -> Bool {
+  [clip.span.before(span), clip.span.after(span)].any(part => {
+    part is some(cut)
+      and @segments_in(clip.stream, encoder, cut, 1).any(row => not row.1.span.overlaps(span))
+  })
+}
+
 fn State.last_between(self, stream: Str, from: Int, to: Int) -> List<(Text, Segment)> {
   claim every (id, segment) in result { @segments.row(id) == some(segment) }
   claim every (_, segment) in result { starts_between(segment, stream, from, to) }
