@@ -451,6 +451,28 @@ test "each cut gets a whole hold, which no later correction or withdrawal change
   })
 }
 
+test "a stream holds 2,000 corrections apart from its clips, and then refuses only another cut" {
+  set_time_limit(5m)
+  with_day_holds(() => {
+    studio = go_live(hire("ann", "host").client)
+    record(studio.main, [0, 10, 20, 30])
+    var clip = ""
+    for _ in 0..2_000 {
+      clip = studio.mark("tea", 0, 30)
+      expect correct_clip(studio.host, clip, 0, 20).status() == 200
+    }
+
+    expect is_refused(correct_clip(studio.host, clip, 0, 10), 409, "conflict")
+    expect times_at(anonymous().get(clip)) == (0, 20)
+    expect correct_clip(studio.host, clip, 9, 21).status() == 200
+    expect studio.host.delete(clip).status() == 204
+    expect restore_clip(studio.host, clip).status() == 200
+
+    move_clock(24h)
+    expect correct_clip(studio.host, clip, 0, 10).status() == 200
+  })
+}
+
 test "with HOLD=0, corrections in quick succession free just the footage that they cut" {
   without_holds(() => {
     studio = go_live(hire("ann", "host").client)

@@ -14,6 +14,7 @@ import ./timeline { Encoder, Millis, Span }
 const max_streams_per_host = 100_000
 const max_segments_per_encoder = 100_000
 const max_clips_per_stream = 2_000
+const max_held_corrections = 2_000  // in a stream. Uploads wait while its holds are read.
 pub const max_segment_ms = 60_000
 
 pub type Title = Text where 1 <= it.char_count() <= 200
@@ -111,6 +112,7 @@ pub data HoldIndexes {
   began: store.Index<(Text, Int)>,
   ends: store.Index<Moment>,
   stream_ends: store.Index<(Text, Moment)>,
+  correction_ends: store.Index<(Text, Moment)>,
   first_block: store.Index<(Text, Int)>,
   last_block: store.Index<(Text, Int)>,
 }
@@ -123,9 +125,13 @@ pub HoldIndexes is store.Indexes<Text, Hold> {
     if hold.is_taken_down { @taken_down.add(hold.clip.stream) }
     @began.add((hold.clip.stream, hold.upload_count))
     @ends.add(hold.held_until)
-    if hold.corrected_clip is none { @stream_ends.add((hold.clip.stream, hold.held_until)) }
     @first_block.add((hold.clip.stream, first_block(hold.clip.span)))
     @last_block.add((hold.clip.stream, last_block(hold.clip.span)))
+    if hold.corrected_clip is none {
+      @stream_ends.add((hold.clip.stream, hold.held_until))
+    } else {
+      @correction_ends.add((hold.clip.stream, hold.held_until))
+    }
   }
 }
 
@@ -586,6 +592,10 @@ fn State.clip_count(self, stream: Str, now: Moment) -> Int {
     + @holds.all_by(it => it.stream_ends).under(stream).after((stream, now)).count()
 }
 
+fn State.held_corrections(self, stream: Str, now: Moment) -> Int {
+  @holds.all_by(it => it.correction_ends).under(stream).after((stream, now)).count()
+}
+
 fn clip_rules(before: State, after: State, edit tx: Tx) {
   within_quota = after.clips.all_changes(before.clips, (id, was, now) => {
     (none, some(clip)) = (was, now) else return true
@@ -597,6 +607,17 @@ fn clip_rules(before: State, after: State, edit tx: Tx) {
     "a stream's clips are limited",
     within_quota,
     message: "This stream has too many clips.",
+  )
+
+  few_corrections = all_added(after.holds, before.holds, hold => {
+    hold.corrected_clip is none
+      or after.held_corrections(hold.clip.stream, tx.now) <= max_held_corrections
+  })
+
+  tx.guard_rule(
+    "a stream's held corrections are limited",
+    few_corrections,
+    message: "This stream has too many held corrections.",
   )
 }
 
