@@ -7,8 +7,8 @@ import server/scenarios {
 }
 import ./playlist { Piece }
 import ./scene {
-  restore_clip, Studio, close_dispute, go_live, held, hire, is_refused, listed, logged_in,
-  open_dispute, preview, received_at, send_bytes, with_settings,
+  restore_clip, Studio, close_dispute, correct_clip, go_live, held, hire, is_refused, listed,
+  logged_in, open_dispute, preview, received_at, send_bytes, with_settings,
 }
 import ./timeline { Encoder, Span }
 
@@ -30,7 +30,15 @@ data Upload {
 }
 
 data Pitch { path: Text, stretch: Stretch }
-data Held { clip: Pitch, footage: List<Upload>, days_left: Int, is_taken_down: Bool }
+
+data Held {
+  clip: Pitch,
+  footage: List<Upload>,
+  days_left: Int,
+  is_taken_down: Bool,
+  is_correction: Bool = false,
+}
+
 data Case { path: Text, stretch: Stretch, evidence: List<Upload> }
 
 type Model {
@@ -88,6 +96,35 @@ fn Model.mark(edit self) {
   }
 }
 
+fn Model.correct(edit self) {
+  if @clips.is_empty() { return }
+  at = Sim.below(@clips.size)
+  Pitch { path, stretch: earlier } = copy @clips[at]
+  later = Stretch { ..earlier, span: random_stretch(longest: 8).span }
+  reply = correct_clip(@studios[later.stream].host, path, later.span.start, later.span.end)
+  for start in later.span.start..later.span.end {
+    moment = Stretch { ..later, span: Span { start, end: start + 1 } }
+    if @is_taken_down(moment) and not moment.meets(earlier) {
+      expect is_refused(reply, 409, "taken_down")
+      return
+    }
+  }
+
+  expect reply.status() == 200
+  @clips[at].stretch = later
+  footage = @stored.filter(it => it.stretch.meets(earlier))
+  if @hold_days > 0 and footage.any(it => not it.stretch.meets(later)) {
+    clip = Pitch { path: listed(@support.get("/withdrawn?product=tea"))[0], stretch: earlier }
+    @holds.push(Held {
+      clip,
+      footage,
+      days_left: @hold_days,
+      is_taken_down: false,
+      is_correction: true,
+    })
+  }
+}
+
 fn Model.withdraw(edit self) {
   if @clips.is_empty() { return }
   clip = @clips.remove(Sim.below(@clips.size))
@@ -108,6 +145,8 @@ fn Model.restore(edit self) {
     expect is_refused(reply, 403, "wrong_role")
   } else if not by_support and @is_taken_down(clip.stretch) {
     expect is_refused(reply, 409, "taken_down")
+  } else if @holds[at].is_correction {
+    expect is_refused(reply, 409, "corrected")
   } else {
     expect reply.status() == 200
     @clips.push(@holds.remove(at).clip)
@@ -270,8 +309,8 @@ test "the server agrees with plain lists, after any order of steps and restarts"
       hold_days,
     }
 
-    for _ in 0..30 {
-      match Sim.below(17) {
+    for _ in 0..35 {
+      match Sim.below(20) {
         0..=4 => model.upload()
         5 | 6 => model.mark()
         7 | 8 => model.withdraw()
@@ -279,6 +318,7 @@ test "the server agrees with plain lists, after any order of steps and restarts"
         11 => model.close()
         12 => model.dispute_held()
         13 | 14 => model.restore()
+        15..=17 => model.correct()
         else => model.pass_two_days()
       }
 
