@@ -10,7 +10,7 @@ import ./expiry { Retention }
 import ./paging { Page, PageSize }
 import ./playback { PlaylistView, Stretch }
 import ./segments
-import ./state { Clip, Hold, Product, State, database }
+import ./state { Clip, Hold, Product, State, database, is_cut }
 import ./timeline { Millis, Span }
 
 pub fn add_routes(edit router: http.Router<Text>) {
@@ -73,6 +73,23 @@ fn correct(host: Host, request: Request, id: Str, times: Times) -> Response {
 // Footage that shoppers lose is held, or a host could destroy a pitch by moving its clip off it.
 // If they lose none, the clip still needs all that it kept, so there's nothing to release either.
 fn set_times(edit state: State, edit tx: Tx, id: Str, clip: Clip, span: Span, period: Duration) {
+  claim state.clips.row(id) == some(Clip { ..clip, span })
+  claim every segment_id: Text {
+    if period > 0s
+        and (old state).has_tracks_apart()
+        and (old state).has_valid_counts()
+        and (old state).segments.row(segment_id) is some(segment)
+        and is_cut(segment, clip, span) {
+      any hold_id: Text {
+        state.holds.row(hold_id) is some(held)
+          and held.clip == clip
+          and not held.is_restored
+          and held.held_until == tx.now + period
+          and state.held_footage_of(held, segment_id) is not none
+      }
+    }
+  }
+
   if state.cuts_footage(clip, span) {
     hold_id = tx.new_id()
     if state.clips.has(hold_id) { panic("ids are never used twice") }

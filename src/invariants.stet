@@ -62,7 +62,7 @@ pub spec fn State.keeps_nothing_stray(self) -> Bool {
 }
 
 // No row has a number that a later upload could be given.
-spec fn State.has_valid_counts(self) -> Bool {
+pub spec fn State.has_valid_counts(self) -> Bool {
   every id: Text {
     (if @segments.row(id) is some(segment) { segment.number <= @upload_count })
       and (if @holds.row(id) is some(hold) { hold.upload_count <= @upload_count })

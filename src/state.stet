@@ -226,9 +226,24 @@ pub fn State.repeats_takedown(self, clip: Clip, now: Moment) -> Bool {
 
 // Whether these times would give the clip such a moment that it doesn't have already.
 pub fn State.adds_takedown(self, clip: Clip, span: Span, now: Moment) -> Bool {
+  claim result == any id: Text {
+    @holds.row(id) is some(hold)
+      and hold.is_taken_down
+      and not hold.is_restored
+      and now < hold.held_until
+      and hold.clip.stream == clip.stream
+      and meet_outside(hold.clip.span, span, clip.span)
+  }
+
   [span.before(clip.span), span.after(clip.span)].any(part => {
     part is some(added) and @repeats_takedown(Clip { ..clip, span: added }, now)
   })
+}
+
+// Whether the first two share a moment that isn't in `known`.
+spec fn meet_outside(one: Span, other: Span, known: Span) -> Bool {
+  (start, end) = (max(one.start, other.start), min(one.end, other.end))
+  start < end and (start < known.start or known.end < end)
 }
 
 // Whether some moment of the clip is in the segment. It's for claims, so it doesn't call `needs`.

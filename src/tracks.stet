@@ -41,8 +41,18 @@ pub fn State.segments_in(
   earlier.filter(row => row.1.span.overlaps(span)) + @first_between(stream, start, end, limit)
 }
 
-// Whether the clip has a segment that it wouldn't have with these times.
+// Whether the clip has this segment, and wouldn't have it with these times.
+pub spec fn is_cut(segment: Segment, clip: Clip, span: Span) -> Bool {
+  shares_a_moment(clip, segment) and not shares_a_moment(Clip { ..clip, span }, segment)
+}
+
 pub fn State.cuts_footage(self, clip: Clip, span: Span) -> Bool {
+  claim if @has_tracks_apart() {
+    result == any id: Text {
+      @segments.row(id) is some(segment) and is_cut(segment, clip, span)
+    }
+  }
+
   @cuts_track(clip, :main, span) or @cuts_track(clip, :spare, span)
 }
 
