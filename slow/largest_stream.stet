@@ -39,6 +39,10 @@ fn main() {
 
   if server.upload(encoders[0], length, length + 1, "video") != some(409) { panic("no limit") }
 
+  timed("correction that cuts nothing", () => server.correct(host, clip, 0, (1 << 53) - 1))
+  timed("correction that cuts it all", () => server.correct(host, clip, 2 * length, 3 * length))
+  server.correct(host, clip, 0, length)
+
   dispute = support.post_json<Created>("/clips/{clip}/disputes", `{"reason":"a"}`).id
   timed("clip", () => expect_whole(server.playlist(server.guest(), "/clips/{clip}")))
   timed("dispute", () => expect_whole(server.playlist(support, "/disputes/{dispute}")))

@@ -83,6 +83,11 @@ pub fn mark(host: web.Client, stream: Str, start_ms: Int, end_ms: Int) -> Text {
   host.post_json<Created>("/streams/{stream}/clips", body).id
 }
 
+pub fn correct(host: web.Client, clip: Str, start_ms: Int, end_ms: Int) {
+  body = json.object().put("start_ms", start_ms).put("end_ms", end_ms).finish()
+  _ = host.request("/clips/{clip}/times", web.Request { method: "PUT", body: :json(body) })
+}
+
 const large = web.Request { max_body: 128 << 20 }
 
 // Fetches a clip's or a dispute's playlist.
