@@ -1,6 +1,6 @@
 # Livestream Product Clip Store
 
-An HTTP service that merges video segments from a main and a spare encoder, and keeps the stretches around product pitches after the rest of a stream expires. Hosts mark clips, shoppers play them, and support preserves the disputed ones. A withdrawn clip is held for a time, so that it can still be found, disputed and restored.
+An HTTP service that merges video segments from a main and a spare encoder, and keeps the stretches around product pitches after the rest of a stream expires. Hosts mark clips and correct their times, shoppers play them, and support preserves the disputed ones. A withdrawn clip is held for a time, so that it can still be found, disputed and restored.
 
 ## Running it
 
@@ -13,7 +13,7 @@ An HTTP service that merges video segments from a main and a spare encoder, and 
 | `DATA` | data | The folder for its rows and video |
 | `ADMIN_NAME`, `ADMIN_PASSWORD` | | The first admin, who appoints hosts and support |
 | `RETENTION` | 72h | How long a segment lasts from its arrival, if nothing needs it |
-| `HOLD` | 30d | How long a clip is held from its withdrawal. `0` holds nothing |
+| `HOLD` | 30d | How long a clip is held from its withdrawal, or its earlier times from a correction. `0` holds nothing |
 | `HOST_QUOTA` | 1TiB | How much video each host may store, up to 64PiB |
 
 In another shell, appoint a host, upload from both encoders, mark a pitch and play it:
@@ -57,6 +57,7 @@ Times are milliseconds on a timeline that a stream's encoders and host share, an
 | Host | `POST /streams` `{title}`, `GET /streams` | Starts a stream, or lists their own |
 | | `POST`, `DELETE /streams/:id/encoders/:encoder/key` | Issues or revokes the key of `main` or `spare`. A new key replaces the old |
 | | `POST /streams/:id/clips` `{product, start_ms, end_ms}` | Marks a pitch. One that shares a moment with a held takedown gets 409 `taken_down` |
+| | `PUT /clips/:id/times` `{start_ms, end_ms}` | Corrects a live clip's times, and keeps its id. Adding a moment of a held takedown gets 409 `taken_down` |
 | Encoder | `POST /segments?start_ms=&end_ms=` | Stores the body as a segment. One that's longer than 60,000 ms gets 400 `too_long` |
 | Its host, or support | `GET /streams/:id`, `GET /streams/:id/clips` | A stream, and its live clips |
 | | `GET /streams/:id/playlist?start_ms=&end_ms=` | The playlist for any stretch |
@@ -72,6 +73,8 @@ Times are milliseconds on a timeline that a stream's encoders and host share, an
 | | `POST /disputes/:id/close` `{outcome}` | Closes it, unless it's about a clip of their own stream |
 
 A held clip is `{clip, withdrawn_at, held_until, taken_down}`. From `held_until` on, it's in no list and gets 404.
+
+A correction that cuts a stored segment out of a clip holds the clip's earlier times. They're listed, played and disputed as a held clip with an id of its own, whose extra field `corrected_clip` is the id of the clip that was corrected. Its host gets 409 `corrected` for restoring one, and corrects the clip again instead. While a stream holds 2,000 of them, a correction that would add another gets 409 `conflict`.
 
 A dispute's or a held clip's `footage` is every segment of either encoder that overlapped the clip, played or not, by `start_ms` and with the main's first on a tie. An item is `{encoder, start_ms, end_ms, received_at, url}`. `received_at` is when it was first stored, so a late upload stands out, and is null for one that a build from before this field stored. Once a dispute is closed, `footage` and `playlist` are null.
 
@@ -92,18 +95,20 @@ For every route and job:
 - A segment's row is never changed, apart from the mark that it's being kept. It's never deleted before its time is up, while a live clip or an open dispute overlaps it, or while it's held footage.
 - A segment that's marked as kept is still needed, or is waiting for a release that will look at it again.
 - One encoder's segments in a stream never overlap, and no new one is longer than 60,000 ms.
-- A clip's held footage is all the footage that it had when it was withdrawn. None is added, changed or lost while the hold lasts, which is until `held_until` unless the clip is restored. Nothing else changes a hold, and a held clip is never live.
-- A clip is restored only before `held_until`, and as it was. Only its host restores one that they withdrew. Only support restores a takedown, and not in a stream of their own.
-- While a takedown is held, no host marks or restores a clip that shares a moment with it in that stream.
+- A clip's held footage is all the footage that it had when it was withdrawn, or just before the correction that's held. None is added, changed or lost while the hold lasts, which is until `held_until` unless the clip is restored. Nothing else changes a hold, and a held clip is never live.
+- A clip is restored only before `held_until`, and as it was. Only its host restores one that they withdrew. Only support restores a takedown, and not in a stream of their own. Nobody restores a correction's hold.
+- While a takedown is held, no host marks or restores a clip that shares a moment with it in that stream, or adds such a moment to a clip.
 - A dispute's evidence is all the footage that its live clip had when it was opened, or all of a held clip's held footage, before `held_until`. None is added, changed or lost while it's open.
 - A dispute is never removed or altered, except to be closed once.
-- Only support opens or closes a dispute, and in their own name. Nobody closes one about a clip of their own stream. Only a stream's host marks a clip, a clip is never changed, and only that host or support withdraws it. None of them can do so after being given another role, even in a request that was already under way. This takes sign-in's word for who is calling.
+- Only support opens or closes a dispute, and in their own name. Nobody closes one about a clip of their own stream. Only a stream's host marks a clip or changes its times, nothing changes a clip's stream or product, and only that host or support withdraws it. None of them can do so after being given another role, even in a request that was already under way. This takes sign-in's word for who is calling.
+
+The function that saves a correction gives the clip its new times under the same id. Unless it's given a period of zero, every segment that the clip loses is then in a hold of its earlier times, which ends after that period.
 
 The lookup behind shoppers' downloads returns a segment exactly when the live clip that they name overlaps it.
 
 ## What's only tested or checked
-- **Checked on every change, and tested:** only a stream's host changes its keys, only its encoders add to it, a stream is never changed, and the limits on counts. The proofs about holds also rest on two checks, that a new or a live clip has no hold.
-- **Tested against plain lists** in src/model.tests, over generated uploads, marks, withdrawals, restores, disputes, expiry and restarts: that uploads and marks are saved with the times that were sent, that a segment's time is up after `RETENTION`, that a withdrawal starts a hold of `HOLD`, that held clips are listed in order and can be disputed and restored, that each route sends the playlist that was built for it, that the jobs do run and unneeded footage leaves the disk, that a segment's bytes come back, that a dispute or a held clip lists its footage in order, once each and with its times of arrival, that support can fetch all of it, and that a dispute picks the same way between playlists that tie.
+- **Checked on every change, and tested:** only a stream's host changes its keys, only its encoders add to it, a stream is never changed, and the limits on counts. The proofs about holds also rest on three checks, that a new or a live clip has no hold, and that a correction's hold doesn't have a clip's id.
+- **Tested against plain lists** in src/model.tests, over generated uploads, marks, corrections, withdrawals, restores, disputes, expiry and restarts: that uploads, marks and corrections are saved with the times that were sent, that a segment's time is up after `RETENTION`, that a withdrawal, or a correction that cuts footage, starts a hold of `HOLD`, that held clips are listed in order and can be disputed and restored, that each route sends the playlist that was built for it, that the jobs do run and unneeded footage leaves the disk, that a segment's bytes come back, that a dispute or a held clip lists its footage in order, once each and with its times of arrival, that support can fetch all of it, and that a dispute picks the same way between playlists that tie.
 - **Tested with and without the secret** in src/privacy.tests: no reply tells a shopper or a host that a live or held clip is disputed, and none tells a shopper or another host of unmarked footage. Timing isn't compared. A host can see that footage which only a dispute keeps outlasts its time (see NOTES.md).
-- **Tested by examples:** that the main encoder wins a tie, who may call each route, `HOST_QUOTA`, and the replies `too_long`, `own_clip` and `taken_down`. A hold that's over is in no list and blocks nothing, even before its row is removed. Deleting footage doesn't hold up uploads, even after downtime, on a slow disk or in a stream with thousands of disputes or holds, and expiry keeps up with a host's uploads. With the disk or memory nearly full, a clip can still be disputed and withdrawn, a dispute closed, a hold ended, and their footage freed. On a nearly full disk, a restore is refused. Uploads, disputes and restores are also tested under races, crashes, power cuts and disk faults.
-- **Measured** by slow/largest_stream.stet, on four cores: a stream of 200,000 tiny segments uploads in about a minute, gives a playlist of its whole length in about 0.5 s, or a dispute or a held clip with all of its footage in 0.7 s, and is deleted in about 14 minutes, since releases pause to let uploads through. The server takes about 350 MB meanwhile. By slow/downtime.stet, 43,200 segments that came due while the server was down go in about a minute, and the host's slowest upload meanwhile takes about 40 ms. By hand, the 4,000 segments of 2,000 holds that ended while it was down go in about 7 minutes, and the slowest upload takes 10 ms.
+- **Tested by examples:** that the main encoder wins a tie, who may call each route, `HOST_QUOTA`, and the replies `too_long`, `own_clip`, `taken_down` and `corrected`. A corrected clip keeps its place in its product's list. A hold that's over is in no list and blocks nothing, even before its row is removed. Deleting footage doesn't hold up uploads, even after downtime, on a slow disk or in a stream with thousands of disputes or holds, and expiry keeps up with a host's uploads. With the disk or memory nearly full, a clip can still be disputed and withdrawn, a dispute closed, a hold ended, and their footage freed. On a nearly full disk, a restore or a correction is refused. Uploads, corrections, disputes and restores are also tested under races, crashes, power cuts and disk faults.
+- **Measured** by slow/largest_stream.stet, on four cores: a stream of 200,000 tiny segments uploads in one to three minutes, has a clip corrected in 1 ms, gives a playlist of its whole length in about 0.5 s, or a dispute or a held clip with all of its footage in 0.7 s, and is deleted in about 14 minutes, since releases pause to let uploads through. The server takes about 350 MB meanwhile. By slow/downtime.stet, 43,200 segments that came due while the server was down go in about a minute, and the host's slowest upload meanwhile takes about 40 ms. By hand, the 4,000 segments of 2,000 holds that ended while it was down go in about 7 minutes, and the slowest upload takes 10 ms.
