@@ -81,30 +81,41 @@ A dispute's or a held clip's `footage` is every segment of either encoder that o
 NOTES.md has the finer rules and the limits.
 
 ## What's proved
-The proofs assume that the store library works as it says. Those about all of the saved rows show that a new store starts out right and that every change keeps it so. Nothing checks rows that were saved some other way.
+A clip's *footage* is every stored segment of either encoder that overlaps it. Three limits apply to all that follows:
+- The proofs assume that the store library works as it says, and that the data began as a new store and was only changed under these rules.
+- They're about the records of segments, and not the video files. That a segment's bytes come back is only tested.
+- They mostly say what can't happen. That an allowed request succeeds, saves what was sent and gets the reply that was built for it is only tested.
 
-For the JSON that's built for a live or held clip, an open dispute or any stretch of a stream:
-- The playlist is made of that stream's stored segments, with their own times and ids. It's in order, and never repeats a moment.
-- Its gaps are exactly the moments of the stretch that it doesn't play, and each is stated once, whole. `covered_ms` and `switches` are right.
-- No other playlist of the stream's stored segments covers more, or covers as much with fewer switches. For a dispute, only its evidence counts, and for a held clip only its held footage.
-- Building it is refused for a live clip or a dispute only if there's no such one.
+**Playlists,** for a live or held clip, an open dispute or any stretch of a stream:
+- A playlist is made of that stream's stored segments, with their own times and ids. It's in order, and never repeats a moment.
+- Its gaps are exactly the moments that it doesn't play, and each is stated once, whole. `covered_ms` and `switches` are right.
+- No other playlist covers more, or covers as much with fewer switches. A dispute or a held clip chooses only from the footage that it started with.
+- Building one for a live clip or a dispute is refused only if that clip or dispute doesn't exist.
 
-An open dispute's `footage` has all of its evidence and nothing else, each with its stored times and id. The same goes for a held clip and its held footage.
-
-For every route and job:
-- A segment's row is never changed, apart from the mark that it's being kept. It's never deleted before its time is up, while a live clip or an open dispute overlaps it, or while it's held footage.
-- A segment that's marked as kept is still needed, or is waiting for a release that will look at it again.
+**Segments:**
+- A stored segment is never changed. It's never deleted before its time is up, while a live clip or an open dispute overlaps it, or while it's a held clip's footage.
+- A segment that was spared when its time ran out is never forgotten: it's still needed, or is queued to be looked at again. That it's then deleted is only tested.
 - One encoder's segments in a stream never overlap, and no new one is longer than 60,000 ms.
-- A clip's held footage is all the footage that it had when it was withdrawn, or just before the correction that's held. None is added, changed or lost while the hold lasts, which is until `held_until` unless the clip is restored. Nothing else changes a hold, and a held clip is never live.
-- A clip is restored only before `held_until`, and as it was. Only its host restores one that they withdrew. Only support restores a takedown, and not in a stream of their own. Nobody restores a correction's hold.
-- While a takedown is held, no host marks or restores a clip that shares a moment with it in that stream, or adds such a moment to a clip.
-- A dispute's evidence is all the footage that its live clip had when it was opened, or all of a held clip's held footage, before `held_until`. None is added, changed or lost while it's open.
+- The lookup for a shopper's download finds a segment exactly when the live clip in the link overlaps it. They get the whole segment, even the part that's outside the clip.
+
+**Holds and corrections:**
+- A hold starts with all the footage that its clip had just before the withdrawal or the correction. None is added, changed or lost until `held_until`, unless the clip is restored, and the hold's `footage` lists just that.
+- Only a restore changes a hold, and a withdrawn clip isn't live while it's held.
+- Saving a correction gives the clip its new times under the same id. Every segment that the clip loses is then held, unless the hold's length is zero.
+- That a withdrawal starts a hold at all, and that either kind of hold lasts for `HOLD`, is only tested.
+- A clip is restored only before `held_until`, and as it was. Nobody restores the times from before a correction.
+- While a takedown is held, the host can't mark or restore a clip that shares a moment with it in that stream, or add such a moment by a correction. This blocks times, and not video: a clip that overlaps another part of the same segment still gives shoppers all of it.
+
+**Disputes:**
+- A dispute starts with all the footage that its live clip has then, or all of a held clip's, before `held_until`. None is added, changed or lost while it's open, and its `footage` lists just that.
+- Footage that an earlier correction cut from the clip isn't included. To keep that past its hold, support has to dispute the hold too.
 - A dispute is never removed or altered, except to be closed once.
-- Only support opens or closes a dispute, and in their own name. Nobody closes one about a clip of their own stream. Only a stream's host marks a clip or changes its times, nothing changes a clip's stream or product, and only that host or support withdraws it. None of them can do so after being given another role, even in a request that was already under way. This takes sign-in's word for who is calling.
 
-The function that saves a correction gives the clip its new times under the same id. Unless it's given a period of zero, every segment that the clip loses is then in a hold of its earlier times, which ends after that period.
-
-The lookup behind shoppers' downloads returns a segment exactly when the live clip that they name overlaps it.
+**Who may change what.** These trust sign-in for who is calling, and the code's own lookup of a stream's host. Who may read what is only tested, apart from shoppers' downloads.
+- Only a stream's host marks a clip or changes its times, and nothing changes a clip's stream or product. Only that host or support withdraws it.
+- Only the host restores a clip that they withdrew. Only support restores a takedown, and not in a stream of their own.
+- Only support opens or closes a dispute, and in their own name. Nobody closes one about a clip of their own stream.
+- Someone who's been given another role can do none of these under the old one, even in a request that was already under way.
 
 ## What's only tested or checked
 - **Checked on every change, and tested:** only a stream's host changes its keys, only its encoders add to it, a stream is never changed, and the limits on counts. The proofs about holds also rest on three checks, that a new or a live clip has no hold, and that a correction's hold doesn't have a clip's id.
