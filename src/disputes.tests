@@ -1,9 +1,11 @@
+import json
 import tasks
 import server/attachments
 import server/scenarios { TestClient, anonymous, kill, move_clock, start, stored_rows, wait }
 import ./scene {
   close_dispute, footage_of, give_role, go_live, hire, let_footage_expire, logged_in, open_dispute,
-  received_at, record, send, signed_up, watch, with_server, without_holds,
+  received_at, record, send, signed_up, watch, with_server, without_holds, correct_clip, held, pass,
+  with_day_holds,
 }
 import ./state { Clip, Segment, Stream }
 import ./timeline { Span }
@@ -249,4 +251,78 @@ test "whatever fails, a dispute that wins a race with a withdrawal has its foota
 test "a release is finished by a turn that seemed to fail" {
   faults = [3, 4, 5].map(call => "task_panic(Disk.sync_yielding, {call})")
   race_dispute_with_withdrawal(faults.join(", "))
+}
+
+test "a dispute keeps and lists what its clip's held corrections cut, until it's closed" {
+  with_day_holds(() => {
+    (studio, sue) = (go_live(hire("ann", "host").client), hire("sue", "support").client)
+    record(studio.main, [0, 4_000, 8_000, 12_000])
+    record(studio.spare, [0, 3_000])
+    clip = studio.mark("tea", 0, 8_000)
+    for (from, to) in [(4_000, 8_000), (8_000, 12_000)] {
+      expect correct_clip(studio.host, clip, from, to).status() == 200
+    }
+
+    record(studio.spare, [3_000, 6_000])
+    dispute = open_dispute(sue, clip)
+    (opened, corrections) = (sue.get(dispute), scene.listed(sue.get("/withdrawn?product=tea")))
+
+    kill()
+    start([])
+    pass(25h)
+    expect stored_rows("segments").size == 4 and sue.get(dispute).body == opened.body
+    expect corrections.map(it => sue.get(held(it)).status()) == [404, 404]
+    for path in ["/withdrawn?product=tea", "/streams/{studio.stream}/withdrawn"] {
+      expect sue.get(path).body == `{"items":[],"next":null}`
+    }
+
+    expect watch(sue, opened) == "<ann-main 8000-12000>"
+    expect footage_of(sue, dispute) == ["main 8000-12000 <ann-main 8000-12000>"]
+    expect footage_of(sue, dispute, "earlier_footage") == [
+      "main 0-4000 <ann-main 0-4000>",
+      "spare 0-3000 <ann-spare 0-3000>",
+      "main 4000-8000 <ann-main 4000-8000>",
+    ]
+
+    for at in 0..3 {
+      url = opened.text_at("earlier_footage.{at}.url")
+      expect anonymous().get(url.replace("/streams/{studio.stream}", clip)).status() == 404
+    }
+
+    expect close_dispute(sue, dispute).status() == 200
+    wait(10s)
+    expect sue.get(dispute).json_at("earlier_footage") == "null"
+    expect stored_rows("segments").size == 1 and stored_rows("holds").is_empty()
+    expect watch(anonymous(), anonymous().get(clip)) == "<ann-main 8000-12000>"
+  })
+}
+
+test "a dispute has just the corrections held at its opening, and one about them names their clip" {
+  with_day_holds(() => {
+    (studio, sue) = (go_live(hire("ann", "host").client), hire("sue", "support").client)
+    record(studio.main, [0, 4_000, 8_000])
+    clip = studio.mark("tea", 0, 8_000)
+    a = open_dispute(sue, clip)
+    expect correct_clip(studio.host, clip, 4_000, 8_000).status() == 200
+    correction = scene.listed(sue.get("/withdrawn?product=tea"))[0]
+    pass(1h)
+    expect studio.host.delete(clip).status() == 204
+    (b, c) = (open_dispute(sue, clip), open_dispute(sue, correction))
+    pass(23h + 30m)
+    d = open_dispute(sue, clip)
+
+    expect footage_of(sue, b, "earlier_footage") == ["main 0-4000 <ann-main 0-4000>"]
+    for dispute in [a, c, d] { expect sue.get(dispute).json_at("earlier_footage") == "[]" }
+    for status in ["open", "closed"] {
+      page = sue.get("/disputes?status={status}")
+      for at, dispute in [d, c, b, a] {
+        named = if dispute == c { json.quote(clip.trim_prefix("/clips/")) } else { "null" }
+        expect page.json_at("items.{at}.corrected_clip") == named
+        expect sue.get(dispute).json_at("dispute.corrected_clip") == named
+        if status == "open" {
+          expect close_dispute(sue, dispute).json_at("corrected_clip") == named
+        }
+      }
+    }
+  })
 }

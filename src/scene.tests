@@ -130,10 +130,10 @@ pub fn received_at(dispute: Reply, at: Int) -> Moment {
 }
 
 // The footage that a dispute or a held clip lists, with the bytes at each address.
-pub fn footage_of(client: TestClient, path: Str) -> List<Text> {
+pub fn footage_of(client: TestClient, path: Str, list: Str = "footage") -> List<Text> {
   reply = client.get(path)
-  List.filled_by(reply.int_at("footage.size"), at => {
-    item = "footage.{at}"
+  List.filled_by(reply.int_at("{list}.size"), at => {
+    item = "{list}.{at}"
     times = "{reply.int_at("{item}.start_ms")}-{reply.int_at("{item}.end_ms")}"
     "{reply.text_at("{item}.encoder")} {times} {client.get(reply.text_at("{item}.url")).body}"
   })
