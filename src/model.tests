@@ -1,5 +1,6 @@
 // Takes generated steps on the real server and on plain lists, and compares them after each one.
 // The model shares only `playlist.build` with the server, which playlist.tests checks by itself.
+import json
 import sim
 import server/scenarios {
   TestClient, anonymous, count_files_containing, kill, move_clock, power_loss, start, stored_rows,
@@ -36,10 +37,16 @@ data Held {
   footage: List<Upload>,
   days_left: Int,
   is_taken_down: Bool,
-  is_correction: Bool = false,
+  corrected_clip: Text? = none,  // its path
 }
 
-data Case { path: Text, stretch: Stretch, evidence: List<Upload> }
+data Case {
+  path: Text,
+  stretch: Stretch,
+  evidence: List<Upload>,
+  earlier: List<Upload> = [],
+  corrected_clip: Text? = none,
+}
 
 type Model {
   studios: List<Studio>,
@@ -120,7 +127,7 @@ fn Model.correct(edit self) {
       footage,
       days_left: @hold_days,
       is_taken_down: false,
-      is_correction: true,
+      corrected_clip: path,
     })
   }
 }
@@ -145,7 +152,7 @@ fn Model.restore(edit self) {
     expect is_refused(reply, 403, "wrong_role")
   } else if not by_support and @is_taken_down(clip.stretch) {
     expect is_refused(reply, 409, "taken_down")
-  } else if @holds[at].is_correction {
+  } else if @holds[at].corrected_clip is not none {
     expect is_refused(reply, 409, "corrected")
   } else {
     expect reply.status() == 200
@@ -153,18 +160,31 @@ fn Model.restore(edit self) {
   }
 }
 
+// What the clip's held corrections have now, apart from this footage.
+fn Model.earlier_footage(self, clip: Pitch, footage: [Upload]) -> List<Upload> {
+  corrections = @holds.filter(hold => hold.corrected_clip == clip.path)
+  @stored.filter(it => corrections.any(hold => hold.footage.has(it)) and not footage.has(it))
+}
+
 fn Model.dispute(edit self) {
   if @clips.is_empty() { return }
   clip = @clips[Sim.below(@clips.size)]
   path = open_dispute(@support, clip.path)
-  @disputes.push(Case { path, stretch: clip.stretch, evidence: @stored })
+  earlier = @earlier_footage(clip, @stored.filter(it => it.stretch.meets(clip.stretch)))
+  @disputes.push(Case { path, stretch: clip.stretch, evidence: @stored, earlier })
 }
 
 fn Model.dispute_held(edit self) {
   if @holds.is_empty() { return }
   hold = @holds[Sim.below(@holds.size)]
   path = open_dispute(@support, hold.clip.path)
-  @disputes.push(Case { path, stretch: hold.clip.stretch, evidence: hold.footage })
+  @disputes.push(Case {
+    path,
+    stretch: hold.clip.stretch,
+    evidence: hold.footage,
+    earlier: @earlier_footage(hold.clip, hold.footage),
+    corrected_clip: hold.corrected_clip,
+  })
 }
 
 fn Model.close(edit self) {
@@ -188,6 +208,7 @@ fn Model.expire(edit self) {
   needed = @clips.map(it => it.stretch) + @disputes.map(it => it.stretch)
   for upload in replace(edit @stored, []) {
     is_held = @holds.any(hold => hold.footage.any(it => it.id == upload.id))
+      or @disputes.any(case => case.earlier.any(it => it.id == upload.id))
     if upload.days_left > 0 or is_held or needed.any(it => it.meets(upload.stretch)) {
       @stored.push(upload)
     } else {
@@ -262,15 +283,23 @@ fn Model.expect_same_playlists(self) {
 
 // Support is led to every upload that a disputed or held clip had, and to no other.
 fn Model.expect_same_footage(self, case: Case) {
-  had = case.evidence.filter(it => it.stretch.meets(case.stretch))
   reply = @support.get(case.path)
-  expect reply.int_at("footage.size") == had.size
+  @expect_list(reply, "footage", case.evidence.filter(it => it.stretch.meets(case.stretch)))
+  if case.path.starts_with("/disputes") {
+    @expect_list(reply, "earlier_footage", case.earlier)
+    expect reply.json_at("dispute.corrected_clip")
+      == (case.corrected_clip.map(path => json.quote(path.trim_prefix("/clips/"))) else "null")
+  }
+}
+
+fn Model.expect_list(self, reply: scenarios.Reply, list: Str, had: [Upload]) {
+  expect reply.int_at("{list}.size") == had.size
   for at, upload in had.sorted_by(it => (it.stretch.span.start, it.encoder is :spare)) {
-    item = "footage.{at}"
+    item = "{list}.{at}"
     expect reply.text_at("{item}.encoder") == upload.encoder.name
     expect reply.int_at("{item}.start_ms") == upload.stretch.span.start
     expect reply.int_at("{item}.end_ms") == upload.stretch.span.end
-    expect upload.sent_at <= received_at(reply, at) <= upload.answered_at
+    expect upload.sent_at <= received_at(reply, at, list) <= upload.answered_at
     expect @support.get(reply.text_at("{item}.url")).body == upload.video
   }
 }
@@ -299,9 +328,7 @@ fn Model.expect_same_video(self) {
   for upload in @expired { expect count_files_containing(upload.video) == 0 }
 }
 
-test "the server agrees with plain lists, after any order of steps and restarts" (run: u8) {
-  set_time_limit(5m)
-  hold_days = [0, 3, 5, 7][run % 4]
+fn compare_steps(hold_days: Int, count: Int, step: fn(edit Model)) {
   with_settings(["HOLD={hold_days}d"], () => {
     var model = Model {
       studios: [go_live(hire("ann", "host").client), go_live(hire("bo", "host").client)],
@@ -309,19 +336,8 @@ test "the server agrees with plain lists, after any order of steps and restarts"
       hold_days,
     }
 
-    for _ in 0..35 {
-      match Sim.below(20) {
-        0..=4 => model.upload()
-        5 | 6 => model.mark()
-        7 | 8 => model.withdraw()
-        9 | 10 => model.dispute()
-        11 => model.close()
-        12 => model.dispute_held()
-        13 | 14 => model.restore()
-        15..=17 => model.correct()
-        else => model.pass_two_days()
-      }
-
+    for _ in 0..count {
+      step(edit model)
       model.settle_and_compare()
     }
 
@@ -342,5 +358,38 @@ test "the server agrees with plain lists, after any order of steps and restarts"
 
     expect model.stored.is_empty()
     model.expect_same_video()
+  })
+}
+
+test "the server agrees with plain lists, after any order of steps and restarts" (run: u8) {
+  set_time_limit(5m)
+  compare_steps([0, 3, 5, 7][run % 4], 35, model => match Sim.below(20) {
+    0..=4 => model.upload()
+    5 | 6 => model.mark()
+    7 | 8 => model.withdraw()
+    9 | 10 => model.dispute()
+    11 => model.close()
+    12 => model.dispute_held()
+    13 | 14 => model.restore()
+    15..=17 => model.correct()
+    else => model.pass_two_days()
+  })
+}
+
+test "the server agrees with plain lists, when a few clips are often corrected and disputed" (
+  run: u8,
+) {
+  set_time_limit(5m)
+  compare_steps([3, 5][run % 2], 20, model => {
+    if model.clips.size <= run % 3 / 2 { model.mark() }
+    model.upload()
+    match Sim.below(12) {
+      0..=4 => model.correct()
+      5 | 6 => model.dispute()
+      7 => model.dispute_held()
+      8 => model.withdraw()
+      9 => model.close()
+      else => model.pass_two_days()
+    }
   })
 }

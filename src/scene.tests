@@ -125,8 +125,8 @@ pub fn close_dispute(support: TestClient, dispute: Str) -> Reply {
 }
 
 // When the segment at this place in a dispute's footage arrived.
-pub fn received_at(dispute: Reply, at: Int) -> Moment {
-  time.parse(dispute.text_at("footage.{at}.received_at")) else panic("it isn't a time")
+pub fn received_at(dispute: Reply, at: Int, list: Str = "footage") -> Moment {
+  time.parse(dispute.text_at("{list}.{at}.received_at")) else panic("it isn't a time")
 }
 
 // The footage that a dispute or a held clip lists, with the bytes at each address.
