@@ -6,6 +6,7 @@ import server/verbs { Verbs }
 import ./access { Support }
 import ./clips { ClipView }
 import ./expiry
+import ./holds
 import ./paging { Page, PageSize }
 import ./playback { FootageView, PlaylistView, Stretch }
 import ./playlist { Piece }
@@ -22,6 +23,7 @@ data DisputeView {
   id: Text,
   clip: ClipView,
   reason: Text,
+  corrected_clip: Text?,
   opened_by: Text,
   opened_at: Moment,
   closed: Closing?,
@@ -34,6 +36,7 @@ fn view(state: State, id: Str, dispute: Dispute) -> DisputeView {
     id,
     clip: clips.view(state, dispute.clip_id, dispute.clip),
     reason: dispute.reason,
+    corrected_clip: dispute.corrected_clip,
     opened_by: dispute.opened_by,
     opened_at: dispute.opened_at,
     closed: dispute.closed,
@@ -46,7 +49,7 @@ fn open(support: Support, request: Request, id: Str, new: NewDispute) -> Respons
   database.write(request, support.caller, (state, tx) => {
     access.require_present_role(tx, :support)
     tx.allow_when_full()  // Withdrawals still work then, so this has to as well.
-    (clip, upload_count) = error.found(subject(state, id, tx.now))
+    (clip, upload_count, corrected_clip) = error.found(subject(state, id, tx.now))
     dispute = Dispute {
       clip_id: id,
       clip,
@@ -54,6 +57,8 @@ fn open(support: Support, request: Request, id: Str, new: NewDispute) -> Respons
       reason: new.reason,
       opened_by: tx.user_id,
       opened_at: tx.now,
+      corrected_clip,
+      last_correction: state.last_correction(id),
     }
 
     dispute_id = tx.new_id()
@@ -62,11 +67,12 @@ fn open(support: Support, request: Request, id: Str, new: NewDispute) -> Respons
   })
 }
 
-// The live or held clip for a new dispute, and the count of uploads at which its evidence ends.
-fn subject(state: State, id: Str, now: Moment) -> (Clip, Int)? {
-  if state.clips.get(id) is some(clip) { return (clip, state.upload_count) }
+// The live or held clip for a new dispute, the count of uploads at which its evidence ends, and the
+// clip that was corrected, if it's a held correction.
+fn subject(state: State, id: Str, now: Moment) -> (Clip, Int, Text?)? {
+  if state.clips.get(id) is some(clip) { return (clip, state.upload_count, none) }
   hold = try state.held(id, now)
-  (hold.clip, hold.upload_count)
+  (hold.clip, hold.upload_count, hold.corrected_clip)
 }
 
 data Verdict is Json { outcome: Remark }
@@ -94,7 +100,13 @@ fn list(_: Support, request: Request, search: Search) -> Page<DisputeView> {
   })
 }
 
-data Evidence { dispute: DisputeView, playlist: PlaylistView?, footage: List<FootageView>? }
+data Evidence {
+  dispute: DisputeView,
+  playlist: PlaylistView?,
+  footage: List<FootageView>?,
+  earlier_footage: List<FootageView>?,
+}
+
 Evidence is Json { writes_null = true }
 
 fn show(_: Support, request: Request, id: Str) -> Response {
@@ -121,6 +133,14 @@ fn evidence(state: State, id: Str) -> Response {
           as_opened(dispute),
           "/streams/{dispute.clip.stream}",
         )
+        and sent.earlier_footage is some(earlier)
+        and playback.lists_other_footage(
+          earlier,
+          state,
+          corrections(state, dispute),
+          as_opened(dispute),
+          "/streams/{dispute.clip.stream}",
+        )
     }
   }
 
@@ -131,6 +151,11 @@ fn evidence(state: State, id: Str) -> Response {
     dispute: view(state, id, dispute),
     playlist: if is_open { playback.playlist_for(state, stretch, path) } else { none },
     footage: if is_open { playback.list_footage(state, stretch, path) } else { none },
+    earlier_footage: if is_open {
+      playback.list_other_footage(state, corrections(state, dispute), stretch, path)
+    } else {
+      none
+    },
   })
 }
 
@@ -144,6 +169,20 @@ fn as_opened(dispute: Dispute) -> Stretch {
     span: dispute.clip.span,
     upload_count: dispute.upload_count,
   }
+}
+
+// The clip's earlier times, from the corrections that were held when the dispute was opened.
+fn corrections(state: State, dispute: Dispute) -> List<Stretch> {
+  claim every stretch: Stretch {
+    result.has(stretch) == any id: Text {
+      state.holds.row(id) is some(hold)
+        and dispute.includes(hold)
+        and stretch == holds.as_withdrawn(hold)
+    }
+  }
+
+  rows = state.holds.all_by(it => it.corrected).under(dispute.clip_id).values()
+  rows.filter(hold => dispute.includes(hold)).map(hold => holds.as_withdrawn(hold))
 }
 
 // A dispute plays and lists just the evidence that `State.rules` preserves.

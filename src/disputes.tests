@@ -155,7 +155,8 @@ test "a segment from before arrivals were recorded is listed with a null time" {
 
   item =
     `"encoder":"spare","start_ms":0,"end_ms":10,"received_at":null,"url":"/streams/s/segments/a"`
-  expect evidence(state, "d").bytes() is some(body) and body.ends_with("\"footage\":[\{{item}}]}")
+  expect evidence(state, "d").bytes() is some(body)
+    and body.ends_with("\"footage\":[\{{item}}],\"earlier_footage\":[]}")
 }
 
 test "a host can't open, read or close a dispute" {

@@ -31,6 +31,7 @@ const turn_reads = 20_000
 const upload_reads = 1_500
 
 const pause = 100ms
+const pause_between_reads = 2ms
 const pause_after_failure = 1s
 
 // These don't use `jobs.when_due`, which runs all that's overdue without a pause.
@@ -61,9 +62,11 @@ fn due_release(state: State, now: Moment, cursor: Str) -> store.Page<(Text, Text
   due.page<(Text, Text)>(cursor, 1, (key, _) => key)
 }
 
+// Disputed ones stay due, and are passed over until their disputes are closed.
 fn due_holds(state: State, now: Moment, cursor: Str) -> store.Page<Text> {
   due = state.holds.all_by(it => it.ends).through(now)
-  due.page<Text>(cursor, hold_batch, (id, _) => id)
+  page = due.page<(Text, Bool)>(cursor, hold_batch, (id, hold) => (id, state.is_disputed(hold)))
+  store.Page { items: page.items.filter(it => not it.1).map(it => copy it.0), next: page.next }
 }
 
 // Runs `step` on the first page of rows that are due, until the server stops. A page that can't be
@@ -75,12 +78,13 @@ fn take_turns<Id: Copy + Owned>(
   var cursor = ""
   while not tasks.is_canceled() {
     due = find_due(database.state(), Clock.now(), cursor)
-    if due.next is none { cursor = "" }
     if due.items.is_empty() {
-      _ = tasks.sleep(pause)
+      cursor = due.next else ""
+      _ = tasks.sleep(if due.next is none { pause } else { pause_between_reads })
       continue
     }
 
+    if due.next is none { cursor = "" }
     take_turn((state, tx) => step(edit state, edit tx, due.items)) catch e {
       Log.line("couldn't expire some footage: {e}")
       cursor = due.next else ""
@@ -150,11 +154,13 @@ fn end_holds(edit state: State, edit tx: Tx, ids: [Text]) {
     invariant every other: Text {
       if original.row(other) is some(hold) {
         state.holds.row(other) == some(hold)
-          or (state.holds.row(other) is none and hold.is_over(tx.now))
+          or (state.holds.row(other) is none
+            and hold.is_over(tx.now)
+            and not state.is_disputed(hold))
       }
     }
 
-    if state.holds.get(id) is some(hold) and hold.is_over(tx.now) {
+    if state.holds.get(id) is some(hold) and hold.is_over(tx.now) and not state.is_disputed(hold) {
       state.holds.remove(id)
       if not hold.is_restored {
         release(edit state, tx, id, hold.clip.stream, hold.clip.span)

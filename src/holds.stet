@@ -116,7 +116,7 @@ fn replay(state: State, id: Str, hold: Hold) -> Response {
   })
 }
 
-fn as_withdrawn(hold: Hold) -> Stretch {
+pub fn as_withdrawn(hold: Hold) -> Stretch {
   Stretch { stream: hold.clip.stream, span: hold.clip.span, upload_count: hold.upload_count }
 }
 

@@ -130,3 +130,28 @@ spec fn preserves_evidence(before: State, after: State) -> Bool {
     }
   }
 }
+
+// A dispute starts with each correction of its clip that's held, and loses none for as long as it's
+// open. Their footage then stays as it was, by `preserves_held_footage`.
+spec fn preserves_corrections(before: State, after: State, now: Moment) -> Bool {
+  every dispute_id: Text {
+    every id: Text {
+      if after.disputes.row(dispute_id) is some(dispute)
+          and dispute.closed is none
+          and before.holds.row(id) is some(hold) {
+        is_owed = match before.disputes.row(dispute_id) {
+          some(earlier) => earlier.includes(hold)
+          none => hold.corrected_clip == some(dispute.clip_id)
+            and not hold.is_restored
+            and now < hold.held_until
+        }
+
+        if is_owed {
+          dispute.includes(hold) and after.holds.row(id) == some(hold)
+        } else {
+          not dispute.includes(hold)
+        }
+      }
+    }
+  }
+}

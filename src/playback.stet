@@ -157,7 +157,84 @@ pub spec fn lists_footage(items: [FootageView], state: State, stretch: Stretch, 
 pub fn list_footage(state: State, stretch: Stretch, path: Str) -> List<FootageView> {
   claim lists_footage(result, state, stretch, path)
 
-  pieces = footage(state, stretch).sorted_by(piece => (piece.span.start, Int(piece.encoder)))
+  footage_views(state, in_order(footage(state, stretch)), path)
+}
+
+// Whether the piece is footage of one of the stretches, in the stream of `known` but not in it.
+spec fn is_other_footage(state: State, stretches: [Stretch], known: Stretch, piece: Piece) -> Bool {
+  not is_footage(state, known, piece) and any stretch in stretches {
+    stretch.stream == known.stream and is_footage(state, stretch, piece)
+  }
+}
+
+pub spec fn lists_other_footage(
+  items: [FootageView],
+  state: State,
+  stretches: [Stretch],
+  known: Stretch,
+  path: Str,
+) -> Bool {
+  any pieces: List<Piece> {
+    items.size == pieces.size
+      and every at, piece in pieces {
+        is_other_footage(state, stretches, known, piece)
+          and stands_for(items[at], state, piece, path)
+      }
+      and every piece: Piece {
+        if state.has_tracks_apart() and is_other_footage(state, stretches, known, piece) {
+          pieces.has(piece)
+        }
+      }
+  }
+}
+
+// Like `list_footage`, for what these stretches of its stream have that `known` doesn't.
+pub fn list_other_footage(
+  state: State,
+  stretches: [Stretch],
+  known: Stretch,
+  path: Str,
+) -> List<FootageView> {
+  claim lists_other_footage(result, state, stretches, known, path)
+
+  footage_views(state, in_order(other_footage(state, stretches, known)), path)
+}
+
+// Thousands of stretches may share their segments, so this reads those once for all of them.
+fn other_footage(state: State, stretches: [Stretch], known: Stretch) -> List<Piece> {
+  claim every piece in result { is_other_footage(state, stretches, known, piece) }
+  claim every piece: Piece {
+    if state.has_tracks_apart() and is_other_footage(state, stretches, known, piece) {
+      result.has(piece)
+    }
+  }
+
+  own = stretches.filter(stretch => stretch.stream == known.stream)
+  var span = own.first()?.span else return []
+  for at, stretch in own {
+    invariant every i in 0..at {
+      span.start <= own[i].span.start and own[i].span.end <= span.end
+    }
+
+    span = span.joined(stretch.span)
+  }
+
+  footage(state, Stretch { stream: known.stream, span }).filter(piece => {
+    segment = state.segments.get(piece.id) else panic("footage is stored")
+    not known.reaches(segment) and own.any(stretch => stretch.reaches(segment))
+  })
+}
+
+// Whether this segment of the stretch's stream is its footage.
+fn Stretch.reaches(self, segment: Segment) -> Bool {
+  @span.overlaps(segment.span) and not (@upload_count is some(count) and segment.number > count)
+}
+
+fn in_order(pieces: [Piece]) -> List<Piece> {
+  pieces.sorted_by(piece => (piece.span.start, Int(piece.encoder)))
+}
+
+fn footage_views(state: State, pieces: [Piece], path: Str) -> List<FootageView> {
   pieces.map(piece => {
     segment = state.segments.get(piece.id) else panic("footage is stored")
     FootageView {

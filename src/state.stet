@@ -109,6 +109,7 @@ pub data HoldIndexes {
   stream: store.Index<(Text, Text)>,
   product: store.Index<(Text, Text)>,
   taken_down: store.Index<Text>,
+  corrected: store.Index<(Text, Text)>,
   began: store.Index<(Text, Int)>,
   ends: store.Index<Moment>,
   stream_ends: store.Index<(Text, Moment)>,
@@ -127,15 +128,17 @@ pub HoldIndexes is store.Indexes<Text, Hold> {
     @ends.add(hold.held_until)
     @first_block.add((hold.clip.stream, first_block(hold.clip.span)))
     @last_block.add((hold.clip.stream, last_block(hold.clip.span)))
-    if hold.corrected_clip is none {
-      @stream_ends.add((hold.clip.stream, hold.held_until))
-    } else {
+    if hold.corrected_clip is some(clip_id) {
+      @corrected.add((clip_id, hold.withdrawal))
       @correction_ends.add((hold.clip.stream, hold.held_until))
+    } else {
+      @stream_ends.add((hold.clip.stream, hold.held_until))
     }
   }
 }
 
-// Its row stays until a job gets to it, and so does the footage of one whose time is up.
+// Its row stays until a job gets to it, and so does the footage of one whose time is up. The job
+// leaves a correction's for as long as an open dispute includes it.
 pub fn Hold.is_over(self, now: Moment) -> Bool { @is_restored or @held_until <= now }
 
 pub type Remark = Text where 1 <= it.char_count() <= 2_000
@@ -150,10 +153,26 @@ pub data Dispute {
   opened_by: Text,
   opened_at: Moment,
   closed: Closing? = none,
+  corrected_clip: Text? = none,   // the hold's, if this is about a held correction
+  last_correction: Text? = none,  // the State's for this clip, when this was opened
+}
+
+// Whether the hold is a correction of the disputed clip, and was held when this was opened. A clip
+// may have thousands, and any number of disputes, so those share the holds' rows.
+pub fn Dispute.includes(self, hold: Hold) -> Bool {
+  hold.corrected_clip == some(@clip_id)
+    and @last_correction is some(last)
+    and hold.withdrawal <= last
+    and not hold.is_over(@opened_at)
 }
 
 pub type DisputeStatus = open | closed
-pub data DisputeIndexes { status: store.Index<Text>, open_block: store.Index<(Text, Int)> }
+
+pub data DisputeIndexes {
+  status: store.Index<Text>,
+  open_block: store.Index<(Text, Int)>,
+  last_correction: store.Index<(Text, Text)>,
+}
 
 pub DisputeIndexes is store.Indexes<Text, Dispute> {
   fn add_keys(edit self, _id: Text, dispute: Dispute) {
@@ -161,6 +180,7 @@ pub DisputeIndexes is store.Indexes<Text, Dispute> {
       @status.add(DisputeStatus.open.name)
       @open_block.add((dispute.clip.stream, first_block(dispute.clip.span)))
       @open_block.add((dispute.clip.stream, last_block(dispute.clip.span)))
+      if dispute.last_correction is some(last) { @last_correction.add((dispute.clip_id, last)) }
     } else {
       @status.add(DisputeStatus.closed.name)
     }
@@ -207,6 +227,28 @@ pub fn State.held(self, clip_id: Str, now: Moment) -> Hold? {
 
   hold = try @holds.get(clip_id)
   if hold.is_over(now) { none } else { hold }
+}
+
+// The `withdrawal` of the clip's latest correction that has a hold.
+pub fn State.last_correction(self, clip_id: Str) -> Text? {
+  claim every id: Text {
+    if @holds.row(id) is some(hold) and not hold.is_restored and hold.corrected_clip == clip_id {
+      result is some(last) and hold.withdrawal <= last
+    }
+  }
+
+  latest = @holds.all_by(it => it.corrected).under(clip_id).reversed().limit(1).values()
+  latest.first()?.withdrawal
+}
+
+pub fn State.is_disputed(self, hold: Hold) -> Bool {
+  claim result == any id: Text {
+    @disputes.row(id) is some(dispute) and dispute.closed is none and dispute.includes(hold)
+  }
+
+  clip_id = hold.corrected_clip else return false
+  later = @disputes.all_by(it => it.last_correction).under(clip_id).from((clip_id, hold.withdrawal))
+  later.any(row => row.read(dispute => dispute.includes(hold)))
 }
 
 // Whether the clip shares a moment with one that was taken down, and is still held.
@@ -341,7 +383,7 @@ pub State is saved_state.Stored {
     proved require kept_new_holds
 
     kept_holds = tx.keeps_rule(
-      "a hold lasts until its time is up, or its clip is restored",
+      "a hold lasts until its time is up and no open dispute includes it, or its clip is restored",
       holds_last(before, after, tx),
     )
     proved require kept_holds
@@ -405,6 +447,7 @@ pub State is saved_state.Stored {
       proved require if before.has_valid_counts() { after.has_valid_counts() }
       proved require if before.has_valid_counts() { preserves_evidence(before, after) }
       proved require if before.has_valid_counts() { preserves_held_footage(before, after) }
+      proved require preserves_corrections(before, after, tx.now)
       proved require if before.hides_held_clips() { after.hides_held_clips() }
     }
   }
@@ -474,11 +517,13 @@ fn disputes_copy_the_moment(before: State, after: State, tx: Tx) -> Bool {
   all_added(after.disputes, before.disputes, dispute => {
     copies_live = before.clips.get(dispute.clip_id) == some(dispute.clip)
       and dispute.upload_count == before.upload_count
+      and dispute.corrected_clip is none
     copies_held = before.holds.get(dispute.clip_id) is some(hold)
       and not hold.is_restored
       and tx.now < hold.held_until
       and dispute.clip == hold.clip
       and dispute.upload_count == hold.upload_count
+      and dispute.corrected_clip == hold.corrected_clip
     (copies_live or copies_held) and dispute.closed is none
   })
 }
@@ -504,7 +549,7 @@ fn holds_copy_the_moment(before: State, after: State, tx: Tx) -> Bool {
 fn holds_last(before: State, after: State, tx: Tx) -> Bool {
   after.holds.all_changes(before.holds, (_, was, now) => {
     (some(removed), none) = (was, now) else return true
-    removed.is_restored or removed.held_until <= tx.now
+    removed.is_restored or (removed.held_until <= tx.now and not after.is_disputed(removed))
   })
 }
 

@@ -492,3 +492,24 @@ test "a correction's hold has its clip's earlier times, and can't be restored" {
   before.holds.put("c", hold)
   expect not may_restore_as(before, "ann", hold.clip)
 }
+
+test "a correction's hold stays while a dispute that was opened during it is open" {
+  // An older build's dispute has no `last_correction`.
+  (last_correction, left) = (each<Text?>(none, "v", "w", "x"), each(0ms, 1ms))
+  (clip_id, hold) = (each("c", "other"), Hold { ..new_hold(), held_until: Moment.epoch() })
+  var before = sample()
+  before.holds.put("h", Hold { ..hold, corrected_clip: "c" })
+  before.disputes.put("d", Dispute {
+    ..open_dispute(),
+    clip_id,
+    opened_at: hold.held_until - left,
+    last_correction,
+  })
+
+  may_end = is_allowed(before, "", state => {
+    state.holds.remove("h")
+    release_clip(edit state, "h")
+  })
+
+  expect may_end == not (clip_id == "c" and left == 1ms and last_correction is some("w" | "x"))
+}

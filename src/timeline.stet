@@ -18,5 +18,10 @@ pub fn Span.after(self, other: Span) -> Span? {
   if other.end < @end { Span { start: max(@start, other.end), end: @end } } else { none }
 }
 
+// The shortest span that has all of both.
+pub fn Span.joined(self, other: Span) -> Span {
+  Span { start: min(@start, other.start), end: max(@end, other.end) }
+}
+
 pub type Encoder = main | spare
 pub Encoder is Json
