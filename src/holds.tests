@@ -208,6 +208,52 @@ test "a host can't publish a moment of a taken-down clip until support has resto
   })
 }
 
+test "a takedown of a generous mark doesn't block the pitches that come after its footage" {
+  with_day_holds(() => {
+    (studio, sue) = (go_live(hire("ann", "host").client), hire("sue", "support").client)
+    clip = studio.mark("tea", 1_000, 3_600_000)
+    record(studio.main, [0, 4_000])
+    record(studio.spare, [2_000, 5_000])
+    expect sue.delete(clip).status() == 204
+    record(studio.main, [4_000, 8_000])
+    record(studio.main, [600_000, 604_000])
+
+    kill()
+    start([])
+    expect is_refused(studio.try_to_mark("wok", 4_999, 6_000), 409, "taken_down")
+    expect studio.try_to_mark("wok", 0, 1_000).status() == 201
+    (next, later) = (studio.mark("wok", 5_000, 8_000), studio.mark("wok", 600_000, 604_000))
+    expect is_refused(correct_clip(studio.host, next, 4_999, 8_000), 409, "taken_down")
+    expect correct_clip(studio.host, next, 5_000, 9_000).status() == 200
+    expect times_at(sue.get(held(clip))) == (1_000, 3_600_000)
+
+    pass(2h)
+    expect anonymous().get(later).json_at("playlist.gaps") == "[]"
+    expect watch(anonymous(), anonymous().get(later)) == "<ann-main 600000-604000>"
+  })
+}
+
+test "a takedown blocks nothing if it has no footage, and otherwise the gaps before that too" {
+  with_day_holds(() => {
+    (studio, sue) = (go_live(hire("ann", "host").client), hire("sue", "support").client)
+    empty = studio.mark("tea", 0, 4_000)
+    expect sue.delete(empty).status() == 204
+    expect studio.try_to_mark("tea", 0, 4_000).status() == 201
+    expect is_refused(restore_clip(studio.host, empty), 409, "taken_down")
+    expect restore_clip(hire("bo", "host").client, empty).status() == 404
+    expect restore_clip(sue, empty).status() == 200
+
+    record(studio.main, [10_000, 14_000])
+    record(studio.main, [20_000, 24_000])
+    expect sue.delete(studio.mark("tea", 8_000, 22_000)).status() == 204
+    for (from, to) in [(8_000, 8_001), (15_000, 16_000), (21_999, 23_000)] {
+      expect is_refused(studio.try_to_mark("tea", from, to), 409, "taken_down")
+    }
+
+    expect studio.try_to_mark("tea", 22_000, 23_000).status() == 201
+  })
+}
+
 test "a correction can't add a moment of a held takedown, but may keep or trim those it has" {
   with_day_holds(() => {
     (studio, sue) = (go_live(hire("ann", "host").client), hire("sue", "support").client)
