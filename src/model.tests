@@ -89,8 +89,16 @@ fn Model.upload(edit self) {
   }
 }
 
+// Whether the stretch has a moment of a takedown that's before the end of some of its footage.
 fn Model.is_taken_down(self, stretch: Stretch) -> Bool {
-  @holds.any(hold => hold.is_taken_down and hold.clip.stretch.meets(stretch))
+  any start in stretch.span.start..stretch.span.end {
+    moment = Stretch { ..stretch, span: Span { start, end: start + 1 } }
+    @holds.any(hold => {
+      hold.is_taken_down
+        and hold.clip.stretch.meets(moment)
+        and hold.footage.any(it => start < it.stretch.span.end)
+    })
+  }
 }
 
 fn Model.mark(edit self) {
@@ -150,7 +158,7 @@ fn Model.restore(edit self) {
   reply = restore_clip(client, clip.path)
   if by_support and not @holds[at].is_taken_down {
     expect is_refused(reply, 403, "wrong_role")
-  } else if not by_support and @is_taken_down(clip.stretch) {
+  } else if not by_support and (@holds[at].is_taken_down or @is_taken_down(clip.stretch)) {
     expect is_refused(reply, 409, "taken_down")
   } else if @holds[at].corrected_clip is not none {
     expect is_refused(reply, 409, "corrected")
