@@ -83,6 +83,7 @@ fn taken_down() -> error.Error {
 pub fn require_restorer(state: State, tx: Tx, hold: Hold) {
   if not has_role(tx, :support) {
     require_publisher(state, tx, hold.clip)
+    if hold.is_taken_down { fail taken_down() }  // even one that blocks nothing
   } else if state.is_host_of(tx.user_id, hold.clip.stream) {
     fail error.forbidden("it's your own clip", code: "own_clip")
   } else if not hold.is_taken_down {

@@ -124,14 +124,16 @@ fn hold(
   }
 
   if state.holds.get(id)?.is_restored == false { panic("a live clip isn't held") }
+  is_taken_down = access.takes_down(tx)
   state.holds.put(id, Hold {
     clip,
     upload_count: state.upload_count,
     withdrawal: tx.new_id(),
     withdrawn_at: tx.now,
     held_until: tx.now + period,
-    is_taken_down: access.takes_down(tx),
+    is_taken_down,
     corrected_clip,
+    footage_end: if is_taken_down { state.footage_end(clip) } else { none },
   })
 }
 

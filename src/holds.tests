@@ -189,6 +189,7 @@ test "a host can't publish a moment of a taken-down clip until support has resto
   with_day_holds(() => {
     (ann, sue, admin) = (hire("ann", "host"), hire("sue", "support").client, logged_in("admin"))
     studio = go_live(ann.client)
+    record(studio.main, [4_000, 8_000])
     (x, y) = (studio.mark("tea", 4_000, 8_000), studio.mark("tea", 0, 6_000))
     expect sue.delete(x).status() == 204
     expect sue.get(held(x)).json_at("taken_down") == "true" and anonymous().get(y).status() == 200
@@ -257,6 +258,7 @@ test "a takedown blocks nothing if it has no footage, and otherwise the gaps bef
 test "a correction can't add a moment of a held takedown, but may keep or trim those it has" {
   with_day_holds(() => {
     (studio, sue) = (go_live(hire("ann", "host").client), hire("sue", "support").client)
+    record(studio.main, [79, 80])
     (beside, inside) = (studio.mark("wok", 0, 10), studio.mark("wok", 50, 70))
     expect sue.delete(studio.mark("tea", 40, 80)).status() == 204
     rows = stored_rows("clips")
@@ -290,6 +292,7 @@ test "a takedown is the reason given even at the limit of clips, and blocks noth
   set_time_limit(2m)
   with_day_holds(() => {
     studio = go_live(hire("ann", "host").client)
+    record(studio.main, [0, 10])
     for _ in 1..2_000 { _ = studio.mark("wok", 100, 101) }
     expect hire("sue", "support").client.delete(studio.mark("tea", 0, 10)).status() == 204
     expect is_refused(studio.try_to_mark("tea", 9, 20), 409, "taken_down")

@@ -105,6 +105,18 @@ spec fn preserves_held_footage(before: State, after: State) -> Bool {
   }
 }
 
+// A new takedown records where its clip's footage ends.
+spec fn takedowns_end_with_footage(before: State, after: State) -> Bool {
+  every id: Text {
+    if after.holds.row(id) is some(hold)
+        and hold.is_taken_down
+        and not hold.is_restored
+        and before.holds.row(id) != some(hold) {
+      hold.footage_end is some(end) and before.has_footage_until(hold.clip, end)
+    }
+  }
+}
+
 // Shoppers are only shown live clips.
 spec fn State.hides_held_clips(self) -> Bool {
   every id: Text {

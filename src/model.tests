@@ -171,7 +171,8 @@ fn Model.restore(edit self) {
 // What the clip's held corrections have now, apart from this footage.
 fn Model.earlier_footage(self, clip: Pitch, footage: [Upload]) -> List<Upload> {
   corrections = @holds.filter(hold => hold.corrected_clip == clip.path)
-  @stored.filter(it => corrections.any(hold => hold.footage.has(it)) and not footage.has(it))
+  had = corrections.flat_map(hold => hold.footage.map(it => it.id))
+  @stored.filter(upload => had.has(upload.id) and not footage.any(it => it.id == upload.id))
 }
 
 fn Model.dispute(edit self) {

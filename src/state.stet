@@ -103,6 +103,7 @@ pub data Hold {
   is_taken_down: Bool,  // Support withdrew it.
   is_restored: Bool = false,
   corrected_clip: Text? = none,  // the clip's own id, if these are its times before a correction
+  footage_end: Millis? = none,  // the State's for a takedown's clip. Older builds didn't record it.
 }
 
 pub data HoldIndexes {
@@ -251,7 +252,24 @@ pub fn State.is_disputed(self, hold: Hold) -> Bool {
   later.any(row => row.read(dispute => dispute.includes(hold)))
 }
 
-// Whether the clip shares a moment with one that was taken down, and is still held.
+// The moments that a takedown blocks. A clip may be marked far ahead of its footage, and the host's
+// next pitches come in that time.
+fn Hold.blocked(self) -> Span? {
+  claim every moment: Millis {
+    (result is some(span) and span.start <= moment < span.end)
+      == (@clip.span.start <= moment < @clip.span.end
+        and if @footage_end is some(last) { moment < last })
+  }
+
+  end = @footage_end else return @clip.span
+  if @clip.span.start < end {
+    Span { start: @clip.span.start, end: min(end, @clip.span.end) }
+  } else {
+    none
+  }
+}
+
+// Whether the clip has a moment that's blocked by a takedown which is still held.
 pub fn State.repeats_takedown(self, clip: Clip, now: Moment) -> Bool {
   claim result == any id: Text {
     @holds.row(id) is some(hold)
@@ -259,11 +277,14 @@ pub fn State.repeats_takedown(self, clip: Clip, now: Moment) -> Bool {
       and not hold.is_restored
       and now < hold.held_until
       and hold.clip.stream == clip.stream
-      and max(hold.clip.span.start, clip.span.start) < min(hold.clip.span.end, clip.span.end)
+      and hold.blocked() is some(blocked)
+      and max(blocked.start, clip.span.start) < min(blocked.end, clip.span.end)
   }
 
   takedowns = @holds.all_with_key(it => it.taken_down, clip.stream).values()
-  takedowns.any(hold => not hold.is_over(now) and hold.clip.span.overlaps(clip.span))
+  takedowns.any(hold => {
+    not hold.is_over(now) and hold.blocked() is some(blocked) and blocked.overlaps(clip.span)
+  })
 }
 
 // Whether these times would give the clip such a moment that it doesn't have already.
@@ -274,7 +295,8 @@ pub fn State.adds_takedown(self, clip: Clip, span: Span, now: Moment) -> Bool {
       and not hold.is_restored
       and now < hold.held_until
       and hold.clip.stream == clip.stream
-      and meet_outside(hold.clip.span, span, clip.span)
+      and hold.blocked() is some(blocked)
+      and meet_outside(blocked, span, clip.span)
   }
 
   [span.before(clip.span), span.after(clip.span)].any(part => {
@@ -412,7 +434,7 @@ pub State is saved_state.Stored {
     proved require kept_restores
 
     kept_takedowns = tx.keeps_rule(
-      "only support publishes a moment that's held after a takedown",
+      "only support publishes a moment that a held takedown blocks",
       takedowns_stick(before, after, tx),
     )
     proved require kept_takedowns
@@ -448,6 +470,7 @@ pub State is saved_state.Stored {
       proved require if before.has_valid_counts() { preserves_evidence(before, after) }
       proved require if before.has_valid_counts() { preserves_held_footage(before, after) }
       proved require preserves_corrections(before, after, tx.now)
+      proved require if before.has_tracks_apart() { takedowns_end_with_footage(before, after) }
       proved require if before.hides_held_clips() { after.hides_held_clips() }
     }
   }

@@ -454,6 +454,7 @@ test "a held clip counts toward its stream's limit until its time is up, or it's
   expect may_mark == (left == 0ms)
 }
 
+// These takedowns have no `footage_end`, as an older build's don't, so they block all their times.
 test "a host can't mark a moment that's held after a takedown" {
   (left, is_taken_down) = (each(0ms, 1ms), each(true, false))
   (start, end, overlaps) =

@@ -64,6 +64,31 @@ fn State.cuts_track(self, clip: Clip, encoder: Encoder, span: Span) -> Bool {
   })
 }
 
+// Whether this is the latest end in the clip's footage, or 0 if it has none.
+spec fn State.has_footage_until(self, clip: Clip, end: Millis) -> Bool {
+  every id: Text {
+    if @segments.row(id) is some(segment) and shares_a_moment(clip, segment) {
+      segment.span.end <= end
+    }
+  }
+    and (end == 0 or any id: Text {
+      @segments.row(id) is some(segment)
+        and shares_a_moment(clip, segment)
+        and segment.span.end == end
+    })
+}
+
+pub fn State.footage_end(self, clip: Clip) -> Millis {
+  claim if @has_tracks_apart() { @has_footage_until(clip, result) }
+
+  max(@track_end(clip, :main), @track_end(clip, :spare))
+}
+
+fn State.track_end(self, clip: Clip, encoder: Encoder) -> Millis {
+  last = @last_between(clip.stream, position(encoder, 0), position(encoder, clip.span.end))
+  if last.first() is some((_, segment)) and clip.needs(segment) { segment.span.end } else { 0 }
+}
+
 fn State.last_between(self, stream: Str, from: Int, to: Int) -> List<(Text, Segment)> {
   claim every (id, segment) in result { @segments.row(id) == some(segment) }
   claim every (_, segment) in result { starts_between(segment, stream, from, to) }
