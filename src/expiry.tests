@@ -7,7 +7,7 @@ import server/scenarios {
 }
 import ./scene {
   close_dispute, go_live, hire, let_footage_expire, open_dispute, preview, record, watch,
-  with_server, pass, with_day_holds, without_holds,
+  with_server, pass, with_day_holds, without_holds, correct_clip,
 }
 import ./state { Clip, Dispute, Hold, Segment }
 
@@ -455,5 +455,30 @@ test "a release that deletes nothing doesn't wait for its turn again" with scena
     expect studio.host.delete(clip).status() == 204
     wait(500ms)
     expect stored_rows("releases").is_empty()
+  })
+}
+
+test "held corrections that free nothing are soon done with, and don't slow another host's release"
+    with scenarios {
+  set_time_limit(5m)
+  moves_on = each(false, true)
+  with_day_holds(() => {
+    (ann, bo) = (go_live(hire("ann", "host").client), go_live(hire("bo", "host").client))
+    (clip, withdrawn) = (ann.mark("tea", 0, 600), bo.mark("wok", 0, 200))
+    record(ann.main, List.filled_by(601, at => at))
+    record(bo.main, List.filled_by(201, at => at))
+    pass(2h)
+    for at in 1..=300 {
+      expect correct_clip(ann.host, clip, if moves_on { at } else { 1 }, 600).status() == 200
+      if not moves_on or at == 300 { expect correct_clip(ann.host, clip, 0, 600).status() == 200 }
+    }
+
+    expect bo.host.delete(withdrawn).status() == 204
+    scenarios.set_disk_fault(:slow(5ms))  // so that each turn takes time
+    move_clock(24h)
+    wait(3s)
+    expect stored_rows("segments").size == 600
+    expect stored_rows("holds").is_empty() and stored_rows("releases").is_empty()
+    expect anonymous().get(clip).json_at("playlist.gaps") == "[]"
   })
 }
