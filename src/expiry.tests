@@ -1,3 +1,4 @@
+import sim
 import tasks
 import server/attachments
 import server/saved_state
@@ -327,6 +328,53 @@ test "footage is checked quickly, wherever its stream's 2,000 holds are, and whe
 
   expect free_quickly(state, by_release)
     == if crowd is :on_half { min(upload_count, 1_000) } else { 0 }
+}
+
+// Some of the stretch that `with_kept_footage` has.
+fn drawn_span() -> Span {
+  from = 100_000 + Sim.below(2_000)
+  Span { start: from, end: from + 1 + Sim.below([5, 200, 2_000][Sim.below(3)]) }
+}
+
+test "releases free just what's unneeded, in turns that don't grow with the holds that end" (
+  run: u8,
+) {
+  set_time_limit(2m)
+  var state = with_kept_footage(), tx = saved_state.fake_tx("", Moment.epoch())
+  var needs = List<(Span, Int)>()
+  for i in 0..run % 8 {
+    clip = Clip { stream: "s", product: "tea", span: drawn_span() }
+    (kind, upload_count) = (Sim.below(3), Sim.below(2_001))
+    needs.push((clip.span, if kind == 0 { upload_count } else { 2_000 }))
+    match kind {
+      0 => state.holds.insert("{i}", hold_of(clip.span, upload_count))
+      1 => state.clips.insert("{i}", clip)
+      else => state.disputes.insert("{i}", dispute_of(clip))
+    }
+  }
+
+  ended = List.filled_by(1 + Sim.below(300), _ => drawn_span())
+  for i, span in ended {
+    state.holds.insert("ended {i}", Hold { ..hold_of(span, 2_000), held_until: tx.now })
+  }
+
+  // Later holds end while the first ones are being released.
+  var turns = 0
+  loop {
+    end_holds(edit state, edit tx, due_holds(state, tx.now, "").items)
+    key = due_release(state, tx.now, "").items.first() else break
+    continue_release(edit state, edit tx, key)
+    turns += 1
+  }
+
+  for i in 0..2_000 {
+    moment = 100_000 + i
+    is_needed = needs.any(((span, count)) => span.start <= moment < span.end and i < count)
+    was_released = ended.any(span => span.start <= moment < span.end)
+    expect state.segments.has("{i}") == (is_needed or not was_released)
+  }
+
+  expect turns <= (2_000 - state.segments.size()) / 25 + 30
 }
 
 // Ends a need for some footage, by closing its dispute or withdrawing its clip.
