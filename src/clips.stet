@@ -120,7 +120,7 @@ fn hold(
   corrected_clip: Str? = none,
 ) {
   if period == 0s {
-    return expiry.release(edit state, tx, id, clip.stream, clip.span)
+    return expiry.release(edit state, tx, clip.stream, clip.span)
   }
 
   if state.holds.get(id)?.is_restored == false { panic("a live clip isn't held") }

@@ -86,7 +86,7 @@ fn close(support: Support, request: Request, id: Str, verdict: Verdict) -> Respo
     if dispute.closed is not none { fail error.conflict("it's already closed", code: "closed") }
     dispute.closed = Closing { outcome: verdict.outcome, closed_by: tx.user_id, closed_at: tx.now }
     state.disputes.put(id, dispute)
-    expiry.release(edit state, tx, id, dispute.clip.stream, dispute.clip.span)
+    expiry.release(edit state, tx, dispute.clip.stream, dispute.clip.span)
     http.json_of(200, view(state, id, dispute))
   })
 }

@@ -5,7 +5,7 @@ import server/http
 import server/rules
 import server/saved_state { Tx }
 import server/store
-import ./state { Release, Segment, State, database }
+import ./state { Need, Release, Segment, State, database, is_on_track }
 import ./timeline { Encoder, Span }
 
 pub data Retention {
@@ -13,9 +13,13 @@ pub data Retention {
   hold: Duration,    // how long a clip is held after it's withdrawn
 }
 
-// A turn is one change, which looks at this many segments at most, since other writers wait for it.
+// A turn is one change, which searches for what needs this many segments at most, since other
+// writers wait for it.
 const expiry_batch = 100
 const release_batch = 25
+
+// A release's turn may pass over this many, if they take no search.
+const release_reach = 1_000
 
 // A turn ends this many holds at most.
 const hold_batch = 25
@@ -122,16 +126,16 @@ fn expire_until(edit state: State, edit tx: Tx, ids: [Text], bytes: Int, reads: 
     if deleted >= bytes or holds_read >= reads { return }
     segment = state.segments.get(id) else continue  // Another change has deleted it.
     holds_read += state.holds_to_read(segment)
-    expire(edit state, edit tx, id)
+    expire(edit state, edit tx, id, is_needed: state.is_needed(segment))
     if not state.segments.has(id) { deleted += segment.file.blob.size }
   }
 }
 
 // This is the only function that deletes a segment, and the store then deletes its file.
-fn expire(edit state: State, edit tx: Tx, id: Str) {
+fn expire(edit state: State, edit tx: Tx, id: Str, is_needed: Bool) {
   var segment = state.segments.get(id) else panic("a row that's due is there")
   is_time_up = segment.expires_at <= tx.now  // If the clock was set back, it waits for that again.
-  if is_time_up and not state.is_needed(segment) {
+  if is_time_up and not is_needed {
     state.segments.remove(id)
   } else if segment.is_kept != is_time_up {
     segment.is_kept = is_time_up
@@ -139,11 +143,20 @@ fn expire(edit state: State, edit tx: Tx, id: Str) {
   }
 }
 
-// Call this in the change that ends `holder`'s need for a stretch of footage. A need ends only
-// once, so this never replaces a release that's under way.
-pub fn release(edit state: State, tx: Tx, holder: Str, stream: Str, span: Span) {
+// Call this in the change that ends a need for a stretch of footage. However many end while a
+// track's release is under way, they add just one more pass over it, and don't set this one back.
+pub fn release(edit state: State, tx: Tx, stream: Str, span: Span) {
   for encoder in Encoder.all {
-    state.releases.insert((holder, encoder.name), Release { stream, encoder, span, due: tx.now })
+    key = (stream, encoder.name)
+    if state.releases.get(key) is some(pending) {
+      if pending.stream != stream or pending.encoder != encoder {
+        panic("ids are never used twice")
+      }
+
+      state.releases.put(key, Release { ..pending, next: span.joined(pending.next else span) })
+    } else {
+      state.releases.insert(key, Release { stream, encoder, span, due: tx.now })
+    }
   }
 }
 
@@ -162,18 +175,58 @@ fn end_holds(edit state: State, edit tx: Tx, ids: [Text]) {
 
     if state.holds.get(id) is some(hold) and hold.is_over(tx.now) and not state.is_disputed(hold) {
       state.holds.remove(id)
-      if not hold.is_restored {
-        release(edit state, tx, id, hold.clip.stream, hold.clip.span)
-      }
+      if not hold.is_restored { release(edit state, tx, hold.clip.stream, hold.clip.span) }
     }
   }
 }
 
-// How many of a release's segments fit in its next turn.
-fn release_limit(state: State, pending: Release) -> Int {
-  ahead = state.segments_in(pending.stream, pending.encoder, pending.span, release_batch)
-  largest = ahead.map(((_, segment)) => segment.file.blob.size).max() else 0
-  if largest <= turn_bytes / release_batch { release_batch } else { turn_bytes.ceil_div(largest) }
+// A turn's worth of kept segments that nothing needs, and the part of the stretch that's after
+// them.
+data Survey { unneeded: List<Text>, rest: Span? }
+
+spec fn is_unneeded(state: State, id: Str) -> Bool {
+  state.segments.row(id) is some(segment) and not state.has_need_for(segment)
+}
+
+fn survey(state: State, stream: Str, encoder: Encoder, span: Span) -> Survey {
+  claim every id in result.unneeded { is_unneeded(state, id) }
+  claim every id: Text {
+    if state.has_tracks_apart()
+        and state.segments.row(id) is some(segment)
+        and segment.is_kept
+        and is_on_track(segment, stream, encoder, span) {
+      state.has_need_for(segment)
+        or result.unneeded.has(id)
+        or (result.rest is some(rest) and is_on_track(segment, stream, encoder, rest))
+    }
+  }
+
+  ahead = state.segments_in(stream, encoder, span, release_reach)
+  var unneeded = List<Text>(), searches = 0, bytes = 0
+  var last_need: Need? = none  // What needs one segment usually needs the next too.
+  for at, (id, segment) in ahead {
+    invariant every listed in unneeded { is_unneeded(state, listed) }
+    invariant if last_need is some(need) { state.has_need(need) }
+    invariant every i in 0..at {
+      if ahead[i].1.is_kept { state.has_need_for(ahead[i].1) or unneeded.has(ahead[i].0) }
+    }
+
+    if not segment.is_kept or last_need?.covers(segment) == true { continue }
+    if searches == release_batch or bytes >= turn_bytes {
+      return Survey { unneeded, rest: Span { start: segment.span.start, end: span.end } }
+    }
+
+    searches += 1
+    if state.need_for(segment) is some(need) {
+      last_need = need
+    } else {
+      unneeded.push(id)
+      bytes += segment.file.blob.size
+    }
+  }
+
+  rest = if ahead.size < release_reach { none } else { span.after(ahead[ahead.size - 1].1.span) }
+  Survey { unneeded, rest }
 }
 
 // Looks at some kept segments again. They're deleted in this change, and not just made due, since a
@@ -181,34 +234,29 @@ fn release_limit(state: State, pending: Release) -> Int {
 fn continue_release(edit state: State, edit tx: Tx, key: (Text, Text)) {
   tx.allow_when_full()  // Even a step that deletes nothing has to save its place.
   pending = state.releases.get(key) else return  // A turn that seemed to fail has finished it.
-  limit = release_limit(state, pending)
-  batch = state.segments_in(pending.stream, pending.encoder, pending.span, limit)
+  Survey { unneeded, rest } = survey(state, pending.stream, pending.encoder, pending.span)
   spec original = state.segments
-  for at, (id, segment) in batch {
-    // No segment is left newly kept, or kept after its turn, unless it's needed.
+  for at, id in unneeded {
+    // Only these segments are touched, and none is kept after its turn.
     invariant every other: Text {
-      if state.segments.row(other) is some(row) and row.is_kept {
-        original.row(other) == some(row) or state.has_need_for(row)
-      }
+      if not unneeded.has(other) { state.segments.row(other) == original.row(other) }
     }
 
-    invariant every i in 0..at {
-      if state.segments.row(batch[i].0) is some(row) and row.is_kept { state.has_need_for(row) }
-    }
-
+    invariant every i in 0..at { state.segments.row(unneeded[i])?.is_kept != true }
     invariant every other: Text {
       if state.segments.row(other) is some(row) {
         original.row(other) is some(was) and row == Segment { ..was, is_kept: row.is_kept }
       }
     }
 
-    if segment.is_kept { expire(edit state, edit tx, id) }
+    expire(edit state, edit tx, id, is_needed: false)
   }
 
-  if batch.last() is some((_, last)) and last.span.end < pending.span.end {
-    rest = Span { start: last.span.end, end: pending.span.end }
-    state.releases.put(key, Release { ..pending, span: rest, due: tx.now })  // It goes last.
-  } else {
-    state.releases.remove(key)
+  // With a new `due`, it goes last.
+  match (rest, pending.next) {
+    (some(span), _) => state.releases.put(key, Release { ..pending, span, due: tx.now })
+    (none, some(span)) =>
+      state.releases.put(key, Release { ..pending, span, next: none, due: tx.now })
+    (none, none) => state.releases.remove(key)
   }
 }

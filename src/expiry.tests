@@ -172,7 +172,7 @@ test "a long clip is released in batches, to its end and no further" {
     state.segments.insert("{i}", segment)
   }
 
-  release(edit state, tx, "clip", "s", Span { start: 3, end: 2_401 })
+  release(edit state, tx, "s", Span { start: 3, end: 2_401 })
   var steps = 0
   while state.releases.all().keys().first() is some(key) {
     continue_release(edit state, edit tx, key)
@@ -223,8 +223,8 @@ test "a turn deletes only a few of the largest segments" {
   expire_until(edit state, edit tx, due_segments(state, tx.now, "").items, turn_bytes, turn_reads)
   expect state.segments.size() == 28
 
-  release(edit state, tx, "clip", "s", Span { start: 0, end: 15 })
-  continue_release(edit state, edit tx, ("clip", "main"))
+  release(edit state, tx, "s", Span { start: 0, end: 15 })
+  continue_release(edit state, edit tx, ("s", "main"))
   expect state.segments.size() == 26
 }
 
@@ -244,12 +244,14 @@ fn free_quickly(state: State, by_release: Bool) -> Int {
   tasks.isolated(limits: tasks.Limits { cpu: :total(2s) }, () => {
     var after = copy state, tx = saved_state.fake_tx("", Moment.epoch())
     if by_release {
-      release(edit after, tx, "clip", "s", Span { start: 100_000, end: 102_000 })
+      release(edit after, tx, "s", Span { start: 100_000, end: 102_000 })
       while after.releases.all().keys().first() is some(key) {
         continue_release(edit after, edit tx, key)
       }
     } else {
-      for id in state.segments.all().keys() { expire(edit after, edit tx, id) }
+      for (id, segment) in state.segments.all().to_list() {
+        expire(edit after, edit tx, id, after.is_needed(segment))
+      }
     }
 
     saved_state.run_rules(state, after, edit tx)

@@ -48,7 +48,9 @@ pub spec fn State.has_need_for(self, segment: Segment) -> Bool {
 pub spec fn State.will_release(self, segment: Segment) -> Bool {
   any key: (Text, Text) {
     @releases.row(key) is some(release)
-      and is_on_track(segment, release.stream, release.encoder, release.span)
+      and (is_on_track(segment, release.stream, release.encoder, release.span)
+        or (release.next is some(next)
+          and is_on_track(segment, release.stream, release.encoder, next)))
   }
 }
 

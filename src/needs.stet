@@ -35,8 +35,28 @@ spec fn has_block_between(clip: Clip, stream: Str, from: Int, to: Int) -> Bool {
     and (from <= first_block(clip.span) < to or from <= last_block(clip.span) < to)
 }
 
+// The footage that one clip, hold or dispute needs. Only a hold has an `upload_count`.
+pub data Need { clip: Clip, upload_count: Int? = none }
+
+pub fn Need.covers(self, segment: Segment) -> Bool {
+  @clip.needs(segment) and not (@upload_count is some(count) and segment.number > count)
+}
+
+pub spec fn State.has_need(self, need: Need) -> Bool {
+  every segment: Segment {
+    if need.covers(segment) { @has_need_for(segment) }
+  }
+}
+
 pub fn State.is_needed(self, segment: Segment) -> Bool {
   claim result == @has_need_for(segment)
+
+  @need_for(segment) is not none
+}
+
+pub fn State.need_for(self, segment: Segment) -> Need? {
+  claim (result is not none) == @has_need_for(segment)
+  claim if result is some(need) { @has_need(need) }
 
   for level in 0..53 {
     invariant every id: Text {
@@ -54,11 +74,14 @@ pub fn State.is_needed(self, segment: Segment) -> Bool {
     }
 
     (from, to) = blocks_over(segment.span, level)
-    if not @clip_between(segment.stream, from, to).is_empty() { return true }
-    if not @dispute_between(segment.stream, from, to).is_empty() { return true }
+    if @clip_between(segment.stream, from, to).first() is some((_, clip)) { return Need { clip } }
+    if @dispute_between(segment.stream, from, to).first() is some((_, dispute)) {
+      return Need { clip: dispute.clip }
+    }
   }
 
-  @is_held(segment)
+  hold = try @hold_for(segment)
+  Need { clip: hold.clip, upload_count: hold.upload_count }
 }
 
 // Each of these returns one row that has a block whose key is in the range, if there is any.
@@ -99,10 +122,18 @@ spec fn State.has_hold_for(self, segment: Segment) -> Bool {
   any id: Text { @holds.row(id) is some(hold) and is_kept_by(hold, segment) }
 }
 
-fn State.is_held(self, segment: Segment) -> Bool {
-  claim result == @has_hold_for(segment)
+spec fn State.has_hold(self, hold: Hold) -> Bool {
+  any id: Text { @holds.row(id) == some(hold) }
+}
 
-  if @count_later_holds(segment) <= few_holds { return @has_later_hold_over(segment) }
+fn State.hold_for(self, segment: Segment) -> Hold? {
+  claim if result is some(hold) {
+    @has_hold(hold) and is_kept_by(hold, segment)
+  } else {
+    not @has_hold_for(segment)
+  }
+
+  if @count_later_holds(segment) <= few_holds { return @later_hold_over(segment) }
   for level in 0..53 {
     invariant every id: Text {
       if @holds.row(id) is some(hold) and is_kept_by(hold, segment) {
@@ -111,11 +142,11 @@ fn State.is_held(self, segment: Segment) -> Bool {
     }
 
     (from, to) = blocks_over(segment.span, level)
-    if @is_held_by_first_block(segment, from, to) { return true }
-    if @is_held_by_last_block(segment, from, to) { return true }
+    if @hold_by_first_block(segment, from, to) is some(hold) { return hold }
+    if @hold_by_last_block(segment, from, to) is some(hold) { return hold }
   }
 
-  false
+  none
 }
 
 // The most holds that `is_needed` reads for this segment.
@@ -138,11 +169,15 @@ fn State.count_later_holds(self, segment: Segment) -> Int {
   @holds.all_by(it => it.began).under(segment.stream).from((segment.stream, segment.number)).count()
 }
 
-fn State.has_later_hold_over(self, segment: Segment) -> Bool {
-  claim result == @has_hold_for(segment)
+fn State.later_hold_over(self, segment: Segment) -> Hold? {
+  claim if result is some(hold) {
+    @has_hold(hold) and is_kept_by(hold, segment)
+  } else {
+    not @has_hold_for(segment)
+  }
 
   later = @holds.all_by(it => it.began).under(segment.stream).from((segment.stream, segment.number))
-  later.any(row => row.read(hold => hold.clip.needs(segment)))
+  later.first_where(row => row.read(hold => hold.clip.needs(segment)))?.value()
 }
 
 spec fn began_after(hold: Hold, segment: Segment) -> Bool {
@@ -152,26 +187,38 @@ spec fn began_after(hold: Hold, segment: Segment) -> Bool {
 }
 
 // Each end's blocks have an index of their own, since the prover can't follow one that has both.
-fn State.is_held_by_first_block(self, segment: Segment, from: Int, to: Int) -> Bool {
-  claim result == any id: Text {
-    @holds.row(id) is some(hold)
-      and began_after(hold, segment)
-      and from <= first_block(hold.clip.span) < to
+fn State.hold_by_first_block(self, segment: Segment, from: Int, to: Int) -> Hold? {
+  claim if result is some(hold) {
+    @has_hold(hold) and began_after(hold, segment) and from <= first_block(hold.clip.span) < to
+  }
+
+  claim every id: Text {
+    if @holds.row(id) is some(hold)
+        and began_after(hold, segment)
+        and from <= first_block(hold.clip.span) < to {
+      result is not none
+    }
   }
 
   near =
     @holds.all_by(it => it.first_block).from((segment.stream, from)).before((segment.stream, to))
-  near.any(row => row.read(hold => segment.number <= hold.upload_count))
+  near.first_where(row => row.read(hold => segment.number <= hold.upload_count))?.value()
 }
 
-fn State.is_held_by_last_block(self, segment: Segment, from: Int, to: Int) -> Bool {
-  claim result == any id: Text {
-    @holds.row(id) is some(hold)
-      and began_after(hold, segment)
-      and from <= last_block(hold.clip.span) < to
+fn State.hold_by_last_block(self, segment: Segment, from: Int, to: Int) -> Hold? {
+  claim if result is some(hold) {
+    @has_hold(hold) and began_after(hold, segment) and from <= last_block(hold.clip.span) < to
+  }
+
+  claim every id: Text {
+    if @holds.row(id) is some(hold)
+        and began_after(hold, segment)
+        and from <= last_block(hold.clip.span) < to {
+      result is not none
+    }
   }
 
   near =
     @holds.all_by(it => it.last_block).from((segment.stream, from)).before((segment.stream, to))
-  near.any(row => row.read(hold => segment.number <= hold.upload_count))
+  near.first_where(row => row.read(hold => segment.number <= hold.upload_count))?.value()
 }

@@ -189,8 +189,16 @@ pub DisputeIndexes is store.Indexes<Text, Dispute> {
 }
 
 // A stretch that something has stopped needing, whose kept segments are still to be checked again.
-// Its key is the id of what needed it, and the encoder's name. Releases take turns by `due`.
-pub data Release { stream: Text, encoder: Encoder, span: Span, due: Moment }
+// Releases take turns by `due`. A track has one, under its stream and its encoder's name. Older
+// builds made one for each need, under that need's id.
+pub data Release {
+  stream: Text,
+  encoder: Encoder,
+  span: Span,
+  due: Moment,
+  next: Span? = none,  // has all that's been released meanwhile, and follows `span`
+}
+
 pub data ReleaseIndexes { due: store.Index<Moment> }
 
 pub ReleaseIndexes is store.Indexes<(Text, Text), Release> {
@@ -704,24 +712,32 @@ fn clip_rules(before: State, after: State, edit tx: Tx) {
   )
 }
 
+fn State.is_releasing(self, clip: Clip) -> Bool {
+  Encoder.all.all(encoder => {
+    @releases.get((clip.stream, encoder.name)) is some(release)
+      and (release.span.contains(clip.span) or release.next?.contains(clip.span) == true)
+  })
+}
+
 // Without these, kept segments would stay for ever.
 fn release_rules(before: State, after: State, edit tx: Tx) {
-  clips_release = after.clips.all_changes(before.clips, (id, _, now) => {
-    now is not none or after.holds.has(id) or after.releases.count_under(id) == Encoder.all.size
+  clips_release = after.clips.all_changes(before.clips, (id, was, now) => {
+    (some(clip), none) = (was, now) else return true
+    after.holds.has(id) or after.is_releasing(clip)
   })
 
   tx.guard_rule("a clip's footage is held or released when it's withdrawn", clips_release)
 
-  holds_release = after.holds.all_changes(before.holds, (id, was, now) => {
-    now is not none
-      or was?.is_restored == true
-      or after.releases.count_under(id) == Encoder.all.size
+  holds_release = after.holds.all_changes(before.holds, (_, was, now) => {
+    (some(hold), none) = (was, now) else return true
+    hold.is_restored or after.is_releasing(hold.clip)
   })
 
   tx.guard_rule("a clip's footage is released when its hold is over", holds_release)
 
-  disputes_release = after.disputes.all_changes(before.disputes, (id, _, now) => {
-    now?.closed is none or after.releases.count_under(id) == Encoder.all.size
+  disputes_release = after.disputes.all_changes(before.disputes, (_, _, now) => {
+    dispute = now else return true
+    dispute.closed is none or after.is_releasing(dispute.clip)
   })
 
   tx.guard_rule("a dispute's footage is released when it's closed", disputes_release)

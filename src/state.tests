@@ -168,7 +168,7 @@ test "only its host or support withdraws a clip" {
   user_id = each("ann", "sue", "bo", "admin", main_encoder, "")
   may_withdraw = is_allowed(with_clip(), user_id, state => {
     state.clips.remove("c")
-    release_clip(edit state, "c")
+    release_clip(edit state)
   })
 
   expect may_withdraw == (user_id == "ann" or user_id == "sue")
@@ -181,7 +181,7 @@ test "a stream's owner who's no longer a host can't mark or withdraw its clips" 
   may_mark = is_allowed(before, owner, state => state.clips.put("other", clip_of(0, 5)))
   may_withdraw = is_allowed(before, owner, state => {
     state.clips.remove("c")
-    release_clip(edit state, "c")
+    release_clip(edit state)
   })
 
   expect may_mark == (owner == "ann") and may_withdraw == (owner == "ann")
@@ -209,10 +209,10 @@ fn close_dispute(edit state: State, closed_by: Str = "sue") {
   state.disputes.put("d", Dispute { ..open_dispute(), closed })
 }
 
-fn release_clip(edit state: State, holder: Str) {
+fn release_clip(edit state: State) {
   for encoder in Encoder.all {
     release = Release { stream: "s", encoder, span: open_dispute().clip.span, due: Moment.epoch() }
-    state.releases.put((holder, encoder.name), release)
+    state.releases.put(("s", encoder.name), release)
   }
 }
 
@@ -223,13 +223,13 @@ test "an open dispute's footage can't be deleted" {
 test "a dispute is only ever closed, and its footage is released then" {
   expect is_allowed(with_dispute(), "sue", state => {
     close_dispute(edit state)
-    release_clip(edit state, "d")
+    release_clip(edit state)
   })
 
   expect not is_allowed(with_dispute(), "sue", state => close_dispute(edit state))
   expect not is_allowed(with_dispute(), "sue", state => {
     state.disputes.remove("d")
-    release_clip(edit state, "d")
+    release_clip(edit state)
   })
 
   narrower = Dispute { ..open_dispute(), clip: clip_of(20, 25) }
@@ -239,7 +239,7 @@ test "a dispute is only ever closed, and its footage is released then" {
 test "closing a dispute can't alter it, or replace an earlier outcome" {
   expect not is_allowed(with_dispute(), "sue", state => {
     close_dispute(edit state)
-    release_clip(edit state, "d")
+    release_clip(edit state)
     _ = state.disputes.update("d", dispute => { dispute.reason = "b" })
   })
 
@@ -247,7 +247,7 @@ test "closing a dispute can't alter it, or replace an earlier outcome" {
   close_dispute(edit closed, "sam")
   expect not is_allowed(closed, "sue", state => {
     close_dispute(edit state)
-    release_clip(edit state, "d")
+    release_clip(edit state)
   })
 }
 
@@ -260,7 +260,7 @@ test "only support opens or closes a dispute, and in their own name" {
 
   may_close = is_allowed(with_dispute(), user_id, state => {
     close_dispute(edit state, name)
-    release_clip(edit state, "d")
+    release_clip(edit state)
   })
 
   expect may_close == is_right
@@ -272,7 +272,7 @@ test "nobody closes a dispute about their own clip" {
   before.streams.put("s", stream_of(owner))
   may_close = is_allowed(before, "sue", state => {
     close_dispute(edit state)
-    release_clip(edit state, "d")
+    release_clip(edit state)
   })
 
   expect may_close == (owner != "sue")
@@ -387,7 +387,7 @@ test "a hold lasts until its time is up, and its footage is released then" {
   (left, releases) = (each(0ms, 1ms), each(true, false))
   may_end = is_allowed(with_hold(left), "", state => {
     state.holds.remove("c")
-    if releases { release_clip(edit state, "c") }
+    if releases { release_clip(edit state) }
   })
 
   expect may_end == (left == 0ms and releases)
@@ -509,7 +509,7 @@ test "a correction's hold stays while a dispute that was opened during it is ope
 
   may_end = is_allowed(before, "", state => {
     state.holds.remove("h")
-    release_clip(edit state, "h")
+    release_clip(edit state)
   })
 
   expect may_end == not (clip_id == "c" and left == 1ms and last_correction is some("w" | "x"))

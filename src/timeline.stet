@@ -8,6 +8,7 @@ pub type Millis = Int where 0 <= it < 1 << 53
 pub data Span { start: Millis, end: Millis } where start < end
 
 pub fn Span.overlaps(self, other: Span) -> Bool { @start < other.end and other.start < @end }
+pub fn Span.contains(self, other: Span) -> Bool { @start <= other.start and other.end <= @end }
 
 // The parts of this span that are before and after the other.
 pub fn Span.before(self, other: Span) -> Span? {

@@ -24,6 +24,10 @@ pub fn State.segments_in(
     @segments.row(id) == some(segment) and is_on_track(segment, stream, encoder, span)
   }
 
+  claim every later in 0..result.size {
+    every at in 0..later { result[at].1.span.start <= result[later].1.span.start }
+  }
+
   // None is missed, unless the limit ended the list before it.
   claim if @has_tracks_apart() and limit > 0 {
     every id: Text {
@@ -114,6 +118,10 @@ fn State.first_between(self, stream: Str, from: Int, to: Int, limit: Int) -> Lis
     if @segments.row(id) is some(segment) and starts_between(segment, stream, from, to) {
       result.has((id, segment)) or result.size >= limit
     }
+  }
+
+  claim every later in 0..result.size {
+    every at in 0..later { start_of(result[at].1) <= start_of(result[later].1) }
   }
 
   claim every id: Text {
