@@ -122,9 +122,13 @@ test "of two uploads at once that each fit the quota's last room, only one is sa
   })
 }
 
+fn set_free_space(bytes: Int) {
+  scenarios.main_host().edit_disk(disk => disk.free_bytes = bytes)
+}
+
 // Leaves no free space, and then uses up the room that the store's journal had set aside.
 fn fill_disk(host: TestClient) {
-  scenarios.main_host().edit_disk(disk => disk.free_bytes = 0)
+  set_free_space(0)
   body = json.object().put("title", "满".repeat(200)).finish()
   for _ in 0..5_000 {
     status = host.post("/streams", body).status()
@@ -209,6 +213,60 @@ test "with the disk nearly full, a whole stream's holds end together and free th
     pass(24h)
     wait(5m)
     for table in ["holds", "releases", "segments"] { expect stored_rows(table).size == 0 }
+  })
+}
+
+// Ann's holds have just begun, and her live clips need all of her footage. They end on a full disk,
+// two hours before Bo's does.
+fn outlast_holds_on_full_disk(anns_clip: Str) {
+  (bo, sue) = (go_live(hire("bo", "host").client), hire("sue", "support").client)
+  (anns_segments, clip) = (stored_rows("segments").map(it => it.key), bo.mark("wok", 0, 1_000_000))
+  for at in 0..75 {
+    expect send_bytes(bo.main, 4_000 * at, 4_000 * (at + 1), "b".repeat(500_000)).status() == 201
+  }
+
+  pass(2h)
+  expect bo.host.delete(clip).status() == 204
+  set_free_space(0)
+  pass(23h)
+  wait(3m)
+  expect sue.post("{anns_clip}/disputes", `{"reason":"a"}`).status() == 201
+
+  pass(2h)
+  expect stored_rows("segments").map(it => it.key) == anns_segments
+  wait(1m)
+  expect stored_rows("holds").is_empty() and send_bytes(bo.main, 0, 1, "video").status() == 201
+}
+
+test "on a full disk, the end of a long clip's held corrections stops no dispute or deletion" {
+  set_time_limit(5m)
+  with_day_holds(() => {
+    ann = go_live(hire("ann", "host").client)
+    clip = ann.mark("tea", 0, 3_600_000)
+    for encoder in [ann.main, ann.spare] { record(encoder, List.filled_by(901, at => 4_000 * at)) }
+    for at in 1..=2_000 {
+      expect correct_clip(ann.host, clip, at % 2 * 4_000, 3_600_000).status() == 200
+    }
+
+    outlast_holds_on_full_disk(clip)
+  })
+}
+
+test "on a full disk, so many holds may end that the reserve couldn't even record their removal" {
+  set_time_limit(15m)
+  with_day_holds(() => {
+    ann = hire("ann", "host").client
+    var clip = ""
+    for _ in 0..16 {
+      studio = go_live(ann)
+      record(studio.main, [0, 1, 2])
+      clip = studio.mark("tea", 0, 1)
+      for at in 1..=2_000 {
+        expect correct_clip(ann, clip, at % 2, at % 2 + 1).status() == 200
+      }
+    }
+
+    outlast_holds_on_full_disk(clip)
   })
 }
 
