@@ -9,7 +9,7 @@ import server/scenarios {
 import ./playlist { Piece }
 import ./scene {
   restore_clip, Studio, close_dispute, correct_clip, go_live, held, hire, is_refused, listed,
-  logged_in, open_dispute, preview, received_at, send_bytes, with_settings,
+  logged_in, open_dispute, preview, received_at, send_bytes, set_free_space, with_settings,
 }
 import ./timeline { Encoder, Span }
 
@@ -52,6 +52,7 @@ type Model {
   studios: List<Studio>,
   support: TestClient,
   hold_days: Int,
+  days: Int = 0,
   stored: List<Upload> = [],
   expired: List<Upload> = [],
   clips: List<Pitch> = [],  // the live ones
@@ -207,7 +208,10 @@ fn Model.pass_two_days(edit self) {
   for edit upload in @stored { upload.days_left -= 2 }
   for edit hold in @holds { hold.days_left -= 2 }
 
-  // A session lasts 30 days, and a run may take longer.
+  // A session lasts 30 days, and a run may take longer. One on a full disk, which may refuse a
+  // login, doesn't.
+  @days += 2
+  if @days % 28 != 0 { return }
   @support = logged_in("sue")
   for edit studio in @studios { studio.host = logged_in(studio.host.name) }
 }
@@ -399,6 +403,36 @@ test "the server agrees with plain lists, when a few clips are often corrected a
       8 => model.withdraw()
       9 => model.close()
       else => model.pass_two_days()
+    }
+  })
+}
+
+// Whatever it saved for each hold, enough holds would use up the store's reserve.
+test "on a full disk, the end of a hold frees the same footage, and saves nothing for the hold" (
+  run: u8,
+) {
+  set_time_limit(5m)
+  var steps = 0
+  compare_steps([3, 5][run % 2], 16, model => {
+    steps += 1
+    if steps <= 8 {
+      if Sim.below(2) == 0 { model.mark() }
+      model.upload()
+      return model.correct()
+    }
+
+    set_free_space(0)
+    match Sim.below(8) {
+      0 => model.dispute()
+      1 => model.dispute_held()
+      2 | 3 => model.withdraw()
+      4 => model.close()
+      else => {
+        rows = stored_rows("holds")
+        model.pass_two_days()
+        wait(5s)
+        expect stored_rows("holds") == rows
+      }
     }
   })
 }

@@ -115,6 +115,10 @@ pub fn pass(period: Duration) {
 
 pub fn let_footage_expire() { pass(72h) }
 
+pub fn set_free_space(bytes: Int) {
+  scenarios.main_host().edit_disk(disk => disk.free_bytes = bytes)
+}
+
 // Returns the new dispute's path.
 pub fn open_dispute(support: TestClient, clip: Str) -> Text {
   "/disputes/{support.post("{clip}/disputes", `{"reason":"说是纯棉"}`).text_at("id")}"

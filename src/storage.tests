@@ -7,7 +7,7 @@ import server/scenarios {
 import ./scene {
   correct_clip, is_refused, listed, pass, restore_clip, with_day_holds, held, close_dispute,
   go_live, hire, let_footage_expire, open_dispute, record, send_bytes, watch, with_server,
-  with_settings, without_holds,
+  with_settings, without_holds, set_free_space,
 }
 
 with scenarios
@@ -120,10 +120,6 @@ test "of two uploads at once that each fit the quota's last room, only one is sa
     )
     expect statuses.sorted() == [201, 403]
   })
-}
-
-fn set_free_space(bytes: Int) {
-  scenarios.main_host().edit_disk(disk => disk.free_bytes = bytes)
 }
 
 // Leaves no free space, and then uses up the room that the store's journal had set aside.
