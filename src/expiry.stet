@@ -1,5 +1,8 @@
 // Deletes footage once its time is up and nothing needs it. A segment that's needed then is kept,
 // and is only looked at again when something that needed it has ended.
+part full_disk
+
+import io
 import tasks
 import server/http
 import server/rules
@@ -52,8 +55,10 @@ pub fn add_jobs(edit router: http.Router<Text>) {
   })
 
   router.background(
-    () => take_turns(due_holds, (state, tx, ids) => end_holds(edit state, edit tx, ids))
+    () => take_turns(removable_holds, (state, tx, ids) => end_holds(edit state, edit tx, ids))
   )
+
+  router.background(() => free_while_full())
 }
 
 fn due_segments(state: State, now: Moment, cursor: Str) -> store.Page<Text> {
@@ -126,7 +131,7 @@ fn expire_until(edit state: State, edit tx: Tx, ids: [Text], bytes: Int, reads: 
     if deleted >= bytes or holds_read >= reads { return }
     segment = state.segments.get(id) else continue  // Another change has deleted it.
     holds_read += state.holds_to_read(segment)
-    expire(edit state, edit tx, id, is_needed: state.is_needed(segment))
+    expire(edit state, edit tx, id, is_needed: state.is_needed(segment, tx.now))
     if not state.segments.has(id) { deleted += segment.file.blob.size }
   }
 }
@@ -184,40 +189,43 @@ fn end_holds(edit state: State, edit tx: Tx, ids: [Text]) {
 // them.
 data Survey { unneeded: List<Text>, rest: Span? }
 
-spec fn is_unneeded(state: State, id: Str) -> Bool {
-  state.segments.row(id) is some(segment) and not state.has_need_for(segment)
+spec fn is_unneeded(state: State, id: Str, now: Moment) -> Bool {
+  state.segments.row(id) is some(segment) and not state.has_need_for(segment, now)
 }
 
-fn survey(state: State, stream: Str, encoder: Encoder, span: Span) -> Survey {
-  claim every id in result.unneeded { is_unneeded(state, id) }
+fn survey(state: State, stream: Str, encoder: Encoder, span: Span, now: Moment) -> Survey {
+  claim every id in result.unneeded { is_unneeded(state, id, now) }
   claim every id: Text {
     if state.has_tracks_apart()
         and state.segments.row(id) is some(segment)
         and segment.is_kept
         and is_on_track(segment, stream, encoder, span) {
-      state.has_need_for(segment)
+      state.has_need_for(segment, now)
         or result.unneeded.has(id)
         or (result.rest is some(rest) and is_on_track(segment, stream, encoder, rest))
     }
   }
 
   ahead = state.segments_in(stream, encoder, span, release_reach)
-  var unneeded = List<Text>(), searches = 0, bytes = 0
+  var unneeded = List<Text>(), searches = 0, bytes = 0, holds_read = 0
   var last_need: Need? = none  // What needs one segment usually needs the next too.
   for at, (id, segment) in ahead {
-    invariant every listed in unneeded { is_unneeded(state, listed) }
-    invariant if last_need is some(need) { state.has_need(need) }
+    invariant every listed in unneeded { is_unneeded(state, listed, now) }
+    invariant if last_need is some(need) { state.has_need(need, now) }
     invariant every i in 0..at {
-      if ahead[i].1.is_kept { state.has_need_for(ahead[i].1) or unneeded.has(ahead[i].0) }
+      if ahead[i].1.is_kept {
+        state.has_need_for(ahead[i].1, now) or unneeded.has(ahead[i].0)
+      }
     }
 
     if not segment.is_kept or last_need?.covers(segment) == true { continue }
-    if searches == release_batch or bytes >= turn_bytes {
+    if searches == release_batch or bytes >= turn_bytes or holds_read >= turn_reads {
       return Survey { unneeded, rest: Span { start: segment.span.start, end: span.end } }
     }
 
     searches += 1
-    if state.need_for(segment) is some(need) {
+    holds_read += state.holds_to_read(segment)
+    if state.need_for(segment, now) is some(need) {
       last_need = need
     } else {
       unneeded.push(id)
@@ -234,7 +242,7 @@ fn survey(state: State, stream: Str, encoder: Encoder, span: Span) -> Survey {
 fn continue_release(edit state: State, edit tx: Tx, key: (Text, Text)) {
   tx.allow_when_full()  // Even a step that deletes nothing has to save its place.
   pending = state.releases.get(key) else return  // A turn that seemed to fail has finished it.
-  Survey { unneeded, rest } = survey(state, pending.stream, pending.encoder, pending.span)
+  Survey { unneeded, rest } = survey(state, pending.stream, pending.encoder, pending.span, tx.now)
   spec original = state.segments
   for at, id in unneeded {
     // Only these segments are touched, and none is kept after its turn.

@@ -250,7 +250,7 @@ fn free_quickly(state: State, by_release: Bool) -> Int {
       }
     } else {
       for (id, segment) in state.segments.all().to_list() {
-        expire(edit after, edit tx, id, after.is_needed(segment))
+        expire(edit after, edit tx, id, after.is_needed(segment, tx.now))
       }
     }
 

@@ -29,16 +29,27 @@ pub spec fn is_on_track(segment: Segment, stream: Str, encoder: Encoder, span: S
     and max(span.start, segment.span.start) < min(span.end, segment.span.end)
 }
 
-spec fn is_kept_by(hold: Hold, segment: Segment) -> Bool {
+spec fn State.is_kept_by(self, hold: Hold, segment: Segment, now: Moment) -> Bool {
+  @is_in_force(hold, now) and has_footage(hold, segment)
+}
+
+spec fn has_footage(hold: Hold, segment: Segment) -> Bool {
   not hold.is_restored
     and segment.number <= hold.upload_count
     and shares_a_moment(hold.clip, segment)
 }
 
-pub spec fn State.has_need_for(self, segment: Segment) -> Bool {
+// A hold needs its footage until its time is up, and then while an open dispute includes it.
+spec fn State.is_in_force(self, hold: Hold, now: Moment) -> Bool {
+  now < hold.held_until or any id: Text {
+    @disputes.row(id) is some(dispute) and dispute.closed is none and dispute.includes(hold)
+  }
+}
+
+pub spec fn State.has_need_for(self, segment: Segment, now: Moment) -> Bool {
   any id: Text {
     (@clips.row(id) is some(clip) and shares_a_moment(clip, segment))
-      or (@holds.row(id) is some(hold) and is_kept_by(hold, segment))
+      or (@holds.row(id) is some(hold) and @is_kept_by(hold, segment, now))
       or (@disputes.row(id) is some(dispute)
         and dispute.closed is none
         and shares_a_moment(dispute.clip, segment))
@@ -54,11 +65,24 @@ pub spec fn State.will_release(self, segment: Segment) -> Bool {
   }
 }
 
-// The expiry job passes over a kept segment, so each has to be needed or waiting for a release.
+// Whether some row will start a release of the segment when it ends. That may be a hold that's
+// over.
+pub spec fn State.has_keeper_for(self, segment: Segment) -> Bool {
+  any id: Text {
+    (@clips.row(id) is some(clip) and shares_a_moment(clip, segment))
+      or (@holds.row(id) is some(hold) and has_footage(hold, segment))
+      or (@disputes.row(id) is some(dispute)
+        and dispute.closed is none
+        and shares_a_moment(dispute.clip, segment))
+  }
+}
+
+// The expiry job passes over a kept segment, so each has to have a keeper or be waiting for a
+// release.
 pub spec fn State.keeps_nothing_stray(self) -> Bool {
   every id: Text {
     if @segments.row(id) is some(segment) and segment.is_kept {
-      @has_need_for(segment) or @will_release(segment)
+      @has_keeper_for(segment) or @will_release(segment)
     }
   }
 }
@@ -91,10 +115,12 @@ pub spec fn State.held_footage_of(self, hold: Hold, id: Str) -> Segment? {
 }
 
 // A hold starts with all the footage that its live clip had, and none is added, changed or lost for
-// as long as it lasts.
-spec fn preserves_held_footage(before: State, after: State) -> Bool {
+// as long as it's in force.
+spec fn preserves_held_footage(before: State, after: State, now: Moment) -> Bool {
   every clip_id: Text {
-    if after.holds.row(clip_id) is some(hold) and not hold.is_restored {
+    if after.holds.row(clip_id) is some(hold)
+        and not hold.is_restored
+        and after.is_in_force(hold, now) {
       every id: Text {
         if before.holds.row(clip_id) is some(earlier) and not earlier.is_restored {
           after.held_footage_of(hold, id) == before.held_footage_of(earlier, id)

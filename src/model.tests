@@ -52,7 +52,7 @@ type Model {
   studios: List<Studio>,
   support: TestClient,
   hold_days: Int,
-  days: Int = 0,
+  is_disk_full: Bool = false,
   stored: List<Upload> = [],
   expired: List<Upload> = [],
   clips: List<Pitch> = [],  // the live ones
@@ -208,10 +208,7 @@ fn Model.pass_two_days(edit self) {
   for edit upload in @stored { upload.days_left -= 2 }
   for edit hold in @holds { hold.days_left -= 2 }
 
-  // A session lasts 30 days, and a run may take longer. One on a full disk, which may refuse a
-  // login, doesn't.
-  @days += 2
-  if @days % 28 != 0 { return }
+  // A session lasts 30 days, and a run may take longer.
   @support = logged_in("sue")
   for edit studio in @studios { studio.host = logged_in(studio.host.name) }
 }
@@ -319,7 +316,9 @@ fn Model.expect_list(self, reply: scenarios.Reply, list: Str, had: [Upload]) {
 
 // A restart may come before the background jobs have followed up on the last step.
 fn Model.settle_and_compare(edit self) {
-  if Sim.below(6) == 0 {
+  // If a sync finds the disk full, the store saves nothing after its next start until it has room
+  // to copy its journal.
+  if not @is_disk_full and Sim.below(6) == 0 {
     if Sim.below(2) == 0 { kill() } else { power_loss() }
     start([])
   }
@@ -421,7 +420,8 @@ test "on a full disk, the end of a hold frees the same footage, and saves nothin
       return model.correct()
     }
 
-    set_free_space(0)
+    if not model.is_disk_full { set_free_space(0) }
+    model.is_disk_full = true
     match Sim.below(8) {
       0 => model.dispute()
       1 => model.dispute_held()

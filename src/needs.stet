@@ -42,21 +42,21 @@ pub fn Need.covers(self, segment: Segment) -> Bool {
   @clip.needs(segment) and not (@upload_count is some(count) and segment.number > count)
 }
 
-pub spec fn State.has_need(self, need: Need) -> Bool {
+pub spec fn State.has_need(self, need: Need, now: Moment) -> Bool {
   every segment: Segment {
-    if need.covers(segment) { @has_need_for(segment) }
+    if need.covers(segment) { @has_need_for(segment, now) }
   }
 }
 
-pub fn State.is_needed(self, segment: Segment) -> Bool {
-  claim result == @has_need_for(segment)
+pub fn State.is_needed(self, segment: Segment, now: Moment) -> Bool {
+  claim result == @has_need_for(segment, now)
 
-  @need_for(segment) is not none
+  @need_for(segment, now) is not none
 }
 
-pub fn State.need_for(self, segment: Segment) -> Need? {
-  claim (result is not none) == @has_need_for(segment)
-  claim if result is some(need) { @has_need(need) }
+pub fn State.need_for(self, segment: Segment, now: Moment) -> Need? {
+  claim (result is not none) == @has_need_for(segment, now)
+  claim if result is some(need) { @has_need(need, now) }
 
   for level in 0..53 {
     invariant every id: Text {
@@ -80,7 +80,7 @@ pub fn State.need_for(self, segment: Segment) -> Need? {
     }
   }
 
-  hold = try @hold_for(segment)
+  hold = try @hold_for(segment, now)
   Need { clip: hold.clip, upload_count: hold.upload_count }
 }
 
@@ -118,32 +118,41 @@ fn State.dispute_between(self, stream: Str, from: Int, to: Int) -> List<(Text, D
 // Reading this many that began later is quicker than searching every level.
 const few_holds = 50
 
-spec fn State.has_hold_for(self, segment: Segment) -> Bool {
-  any id: Text { @holds.row(id) is some(hold) and is_kept_by(hold, segment) }
+spec fn State.has_hold_for(self, segment: Segment, now: Moment) -> Bool {
+  any id: Text {
+    @holds.row(id) is some(hold) and @is_kept_by(hold, segment, now)
+  }
 }
 
 spec fn State.has_hold(self, hold: Hold) -> Bool {
   any id: Text { @holds.row(id) == some(hold) }
 }
 
-fn State.hold_for(self, segment: Segment) -> Hold? {
+// This doesn't wait for the row to be removed, since a full disk has no room to record that.
+fn State.still_needs_footage(self, hold: Hold, now: Moment) -> Bool {
+  claim result == @is_in_force(hold, now)
+
+  now < hold.held_until or @is_disputed(hold)
+}
+
+fn State.hold_for(self, segment: Segment, now: Moment) -> Hold? {
   claim if result is some(hold) {
-    @has_hold(hold) and is_kept_by(hold, segment)
+    @has_hold(hold) and @is_kept_by(hold, segment, now)
   } else {
-    not @has_hold_for(segment)
+    not @has_hold_for(segment, now)
   }
 
-  if @count_later_holds(segment) <= few_holds { return @later_hold_over(segment) }
+  if @count_later_holds(segment) <= few_holds { return @later_hold_over(segment, now) }
   for level in 0..53 {
     invariant every id: Text {
-      if @holds.row(id) is some(hold) and is_kept_by(hold, segment) {
+      if @holds.row(id) is some(hold) and @is_kept_by(hold, segment, now) {
         level_of(hold.clip.span) >= level
       }
     }
 
     (from, to) = blocks_over(segment.span, level)
-    if @hold_by_first_block(segment, from, to) is some(hold) { return hold }
-    if @hold_by_last_block(segment, from, to) is some(hold) { return hold }
+    if @hold_by_first_block(segment, from, to, now) is some(hold) { return hold }
+    if @hold_by_last_block(segment, from, to, now) is some(hold) { return hold }
   }
 
   none
@@ -169,15 +178,27 @@ fn State.count_later_holds(self, segment: Segment) -> Int {
   @holds.all_by(it => it.began).under(segment.stream).from((segment.stream, segment.number)).count()
 }
 
-fn State.later_hold_over(self, segment: Segment) -> Hold? {
+fn State.later_hold_over(self, segment: Segment, now: Moment) -> Hold? {
   claim if result is some(hold) {
-    @has_hold(hold) and is_kept_by(hold, segment)
+    @has_hold(hold) and @is_kept_by(hold, segment, now)
   } else {
-    not @has_hold_for(segment)
+    not @has_hold_for(segment, now)
   }
 
   later = @holds.all_by(it => it.began).under(segment.stream).from((segment.stream, segment.number))
-  later.first_where(row => row.read(hold => hold.clip.needs(segment)))?.value()
+  for row in later {
+    invariant every id: Text {
+      if @holds.row(id) is some(hold) and @is_kept_by(hold, segment, now) {
+        _rest.rows_left().has(id)
+      }
+    }
+
+    if row.read(hold => hold.clip.needs(segment) and @still_needs_footage(hold, now)) {
+      return row.value()
+    }
+  }
+
+  none
 }
 
 spec fn began_after(hold: Hold, segment: Segment) -> Bool {
@@ -187,14 +208,18 @@ spec fn began_after(hold: Hold, segment: Segment) -> Bool {
 }
 
 // Each end's blocks have an index of their own, since the prover can't follow one that has both.
-fn State.hold_by_first_block(self, segment: Segment, from: Int, to: Int) -> Hold? {
+fn State.hold_by_first_block(self, segment: Segment, from: Int, to: Int, now: Moment) -> Hold? {
   claim if result is some(hold) {
-    @has_hold(hold) and began_after(hold, segment) and from <= first_block(hold.clip.span) < to
+    @has_hold(hold)
+      and began_after(hold, segment)
+      and @is_in_force(hold, now)
+      and from <= first_block(hold.clip.span) < to
   }
 
   claim every id: Text {
     if @holds.row(id) is some(hold)
         and began_after(hold, segment)
+        and @is_in_force(hold, now)
         and from <= first_block(hold.clip.span) < to {
       result is not none
     }
@@ -202,17 +227,36 @@ fn State.hold_by_first_block(self, segment: Segment, from: Int, to: Int) -> Hold
 
   near =
     @holds.all_by(it => it.first_block).from((segment.stream, from)).before((segment.stream, to))
-  near.first_where(row => row.read(hold => segment.number <= hold.upload_count))?.value()
+  for row in near {
+    invariant every id: Text {
+      if @holds.row(id) is some(hold)
+          and began_after(hold, segment)
+          and @is_in_force(hold, now)
+          and from <= first_block(hold.clip.span) < to {
+        _rest.rows_left().has(id)
+      }
+    }
+
+    if row.read(hold => segment.number <= hold.upload_count and @still_needs_footage(hold, now)) {
+      return row.value()
+    }
+  }
+
+  none
 }
 
-fn State.hold_by_last_block(self, segment: Segment, from: Int, to: Int) -> Hold? {
+fn State.hold_by_last_block(self, segment: Segment, from: Int, to: Int, now: Moment) -> Hold? {
   claim if result is some(hold) {
-    @has_hold(hold) and began_after(hold, segment) and from <= last_block(hold.clip.span) < to
+    @has_hold(hold)
+      and began_after(hold, segment)
+      and @is_in_force(hold, now)
+      and from <= last_block(hold.clip.span) < to
   }
 
   claim every id: Text {
     if @holds.row(id) is some(hold)
         and began_after(hold, segment)
+        and @is_in_force(hold, now)
         and from <= last_block(hold.clip.span) < to {
       result is not none
     }
@@ -220,5 +264,20 @@ fn State.hold_by_last_block(self, segment: Segment, from: Int, to: Int) -> Hold?
 
   near =
     @holds.all_by(it => it.last_block).from((segment.stream, from)).before((segment.stream, to))
-  near.first_where(row => row.read(hold => segment.number <= hold.upload_count))?.value()
+  for row in near {
+    invariant every id: Text {
+      if @holds.row(id) is some(hold)
+          and began_after(hold, segment)
+          and @is_in_force(hold, now)
+          and from <= last_block(hold.clip.span) < to {
+        _rest.rows_left().has(id)
+      }
+    }
+
+    if row.read(hold => segment.number <= hold.upload_count and @still_needs_footage(hold, now)) {
+      return row.value()
+    }
+  }
+
+  none
 }

@@ -138,8 +138,8 @@ pub HoldIndexes is store.Indexes<Text, Hold> {
   }
 }
 
-// Its row stays until a job gets to it, and so does the footage of one whose time is up. The job
-// leaves a correction's for as long as an open dispute includes it.
+// Its row stays until a job gets to it, which waits while the disk is full or an open dispute
+// includes it.
 pub fn Hold.is_over(self, now: Moment) -> Bool { @is_restored or @held_until <= now }
 
 pub type Remark = Text where 1 <= it.char_count() <= 2_000
@@ -358,7 +358,7 @@ pub State is saved_state.Stored {
     // These keep footage safe, so they're also proved of every route and job.
     only_unneeded = after.segments.all_changes(before.segments, (_, was, now) => {
       (some(deleted), none) = (was, now) else return true
-      deleted.expires_at <= tx.now and not after.is_needed(deleted)
+      deleted.expires_at <= tx.now and not after.is_needed(deleted, tx.now)
     })
 
     kept_only_unneeded = tx.keeps_rule(
@@ -476,7 +476,7 @@ pub State is saved_state.Stored {
 
       proved require if before.has_valid_counts() { after.has_valid_counts() }
       proved require if before.has_valid_counts() { preserves_evidence(before, after) }
-      proved require if before.has_valid_counts() { preserves_held_footage(before, after) }
+      proved require if before.has_valid_counts() { preserves_held_footage(before, after, tx.now) }
       proved require preserves_corrections(before, after, tx.now)
       proved require if before.has_tracks_apart() { takedowns_end_with_footage(before, after) }
       proved require if before.hides_held_clips() { after.hides_held_clips() }

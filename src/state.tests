@@ -336,7 +336,8 @@ test "a clip or a dispute of any length needs its first, middle and last moments
   }
 
   for moment in [0, start - 1, start, (start + end) / 2, end - 1, end, (1 << 53) - 2] {
-    expect state.is_needed(segment_of(moment, moment + 1)) == (start <= moment < end)
+    expect state.is_needed(segment_of(moment, moment + 1), Moment.epoch())
+      == (start <= moment < end)
   }
 }
 
@@ -406,8 +407,8 @@ test "a hold of any length needs just the earlier uploads that it overlaps, amon
   for moment in [0, start - 1, start, (start + end) / 2, end - 1, end, (1 << 53) - 2] {
     for number in 1..=3 {
       segment = Segment { ..segment_of(moment, moment + 1), number }
-      expect state.is_needed(segment) == (start <= moment < end and number <= 2)
-      expect not state.is_needed(Segment { ..segment, stream: "r" })
+      expect state.is_needed(segment, Moment.epoch()) == (start <= moment < end and number <= 2)
+      expect not state.is_needed(Segment { ..segment, stream: "r" }, Moment.epoch())
     }
   }
 }
@@ -503,6 +504,7 @@ test "a correction's hold stays while a dispute that was opened during it is ope
   before.disputes.put("d", Dispute {
     ..open_dispute(),
     clip_id,
+    clip: clip_of(30, 40),
     opened_at: hold.held_until - left,
     last_correction,
   })
@@ -512,5 +514,6 @@ test "a correction's hold stays while a dispute that was opened during it is ope
     release_clip(edit state)
   })
 
+  expect is_allowed(before, "", state => state.segments.remove("a")) == may_end
   expect may_end == not (clip_id == "c" and left == 1ms and last_correction is some("w" | "x"))
 }

@@ -208,6 +208,10 @@ test "with the disk nearly full, a whole stream's holds end together and free th
     fill_disk(studio.host)
     pass(24h)
     wait(5m)
+    for table in ["releases", "segments"] { expect stored_rows(table).size == 0 }
+
+    set_free_space(10 << 20)  // The holds' rows wait for this.
+    wait(10s)
     for table in ["holds", "releases", "segments"] { expect stored_rows(table).size == 0 }
   })
 }
@@ -228,6 +232,7 @@ fn outlast_holds_on_full_disk(anns_clip: Str) {
   wait(3m)
   expect sue.post("{anns_clip}/disputes", `{"reason":"a"}`).status() == 201
 
+  start([])  // After a crash, the store would need room to copy its journal.
   pass(2h)
   expect stored_rows("segments").map(it => it.key) == anns_segments
   wait(1m)
@@ -260,6 +265,8 @@ test "on a full disk, so many holds may end that the reserve couldn't even recor
       for at in 1..=2_000 {
         expect correct_clip(ann, clip, at % 2, at % 2 + 1).status() == 200
       }
+
+      expect correct_clip(ann, clip, 0, 2).status() == 200
     }
 
     outlast_holds_on_full_disk(clip)
