@@ -151,3 +151,19 @@ pub fn listed(page: Reply) -> List<Text> {
 pub fn is_refused(reply: Reply, status: Int, code: Str) -> Bool {
   reply.status() == status and reply.text_at("error") == code
 }
+
+pub type Damage = changed | cut_short | removed
+
+// Damages the one file that has this video.
+pub fn damage_video(video: Str, damage: Damage) {
+  [path] = scenarios.main_host().edit_disk(disk => {
+    disk.files.keys().filter(name => disk.files.get(name)?.contains(video) == true)
+  }) else panic("one file should have the video")
+
+  stored = scenarios.read_file_bytes(path) else panic("it was just there")
+  match damage {
+    :changed => scenarios.write_file(path, stored.replace(video, "?".repeat(video.size)))
+    :cut_short => scenarios.write_file(path, stored[..stored.size / 2])
+    :removed => scenarios.remove_file(path)
+  }
+}

@@ -1,6 +1,9 @@
 import tasks
-import server/scenarios { anonymous, stored_rows }
-import ./scene { go_live, hire, record, send, send_bytes, watch, with_server }
+import server/scenarios { anonymous, kill, start, stored_rows, wait }
+import ./scene {
+  go_live, hire, record, send, send_bytes, watch, with_server, is_refused, open_dispute, pass,
+  with_day_holds, Damage, damage_video,
+}
 
 with scenarios
 
@@ -18,8 +21,8 @@ test "an encoder can't overlap its own footage, but can fill a gap in it" {
     studio = go_live(hire("ann", "host").client)
     record(studio.main, [10, 20])
     record(studio.main, [30, 40])
-    for (start, end) in [(5, 11), (10, 20), (10, 15), (12, 18), (19, 25), (0, 50), (20, 31)] {
-      expect send_bytes(studio.main, start, end, "other").text_at("error") == "overlap"
+    for (from, to) in [(5, 11), (10, 20), (10, 15), (12, 18), (19, 25), (0, 50), (20, 31)] {
+      expect send_bytes(studio.main, from, to, "other").text_at("error") == "overlap"
     }
 
     record(studio.main, [20, 30])
@@ -32,8 +35,8 @@ test "a segment needs bytes, and times that are in order and in range" {
   with_server(() => {
     studio = go_live(hire("ann", "host").client)
     expect send_bytes(studio.main, 0, 2, "").status() == 400
-    for (start, end) in [(2, 2), (3, 2), (-1, 2), (0, 1 << 53)] {
-      expect send(studio.main, start, end).status() == 400
+    for (from, to) in [(2, 2), (3, 2), (-1, 2), (0, 1 << 53)] {
+      expect send(studio.main, from, to).status() == 400
     }
   })
 }
@@ -42,8 +45,8 @@ test "a segment with a wildly wrong end is refused, and hides no gap" {
   with_server(() => {
     studio = go_live(hire("ann", "host").client)
     record(studio.main, [0, 60_000])
-    for (start, end) in [(60_000, 120_001), (0, 1_799_353_200_000)] {
-      refused = send(studio.main, start, end)
+    for (from, to) in [(60_000, 120_001), (0, 1_799_353_200_000)] {
+      refused = send(studio.main, from, to)
       expect refused.status() == 400 and refused.text_at("error") == "too_long"
     }
 
@@ -114,5 +117,43 @@ test "whatever fails, an acknowledged segment is kept and a retry doesn't save i
 
     expect watch(studio.host, scene.preview(studio.host, studio.stream, 0, 2), "")
       == "<ann-main 0-1><ann-main 1-2>"
+  })
+}
+
+test "a resend mends a segment whose video was changed, cut short or removed" {
+  with_day_holds(() => {
+    (studio, sue) = (go_live(hire("ann", "host").client), hire("sue", "support").client)
+    videos = ["<video 0>", "<video 1>", "<video 2>"]
+    start(["HOST_QUOTA=27"])
+    receipts = List.filled_by(
+      3,
+      at => send_bytes(studio.main, 4_000 * at, 4_000 * (at + 1), videos[at]).body,
+    )
+    clip = studio.mark("tea", 0, 12_000)
+    dispute = open_dispute(sue, clip)
+    (played, evidence) = (anonymous().get(clip), sue.get(dispute).body)
+
+    kill()
+    for at, damage in Damage.all { damage_video(videos[at], damage) }
+    start([])
+    for at in 0..3 {
+      expect anonymous().get(played.text_at("playlist.segments.{at}.url")).status() == 503
+    }
+
+    expect is_refused(send_bytes(studio.main, 0, 4_000, "<other 0>"), 409, "overlap")
+    for at, video in videos {
+      resent = send_bytes(studio.main, 4_000 * at, 4_000 * (at + 1), video)
+      expect resent.status() == 200 and resent.body == receipts[at]
+    }
+
+    for _ in 0..2 {
+      expect watch(anonymous(), played) == videos.join("") and sue.get(dispute).body == evidence
+      expect is_refused(send_bytes(studio.spare, 0, 1, "a"), 403, "over_quota")
+      kill()
+      start([])
+    }
+
+    start(["HOST_QUOTA=28"])
+    expect send_bytes(studio.spare, 0, 1, "a").status() == 201
   })
 }
