@@ -1,5 +1,6 @@
 // Takes generated steps on the real server and on plain lists, and compares them after each one.
 // The model shares only `playlist.build` with the server, which playlist.tests checks by itself.
+import codec
 import json
 import sim
 import server/scenarios {
@@ -9,7 +10,8 @@ import server/scenarios {
 import ./playlist { Piece }
 import ./scene {
   restore_clip, Studio, close_dispute, correct_clip, go_live, held, hire, is_refused, listed,
-  logged_in, open_dispute, preview, received_at, send_bytes, set_free_space, with_settings,
+  logged_in, open_dispute, preview, received_at, send_bytes, set_free_space, with_settings, Damage,
+  damage_video,
 }
 import ./timeline { Encoder, Span }
 
@@ -74,13 +76,42 @@ fn random_stretch(longest: Int) -> Stretch {
 
 fn server_time() -> Moment { Moment.from_ms(scenarios.checkpoint().at) }
 
+// An encoder may send a video under the same idempotency key each time.
+fn Model.send(self, encoder: Encoder, stretch: Stretch, video: Str) -> scenarios.Reply {
+  studio = @studios[stretch.stream]
+  sender = if encoder is :main { studio.main } else { studio.spare }
+  key = if Sim.below(2) == 0 { codec.hex(video) } else { "" }
+  reply = send_bytes(
+    sender.with_header("idempotency-key", key),
+    stretch.span.start,
+    stretch.span.end,
+    video,
+  )
+  if reply.status() is 200 | 201 {
+    expect @support.get("{@stream_path(stretch)}/segments/{reply.text_at("id")}").body == video
+  }
+
+  reply
+}
+
+// This changes nothing in the lists, whether or not the video was damaged.
+fn Model.resend(self) {
+  if @stored.is_empty() { return }
+  upload = @stored[Sim.below(@stored.size)]
+  if Damage.all.get(Sim.below(4)) is some(damage) { damage_video(upload.video, damage) }
+  if Sim.below(2) == 0 {
+    expect is_refused(@send(upload.encoder, upload.stretch, "<other>"), 409, "overlap")
+  }
+
+  reply = @send(upload.encoder, upload.stretch, upload.video)
+  expect reply.status() == 200 and reply.text_at("id") == upload.id
+}
+
 fn Model.upload(edit self) {
   (stretch, encoder) = (random_stretch(longest: 3), Encoder.all[Sim.below(2)])
-  studio = @studios[stretch.stream]
   video = "<video {@stored.size + @expired.size}>"
-  sender = if encoder is :main { studio.main } else { studio.spare }
   sent_at = server_time()
-  reply = send_bytes(sender, stretch.span.start, stretch.span.end, video)
+  reply = @send(encoder, stretch, video)
   if @stored.any(it => it.encoder == encoder and it.stretch.meets(stretch)) {
     expect reply.status() == 409
   } else {
@@ -375,7 +406,7 @@ fn compare_steps(hold_days: Int, count: Int, step: fn(edit Model)) {
 
 test "the server agrees with plain lists, after any order of steps and restarts" (run: u8) {
   set_time_limit(5m)
-  compare_steps([0, 3, 5, 7][run % 4], 35, model => match Sim.below(20) {
+  compare_steps([0, 3, 5, 7][run % 4], 38, model => match Sim.below(22) {
     0..=4 => model.upload()
     5 | 6 => model.mark()
     7 | 8 => model.withdraw()
@@ -384,6 +415,7 @@ test "the server agrees with plain lists, after any order of steps and restarts"
     12 => model.dispute_held()
     13 | 14 => model.restore()
     15..=17 => model.correct()
+    18 | 19 => model.resend()
     else => model.pass_two_days()
   })
 }

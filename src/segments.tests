@@ -157,3 +157,52 @@ test "a resend mends a segment whose video was changed, cut short or removed" {
     expect send_bytes(studio.spare, 0, 1, "a").status() == 201
   })
 }
+
+test "an upload isn't acknowledged just because its idempotency key was, before it expired" {
+  with_day_holds(() => {
+    studio = go_live(hire("ann", "host").client)
+    encoder = studio.main.with_header("idempotency-key", "k")
+    for _ in 0..2 {
+      id = send(encoder, 0, 1).text_at("id")
+      expect studio.host.get("/streams/{studio.stream}/segments/{id}").body == "<ann-main 0-1>"
+      pass(2h)
+    }
+  })
+}
+
+test "whatever fails, an acknowledged resend has mended its segment, and none harms a sound one" {
+  set_time_limit(5m)
+  with_server(() => {
+    studio = go_live(hire("ann", "host").client)
+    links = List.filled_by(
+      2,
+      at => "/streams/{studio.stream}/segments/{send(studio.main, at, at + 1).text_at("id")}",
+    )
+    damage_video("<ann-main 0-1>", :changed)
+    replies = simulate(() => tasks.map_index(2, at => send(studio.main, at, at + 1)))
+    wait(1m)
+    if replies[0].end is not :status(200) { expect send(studio.main, 0, 1).status() == 200 }
+    expect links.map(link => studio.host.get(link).body) == ["<ann-main 0-1>", "<ann-main 1-2>"]
+  })
+}
+
+test "a segment plays while it's being resent, and is stored once afterward" (_run: u8) {
+  set_time_limit(2m)
+  with_server(() => {
+    studio = go_live(hire("ann", "host").client)
+    record(studio.main, [0, 1])
+    link = anonymous().get(studio.mark("tea", 0, 1)).text_at("playlist.segments.0.url")
+    _ = simulate(only: [], () => tasks.map_index(4, task => {
+      for _ in 0..5 {
+        if task < 2 {
+          expect send(studio.main, 0, 1).status() == 200
+        } else {
+          expect anonymous().get(link).body == "<ann-main 0-1>"
+        }
+      }
+    }))
+
+    wait(1m)
+    expect scenarios.count_files_containing("<ann-main 0-1>") == 1
+  })
+}

@@ -45,6 +45,19 @@ test "an encoder's retry is acknowledged even if the first try used up the quota
   })
 }
 
+test "a resend is acknowledged even if the quota has since been lowered" {
+  quota = each(4, 7)
+  with_server(() => {
+    studio = go_live(hire("ann", "host").client)
+    for at in 0..2 {
+      expect send_bytes(studio.main, at, at + 1, "1234").status() == 201
+    }
+
+    restart_with_quota(quota)
+    expect send_bytes(studio.main, 0, 1, "1234").status() == 200
+  })
+}
+
 test "footage that expires makes room in the quota, and footage that's kept doesn't" {
   without_holds(() => {
     studio = go_live(hire("ann", "host").client)
