@@ -193,5 +193,5 @@ fn replay(state: State, id: Str) -> Response {
 
 fn download(_: Anyone, edit out: http.Stream, request: Request, id: Str, segment: Str) {
   found = database.read(request, state => error.found(access.public_segment(state, id, segment)))
-  playback.send_video(request, found, edit out)
+  playback.send_video(request, segment, found, edit out)
 }

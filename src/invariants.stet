@@ -96,20 +96,35 @@ pub spec fn State.has_valid_counts(self) -> Bool {
   }
 }
 
-// The segment with this id, if it has a moment of the clip. Whether it's being kept is left out.
-spec fn State.footage_of(self, clip: Clip, id: Str) -> Segment? {
+// What stays the same of a segment. It may come to be kept, and a resend replaces its file.
+pub data Footage {
+  stream: Text,
+  encoder: Encoder,
+  span: Span,
+  sha256: Text,
+  number: Int,
+  host: Text?,
+  received_at: Moment?,
+  expires_at: Moment,
+}
+
+// The segment with this id, if it has a moment of the clip.
+spec fn State.footage_of(self, clip: Clip, id: Str) -> Footage? {
   segment = try @segments.row(id)
-  if shares_a_moment(clip, segment) { Segment { ..segment, is_kept: false } } else { none }
+  if not shares_a_moment(clip, segment) { return none }
+  Segment { stream, encoder, span, file, number, host, received_at, expires_at, is_kept: _ } =
+    segment
+  Footage { stream, encoder, span, sha256: file.sha256, number, host, received_at, expires_at }
 }
 
 // The same, if a dispute's playlist is built from that segment.
-pub spec fn State.evidence_of(self, dispute: Dispute, id: Str) -> Segment? {
+pub spec fn State.evidence_of(self, dispute: Dispute, id: Str) -> Footage? {
   segment = try @footage_of(dispute.clip, id)
   if segment.number <= dispute.upload_count { segment } else { none }
 }
 
 // The same, for a held clip's playlist.
-pub spec fn State.held_footage_of(self, hold: Hold, id: Str) -> Segment? {
+pub spec fn State.held_footage_of(self, hold: Hold, id: Str) -> Footage? {
   segment = try @footage_of(hold.clip, id)
   if segment.number <= hold.upload_count { segment } else { none }
 }

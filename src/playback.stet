@@ -247,8 +247,24 @@ fn footage_views(state: State, pieces: [Piece], path: Str) -> List<FootageView> 
   })
 }
 
-pub fn send_video(request: http.Request, segment: Segment, edit out: http.Stream) {
+pub fn send_video(request: http.Request, id: Str, segment: Segment, edit out: http.Stream) {
   name = "{segment.encoder.name}-{segment.span.start}"
   folder = database.upload_folder()
-  attachments.send(request, folder, segment.file, "application/octet-stream", name, edit out)
+  var file = segment.file
+  loop {
+    return attachments.send(
+      request,
+      folder,
+      file,
+      "application/octet-stream",
+      name,
+      edit out,
+    ) catch e {
+      // A resend may have replaced the file since the segment was looked up.
+      latest = database.state().segments.get(id)?.file else fail e
+      if latest == file or out.status() != 0 { fail e }
+      file = latest
+      continue
+    }
+  }
 }

@@ -45,7 +45,8 @@ fn upload(caller: SignedIn<Text>, edit out: http.Stream, request: Request, times
   retention = settings.Given<Retention>.get()
   attachments.receive(
     request,
-    rules.caller(caller),
+    // A stored reply would vouch for video that may since have been damaged or deleted.
+    rules.caller(caller).ignore_idempotency_key(),
     database.upload_folder(),
     max_segment_bytes,
     edit out,
@@ -62,6 +63,7 @@ fn save(edit state: State, edit tx: Tx, span: Span, file: File, retention: Reten
   if state.segments_in(uploader.stream, uploader.encoder, span).first() is some((id, earlier)) {
     // An encoder that got no reply sends the same segment again.
     if earlier.span == span and earlier.file.sha256 == file.sha256 {
+      state.segments.put(id, Segment { ..earlier, file })  // The earlier copy may be damaged.
       return http.json_of(200, Saved { id, sha256: file.sha256 })
     }
 
@@ -105,5 +107,5 @@ fn play_stretch(state: State, stream: Str, span: Span) -> Response {
 
 fn download(insider: Insider, edit out: http.Stream, request: Request, id: Str, segment: Str) {
   found = database.read(request, state => insider.segment(state, id, segment))
-  playback.send_video(request, found, edit out)
+  playback.send_video(request, segment, found, edit out)
 }

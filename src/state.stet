@@ -369,10 +369,14 @@ pub State is saved_state.Stored {
 
     never_changed = after.segments.all_changes(before.segments, (_, was, now) => {
       (some(earlier), some(later)) = (was, now) else return true
-      later == Segment { ..earlier, is_kept: later.is_kept }
+      later == Segment { ..earlier, is_kept: later.is_kept, file: later.file }
+        and later.file.sha256 == earlier.file.sha256
     })
 
-    kept_never_changed = tx.keeps_rule("a segment is never changed", never_changed)
+    kept_never_changed = tx.keeps_rule(
+      "a segment is never changed, except for a new copy of the same video",
+      never_changed,
+    )
     proved require kept_never_changed
 
     // This isn't a `where` on Segment, since older builds stored longer ones.

@@ -103,6 +103,13 @@ test "a segment is never changed" {
   )
 }
 
+test "a segment's file is replaced only by the same video" {
+  video = each("", "other")
+  resent = Segment { ..segment_of(10, 20), file: attachments.fake_file(video) }
+  expect is_allowed(sample(), main_encoder, state => state.segments.put("a", resent))
+    == (video == "")
+}
+
 test "an encoder has at most 100,000 segments in a stream" {
   var before = sample()
   for i in 2..100_000 { before.segments.insert("{i}", segment_of(20 + i, 21 + i)) }
