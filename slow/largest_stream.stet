@@ -7,6 +7,7 @@ import ../test/support/server { Created }
 
 const segments_per_encoder = 100_000
 const clips_per_stream = 2_000
+const held_corrections = 2_000
 const length = 2_000 * segments_per_encoder
 
 fn timed<E>(name: Str, work: fn() fails E) {
@@ -26,7 +27,8 @@ fn main() {
   encoders = [server.encoder(host, stream, "main"), server.encoder(host, stream, "spare")]
 
   // The clip that needs everything comes last, so that each check for a need reads them all.
-  for _ in 1..clips_per_stream { _ = server.mark(host, stream, 2 * length, 2 * length + 1) }
+  moved = server.mark(host, stream, 0, 1)
+  for _ in 2..clips_per_stream { _ = server.mark(host, stream, 2 * length, 2 * length + 1) }
   clip = server.mark(host, stream, 0, length)
 
   // The spare is a second behind, so the two share no boundary.
@@ -50,6 +52,21 @@ fn main() {
     panic("the dispute's footage is wrong")
   }
 
+  // The correction that has everything comes last too.
+  for at in 1..held_corrections - 1 {
+    server.correct(host, moved, at % 2 * 4_000, at % 2 * 4_000 + 1)
+  }
+
+  server.correct(host, moved, 0, length)
+  server.correct(host, moved, 2 * length, 3 * length)
+  second = support.post_json<Created>("/clips/{moved}/disputes", `{"reason":"a"}`).id
+  timed("earlier footage", () => {
+    if server.earlier_footage(support, second).size != 2 * segments_per_encoder {
+      panic("the dispute's earlier footage is wrong")
+    }
+  })
+
+  _ = support.post("/disputes/{second}/close", :json(`{"outcome":"a"}`))
   timed("preview", () => expect_whole(server.preview(host, stream, length)))
 
   _ = host.request("/clips/{clip}", web.Request { method: "DELETE" })
@@ -61,7 +78,10 @@ fn main() {
   _ = host.request("/clips/{clip}/restore", web.Request { method: "POST" })
   expect_whole(server.playlist(server.guest(), "/clips/{clip}"))
 
-  _ = host.request("/clips/{clip}", web.Request { method: "DELETE" })
+  timed("takedown", () => {
+    _ = support.request("/clips/{clip}", web.Request { method: "DELETE" })
+  })
+
   _ = support.post("/disputes/{dispute}/close", :json(`{"outcome":"a"}`))
   timed("deletion", () => server.await_footage(host, stream, covered_ms: 0, limit: 30m))
   _ = exec.stop(process, :term, 30s)

@@ -327,3 +327,33 @@ test "a dispute has just the corrections held at its opening, and one about them
     }
   })
 }
+
+test "whatever fails, a dispute that races with corrections and another's closing has the promise" {
+  set_time_limit(5m)
+  with_day_holds(() => {
+    (studio, sue) = (go_live(hire("ann", "host").client), hire("sue", "support").client)
+    record(studio.main, [0, 10, 20, 30])
+    clip = studio.mark("tea", 0, 30)
+    expect correct_clip(studio.host, clip, 10, 30).status() == 200
+    first = open_dispute(sue, clip)
+    (_, _, opened) = simulate(
+      () => tasks.all(
+        () => correct_clip(studio.host, clip, 20, 30),
+        () => close_dispute(sue, first),
+        () => sue.post("{clip}/disputes", `{"reason":"a"}`),
+      )
+    )
+
+    wait(2m)
+    _ = close_dispute(sue, first)  // The first try may have been lost.
+    pass(25h)
+    disputes = sue.get("/disputes")
+    if opened.end is :status(201) or disputes.int_at("items.size") > 0 {
+      second = "/disputes/{disputes.text_at("items.0.id")}"
+      expect footage_of(sue, second, "earlier_footage") + footage_of(sue, second)
+        == [0, 10, 20].map(at => "main {at}-{at + 10} <ann-main {at}-{at + 10}>")
+    } else {
+      expect stored_rows("segments").size == anonymous().get(clip).int_at("playlist.segments.size")
+    }
+  })
+}

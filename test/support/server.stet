@@ -102,6 +102,12 @@ pub fn footage(viewer: web.Client, path: Url) -> List<Segment> {
   viewer.request(path, large).parse_json<Evidence>().footage
 }
 
+data EarlierEvidence is Json { earlier_footage: List<Segment> }
+
+pub fn earlier_footage(support: web.Client, dispute: Str) -> List<Segment> {
+  support.request("/disputes/{dispute}", large).parse_json<EarlierEvidence>().earlier_footage
+}
+
 pub fn preview(host: web.Client, stream: Str, end_ms: Int) -> Playlist {
   host.request(
     "/streams/{stream}/playlist?start_ms=0&end_ms={end_ms}",
