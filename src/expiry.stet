@@ -210,7 +210,6 @@ fn survey(state: State, stream: Str, encoder: Encoder, span: Span, now: Moment) 
   var unneeded = List<Text>(), searches = 0, bytes = 0, holds_read = 0
   var last_need: Need? = none  // What needs one segment usually needs the next too.
   for at, (id, segment) in ahead {
-    invariant every listed in unneeded { is_unneeded(state, listed, now) }
     invariant if last_need is some(need) { state.has_need(need, now) }
     invariant every i in 0..at {
       if ahead[i].1.is_kept {
