@@ -35,6 +35,7 @@ const turn_bytes = 128 << 20
 
 // Each also ends after reading about this many holds, since thousands may overlap one segment.
 const turn_reads = 20_000
+const release_reads = 40_000
 const upload_reads = 1_500
 
 const pause = 100ms
@@ -166,7 +167,7 @@ pub fn release(edit state: State, tx: Tx, stream: Str, span: Span) {
 }
 
 fn end_holds(edit state: State, edit tx: Tx, ids: [Text]) {
-  tx.allow_when_full()  // It adds rows, but only in order to free footage.
+  tx.allow_when_full()  // Memory may be short, and it adds rows only in order to free footage.
   spec original = state.holds
   for id in ids {
     invariant every other: Text {
@@ -218,7 +219,7 @@ fn survey(state: State, stream: Str, encoder: Encoder, span: Span, now: Moment) 
     }
 
     if not segment.is_kept or last_need?.covers(segment) == true { continue }
-    if searches == release_batch or bytes >= turn_bytes or holds_read >= turn_reads {
+    if searches == release_batch or bytes >= turn_bytes or holds_read >= release_reads {
       return Survey { unneeded, rest: Span { start: segment.span.start, end: span.end } }
     }
 
