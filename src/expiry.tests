@@ -360,6 +360,13 @@ test "releases free just what's unneeded, in turns that don't grow with the hold
     state.holds.insert("ended {i}", Hold { ..hold_of(span, 2_000), held_until: tx.now })
   }
 
+  // Footage that no hold had would have expired by itself, unless its time isn't up.
+  for (id, segment) in state.segments.all().to_list() {
+    if not ended.any(span => span.overlaps(segment.span)) {
+      state.segments.put(id, Segment { ..segment, expires_at: tx.now + 1h, is_kept: false })
+    }
+  }
+
   // Later holds end while the first ones are being released.
   var turns = 0
   loop {
