@@ -1,14 +1,14 @@
 import server/scenarios { anonymous, kill, start, stored_rows }
 import ./scene {
-  correct_clip, footage_of, go_live, hire, is_refused, logged_in, open_dispute, pass, record,
-  restore_clip, send, times_at, watch, with_server, with_settings,
+  ann_and_sue, correct_clip, footage_of, go_live, hire, is_refused, logged_in, new_studio,
+  open_dispute, pass, record, restore_clip, send, times_at, watch, with_server, with_settings,
 }
 
 with scenarios
 
 test "a shopper finds a product's clips, newest first, and plays one" {
   with_server(() => {
-    (studio, shopper) = (go_live(hire("ann", "host").client), anonymous())
+    (studio, shopper) = (new_studio("ann"), anonymous())
     record(studio.main, [0, 10, 20, 30, 40])
     (older, _, newer) =
       (studio.mark("龙井/茶", 15, 25), studio.mark("wok", 0, 5), studio.mark("龙井/茶", 30, 40))
@@ -24,7 +24,7 @@ test "a shopper finds a product's clips, newest first, and plays one" {
 
 test "footage that arrives after the mark fills its gaps, and earlier links still work" {
   with_server(() => {
-    (studio, shopper) = (go_live(hire("ann", "host").client), anonymous())
+    (studio, shopper) = (new_studio("ann"), anonymous())
     clip = studio.mark("tea", 0, 20)
     expect shopper.get(clip).json_at("playlist.gaps") == `[{"start_ms":0,"end_ms":20}]`
 
@@ -41,7 +41,7 @@ test "footage that arrives after the mark fills its gaps, and earlier links stil
 
 test "a clip doesn't open the footage beside it, or another stream's" {
   with_server(() => {
-    studio = go_live(hire("ann", "host").client)
+    studio = new_studio("ann")
     clip = studio.mark("tea", 10, 20)
     for reply in [
       send(studio.main, 0, 10),
@@ -55,7 +55,7 @@ test "a clip doesn't open the footage beside it, or another stream's" {
 
 test "its host or support can withdraw a clip, and then nobody can play it" {
   with_server(() => {
-    (studio, shopper) = (go_live(hire("ann", "host").client), anonymous())
+    (studio, shopper) = (new_studio("ann"), anonymous())
     record(studio.main, [0, 10])
     clip = studio.mark("tea", 0, 10)
     url = shopper.get(clip).text_at("playlist.segments.0.url")
@@ -70,7 +70,7 @@ test "its host or support can withdraw a clip, and then nobody can play it" {
 
 test "a mark needs a product, and an end that's after its start" {
   with_server(() => {
-    studio = go_live(hire("ann", "host").client)
+    studio = new_studio("ann")
     for body in [
       `{"product":"","start_ms":0,"end_ms":1}`,
       `{"product":"tea","start_ms":1,"end_ms":1}`,
@@ -84,7 +84,7 @@ fn with_short_retention(scene: fn()) { with_settings(["RETENTION=1h"], scene) }
 
 test "a corrected clip keeps its id and its links, and plays and keeps its new footage" {
   with_short_retention(() => {
-    (studio, shopper) = (go_live(hire("ann", "host").client), anonymous())
+    (studio, shopper) = (new_studio("ann"), anonymous())
     record(studio.main, [0, 4_000, 8_000])
     record(studio.spare, [8_000, 12_000])
     clip = studio.mark("tea", 5_000, 7_000)
@@ -112,7 +112,7 @@ test "a corrected clip keeps its id and its links, and plays and keeps its new f
 
 test "once a generous end is corrected, the clip neither opens nor keeps what comes after it" {
   with_short_retention(() => {
-    (studio, shopper) = (go_live(hire("ann", "host").client), anonymous())
+    (studio, shopper) = (new_studio("ann"), anonymous())
     clip = studio.mark("tea", 0, 3_600_000)
     record(studio.main, [0, 4_000, 8_000])
     expect correct_clip(studio.host, clip, 1_000, 7_000).status() == 200
@@ -130,7 +130,7 @@ test "once a generous end is corrected, the clip neither opens nor keeps what co
 
 test "footage that expired before a correction shows as a gap" {
   with_short_retention(() => {
-    studio = go_live(hire("ann", "host").client)
+    studio = new_studio("ann")
     record(studio.main, [0, 4_000, 8_000])
     clip = studio.mark("tea", 4_000, 8_000)
     pass(2h)
@@ -145,7 +145,7 @@ test "footage that expired before a correction shows as a gap" {
 test "a clip keeps its place when it's corrected, even twice and in a full stream" {
   set_time_limit(2m)
   with_short_retention(() => {
-    studio = go_live(hire("ann", "host").client)
+    studio = new_studio("ann")
     marked = List.filled_by(3, _ => studio.mark("tea", 0, 4_000))
     for _ in 0..1_997 { _ = studio.mark("wok", 0, 4_000) }
     first = correct_clip(studio.host, marked[0], 0, 8_000)
@@ -189,7 +189,7 @@ test "only its host corrects a clip, with times that a mark could have" {
 
 test "a correction leaves open disputes alone, and later disputes and holds have its times" {
   with_short_retention(() => {
-    (studio, sue) = (go_live(hire("ann", "host").client), hire("sue", "support").client)
+    (studio, sue) = ann_and_sue()
     record(studio.main, [0, 4_000, 8_000])
     clip = studio.mark("tea", 0, 4_000)
     first = open_dispute(sue, clip)

@@ -3,9 +3,9 @@ import tasks
 import server/attachments
 import server/scenarios { TestClient, anonymous, kill, move_clock, start, stored_rows, wait }
 import ./scene {
-  close_dispute, footage_of, give_role, go_live, hire, let_footage_expire, logged_in, open_dispute,
-  received_at, record, send, signed_up, watch, with_server, without_holds, correct_clip, held, pass,
-  with_day_holds,
+  ann_and_sue, close_dispute, correct_clip, footage_of, give_role, go_live, held, hire,
+  let_footage_expire, logged_in, new_studio, open_dispute, pass, received_at, record, send,
+  signed_up, try_to_dispute, watch, with_day_holds, with_server, without_holds,
 }
 import ./state { Clip, Segment, Stream }
 import ./timeline { Span }
@@ -38,7 +38,7 @@ test "a withdrawn clip's footage lasts until its last dispute is closed, hidden 
 
 test "a closed dispute stays on record, and leaves a live clip's footage alone" {
   with_server(() => {
-    (studio, sue) = (go_live(hire("ann", "host").client), hire("sue", "support").client)
+    (studio, sue) = ann_and_sue()
     record(studio.main, [0, 10])
     clip = studio.mark("tea", 0, 10)
     let_footage_expire()
@@ -57,7 +57,7 @@ test "a closed dispute stays on record, and leaves a live clip's footage alone" 
 
 test "later uploads don't change what a dispute plays" {
   with_server(() => {
-    (studio, sue) = (go_live(hire("ann", "host").client), hire("sue", "support").client)
+    (studio, sue) = ann_and_sue()
     record(studio.spare, [0, 10])
     clip = studio.mark("tea", 0, 20)
     dispute = open_dispute(sue, clip)
@@ -72,7 +72,7 @@ test "later uploads don't change what a dispute plays" {
 
 test "a dispute lists the footage that its host has covered with a later upload" {
   with_server(() => {
-    (studio, sue) = (go_live(hire("ann", "host").client), hire("sue", "support").client)
+    (studio, sue) = ann_and_sue()
     clip = studio.mark("tea", 0, 8_000)
     record(studio.spare, [0, 4_000, 8_000, 12_000])
     move_clock(1m)
@@ -101,7 +101,7 @@ test "a dispute lists the footage that its host has covered with a later upload"
 
 test "a dispute's footage stays as it was until it's closed, whatever happens later" {
   without_holds(() => {
-    (studio, sue) = (go_live(hire("ann", "host").client), hire("sue", "support").client)
+    (studio, sue) = ann_and_sue()
     clip = studio.mark("tea", 1_000, 9_000)
     record(studio.spare, [0, 4_000])
     dispute = open_dispute(sue, clip)
@@ -126,7 +126,7 @@ test "a dispute's footage stays as it was until it's closed, whatever happens la
 
 test "a dispute about a clip that has no segments lists none" {
   with_server(() => {
-    (studio, sue) = (go_live(hire("ann", "host").client), hire("sue", "support").client)
+    (studio, sue) = ann_and_sue()
     expect sue.get(open_dispute(sue, studio.mark("tea", 0, 10))).json_at("footage") == "[]"
   })
 }
@@ -161,10 +161,10 @@ test "a segment from before arrivals were recorded is listed with a null time" {
 
 test "a host can't open, read or close a dispute" {
   with_server(() => {
-    studio = go_live(hire("ann", "host").client)
+    studio = new_studio("ann")
     clip = studio.mark("tea", 0, 10)
     dispute = open_dispute(hire("sue", "support").client, clip)
-    expect studio.host.post("{clip}/disputes", `{"reason":"a"}`).status() == 403
+    expect try_to_dispute(studio.host, clip).status() == 403
     expect studio.host.get(dispute).status() == 403
     expect close_dispute(studio.host, dispute).status() == 403
   })
@@ -173,7 +173,7 @@ test "a host can't open, read or close a dispute" {
 test "a former host can open and read a dispute about their own clip, but not close it" {
   with_server(() => {
     (ann, sue) = (hire("ann", "host"), hire("sue", "support").client)
-    (studio, bo) = (go_live(ann.client), go_live(hire("bo", "host").client))
+    (studio, bo) = (go_live(ann.client), new_studio("bo"))
     record(studio.main, [0, 10])
     clip = studio.mark("tea", 0, 10)
     (own, others) = (open_dispute(sue, clip), open_dispute(sue, bo.mark("wok", 0, 10)))
@@ -202,7 +202,7 @@ test "someone who loses the support role while their request is arriving can't c
   // The library stops the request of a member whose rank is lowered, but an admin's is higher.
   (role, status) = each(("member", 503), ("admin", 403))
   with_server(() => {
-    (studio, sue) = (go_live(hire("ann", "host").client), hire("sue", "support"))
+    (studio, sue) = (new_studio("ann"), hire("sue", "support"))
     dispute = open_dispute(sue.client, studio.mark("tea", 0, 10))
     (reply, _) = tasks.all(
       () => close_dispute(sue.client.with_slow_body(4s), dispute),
@@ -219,16 +219,13 @@ test "someone who loses the support role while their request is arriving can't c
 
 fn race_dispute_with_withdrawal(replay: Str = "") {
   without_holds(() => {
-    (studio, sue) = (go_live(hire("ann", "host").client), hire("sue", "support").client)
+    (studio, sue) = ann_and_sue()
     record(studio.main, [0, 10])
     clip = studio.mark("tea", 0, 10)
     let_footage_expire()
 
     opened = simulate(replay: replay, () => {
-      (reply, _) = tasks.all(
-        () => sue.post("{clip}/disputes", `{"reason":"a"}`),
-        () => studio.host.delete(clip),
-      )
+      (reply, _) = tasks.all(() => try_to_dispute(sue, clip), () => studio.host.delete(clip))
       wait(2s)
       reply
     })
@@ -256,7 +253,7 @@ test "a release is finished by a turn that seemed to fail" {
 
 test "a dispute keeps and lists what its clip's held corrections cut, until it's closed" {
   with_day_holds(() => {
-    (studio, sue) = (go_live(hire("ann", "host").client), hire("sue", "support").client)
+    (studio, sue) = ann_and_sue()
     record(studio.main, [0, 4_000, 8_000, 12_000])
     record(studio.spare, [0, 3_000])
     clip = studio.mark("tea", 0, 8_000)
@@ -300,7 +297,7 @@ test "a dispute keeps and lists what its clip's held corrections cut, until it's
 
 test "a dispute has just the corrections held at its opening, and one about them names their clip" {
   with_day_holds(() => {
-    (studio, sue) = (go_live(hire("ann", "host").client), hire("sue", "support").client)
+    (studio, sue) = ann_and_sue()
     record(studio.main, [0, 4_000, 8_000])
     clip = studio.mark("tea", 0, 8_000)
     a = open_dispute(sue, clip)
@@ -331,7 +328,7 @@ test "a dispute has just the corrections held at its opening, and one about them
 test "whatever fails, a dispute that races with corrections and another's closing has the promise" {
   set_time_limit(5m)
   with_day_holds(() => {
-    (studio, sue) = (go_live(hire("ann", "host").client), hire("sue", "support").client)
+    (studio, sue) = ann_and_sue()
     record(studio.main, [0, 10, 20, 30])
     clip = studio.mark("tea", 0, 30)
     expect correct_clip(studio.host, clip, 10, 30).status() == 200
@@ -340,7 +337,7 @@ test "whatever fails, a dispute that races with corrections and another's closin
       () => tasks.all(
         () => correct_clip(studio.host, clip, 20, 30),
         () => close_dispute(sue, first),
-        () => sue.post("{clip}/disputes", `{"reason":"a"}`),
+        () => try_to_dispute(sue, clip),
       )
     )
 

@@ -1,12 +1,12 @@
 import tasks
 import server/scenarios { wait }
-import ./scene { encoder_for, give_role, go_live, hire, logged_in, send, with_server }
+import ./scene { encoder_for, give_role, go_live, hire, logged_in, new_studio, send, with_server }
 
 with scenarios
 
 test "a key stops working when it's replaced or revoked, and the other encoder's doesn't" {
   with_server(() => {
-    studio = go_live(hire("ann", "host").client)
+    studio = new_studio("ann")
     replacement = encoder_for(studio.host, studio.stream, "main")
     expect send(studio.main, 0, 2).status() == 401
     expect send(replacement, 0, 2).status() == 201
@@ -19,7 +19,7 @@ test "a key stops working when it's replaced or revoked, and the other encoder's
 
 test "an upload that's under way when its key is replaced isn't saved" {
   with_server(() => {
-    studio = go_live(hire("ann", "host").client)
+    studio = new_studio("ann")
     (reply, _) = tasks.all(
       () => send(studio.main.with_slow_body(4s), 0, 2),
       () => {
@@ -43,7 +43,7 @@ test "a key is refused once its host loses that role" {
 
 test "a key only uploads, and a session can't" {
   with_server(() => {
-    studio = go_live(hire("ann", "host").client)
+    studio = new_studio("ann")
     expect studio.main.get("/streams/{studio.stream}").status() == 401
     expect send(studio.host, 0, 2).status() == 401
   })

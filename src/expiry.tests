@@ -7,15 +7,15 @@ import server/scenarios {
   wait,
 }
 import ./scene {
-  close_dispute, go_live, hire, let_footage_expire, open_dispute, preview, record, watch,
-  with_server, pass, with_day_holds, without_holds, correct_clip,
+  ann_and_sue, close_dispute, correct_clip, go_live, let_footage_expire, new_studio, open_dispute,
+  pass, preview, record, watch, with_day_holds, with_server, without_holds,
 }
 import ./state { Clip, Dispute, Hold, Segment }
 
 test "unmarked footage lasts for three days from its arrival, and then leaves the disk"
     with scenarios {
   with_server(() => {
-    studio = go_live(hire("ann", "host").client)
+    studio = new_studio("ann")
     record(studio.main, [0, 10])
     move_clock(1h)
     record(studio.main, [10, 20])
@@ -32,7 +32,7 @@ test "unmarked footage lasts for three days from its arrival, and then leaves th
 
 test "RETENTION sets how long footage lasts" with scenarios {
   with_server(() => {
-    studio = go_live(hire("ann", "host").client)
+    studio = new_studio("ann")
     kill()
     start(["RETENTION=1m"])
     record(studio.main, [0, 10])
@@ -43,7 +43,7 @@ test "RETENTION sets how long footage lasts" with scenarios {
 
 test "a clip keeps just the segments that it overlaps, from both encoders" with scenarios {
   with_server(() => {
-    studio = go_live(hire("ann", "host").client)
+    studio = new_studio("ann")
     record(studio.main, [0, 10, 20, 30])
     record(studio.spare, [5, 11, 19, 25, 35])
     record(go_live(studio.host).main, [10, 20])
@@ -57,7 +57,7 @@ test "a clip keeps just the segments that it overlaps, from both encoders" with 
 
 test "a segment lasts until the last clip that needs it is withdrawn" with scenarios {
   without_holds(() => {
-    studio = go_live(hire("ann", "host").client)
+    studio = new_studio("ann")
     record(studio.main, [0, 10, 20, 30])
     record(studio.spare, [0, 5])
     (first, second) = (studio.mark("tea", 0, 15), studio.mark("wok", 15, 30))
@@ -78,7 +78,7 @@ test "a segment lasts until the last clip that needs it is withdrawn" with scena
 
 test "a withdrawn clip's footage is held for 30 days, and then leaves the disk" with scenarios {
   with_server(() => {
-    studio = go_live(hire("ann", "host").client)
+    studio = new_studio("ann")
     record(studio.main, [0, 10, 20])
     record(studio.spare, [5, 15])
     clip = studio.mark("tea", 0, 10)
@@ -96,7 +96,7 @@ test "a withdrawn clip's footage is held for 30 days, and then leaves the disk" 
 
 test "a withdrawn mark that ran far too long doesn't keep the rest of the show" with scenarios {
   with_day_holds(() => {
-    studio = go_live(hire("ann", "host").client)
+    studio = new_studio("ann")
     record(studio.main, [0, 10])
     expect studio.host.delete(studio.mark("tea", 0, 1 << 50)).status() == 204
     record(studio.main, [10, 20, 30])
@@ -107,7 +107,7 @@ test "a withdrawn mark that ran far too long doesn't keep the rest of the show" 
 
 test "withdrawing a clip doesn't expire its footage early" with scenarios {
   without_holds(() => {
-    studio = go_live(hire("ann", "host").client)
+    studio = new_studio("ann")
     record(studio.main, [0, 10])
     expect studio.host.delete(studio.mark("tea", 0, 10)).status() == 204
     wait(10s)
@@ -118,7 +118,7 @@ test "withdrawing a clip doesn't expire its footage early" with scenarios {
 test "footage that's released after the clock was set back waits for its time again"
     with scenarios {
   without_holds(() => {
-    studio = go_live(hire("ann", "host").client)
+    studio = new_studio("ann")
     record(studio.main, [0, 10])
     clip = studio.mark("tea", 0, 10)
     let_footage_expire()
@@ -135,7 +135,7 @@ test "footage that's released after the clock was set back waits for its time ag
 
 test "a mark that races with a withdrawal keeps whatever it first played" with scenarios {
   without_holds(() => {
-    studio = go_live(hire("ann", "host").client)
+    studio = new_studio("ann")
     record(studio.main, [0, 10, 20])
     first = studio.mark("tea", 0, 20)
     let_footage_expire()
@@ -399,7 +399,7 @@ test "a host's live uploads aren't held up by releases, however many there are" 
   set_time_limit(5m)
   (count, is_disputed) = (each(1, 5, 40), each(true, false))
   without_holds(() => {
-    (studio, sue) = (go_live(hire("ann", "host").client), hire("sue", "support").client)
+    (studio, sue) = ann_and_sue()
     record(studio.main, List.filled_by(1_001, at => at))
     var needs = List<Text>()
     for i in 0..count {
@@ -434,7 +434,7 @@ test "after downtime, a host's live uploads aren't held up by their overdue foot
     with scenarios {
   set_time_limit(5m)
   with_server(() => {
-    studio = go_live(hire("ann", "host").client)
+    studio = new_studio("ann")
     (live, clip) = (go_live(studio.host), studio.mark("tea", 0, 10))
     record(studio.main, List.filled_by(1_011, at => at))
     kill()
@@ -462,7 +462,7 @@ test "no backlog holds up a host's live uploads, however it arose and however sl
   (released, was_down) = each((0, false), (300, false), (300, true), (600, true))
   sync = each(10ms, 40ms)
   without_holds(() => {
-    studio = go_live(hire("ann", "host").client)
+    studio = new_studio("ann")
     live = go_live(studio.host)
     record(studio.main, List.filled_by(released + 1, at => at))
     clips = List.filled_by(released / 25, i => studio.mark("tea", 25 * i, 25 * (i + 1)))
@@ -490,7 +490,7 @@ test "expiry keeps up with a host's uploads, however fast they come and whoever 
     with scenarios {
   set_time_limit(5m)
   with_server(() => {
-    (bo, ann) = (go_live(hire("bo", "host").client), go_live(hire("ann", "host").client))
+    (bo, ann) = (new_studio("bo"), new_studio("ann"))
     record(bo.main, List.filled_by(501, at => at))
     record(ann.main, List.filled_by(201, at => at))
     live = go_live(ann.host)
@@ -505,7 +505,7 @@ test "expiry keeps up with a host's uploads, however fast they come and whoever 
 
 test "a release that deletes nothing doesn't wait for its turn again" with scenarios {
   without_holds(() => {
-    studio = go_live(hire("ann", "host").client)
+    studio = new_studio("ann")
     record(studio.main, List.filled_by(301, at => at))
     (clip, _) = (studio.mark("tea", 0, 300), studio.mark("wok", 0, 300))
     let_footage_expire()
@@ -520,7 +520,7 @@ test "held corrections that free nothing are soon done with, and don't slow anot
   set_time_limit(5m)
   moves_on = each(false, true)
   with_day_holds(() => {
-    (ann, bo) = (go_live(hire("ann", "host").client), go_live(hire("bo", "host").client))
+    (ann, bo) = (new_studio("ann"), new_studio("bo"))
     (clip, withdrawn) = (ann.mark("tea", 0, 600), bo.mark("wok", 0, 200))
     record(ann.main, List.filled_by(601, at => at))
     record(bo.main, List.filled_by(201, at => at))

@@ -2,9 +2,9 @@ import tasks
 import time
 import server/scenarios { Reply, TestClient, anonymous, kill, move_clock, start, stored_rows, wait }
 import ./scene {
-  correct_clip, times_at, restore_clip, give_role, Studio, close_dispute, open_dispute, footage_of,
-  go_live, held, hire, is_refused, listed, logged_in, pass, record, signed_up, watch,
-  with_day_holds, without_holds,
+  Studio, ann_and_sue, close_dispute, correct_clip, footage_of, give_role, go_live, held, hire,
+  is_refused, listed, logged_in, new_studio, open_dispute, pass, record, restore_clip, signed_up,
+  times_at, try_to_dispute, watch, with_day_holds, without_holds,
 }
 
 with scenarios
@@ -16,7 +16,7 @@ fn time_at(reply: Reply, path: Str) -> Moment {
 // This clip can't be read, disputed or restored, and no other is listed either.
 fn expect_gone(studio: Studio, support: TestClient, clip: Str) {
   expect studio.host.get(held(clip)).status() == 404 and support.get(held(clip)).status() == 404
-  expect support.post("{clip}/disputes", `{"reason":"a"}`).status() == 404
+  expect try_to_dispute(support, clip).status() == 404
   expect restore_clip(studio.host, clip).status() == 404
   for path in ["/withdrawn?product=tea", "/streams/{studio.stream}/withdrawn"] {
     expect support.get(path).body == `{"items":[],"next":null}`
@@ -25,7 +25,7 @@ fn expect_gone(studio: Studio, support: TestClient, clip: Str) {
 
 test "its host and support can play a withdrawn clip until the time that was set at its withdrawal" {
   with_day_holds(() => {
-    (studio, sue) = (go_live(hire("ann", "host").client), hire("sue", "support").client)
+    (studio, sue) = ann_and_sue()
     clip = studio.mark("tea", 1_000, 9_000)
     record(studio.main, [0, 4_000])
     record(studio.spare, [0, 4_000, 7_000])
@@ -80,7 +80,7 @@ fn withdraw_between_uploads(studio: Studio) -> (Text, Text) {
 
 test "a held clip neither shows nor keeps later uploads" {
   with_day_holds(() => {
-    studio = go_live(hire("ann", "host").client)
+    studio = new_studio("ann")
     (clip, _) = withdraw_between_uploads(studio)
     for _ in 0..2 {
       reply = studio.host.get(held(clip))
@@ -95,10 +95,10 @@ test "a held clip neither shows nor keeps later uploads" {
 
 test "a dispute about a held clip has the footage from its withdrawal, and outlasts the hold" {
   with_day_holds(() => {
-    (studio, sue) = (go_live(hire("ann", "host").client), hire("sue", "support").client)
+    (studio, sue) = ann_and_sue()
     (clip, _) = withdraw_between_uploads(studio)
     undisputed = studio.host.get(held(clip))
-    opened = sue.post("{clip}/disputes", `{"reason":"a"}`)
+    opened = try_to_dispute(sue, clip)
     expect opened.status() == 201 and studio.host.get(held(clip)).body == undisputed.body
 
     dispute = "/disputes/{opened.text_at("id")}"
@@ -120,7 +120,7 @@ test "a dispute about a held clip has the footage from its withdrawal, and outla
 
 test "a restored clip is live as before, and withdrawing it again starts a new hold" {
   with_day_holds(() => {
-    (studio, sue) = (go_live(hire("ann", "host").client), hire("sue", "support").client)
+    (studio, sue) = ann_and_sue()
     (clip, link) = withdraw_between_uploads(studio)
     written = sue.get(held(clip)).json_at("clip")
     expect restore_clip(hire("bo", "host").client, clip).status() == 404
@@ -146,7 +146,7 @@ test "a restored clip is live as before, and withdrawing it again starts a new h
 
 test "a clip that's withdrawn straight after its restore gets a whole new hold" {
   with_day_holds(() => {
-    studio = go_live(hire("ann", "host").client)
+    studio = new_studio("ann")
     (clip, _) = withdraw_between_uploads(studio)
     for _ in 0..3 {
       pass(23h)
@@ -162,7 +162,7 @@ test "a clip that's withdrawn straight after its restore gets a whole new hold" 
 
 test "a dispute doesn't stop a restore, and isn't changed by it" {
   with_day_holds(() => {
-    (studio, sue) = (go_live(hire("ann", "host").client), hire("sue", "support").client)
+    (studio, sue) = ann_and_sue()
     (clip, _) = withdraw_between_uploads(studio)
     dispute = open_dispute(sue, clip)
     evidence = sue.get(dispute).body
@@ -211,7 +211,7 @@ test "a host can't publish a moment of a taken-down clip until support has resto
 
 test "a takedown of a generous mark doesn't block the pitches that come after its footage" {
   with_day_holds(() => {
-    (studio, sue) = (go_live(hire("ann", "host").client), hire("sue", "support").client)
+    (studio, sue) = ann_and_sue()
     clip = studio.mark("tea", 1_000, 3_600_000)
     record(studio.main, [0, 4_000])
     record(studio.spare, [2_000, 5_000])
@@ -236,7 +236,7 @@ test "a takedown of a generous mark doesn't block the pitches that come after it
 
 test "a takedown blocks nothing if it has no footage, and otherwise the gaps before that too" {
   with_day_holds(() => {
-    (studio, sue) = (go_live(hire("ann", "host").client), hire("sue", "support").client)
+    (studio, sue) = ann_and_sue()
     empty = studio.mark("tea", 0, 4_000)
     expect sue.delete(empty).status() == 204
     expect studio.try_to_mark("tea", 0, 4_000).status() == 201
@@ -257,7 +257,7 @@ test "a takedown blocks nothing if it has no footage, and otherwise the gaps bef
 
 test "a correction can't add a moment of a held takedown, but may keep or trim those it has" {
   with_day_holds(() => {
-    (studio, sue) = (go_live(hire("ann", "host").client), hire("sue", "support").client)
+    (studio, sue) = ann_and_sue()
     record(studio.main, [79, 80])
     (beside, inside) = (studio.mark("wok", 0, 10), studio.mark("wok", 50, 70))
     expect sue.delete(studio.mark("tea", 40, 80)).status() == 204
@@ -291,7 +291,7 @@ test "a correction can't add a moment of a held takedown, but may keep or trim t
 test "a takedown is the reason given even at the limit of clips, and blocks nothing once it's over" {
   set_time_limit(2m)
   with_day_holds(() => {
-    studio = go_live(hire("ann", "host").client)
+    studio = new_studio("ann")
     record(studio.main, [0, 10])
     for _ in 1..2_000 { _ = studio.mark("wok", 100, 101) }
     expect hire("sue", "support").client.delete(studio.mark("tea", 0, 10)).status() == 204
@@ -306,14 +306,14 @@ test "a takedown is the reason given even at the limit of clips, and blocks noth
 test "whatever fails, a clip that's restored, disputed and withdrawn at once is never lost" {
   set_time_limit(5m)
   with_day_holds(() => {
-    (studio, sue) = (go_live(hire("ann", "host").client), hire("sue", "support").client)
+    (studio, sue) = ann_and_sue()
     (clip, _) = withdraw_between_uploads(studio)
     pass(2h)
     (_, _, opened) = simulate(
       () => tasks.all(
         () => restore_clip(studio.host, clip),
         () => studio.host.delete(clip),
-        () => sue.post("{clip}/disputes", `{"reason":"a"}`),
+        () => try_to_dispute(sue, clip),
       )
     )
 
@@ -326,7 +326,7 @@ test "whatever fails, a clip that's restored, disputed and withdrawn at once is 
 
 test "held clips are listed by product and by stream, with the latest withdrawal first" {
   with_day_holds(() => {
-    (ann, bo) = (go_live(hire("ann", "host").client), go_live(hire("bo", "host").client))
+    (ann, bo) = (new_studio("ann"), new_studio("bo"))
     sue = hire("sue", "support").client
     (a, b, c) = (ann.mark("tea", 0, 10), ann.mark("wok", 0, 10), ann.mark("tea", 0, 10))
     d = bo.mark("tea", 0, 10)
@@ -351,7 +351,7 @@ test "held clips are listed by product and by stream, with the latest withdrawal
 
 test "only support lists a product's held clips, and only they or its host see a stream's" {
   with_day_holds(() => {
-    (ann, bo) = (go_live(hire("ann", "host").client), hire("bo", "host").client)
+    (ann, bo) = (new_studio("ann"), hire("bo", "host").client)
     others = [signed_up("cy").client, logged_in("admin")]
     clip = ann.mark("tea", 0, 10)
     expect ann.host.get(held(clip)).status() == 404
@@ -370,7 +370,7 @@ test "only support lists a product's held clips, and only they or its host see a
 test "with HOLD=0 a withdrawn clip is gone at once, even if it had been held before" {
   was_held = each(false, true)
   with_day_holds(() => {
-    (studio, sue) = (go_live(hire("ann", "host").client), hire("sue", "support").client)
+    (studio, sue) = ann_and_sue()
     record(studio.main, [0, 10])
     clip = studio.mark("tea", 0, 10)
     pass(2h)
@@ -388,7 +388,7 @@ test "with HOLD=0 a withdrawn clip is gone at once, even if it had been held bef
 test "2,000 holds that end while the server is down are gone at once, and hold up no upload" {
   set_time_limit(10m)
   with_day_holds(() => {
-    (studio, sue) = (go_live(hire("ann", "host").client), hire("sue", "support").client)
+    (studio, sue) = ann_and_sue()
     live = go_live(studio.host)
     for encoder in [studio.main, studio.spare] { record(encoder, List.filled_by(2_001, at => at)) }
     marked = List.filled_by(2_000, at => studio.mark("tea", at, at + 1))
@@ -421,7 +421,7 @@ test "2,000 holds that end while the server is down are gone at once, and hold u
 
 test "the longest HOLD that can be set still gives a clip that can be read" {
   with_day_holds(() => {
-    studio = go_live(hire("ann", "host").client)
+    studio = new_studio("ann")
     start(["HOLD=13000000d"])
     clip = studio.mark("tea", 0, 10)
     expect studio.host.delete(clip).status() == 204
@@ -435,7 +435,7 @@ test "the longest HOLD that can be set still gives a clip that can be read" {
 test "footage that a correction cuts is held, and support can find and dispute it" {
   is_disputed = each(false, true)
   with_day_holds(() => {
-    (studio, sue) = (go_live(hire("ann", "host").client), hire("sue", "support").client)
+    (studio, sue) = ann_and_sue()
     record(studio.main, [0, 10, 20])
     clip = studio.mark("tea", 0, 1_000)
     pass(2h)
@@ -477,7 +477,7 @@ test "footage that a correction cuts is held, and support can find and dispute i
 
 test "each cut gets a whole hold, which no later correction or withdrawal changes" {
   with_day_holds(() => {
-    (studio, sue) = (go_live(hire("ann", "host").client), hire("sue", "support").client)
+    (studio, sue) = ann_and_sue()
     record(studio.spare, [0, 10])
     clip = studio.mark("tea", 0, 10)
     expect correct_clip(studio.host, clip, 50, 60).status() == 200
@@ -503,7 +503,7 @@ test "each cut gets a whole hold, which no later correction or withdrawal change
 test "a stream holds 2,000 corrections apart from its clips, and then refuses only another cut" {
   set_time_limit(5m)
   with_day_holds(() => {
-    studio = go_live(hire("ann", "host").client)
+    studio = new_studio("ann")
     record(studio.main, [0, 10, 20, 30])
     var clip = ""
     for _ in 0..2_000 {
@@ -524,7 +524,7 @@ test "a stream holds 2,000 corrections apart from its clips, and then refuses on
 
 test "with HOLD=0, corrections in quick succession free just the footage that they cut" {
   without_holds(() => {
-    studio = go_live(hire("ann", "host").client)
+    studio = new_studio("ann")
     record(studio.main, List.filled_by(201, at => at))
     clip = studio.mark("tea", 0, 200)
     pass(72h)
@@ -543,7 +543,7 @@ test "with HOLD=0, corrections in quick succession free just the footage that th
 test "whatever fails, support finds the footage of a clip that's corrected and withdrawn at once" {
   set_time_limit(5m)
   with_day_holds(() => {
-    (studio, sue) = (go_live(hire("ann", "host").client), hire("sue", "support").client)
+    (studio, sue) = ann_and_sue()
     record(studio.main, [0, 10, 20])
     clip = studio.mark("tea", 0, 20)
     pass(2h)

@@ -9,9 +9,9 @@ import server/scenarios {
 }
 import ./playlist { Piece }
 import ./scene {
-  restore_clip, Studio, close_dispute, correct_clip, go_live, held, hire, is_refused, listed,
-  logged_in, open_dispute, preview, received_at, send_bytes, set_free_space, with_settings, Damage,
-  damage_video,
+  Damage, Studio, close_dispute, correct_clip, damage_video, held, hire, is_refused, listed,
+  logged_in, new_studio, open_dispute, preview, received_at, restore_clip, send, send_bytes,
+  set_free_space, with_settings,
 }
 import ./timeline { Encoder, Span }
 
@@ -374,7 +374,7 @@ fn Model.expect_same_video(self) {
 fn compare_steps(hold_days: Int, count: Int, step: fn(edit Model)) {
   with_settings(["HOLD={hold_days}d"], () => {
     var model = Model {
-      studios: [go_live(hire("ann", "host").client), go_live(hire("bo", "host").client)],
+      studios: [new_studio("ann"), new_studio("bo")],
       support: hire("sue", "support").client,
       hold_days,
     }

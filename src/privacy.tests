@@ -3,8 +3,8 @@
 import server/scenarios { anonymous }
 import server/two_worlds
 import ./scene {
-  close_dispute, correct_clip, go_live, held, restore_clip, hire, let_footage_expire, open_dispute,
-  preview, record, send, watch, with_server, without_holds,
+  ann_and_sue, close_dispute, correct_clip, held, hire, let_footage_expire, new_studio,
+  open_dispute, preview, record, restore_clip, send, watch, with_server, without_holds,
 }
 
 with scenarios
@@ -12,7 +12,7 @@ with scenarios
 test "neither a shopper nor its host can tell that a live clip is or was disputed" {
   set_time_limit(5m)
   two_worlds.run(with_server, worlds => {
-    (studio, sue) = (go_live(hire("ann", "host").client), hire("sue", "support").client)
+    (studio, sue) = ann_and_sue()
     record(studio.main, [0, 10])
     clip = studio.mark("tea", 0, 10)
     opened = worlds.secretly(owner: sue, outsiders: [studio.host, anonymous()], () => {
@@ -42,7 +42,7 @@ test "neither a shopper nor its host can tell that a live clip is or was dispute
 test "neither a shopper nor its host can tell that a held clip is or was disputed" {
   set_time_limit(5m)
   two_worlds.run(with_server, worlds => {
-    (studio, sue) = (go_live(hire("ann", "host").client), hire("sue", "support").client)
+    (studio, sue) = ann_and_sue()
     record(studio.main, [0, 10])
     clip = studio.mark("tea", 0, 10)
     expect studio.host.delete(clip).status() == 204
@@ -72,7 +72,7 @@ test "neither a shopper nor its host can tell that a held clip is or was dispute
 test "a shopper can't tell that a dispute is keeping a withdrawn clip's footage" {
   set_time_limit(5m)
   two_worlds.run(without_holds, worlds => {
-    (studio, sue) = (go_live(hire("ann", "host").client), hire("sue", "support").client)
+    (studio, sue) = ann_and_sue()
     record(studio.main, [0, 10, 20])
     (withdrawn, live) = (studio.mark("tea", 0, 10), studio.mark("tea", 10, 20))
     url = anonymous().get(withdrawn).text_at("playlist.segments.0.url")
@@ -89,7 +89,7 @@ test "a shopper can't tell that a dispute is keeping a withdrawn clip's footage"
 // This is the exception that NOTES.md allows.
 test "a host still sees the footage that only a dispute is keeping" {
   without_holds(() => {
-    studio = go_live(hire("ann", "host").client)
+    studio = new_studio("ann")
     record(studio.main, [0, 10, 20])
     clip = studio.mark("tea", 0, 10)
     _ = open_dispute(hire("sue", "support").client, clip)
@@ -102,7 +102,7 @@ test "a host still sees the footage that only a dispute is keeping" {
 // The owner has accepted this too, as NOTES.md says.
 test "a dispute about a held clip also keeps later uploads, where its host can see them" {
   with_server(() => {
-    studio = go_live(hire("ann", "host").client)
+    studio = new_studio("ann")
     clip = studio.mark("tea", 0, 10)
     expect studio.host.delete(clip).status() == 204
     _ = open_dispute(hire("sue", "support").client, clip)
@@ -115,7 +115,7 @@ test "a dispute about a held clip also keeps later uploads, where its host can s
 test "neither a shopper nor another host can tell that there's unmarked footage" {
   set_time_limit(5m)
   two_worlds.run(with_server, worlds => {
-    (studio, bo) = (go_live(hire("ann", "host").client), go_live(hire("bo", "host").client))
+    (studio, bo) = (new_studio("ann"), new_studio("bo"))
     record(studio.main, [10, 20])
     (clip, others) = (studio.mark("tea", 10, 20), bo.mark("tea", 0, 30))
     hidden = worlds.secretly(owner: studio.host, outsiders: [anonymous(), bo.host], () => {

@@ -51,6 +51,12 @@ pub fn go_live(host: TestClient) -> Studio {
   }
 }
 
+// A new host, with one stream.
+pub fn new_studio(name: Str) -> Studio { go_live(hire(name, "host").client) }
+
+// The usual cast: a stream of Ann's, and Sue from support.
+pub fn ann_and_sue() -> (Studio, TestClient) { (new_studio("ann"), hire("sue", "support").client) }
+
 pub fn send_bytes(encoder: TestClient, start: Int, end: Int, video: [u8]) -> Reply {
   encoder.call_with_bytes("POST", "/segments?start_ms={start}&end_ms={end}", video)
 }
@@ -119,9 +125,13 @@ pub fn set_free_space(bytes: Int) {
   scenarios.main_host().edit_disk(disk => disk.free_bytes = bytes)
 }
 
+pub fn try_to_dispute(client: TestClient, clip: Str, reason: Str = "a") -> Reply {
+  client.post("{clip}/disputes", json.object().put("reason", reason).finish())
+}
+
 // Returns the new dispute's path.
 pub fn open_dispute(support: TestClient, clip: Str) -> Text {
-  "/disputes/{support.post("{clip}/disputes", `{"reason":"说是纯棉"}`).text_at("id")}"
+  "/disputes/{try_to_dispute(support, clip, "说是纯棉").text_at("id")}"
 }
 
 pub fn close_dispute(support: TestClient, dispute: Str) -> Reply {

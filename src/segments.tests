@@ -1,15 +1,15 @@
 import tasks
 import server/scenarios { anonymous, kill, start, stored_rows, wait }
 import ./scene {
-  go_live, hire, record, send, send_bytes, watch, with_server, is_refused, open_dispute, pass,
-  with_day_holds, Damage, damage_video,
+  Damage, ann_and_sue, damage_video, go_live, is_refused, new_studio, open_dispute, pass, record,
+  send, send_bytes, watch, with_day_holds, with_server,
 }
 
 with scenarios
 
 test "the same segment sent twice is saved once" {
   with_server(() => {
-    studio = go_live(hire("ann", "host").client)
+    studio = new_studio("ann")
     (first, second) = (send(studio.main, 0, 2), send(studio.main, 0, 2))
     expect first.status() == 201 and second.status() == 200 and first.body == second.body
     expect stored_rows("segments").size == 1
@@ -18,7 +18,7 @@ test "the same segment sent twice is saved once" {
 
 test "an encoder can't overlap its own footage, but can fill a gap in it" {
   with_server(() => {
-    studio = go_live(hire("ann", "host").client)
+    studio = new_studio("ann")
     record(studio.main, [10, 20])
     record(studio.main, [30, 40])
     for (from, to) in [(5, 11), (10, 20), (10, 15), (12, 18), (19, 25), (0, 50), (20, 31)] {
@@ -33,7 +33,7 @@ test "an encoder can't overlap its own footage, but can fill a gap in it" {
 
 test "a segment needs bytes, and times that are in order and in range" {
   with_server(() => {
-    studio = go_live(hire("ann", "host").client)
+    studio = new_studio("ann")
     expect send_bytes(studio.main, 0, 2, "").status() == 400
     for (from, to) in [(2, 2), (3, 2), (-1, 2), (0, 1 << 53)] {
       expect send(studio.main, from, to).status() == 400
@@ -43,7 +43,7 @@ test "a segment needs bytes, and times that are in order and in range" {
 
 test "a segment with a wildly wrong end is refused, and hides no gap" {
   with_server(() => {
-    studio = go_live(hire("ann", "host").client)
+    studio = new_studio("ann")
     record(studio.main, [0, 60_000])
     for (from, to) in [(60_000, 120_001), (0, 1_799_353_200_000)] {
       refused = send(studio.main, from, to)
@@ -59,7 +59,7 @@ test "a segment with a wildly wrong end is refused, and hides no gap" {
 
 test "of two overlapping uploads at once, only one is saved" {
   with_server(() => {
-    studio = go_live(hire("ann", "host").client)
+    studio = new_studio("ann")
     statuses =
       simulate(only: [], () => tasks.map_index(2, i => send(studio.main, i, i + 2).status()))
     expect statuses.sorted() == [201, 409]
@@ -68,7 +68,7 @@ test "of two overlapping uploads at once, only one is saved" {
 
 test "a stretch plays across both encoders, and states its gaps" {
   with_server(() => {
-    studio = go_live(hire("ann", "host").client)
+    studio = new_studio("ann")
     record(studio.main, [0, 10, 20, 30])
     record(studio.spare, [20, 35, 45])
     record(studio.spare, [50, 60, 70])
@@ -86,7 +86,7 @@ test "a stretch plays across both encoders, and states its gaps" {
 
 test "the two encoders' footage stays apart at the ends of the timeline" {
   with_server(() => {
-    (studio, last) = (go_live(hire("ann", "host").client), (1 << 53) - 1)
+    (studio, last) = (new_studio("ann"), (1 << 53) - 1)
     record(studio.main, [last - 1, last])
     record(studio.spare, [0, 1])
     play = scene.preview(studio.host, studio.stream, 0, last)
@@ -97,7 +97,7 @@ test "the two encoders' footage stays apart at the ends of the timeline" {
 
 test "a host can't fetch another's segment, even through a stream of their own" {
   with_server(() => {
-    (ann, bo) = (go_live(hire("ann", "host").client), go_live(hire("bo", "host").client))
+    (ann, bo) = (new_studio("ann"), new_studio("bo"))
     id = send(ann.main, 0, 2).text_at("id")
     expect bo.host.get("/streams/{ann.stream}/segments/{id}").status() == 404
     expect bo.host.get("/streams/{bo.stream}/segments/{id}").status() == 404
@@ -108,7 +108,7 @@ test "a host can't fetch another's segment, even through a stream of their own" 
 test "whatever fails, an acknowledged segment is kept and a retry doesn't save it twice" {
   set_time_limit(5m)
   with_server(() => {
-    studio = go_live(hire("ann", "host").client)
+    studio = new_studio("ann")
     replies = simulate(() => tasks.map_index(2, i => send(studio.main, i, i + 1)))
     for i, reply in replies {
       retry = send(studio.main, i, i + 1).status()
@@ -122,7 +122,7 @@ test "whatever fails, an acknowledged segment is kept and a retry doesn't save i
 
 test "a resend mends a segment whose video was changed, cut short or removed" {
   with_day_holds(() => {
-    (studio, sue) = (go_live(hire("ann", "host").client), hire("sue", "support").client)
+    (studio, sue) = ann_and_sue()
     videos = ["<video 0>", "<video 1>", "<video 2>"]
     start(["HOST_QUOTA=27"])
     receipts = List.filled_by(
@@ -160,7 +160,7 @@ test "a resend mends a segment whose video was changed, cut short or removed" {
 
 test "an upload isn't acknowledged just because its idempotency key was, before it expired" {
   with_day_holds(() => {
-    studio = go_live(hire("ann", "host").client)
+    studio = new_studio("ann")
     encoder = studio.main.with_header("idempotency-key", "k")
     for _ in 0..2 {
       id = send(encoder, 0, 1).text_at("id")
@@ -173,7 +173,7 @@ test "an upload isn't acknowledged just because its idempotency key was, before 
 test "whatever fails, an acknowledged resend has mended its segment, and none harms a sound one" {
   set_time_limit(5m)
   with_server(() => {
-    studio = go_live(hire("ann", "host").client)
+    studio = new_studio("ann")
     links = List.filled_by(
       2,
       at => "/streams/{studio.stream}/segments/{send(studio.main, at, at + 1).text_at("id")}",
@@ -189,7 +189,7 @@ test "whatever fails, an acknowledged resend has mended its segment, and none ha
 test "a segment plays while it's being resent, and is stored once afterward" (_run: u8) {
   set_time_limit(2m)
   with_server(() => {
-    studio = go_live(hire("ann", "host").client)
+    studio = new_studio("ann")
     record(studio.main, [0, 1])
     link = anonymous().get(studio.mark("tea", 0, 1)).text_at("playlist.segments.0.url")
     _ = simulate(only: [], () => tasks.map_index(4, task => {

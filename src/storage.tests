@@ -5,9 +5,9 @@ import server/scenarios {
   TestClient, anonymous, count_files_containing, kill, start, stored_rows, wait,
 }
 import ./scene {
-  correct_clip, is_refused, listed, pass, restore_clip, with_day_holds, held, close_dispute,
-  go_live, hire, let_footage_expire, open_dispute, record, send_bytes, watch, with_server,
-  with_settings, without_holds, set_free_space,
+  ann_and_sue, close_dispute, correct_clip, go_live, held, hire, is_refused, let_footage_expire,
+  new_studio, open_dispute, pass, record, restore_clip, send_bytes, set_free_space, try_to_dispute,
+  watch, with_day_holds, with_server, with_settings, without_holds,
 }
 
 with scenarios
@@ -20,7 +20,7 @@ fn restart_with_quota(bytes: Int) {
 test "a host's quota counts all of their streams and encoders, to the byte, and nobody else's" {
   with_server(() => {
     ann = hire("ann", "host").client
-    (first, second, others) = (go_live(ann), go_live(ann), go_live(hire("bo", "host").client))
+    (first, second, others) = (go_live(ann), go_live(ann), new_studio("bo"))
     restart_with_quota(10)
     expect send_bytes(first.main, 0, 1, "1234").status() == 201
     expect send_bytes(first.spare, 0, 1, "5678").status() == 201
@@ -38,7 +38,7 @@ test "a host's quota counts all of their streams and encoders, to the byte, and 
 
 test "an encoder's retry is acknowledged even if the first try used up the quota" {
   with_server(() => {
-    studio = go_live(hire("ann", "host").client)
+    studio = new_studio("ann")
     restart_with_quota(4)
     expect send_bytes(studio.main, 0, 1, "1234").status() == 201
     expect send_bytes(studio.main, 0, 1, "1234").status() == 200
@@ -48,7 +48,7 @@ test "an encoder's retry is acknowledged even if the first try used up the quota
 test "a resend is acknowledged even if the quota has since been lowered" {
   quota = each(4, 7)
   with_server(() => {
-    studio = go_live(hire("ann", "host").client)
+    studio = new_studio("ann")
     for at in 0..2 {
       expect send_bytes(studio.main, at, at + 1, "1234").status() == 201
     }
@@ -60,7 +60,7 @@ test "a resend is acknowledged even if the quota has since been lowered" {
 
 test "footage that expires makes room in the quota, and footage that's kept doesn't" {
   without_holds(() => {
-    studio = go_live(hire("ann", "host").client)
+    studio = new_studio("ann")
     restart_with_quota(10)
     expect send_bytes(studio.main, 0, 1, "marked").status() == 201
     expect send_bytes(studio.main, 1, 2, "idle").status() == 201
@@ -80,7 +80,7 @@ test "footage that expires makes room in the quota, and footage that's kept does
 test "a held clip counts against the quota and the limit of clips, until its hold is over" {
   set_time_limit(2m)
   with_day_holds(() => {
-    studio = go_live(hire("ann", "host").client)
+    studio = new_studio("ann")
     restart_with_quota(1 << 20)
     for _ in 1..2_000 { _ = studio.mark("wok", 100, 101) }
     clip = studio.mark("tea", 0, 4)
@@ -105,7 +105,7 @@ test "a held clip counts against the quota and the limit of clips, until its hol
 test "after downtime, a host's overdue footage makes room in their quota at once" {
   set_time_limit(2m)
   with_server(() => {
-    (bo, ann) = (go_live(hire("bo", "host").client), go_live(hire("ann", "host").client))
+    (bo, ann) = (new_studio("bo"), new_studio("ann"))
     record(bo.main, List.filled_by(301, at => at))
     for at in 0..5 {
       expect send_bytes(ann.main, at, at + 1, "12").status() == 201
@@ -123,7 +123,7 @@ test "after downtime, a host's overdue footage makes room in their quota at once
 
 test "of two uploads at once that each fit the quota's last room, only one is saved" {
   with_server(() => {
-    studio = go_live(hire("ann", "host").client)
+    studio = new_studio("ann")
     restart_with_quota(10)
     expect send_bytes(studio.main, 0, 1, "123456").status() == 201
     encoders = [studio.main, studio.spare]
@@ -150,7 +150,7 @@ fn fill_disk(host: TestClient) {
 
 test "with the disk nearly full, a clip can be disputed and withdrawn, and its footage freed" {
   without_holds(() => {
-    (studio, sue) = (go_live(hire("ann", "host").client), hire("sue", "support").client)
+    (studio, sue) = ann_and_sue()
     record(studio.main, [0, 10])
     clip = studio.mark("tea", 0, 10)
     let_footage_expire()
@@ -172,7 +172,7 @@ test "with the disk nearly full, holds begin, are disputed and end, but a restor
   set_time_limit(2m)
   product = "t".repeat(each(1, 200))
   with_day_holds(() => {
-    (studio, sue) = (go_live(hire("ann", "host").client), hire("sue", "support").client)
+    (studio, sue) = ann_and_sue()
     record(studio.main, List.filled_by(61, at => at))
     clips = List.filled_by(60, at => studio.mark(product, at, at + 1))
     pass(2h)
@@ -196,7 +196,7 @@ test "with the disk nearly full, a correction is refused, whichever way it goes"
   set_time_limit(2m)
   (product, hold) = ("t".repeat(each(1, 200)), each("0", "24h"))
   with_settings(["HOLD={hold}"], () => {
-    studio = go_live(hire("ann", "host").client)
+    studio = new_studio("ann")
     record(studio.main, [0, 10, 20])
     clip = studio.mark(product, 0, 1 << 40)
     marked = anonymous().get(clip).body
@@ -211,7 +211,7 @@ test "with the disk nearly full, a correction is refused, whichever way it goes"
 test "with the disk nearly full, a whole stream's holds end together and free their footage" {
   set_time_limit(5m)
   with_day_holds(() => {
-    studio = go_live(hire("ann", "host").client)
+    studio = new_studio("ann")
     record(studio.main, [1_999, 2_000])  // Only the last to end frees any space.
     for at in 0..2_000 {
       expect studio.host.delete(studio.mark("tea", at, at + 1)).status() == 204
@@ -232,7 +232,7 @@ test "with the disk nearly full, a whole stream's holds end together and free th
 // Ann's holds have just begun, and her live clips need all of her footage. They end on a full disk,
 // two hours before Bo's does.
 fn outlast_holds_on_full_disk(anns_clip: Str) {
-  (bo, sue) = (go_live(hire("bo", "host").client), hire("sue", "support").client)
+  (bo, sue) = (new_studio("bo"), hire("sue", "support").client)
   (anns_segments, clip) = (stored_rows("segments").map(it => it.key), bo.mark("wok", 0, 1_000_000))
   for at in 0..75 {
     expect send_bytes(bo.main, 4_000 * at, 4_000 * (at + 1), "b".repeat(500_000)).status() == 201
@@ -243,7 +243,7 @@ fn outlast_holds_on_full_disk(anns_clip: Str) {
   set_free_space(0)
   pass(23h)
   wait(3m)
-  expect sue.post("{anns_clip}/disputes", `{"reason":"a"}`).status() == 201
+  expect try_to_dispute(sue, anns_clip).status() == 201
 
   start([])  // After a crash, the store would need room to copy its journal.
   pass(2h)
@@ -255,7 +255,7 @@ fn outlast_holds_on_full_disk(anns_clip: Str) {
 test "on a full disk, the end of a long clip's held corrections stops no dispute or deletion" {
   set_time_limit(5m)
   with_day_holds(() => {
-    ann = go_live(hire("ann", "host").client)
+    ann = new_studio("ann")
     clip = ann.mark("tea", 0, 3_600_000)
     for encoder in [ann.main, ann.spare] { record(encoder, List.filled_by(901, at => 4_000 * at)) }
     for at in 1..=2_000 {
@@ -290,7 +290,7 @@ test "with the disk nearly full, a withdrawal frees a clip that's long or ends i
   set_time_limit(2m)
   (segment_count, end) = each((1, 2), (250, 250))  // Each takes more than one step to release.
   without_holds(() => {
-    studio = go_live(hire("ann", "host").client)
+    studio = new_studio("ann")
     record(studio.main, List.filled_by(segment_count + 1, at => at))
     clip = studio.mark("tea", 0, end)
     let_footage_expire()
@@ -305,7 +305,7 @@ test "with the disk nearly full, a withdrawal frees a clip that's long or ends i
 test "with the disk nearly full, a release gets past footage that another clip needs" {
   set_time_limit(2m)
   without_holds(() => {
-    studio = go_live(hire("ann", "host").client)
+    studio = new_studio("ann")
     record(studio.main, List.filled_by(111, at => at))
     (whole, _) = (studio.mark("tea", 0, 110), studio.mark("wok", 0, 105))
     let_footage_expire()
@@ -320,7 +320,7 @@ test "with the disk nearly full, a release gets past footage that another clip n
 test "with the disk nearly full, unmarked footage still expires from behind a clip's" {
   set_time_limit(2m)
   with_server(() => {
-    studio = go_live(hire("ann", "host").client)
+    studio = new_studio("ann")
     record(studio.main, List.filled_by(151, at => at))
     clip = studio.mark("tea", 0, 149)
     fill_disk(studio.host)
@@ -334,7 +334,7 @@ test "with the disk nearly full, unmarked footage still expires from behind a cl
 
 test "a quota that's too large to count is refused as a bad setting" {
   with_server(() => {
-    studio = go_live(hire("ann", "host").client)
+    studio = new_studio("ann")
     restart_with_quota(1 << 56)
     record(studio.main, [0, 10])
 
