@@ -7,8 +7,9 @@ import server/scenarios {
   wait,
 }
 import ./scene {
-  ann_and_sue, close_dispute, correct_clip, go_live, let_footage_expire, new_studio, open_dispute,
-  pass, preview, record, watch, with_day_holds, with_server, without_holds,
+  ann_and_sue, close_dispute, correct_clip, expect_quick_uploads, go_live, let_footage_expire,
+  new_studio, open_dispute, pass, preview, record, watch, with_day_holds, with_server,
+  without_holds,
 }
 import ./state { Clip, Dispute, Hold, Segment }
 
@@ -416,12 +417,10 @@ test "a host's live uploads aren't held up by releases, however many there are" 
         for path in needs { end_need(sue, path) }
       },
       () => {
-        for at in 0..20 {
-          wait(100ms)
-          started = Clock.monotonic()
-          record(live.main, [at, at + 1])
-          expect Clock.monotonic() - started < 250ms  // It takes about 50 ms by itself.
-        }
+        wait(100ms)
+
+        // One takes about 50 ms by itself.
+        expect_quick_uploads(live.main, from: 0, count: 20, limit: 250ms, pause: 100ms)
       },
     )
 
@@ -441,12 +440,7 @@ test "after downtime, a host's live uploads aren't held up by their overdue foot
     move_clock(72h)
     scenarios.set_disk_fault(:slow(10ms))
     start([])
-    for at in 0..20 {
-      started = Clock.monotonic()
-      record(live.main, [at, at + 1])
-      expect Clock.monotonic() - started < 250ms
-      wait(200ms)
-    }
+    expect_quick_uploads(live.main, from: 0, count: 20, limit: 250ms, pause: 200ms)
 
     wait(20s)
     expect stored_rows("segments").size == 10 + 20
@@ -474,12 +468,9 @@ test "no backlog holds up a host's live uploads, however it arose and however sl
     scenarios.set_disk_fault(:slow(sync))
     move_clock(72h)
     if was_down { start([]) }
-    for at in 0..20 {
-      started = Clock.monotonic()
-      record(live.main, [at, at + 1])
-      expect Clock.monotonic() - started < sync * 15  // It takes about five by itself.
-      wait(100ms)
-    }
+
+    // One takes about five syncs by itself.
+    expect_quick_uploads(live.main, from: 0, count: 20, limit: sync * 15, pause: 100ms)
 
     wait(30s)
     expect stored_rows("segments").size == 20

@@ -2,9 +2,9 @@ import tasks
 import time
 import server/scenarios { Reply, TestClient, anonymous, kill, move_clock, start, stored_rows, wait }
 import ./scene {
-  Studio, ann_and_sue, close_dispute, correct_clip, footage_of, give_role, go_live, held, hire,
-  is_refused, listed, logged_in, new_studio, open_dispute, pass, record, restore_clip, signed_up,
-  times_at, try_to_dispute, watch, with_day_holds, without_holds,
+  Studio, ann_and_sue, close_dispute, correct_clip, expect_quick_uploads, footage_of, give_role,
+  go_live, held, hire, is_refused, listed, logged_in, new_studio, open_dispute, pass, record,
+  restore_clip, signed_up, times_at, try_to_dispute, watch, with_day_holds, without_holds,
 }
 
 with scenarios
@@ -405,13 +405,9 @@ test "2,000 holds that end while the server is down are gone at once, and hold u
     expect not stored_rows("holds").is_empty()  // So that didn't depend on the job.
     var at = 0
     while not stored_rows("releases").is_empty() {
-      for _ in 0..200 {
-        started = Clock.monotonic()
-        record(live.main, [at, at + 1])
-        expect Clock.monotonic() - started < 250ms
-        wait(200ms)
-        at += 1
-      }
+      expect_quick_uploads(live.main, from: at, count: 200, limit: 250ms, pause: 200ms)
+      wait(200ms)
+      at += 200
     }
 
     expect stored_rows("segments").size == 2 + at

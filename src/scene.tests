@@ -73,6 +73,22 @@ pub fn record(encoder: TestClient, boundaries: [Int]) {
   }
 }
 
+// Sends segments of 1 ms with a pause between them, and expects none to take as long as `limit`.
+pub fn expect_quick_uploads(
+  encoder: TestClient,
+  from: Int,
+  count: Int,
+  limit: Duration,
+  pause: Duration,
+) {
+  for at in from..from + count {
+    if at > from { wait(pause) }
+    started = Clock.monotonic()
+    record(encoder, [at, at + 1])
+    expect Clock.monotonic() - started < limit
+  }
+}
+
 pub fn preview(client: TestClient, stream: Str, start: Int, end: Int) -> Reply {
   client.get("/streams/{stream}/playlist?start_ms={start}&end_ms={end}")
 }
