@@ -1,14 +1,13 @@
 import json
 import tasks
-import server/attachments
 import server/scenarios { TestClient, anonymous, kill, move_clock, start, stored_rows, wait }
+import ./rows { clip_of, dispute_of, segment_of, stream_of }
 import ./scene {
   ann_and_sue, close_dispute, correct_clip, footage_of, give_role, go_live, held, hire,
   let_footage_expire, logged_in, new_studio, open_dispute, pass, received_at, record, send,
   signed_up, try_to_dispute, watch, with_day_holds, with_server, without_holds,
 }
-import ./state { Clip, Segment, Stream }
-import ./timeline { Span }
+import ./state { Segment }
 
 with scenarios
 
@@ -133,25 +132,9 @@ test "a dispute about a clip that has no segments lists none" {
 
 test "a segment from before arrivals were recorded is listed with a null time" {
   var state = State { upload_count: 1 }
-  (span, now) = (Span { start: 0, end: 10 }, Moment.epoch())
-  state.streams.insert("s", Stream { host: "ann", title: "Sale" })
-  state.segments.insert("a", Segment {
-    stream: "s",
-    encoder: :spare,
-    span,
-    file: attachments.fake_file(),
-    number: 1,
-    expires_at: now,
-  })
-
-  state.disputes.insert("d", Dispute {
-    clip_id: "c",
-    clip: Clip { stream: "s", product: "tea", span },
-    upload_count: 1,
-    reason: "a",
-    opened_by: "sue",
-    opened_at: now,
-  })
+  state.streams.insert("s", stream_of("ann"))
+  state.segments.insert("a", Segment { ..segment_of(0, 10), encoder: :spare, received_at: none })
+  state.disputes.insert("d", dispute_of(clip_of(0, 10)))
 
   item =
     `"encoder":"spare","start_ms":0,"end_ms":10,"received_at":null,"url":"/streams/s/segments/a"`

@@ -6,6 +6,7 @@ import server/scenarios {
   TestClient, anonymous, count_files_containing, kill, move_clock, power_loss, start, stored_rows,
   wait,
 }
+import ./rows { clip_over, dispute_of, hold_of, segment_of }
 import ./scene {
   ann_and_sue, close_dispute, correct_clip, expect_quick_uploads, go_live, let_footage_expire,
   new_studio, open_dispute, pass, preview, record, watch, with_day_holds, with_server,
@@ -155,22 +156,15 @@ test "a mark that races with a withdrawal keeps whatever it first played" with s
   })
 }
 
+fn kept_segment(from: Int, to: Int, number: Int) -> Segment {
+  Segment { ..segment_of(from, to), number, is_kept: true }
+}
+
 test "a long clip is released in batches, to its end and no further" {
   var state = State {}, tx = saved_state.fake_tx("", Moment.epoch())
-  file = attachments.fake_file()
   for i in 0..1_300 {
-    span = Span { start: 2 * i, end: 2 * i + 2 }
-    segment = Segment {
-      stream: "s",
-      encoder: :spare,
-      span,
-      file,
-      number: i + 1,
-      expires_at: tx.now,
-      is_kept: true,
-    }
-
-    state.segments.insert("{i}", segment)
+    segment = kept_segment(2 * i, 2 * i + 2, number: i + 1)
+    state.segments.insert("{i}", Segment { ..segment, encoder: :spare })
   }
 
   release(edit state, tx, "s", Span { start: 3, end: 2_401 })
@@ -189,18 +183,8 @@ test "a long clip is released in batches, to its end and no further" {
 // A stream with 2,000 kept segments, which run from 100,000 to 102,000.
 fn with_kept_footage() -> State {
   var state = State {}
-  file = attachments.fake_file()
   for i in 0..2_000 {
-    span = Span { start: 100_000 + i, end: 100_001 + i }
-    state.segments.insert("{i}", Segment {
-      stream: "s",
-      encoder: :main,
-      span,
-      file,
-      number: i + 1,
-      expires_at: Moment.epoch(),
-      is_kept: true,
-    })
+    state.segments.insert("{i}", kept_segment(100_000 + i, 100_001 + i, number: i + 1))
   }
 
   state
@@ -210,15 +194,8 @@ test "a turn deletes only a few of the largest segments" {
   var state = State {}, tx = saved_state.fake_tx("", Moment.epoch())
   file = attachments.fake_file("a".repeat(64 << 20))
   for i in 0..30 {
-    state.segments.insert("{i}", Segment {
-      stream: "s",
-      encoder: :main,
-      span: Span { start: i, end: i + 1 },
-      file,
-      number: i + 1,
-      expires_at: tx.now,
-      is_kept: i < 15,
-    })
+    segment = Segment { ..segment_of(i, i + 1), file, number: i + 1, is_kept: i < 15 }
+    state.segments.insert("{i}", segment)
   }
 
   expire_until(edit state, edit tx, due_segments(state, tx.now, "").items, turn_bytes, turn_reads)
@@ -229,15 +206,13 @@ test "a turn deletes only a few of the largest segments" {
   expect state.segments.size() == 26
 }
 
-fn dispute_of(clip: Clip) -> Dispute {
-  Dispute {
-    clip_id: "c",
-    clip,
-    upload_count: 0,
-    reason: "说".repeat(300),
-    opened_by: "sue",
-    opened_at: Moment.epoch(),
-  }
+// Long texts make a row slow to read.
+fn wordy_dispute(clip: Clip) -> Dispute {
+  Dispute { ..dispute_of(clip, upload_count: 0), reason: "说".repeat(300) }
+}
+
+fn wordy_hold(span: Span, upload_count: Int) -> Hold {
+  hold_of(Clip { ..clip_over(span), product: "茶".repeat(200) }, upload_count)
 }
 
 // Every other writer waits for this work, so it has a limit. Returns how many segments are left.
@@ -279,26 +254,15 @@ test "footage is checked quickly, however many clips and disputes its stream has
   (crowd, is_disputed, by_release) = (each(Crowd.all), each(true, false), each(true, false))
   var state = with_kept_footage()
   for i in 0..10_000 {
-    clip = Clip { stream: "s", product: "tea", span: crowd.span(i) }
+    clip = clip_over(crowd.span(i))
     if is_disputed {
-      state.disputes.insert("{i}", dispute_of(clip))
+      state.disputes.insert("{i}", wordy_dispute(clip))
     } else {
       state.clips.insert("{i}", clip)
     }
   }
 
   expect free_quickly(state, by_release) == if crowd is :on_half { 1_000 } else { 0 }
-}
-
-fn hold_of(span: Span, upload_count: Int) -> Hold {
-  Hold {
-    clip: Clip { stream: "s", product: "茶".repeat(200), span },
-    upload_count,
-    withdrawal: "w",
-    withdrawn_at: Moment.epoch(),
-    held_until: Moment.epoch() + 24h,
-    is_taken_down: false,
-  }
 }
 
 test "a turn or an upload expires fewer segments only if it has to read many holds for each" {
@@ -311,7 +275,10 @@ test "a turn or an upload expires fewer segments only if it has to read many hol
   // None needs any footage: those that overlap it were withdrawn before it arrived.
   (beside, over) = (Span { start: 0, end: 10 }, Span { start: 0, end: (1 << 30) + 1 })
   for i in 0..2_000 {
-    state.holds.insert("{i}", if i < later { hold_of(beside, 2_000) } else { hold_of(over, 0) })
+    state.holds.insert(
+      "{i}",
+      if i < later { wordy_hold(beside, 2_000) } else { wordy_hold(over, 0) },
+    )
   }
 
   expire_until(edit state, edit tx, due_segments(state, tx.now, "").items, turn_bytes, turn_reads)
@@ -326,7 +293,7 @@ test "footage is checked quickly, wherever its stream's 2,000 holds are, and whe
   (crowd, upload_count, by_release) = (each(Crowd.all), each(0, 500, 2_000), each(true, false))
   var state = with_kept_footage()
   for i in 0..2_000 {
-    state.holds.insert("{i}", hold_of(crowd.span(i), upload_count))
+    state.holds.insert("{i}", wordy_hold(crowd.span(i), upload_count))
   }
 
   expect free_quickly(state, by_release)
@@ -346,19 +313,19 @@ test "releases free just what's unneeded, in turns that don't grow with the hold
   var state = with_kept_footage(), tx = saved_state.fake_tx("", Moment.epoch())
   var needs = List<(Span, Int)>()
   for i in 0..run % 8 {
-    clip = Clip { stream: "s", product: "tea", span: drawn_span() }
+    clip = clip_over(drawn_span())
     (kind, upload_count) = (Sim.below(3), Sim.below(2_001))
     needs.push((clip.span, if kind == 0 { upload_count } else { 2_000 }))
     match kind {
-      0 => state.holds.insert("{i}", hold_of(clip.span, upload_count))
+      0 => state.holds.insert("{i}", wordy_hold(clip.span, upload_count))
       1 => state.clips.insert("{i}", clip)
-      else => state.disputes.insert("{i}", dispute_of(clip))
+      else => state.disputes.insert("{i}", wordy_dispute(clip))
     }
   }
 
   ended = List.filled_by(1 + Sim.below(300), _ => drawn_span())
   for i, span in ended {
-    state.holds.insert("ended {i}", Hold { ..hold_of(span, 2_000), held_until: tx.now })
+    state.holds.insert("ended {i}", Hold { ..wordy_hold(span, 2_000), held_until: tx.now })
   }
 
   // Footage that no hold had would have expired by itself, unless its time isn't up.

@@ -2,6 +2,7 @@
 // would notice if a rule were weakened or removed.
 
 import server/members
+import ./rows { clip_of, dispute_of, hold_of, segment_of, stream_of }
 
 // Ann hosts the stream "s", whose main encoder has sent the segment "a".
 fn sample() -> State {
@@ -9,19 +10,6 @@ fn sample() -> State {
   state.streams.insert("s", stream_of("ann"))
   state.segments.insert("a", segment_of(10, 20))
   state
-}
-
-fn stream_of(host: Str) -> Stream { Stream { host, title: "Sale" } }
-
-fn segment_of(start: Int, end: Int) -> Segment {
-  Segment {
-    stream: "s",
-    encoder: :main,
-    span: Span { start, end },
-    file: attachments.fake_file(),
-    number: 1,
-    expires_at: Moment.epoch(),
-  }
 }
 
 fn upload(edit state: State, id: Str, segment: Segment) {
@@ -118,10 +106,6 @@ test "an encoder has at most 100,000 segments in a stream" {
   expect not is_allowed(before, main_encoder, state => upload(edit state, "c", segment_of(1, 2)))
 }
 
-fn clip_of(start: Int, end: Int) -> Clip {
-  Clip { stream: "s", product: "tea", span: Span { start, end } }
-}
-
 test "a clip is marked by its stream's host" {
   expect is_allowed(sample(), "ann", state => state.clips.put("c", clip_of(0, 5)))
   expect not is_allowed(sample(), "bo", state => state.clips.put("c", clip_of(0, 5)))
@@ -200,16 +184,7 @@ fn with_dispute() -> State {
   state
 }
 
-fn open_dispute() -> Dispute {
-  Dispute {
-    clip_id: "c",
-    clip: clip_of(19, 25),
-    upload_count: 1,
-    reason: "a",
-    opened_by: "sue",
-    opened_at: Moment.epoch(),
-  }
-}
+fn open_dispute() -> Dispute { dispute_of(clip_of(19, 25)) }
 
 fn close_dispute(edit state: State, closed_by: Str = "sue") {
   closed = Closing { outcome: "a", closed_by, closed_at: Moment.epoch() }
@@ -337,7 +312,7 @@ test "a clip or a dispute of any length needs its first, middle and last moments
   (start, end) = (7, 7 + (1 << power) + extra)
   var state = State {}
   if is_disputed {
-    state.disputes.put("d", Dispute { ..open_dispute(), clip: clip_of(start, end) })
+    state.disputes.put("d", dispute_of(clip_of(start, end)))
   } else {
     state.clips.put("c", clip_of(start, end))
   }
@@ -349,16 +324,7 @@ test "a clip or a dispute of any length needs its first, middle and last moments
 }
 
 // The clip of `with_clip`, as its host withdraws it now.
-fn new_hold() -> Hold {
-  Hold {
-    clip: clip_of(19, 25),
-    upload_count: 1,
-    withdrawal: "w",
-    withdrawn_at: Moment.epoch(),
-    held_until: Moment.epoch() + 1ms,
-    is_taken_down: false,
-  }
-}
+fn new_hold() -> Hold { hold_of(clip_of(19, 25)) }
 
 fn with_hold(left: Duration = 1ms, is_taken_down: Bool = false) -> State {
   var state = sample()
@@ -406,9 +372,9 @@ test "a hold of any length needs just the earlier uploads that it overlaps, amon
   (power, extra, others) = (each(1..53), each(-1, 0, 1), each(0, few_holds + 1))
   (start, end) = (7, 7 + (1 << power) + extra)
   var state = State {}
-  state.holds.put("c", Hold { ..new_hold(), clip: clip_of(start, end), upload_count: 2 })
+  state.holds.put("c", hold_of(clip_of(start, end), upload_count: 2))
   for i in 0..others {
-    state.holds.put("{i}", Hold { ..new_hold(), clip: clip_of(1, 2), upload_count: 3 })
+    state.holds.put("{i}", hold_of(clip_of(1, 2), upload_count: 3))
   }
 
   for moment in [0, start - 1, start, (start + end) / 2, end - 1, end, (1 << 53) - 2] {
@@ -424,7 +390,7 @@ test "a dispute about a held clip copies its hold, which can't be over" {
   (left, upload_count, start) = (each(0ms, 1ms), each(1, 2), each(19, 20))
   var before = with_hold(left)
   upload(edit before, "later", segment_of(20, 30))
-  dispute = Dispute { ..open_dispute(), clip: clip_of(start, 25), upload_count }
+  dispute = dispute_of(clip_of(start, 25), upload_count)
   may_open = is_allowed(before, "sue", state => state.disputes.put("d", dispute))
   expect may_open == (left == 1ms and upload_count == 1 and start == 19)
 }
