@@ -1,26 +1,17 @@
+// Withdrawals and restores. takedowns.tests and corrections.tests have the other kinds of hold.
 import tasks
 import time
-import server/scenarios { Reply, TestClient, anonymous, kill, move_clock, start, stored_rows, wait }
+import server/scenarios { Reply, anonymous, kill, move_clock, start, stored_rows, wait }
 import ./scene {
-  Studio, ann_and_sue, close_dispute, correct_clip, expect_quick_uploads, footage_of, give_role,
-  go_live, held, hire, is_refused, listed, logged_in, new_studio, open_dispute, pass, record,
-  restore_clip, signed_up, times_at, try_to_dispute, watch, with_day_holds, without_holds,
+  Studio, ann_and_sue, close_dispute, expect_gone, expect_quick_uploads, footage_of, go_live, held,
+  hire, is_refused, listed, logged_in, new_studio, open_dispute, pass, record, restore_clip,
+  signed_up, try_to_dispute, watch, with_day_holds,
 }
 
 with scenarios
 
 fn time_at(reply: Reply, path: Str) -> Moment {
   time.parse(reply.text_at(path)) else panic("it isn't a time")
-}
-
-// This clip can't be read, disputed or restored, and no other is listed either.
-fn expect_gone(studio: Studio, support: TestClient, clip: Str) {
-  expect studio.host.get(held(clip)).status() == 404 and support.get(held(clip)).status() == 404
-  expect try_to_dispute(support, clip).status() == 404
-  expect restore_clip(studio.host, clip).status() == 404
-  for path in ["/withdrawn?product=tea", "/streams/{studio.stream}/withdrawn"] {
-    expect support.get(path).body == `{"items":[],"next":null}`
-  }
 }
 
 test "its host and support can play a withdrawn clip until the time that was set at its withdrawal" {
@@ -170,139 +161,6 @@ test "a dispute doesn't stop a restore, and isn't changed by it" {
   })
 }
 
-test "anyone in support restores a takedown, except the former host of its stream" {
-  with_day_holds(() => {
-    (ann, sue) = (hire("ann", "host"), hire("sue", "support").client)
-    studio = go_live(ann.client)
-    (withdrawn, taken_down) = (studio.mark("tea", 0, 10), studio.mark("tea", 10, 20))
-    expect ann.client.delete(withdrawn).status() == 204 and sue.delete(taken_down).status() == 204
-    expect give_role(logged_in("admin"), ann, "support").status() == 204
-    for clip in [withdrawn, taken_down] {
-      expect is_refused(restore_clip(ann.client, clip), 403, "own_clip")
-    }
-
-    expect restore_clip(hire("sam", "support").client, taken_down).status() == 200
-  })
-}
-
-test "a host can't publish a moment of a taken-down clip until support has restored it" {
-  with_day_holds(() => {
-    (ann, sue, admin) = (hire("ann", "host"), hire("sue", "support").client, logged_in("admin"))
-    studio = go_live(ann.client)
-    record(studio.main, [4_000, 8_000])
-    (x, y) = (studio.mark("tea", 4_000, 8_000), studio.mark("tea", 0, 6_000))
-    expect sue.delete(x).status() == 204
-    expect sue.get(held(x)).json_at("taken_down") == "true" and anonymous().get(y).status() == 200
-
-    expect is_refused(restore_clip(ann.client, x), 409, "taken_down")
-    expect is_refused(studio.try_to_mark("wok", 7_999, 9_000), 409, "taken_down")
-    expect studio.try_to_mark("wok", 8_000, 9_000).status() == 201
-    expect go_live(ann.client).try_to_mark("tea", 4_000, 8_000).status() == 201
-    expect ann.client.delete(y).status() == 204
-    expect is_refused(restore_clip(ann.client, y), 409, "taken_down")
-
-    expect give_role(admin, ann, "support").status() == 204
-    expect is_refused(restore_clip(ann.client, x), 403, "own_clip")
-    expect restore_clip(sue, x).status() == 200
-    expect give_role(admin, ann, "host").status() == 204
-    expect restore_clip(ann.client, y).status() == 200
-  })
-}
-
-test "a takedown of a generous mark doesn't block the pitches that come after its footage" {
-  with_day_holds(() => {
-    (studio, sue) = ann_and_sue()
-    clip = studio.mark("tea", 1_000, 3_600_000)
-    record(studio.main, [0, 4_000])
-    record(studio.spare, [2_000, 5_000])
-    expect sue.delete(clip).status() == 204
-    record(studio.main, [4_000, 8_000])
-    record(studio.main, [600_000, 604_000])
-
-    kill()
-    start([])
-    expect is_refused(studio.try_to_mark("wok", 4_999, 6_000), 409, "taken_down")
-    expect studio.try_to_mark("wok", 0, 1_000).status() == 201
-    (next, later) = (studio.mark("wok", 5_000, 8_000), studio.mark("wok", 600_000, 604_000))
-    expect is_refused(correct_clip(studio.host, next, 4_999, 8_000), 409, "taken_down")
-    expect correct_clip(studio.host, next, 5_000, 9_000).status() == 200
-    expect times_at(sue.get(held(clip))) == (1_000, 3_600_000)
-
-    pass(2h)
-    expect anonymous().get(later).json_at("playlist.gaps") == "[]"
-    expect watch(anonymous(), anonymous().get(later)) == "<ann-main 600000-604000>"
-  })
-}
-
-test "a takedown blocks nothing if it has no footage, and otherwise the gaps before that too" {
-  with_day_holds(() => {
-    (studio, sue) = ann_and_sue()
-    empty = studio.mark("tea", 0, 4_000)
-    expect sue.delete(empty).status() == 204
-    expect studio.try_to_mark("tea", 0, 4_000).status() == 201
-    expect is_refused(restore_clip(studio.host, empty), 409, "taken_down")
-    expect restore_clip(hire("bo", "host").client, empty).status() == 404
-    expect restore_clip(sue, empty).status() == 200
-
-    record(studio.main, [10_000, 14_000])
-    record(studio.main, [20_000, 24_000])
-    expect sue.delete(studio.mark("tea", 8_000, 22_000)).status() == 204
-    for (from, to) in [(8_000, 8_001), (15_000, 16_000), (21_999, 23_000)] {
-      expect is_refused(studio.try_to_mark("tea", from, to), 409, "taken_down")
-    }
-
-    expect studio.try_to_mark("tea", 22_000, 23_000).status() == 201
-  })
-}
-
-test "a correction can't add a moment of a held takedown, but may keep or trim those it has" {
-  with_day_holds(() => {
-    (studio, sue) = ann_and_sue()
-    record(studio.main, [79, 80])
-    (beside, inside) = (studio.mark("wok", 0, 10), studio.mark("wok", 50, 70))
-    expect sue.delete(studio.mark("tea", 40, 80)).status() == 204
-    rows = stored_rows("clips")
-    for (clip, from, to) in [
-      (beside, 0, 41),
-      (beside, 79, 90),
-      (beside, 0, 90),
-      (inside, 49, 70),
-      (inside, 60, 71),
-    ] {
-      expect is_refused(correct_clip(studio.host, clip, from, to), 409, "taken_down")
-    }
-
-    expect stored_rows("clips") == rows
-    for (clip, from, to) in [
-      (beside, 0, 40),
-      (beside, 80, 90),
-      (inside, 50, 70),
-      (inside, 55, 65),
-    ] {
-      expect correct_clip(studio.host, clip, from, to).status() == 200
-    }
-
-    expect is_refused(correct_clip(studio.host, inside, 50, 70), 409, "taken_down")
-    move_clock(24h)
-    expect correct_clip(studio.host, inside, 0, 90).status() == 200
-  })
-}
-
-test "a takedown is the reason given even at the limit of clips, and blocks nothing once it's over" {
-  set_time_limit(2m)
-  with_day_holds(() => {
-    studio = new_studio("ann")
-    record(studio.main, [0, 10])
-    for _ in 1..2_000 { _ = studio.mark("wok", 100, 101) }
-    expect hire("sue", "support").client.delete(studio.mark("tea", 0, 10)).status() == 204
-    expect is_refused(studio.try_to_mark("tea", 9, 20), 409, "taken_down")
-    expect is_refused(studio.try_to_mark("tea", 10, 20), 409, "conflict")
-
-    move_clock(24h)
-    expect studio.try_to_mark("tea", 9, 20).status() == 201
-  })
-}
-
 test "whatever fails, a clip that's restored, disputed and withdrawn at once is never lost" {
   set_time_limit(5m)
   with_day_holds(() => {
@@ -425,135 +283,5 @@ test "the longest HOLD that can be set still gives a clip that can be read" {
 
     // This is the last year that a Moment can have.
     expect studio.host.get(held(clip)).text_at("held_until").starts_with("+020237-")
-  })
-}
-
-test "footage that a correction cuts is held, and support can find and dispute it" {
-  is_disputed = each(false, true)
-  with_day_holds(() => {
-    (studio, sue) = ann_and_sue()
-    record(studio.main, [0, 10, 20])
-    clip = studio.mark("tea", 0, 1_000)
-    pass(2h)
-    link = anonymous().get(clip).text_at("playlist.segments.1.url")
-    for _ in 0..2 {
-      expect correct_clip(studio.host, clip, 0, 10).status() == 200
-    }
-
-    expect anonymous().get(link).status() == 404
-    record(studio.main, [20, 30])
-
-    kill()
-    start([])
-    pass(23h)
-    found = sue.get("/withdrawn?product=tea")
-    [earlier] = listed(found) else panic("there should be one hold")
-    expect "/clips/{found.text_at("items.0.corrected_clip")}" == clip
-    expect "/clips/{sue.get(held(earlier)).text_at("corrected_clip")}" == clip
-    expect times_at(found, "items.0.clip.") == (0, 1_000)
-    expect watch(sue, sue.get(held(earlier))) == "<ann-main 0-10><ann-main 10-20>"
-    expect anonymous().get(earlier).status() == 404 and stored_rows("segments").size == 2
-    expect is_refused(restore_clip(studio.host, earlier), 409, "corrected")
-    expect is_refused(restore_clip(sue, earlier), 403, "wrong_role")
-    expect correct_clip(studio.host, earlier, 0, 5).status() == 404
-
-    opened = if is_disputed { some(open_dispute(sue, earlier)) } else { none }
-    pass(1h)
-    expect_gone(studio, sue, earlier)
-    if opened is some(dispute) {
-      expect watch(sue, sue.get(dispute)) == "<ann-main 0-10><ann-main 10-20>"
-      expect close_dispute(sue, dispute).status() == 200
-      wait(10s)
-    }
-
-    expect stored_rows("segments").size == 1
-    expect watch(anonymous(), anonymous().get(clip)) == "<ann-main 0-10>"
-  })
-}
-
-test "each cut gets a whole hold, which no later correction or withdrawal changes" {
-  with_day_holds(() => {
-    (studio, sue) = ann_and_sue()
-    record(studio.spare, [0, 10])
-    clip = studio.mark("tea", 0, 10)
-    expect correct_clip(studio.host, clip, 50, 60).status() == 200
-    first = held(listed(sue.get("/withdrawn?product=tea"))[0])
-    as_cut = sue.get(first).body
-
-    pass(20h)
-    for from in [0, 50] {
-      expect correct_clip(studio.host, clip, from, 60).status() == 200
-    }
-
-    expect studio.host.delete(clip).status() == 204 and sue.get(first).body == as_cut
-    expect not sue.get(held(clip)).contains("corrected_clip")
-
-    pass(23h)
-    [withdrawn, second] = listed(sue.get("/withdrawn?product=tea")) else panic("not two holds")
-    expect withdrawn == clip and watch(sue, sue.get(held(second))) == "<ann-spare 0-10>"
-    pass(1h)
-    expect stored_rows("segments").is_empty()
-  })
-}
-
-test "a stream holds 2,000 corrections apart from its clips, and then refuses only another cut" {
-  set_time_limit(5m)
-  with_day_holds(() => {
-    studio = new_studio("ann")
-    record(studio.main, [0, 10, 20, 30])
-    var clip = ""
-    for _ in 0..2_000 {
-      clip = studio.mark("tea", 0, 30)
-      expect correct_clip(studio.host, clip, 0, 20).status() == 200
-    }
-
-    expect is_refused(correct_clip(studio.host, clip, 0, 10), 409, "conflict")
-    expect times_at(anonymous().get(clip)) == (0, 20)
-    expect correct_clip(studio.host, clip, 9, 21).status() == 200
-    expect studio.host.delete(clip).status() == 204
-    expect restore_clip(studio.host, clip).status() == 200
-
-    move_clock(24h)
-    expect correct_clip(studio.host, clip, 0, 10).status() == 200
-  })
-}
-
-test "with HOLD=0, corrections in quick succession free just the footage that they cut" {
-  without_holds(() => {
-    studio = new_studio("ann")
-    record(studio.main, List.filled_by(201, at => at))
-    clip = studio.mark("tea", 0, 200)
-    pass(72h)
-    for (from, to) in [(0, 120), (60, 120), (70, 110)] {
-      expect correct_clip(studio.host, clip, from, to).status() == 200
-    }
-
-    is_withdrawn = each(false, true)
-    if is_withdrawn { expect studio.host.delete(clip).status() == 204 }
-    wait(10s)
-    expect stored_rows("segments").size == if is_withdrawn { 0 } else { 40 }
-    expect stored_rows("holds").is_empty() and stored_rows("releases").is_empty()
-  })
-}
-
-test "whatever fails, support finds the footage of a clip that's corrected and withdrawn at once" {
-  set_time_limit(5m)
-  with_day_holds(() => {
-    (studio, sue) = ann_and_sue()
-    record(studio.main, [0, 10, 20])
-    clip = studio.mark("tea", 0, 20)
-    pass(2h)
-    _ = simulate(
-      () => tasks.all(
-        () => correct_clip(studio.host, clip, 0, 10),
-        () => correct_clip(studio.host, clip, 10, 20),
-        () => sue.delete(clip),
-      )
-    )
-
-    wait(2m)
-    paths = listed(sue.get("/withdrawn?product=tea")).map(it => held(it)) + [clip]
-    found = paths.map(path => sue.get(path)).filter(reply => reply.status() == 200)
-    expect found.count(reply => watch(sue, reply) == "<ann-main 0-10><ann-main 10-20>") == 1
   })
 }

@@ -174,6 +174,16 @@ pub fn listed(page: Reply) -> List<Text> {
   List.filled_by(page.int_at("items.size"), at => "/clips/{page.text_at("items.{at}.clip.id")}")
 }
 
+// This clip can't be read, disputed or restored, and no other is listed either.
+pub fn expect_gone(studio: Studio, support: TestClient, clip: Str) {
+  expect studio.host.get(held(clip)).status() == 404 and support.get(held(clip)).status() == 404
+  expect try_to_dispute(support, clip).status() == 404
+  expect restore_clip(studio.host, clip).status() == 404
+  for path in ["/withdrawn?product=tea", "/streams/{studio.stream}/withdrawn"] {
+    expect support.get(path).body == `{"items":[],"next":null}`
+  }
+}
+
 pub fn is_refused(reply: Reply, status: Int, code: Str) -> Bool {
   reply.status() == status and reply.text_at("error") == code
 }
