@@ -26,7 +26,7 @@ fn main() {
   stream = server.new_stream(host)
   encoders = [server.encoder(host, stream, "main"), server.encoder(host, stream, "spare")]
 
-  // The clip that needs everything comes last, so that each check for a need reads them all.
+  // The stream has as many clips as it may, and only the last needs all of its footage.
   moved = server.mark(host, stream, 0, 1)
   for _ in 2..clips_per_stream { _ = server.mark(host, stream, 2 * length, 2 * length + 1) }
   clip = server.mark(host, stream, 0, length)
@@ -52,7 +52,7 @@ fn main() {
     panic("the dispute's footage is wrong")
   }
 
-  // The correction that has everything comes last too.
+  // The correction that has everything comes last, so that each segment is tried against them all.
   for at in 1..held_corrections - 1 {
     server.correct(host, moved, at % 2 * 4_000, at % 2 * 4_000 + 1)
   }

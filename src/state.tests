@@ -83,7 +83,7 @@ test "a longer segment from an older build is still found, kept and deleted" {
   expect is_allowed(before, "", state => state.segments.remove("a"))
 }
 
-test "a segment is never changed" {
+test "a segment's times are never changed" {
   expect not is_allowed(
     sample(),
     main_encoder,
