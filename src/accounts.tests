@@ -1,6 +1,8 @@
 import tasks
 import server/scenarios { stored_rows, wait }
-import ./scene { give_role, go_live, hire, logged_in, signed_up, with_server }
+import ./scene {
+  give_role, go_live, hire, log_in_as, logged_in, signed_up, with_day_holds, with_server,
+}
 
 with scenarios
 
@@ -19,6 +21,24 @@ test "only an admin gives roles" {
   with_server(() => {
     ann = hire("ann", each("member", "host", "support"))
     expect give_role(ann.client, signed_up("bo"), "host").status() == 403
+  })
+}
+
+test "an admin can't change an admin's role, even their own" {
+  with_day_holds(() => {
+    (admin, sue) = (log_in_as("admin"), hire("sue", "support"))
+    expect give_role(admin.client, sue, "admin").status() == 204
+    for person in [sue, admin] {
+      expect give_role(admin.client, person, "member").status() == 403
+    }
+  })
+}
+
+test "logging out ends only that session" {
+  with_day_holds(() => {
+    (first, second) = (hire("ann", "host").client, logged_in("ann"))
+    expect second.post("/logout", "").status() == 204
+    expect second.get("/streams").status() == 401 and first.get("/streams").status() == 200
   })
 }
 

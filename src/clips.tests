@@ -1,7 +1,9 @@
+import json
 import server/scenarios { anonymous, kill, start, stored_rows }
 import ./scene {
   ann_and_sue, correct_clip, footage_of, go_live, hire, is_refused, logged_in, new_studio,
-  open_dispute, pass, record, restore_clip, send, times_at, watch, with_server, with_settings,
+  open_dispute, pass, record, restore_clip, send, times_at, watch, with_day_holds, with_server,
+  with_settings,
 }
 
 with scenarios
@@ -76,6 +78,27 @@ test "a mark needs a product, and an end that's after its start" {
       `{"product":"tea","start_ms":1,"end_ms":1}`,
     ] {
       expect studio.host.post("/streams/{studio.stream}/clips", body).status() == 400
+    }
+  })
+}
+
+test "a title or a product has up to 200 characters, and a page from 1 to 200 items" {
+  with_day_holds(() => {
+    studio = new_studio("ann")
+    for length in [200, 201] {
+      text = "茶".repeat(length)
+      titled = studio.host.post("/streams", json.object().put("title", text).finish())
+      for reply in [titled, studio.try_to_mark(text, 0, 10)] {
+        expect if length == 200 {
+          reply.status() == 201
+        } else {
+          is_refused(reply, 400, "bad_request")
+        }
+      }
+    }
+
+    for (limit, status) in [(0, 400), (1, 200), (200, 200), (201, 400)] {
+      expect anonymous().get("/clips?product=tea&limit={limit}").status() == status
     }
   })
 }

@@ -137,3 +137,27 @@ test "whatever fails, support finds the footage of a clip that's corrected and w
     expect found.count(reply => watch(sue, reply) == "<ann-main 0-10><ann-main 10-20>") == 1
   })
 }
+
+test "corrections that only a dispute keeps aren't listed, and don't count toward the 2,000" {
+  set_time_limit(5m)
+  with_day_holds(() => {
+    (studio, sue) = ann_and_sue()
+    clip = studio.mark("tea", 0, 8_000)
+    record(studio.main, [0, 4_000, 8_000])
+    for _ in 0..2_000 {
+      for from in [4_000, 0] {
+        expect correct_clip(studio.host, clip, from, 8_000).status() == 200
+      }
+    }
+
+    expect is_refused(correct_clip(studio.host, clip, 4_000, 8_000), 409, "conflict")
+    _ = open_dispute(sue, clip)
+
+    pass(25h)
+    withdrawn = "/streams/{studio.stream}/withdrawn"
+    expect studio.host.get(withdrawn).body == `{"items":[],"next":null}`
+    expect correct_clip(studio.host, clip, 4_000, 8_000).status() == 200
+    page = studio.host.get("{withdrawn}?limit=1")
+    expect listed(page).size == 1 and page.json_at("next") == "null"
+  })
+}

@@ -3,7 +3,7 @@ import tasks
 import server/scenarios { TestClient, anonymous, kill, move_clock, start, stored_rows, wait }
 import ./rows { clip_of, dispute_of, segment_of, stream_of }
 import ./scene {
-  ann_and_sue, close_dispute, correct_clip, footage_of, give_role, go_live, held, hire,
+  ann_and_sue, close_dispute, correct_clip, footage_of, give_role, go_live, held, hire, is_refused,
   let_footage_expire, logged_in, new_studio, open_dispute, pass, received_at, record, send,
   signed_up, try_to_dispute, watch, with_day_holds, with_server, without_holds,
 }
@@ -335,5 +335,46 @@ test "whatever fails, a dispute that races with corrections and another's closin
     } else {
       expect stored_rows("segments").size == anonymous().get(clip).int_at("playlist.segments.size")
     }
+  })
+}
+
+test "a correction that two disputes share is kept until both are closed" {
+  with_day_holds(() => {
+    (studio, sue) = ann_and_sue()
+    clip = studio.mark("tea", 0, 12_000)
+    record(studio.main, [0, 4_000, 8_000, 12_000])
+    expect correct_clip(studio.host, clip, 4_000, 12_000).status() == 200
+    a = open_dispute(sue, clip)
+    expect correct_clip(studio.host, clip, 8_000, 12_000).status() == 200
+    b = open_dispute(sue, clip)
+
+    pass(25h)
+    expect footage_of(sue, a, "earlier_footage") == ["main 0-4000 <ann-main 0-4000>"]
+    expect footage_of(sue, b, "earlier_footage")
+      == ["main 0-4000 <ann-main 0-4000>", "main 4000-8000 <ann-main 4000-8000>"]
+
+    before = sue.get(a).body
+    expect close_dispute(sue, b).status() == 200
+    wait(10s)
+    expect sue.get(a).body == before and stored_rows("segments").size == 3
+
+    expect close_dispute(sue, a).status() == 200
+    wait(10s)
+    expect stored_rows("segments").size == 1
+    expect watch(anonymous(), anonymous().get(clip)) == "<ann-main 8000-12000>"
+  })
+}
+
+test "a reason or an outcome has up to 2,000 characters" {
+  with_day_holds(() => {
+    (studio, sue) = ann_and_sue()
+    clip = studio.mark("tea", 0, 10)
+    opened = try_to_dispute(sue, clip, "茶".repeat(2_000))
+    expect opened.status() == 201
+    expect is_refused(try_to_dispute(sue, clip, "茶".repeat(2_001)), 400, "bad_request")
+
+    dispute = "/disputes/{opened.text_at("id")}"
+    expect is_refused(close_dispute(sue, dispute, "茶".repeat(2_001)), 400, "bad_request")
+    expect close_dispute(sue, dispute, "茶".repeat(2_000)).status() == 200
   })
 }

@@ -9,7 +9,7 @@ import server/scenarios {
 import ./rows { clip_over, dispute_of, hold_of, segment_of }
 import ./scene {
   ann_and_sue, close_dispute, correct_clip, expect_quick_uploads, go_live, let_footage_expire,
-  new_studio, open_dispute, pass, preview, record, watch, with_day_holds, with_server,
+  new_studio, open_dispute, pass, preview, record, send, watch, with_day_holds, with_server,
   without_holds,
 }
 import ./state { Clip, Dispute, Hold, Segment }
@@ -39,6 +39,22 @@ test "RETENTION sets how long footage lasts" with scenarios {
     start(["RETENTION=1m"])
     record(studio.main, [0, 10])
     wait(70s)
+    expect stored_rows("segments").is_empty()
+  })
+}
+
+test "a new RETENTION applies only to later uploads, and not to a resend" with scenarios {
+  with_day_holds(() => {
+    studio = new_studio("ann")
+    record(studio.main, [0, 4_000])
+    start(["RETENTION=3h"])
+    record(studio.main, [4_000, 8_000])
+    expect send(studio.main, 0, 4_000).status() == 200
+
+    pass(2h)
+    expect watch(studio.host, preview(studio.host, studio.stream, 0, 8_000), "")
+      == "<ann-main 4000-8000>"
+    pass(2h)
     expect stored_rows("segments").is_empty()
   })
 }

@@ -21,7 +21,8 @@ fn enter(path: Str, name: Str) -> Person {
 }
 
 pub fn signed_up(name: Str) -> Person { enter("/join", name) }
-pub fn logged_in(name: Str) -> TestClient { enter("/login", name).client }
+pub fn log_in_as(name: Str) -> Person { enter("/login", name) }
+pub fn logged_in(name: Str) -> TestClient { log_in_as(name).client }
 
 pub fn give_role(admin: TestClient, person: Person, role: Str) -> Reply {
   admin.put("/members/{person.id}/role", "\{\"role\":\"{role}\"}")
@@ -150,8 +151,8 @@ pub fn open_dispute(support: TestClient, clip: Str) -> Text {
   "/disputes/{try_to_dispute(support, clip, "说是纯棉").text_at("id")}"
 }
 
-pub fn close_dispute(support: TestClient, dispute: Str) -> Reply {
-  support.post("{dispute}/close", `{"outcome":"refunded"}`)
+pub fn close_dispute(support: TestClient, dispute: Str, outcome: Str = "refunded") -> Reply {
+  support.post("{dispute}/close", json.object().put("outcome", outcome).finish())
 }
 
 // When the segment at this place in a dispute's footage arrived.

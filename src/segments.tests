@@ -206,3 +206,14 @@ test "a segment plays while it's being resent, and is stored once afterward" (_r
     expect scenarios.count_files_containing("<ann-main 0-1>") == 1
   })
 }
+
+test "uploads ignore their idempotency key" {
+  with_day_holds(() => {
+    encoder = new_studio("ann").main.with_header("idempotency-key", "k")
+    (first, again) = (send(encoder, 0, 4_000), send(encoder, 0, 4_000))
+    next = send(encoder, 4_000, 8_000)
+    expect first.status() == 201
+    expect again.status() == 200 and again.text_at("id") == first.text_at("id")
+    expect next.status() == 201 and next.text_at("id") != first.text_at("id")
+  })
+}

@@ -139,3 +139,22 @@ test "a takedown is the reason given even at the limit of clips, and blocks noth
     expect studio.try_to_mark("tea", 9, 20).status() == 201
   })
 }
+
+test "support restores one of two overlapping takedowns, and the other goes on blocking" {
+  with_day_holds(() => {
+    (studio, sue) = ann_and_sue()
+    record(studio.main, [0, 12_000])
+    (x, y) = (studio.mark("tea", 0, 8_000), studio.mark("tea", 4_000, 12_000))
+    for clip in [x, y] { expect sue.delete(clip).status() == 204 }
+    expect restore_clip(sue, x).status() == 200
+    expect anonymous().get(x).int_at("playlist.covered_ms") == 8_000
+
+    expect studio.try_to_mark("tea", 0, 4_000).status() == 201
+    expect is_refused(studio.try_to_mark("tea", 3_999, 4_001), 409, "taken_down")
+    expect is_refused(correct_clip(studio.host, x, 0, 8_001), 409, "taken_down")
+
+    expect studio.host.delete(x).status() == 204
+    expect is_refused(restore_clip(studio.host, x), 409, "taken_down")
+    expect is_refused(restore_clip(sue, x), 403, "wrong_role")
+  })
+}
