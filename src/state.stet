@@ -1,6 +1,6 @@
 // The stored data, and the rules that it follows. Rows are kept in memory, and each change is
 // synced to a log on disk before its response is sent.
-part invariants, needs, tracks
+part state/indexes, state/invariants, state/needs, state/takedowns, state/tracks
 
 import error
 import json { Json }
@@ -20,19 +20,9 @@ pub const max_segment_ms = 60_000
 pub type Title = Text where 1 <= it.char_count() <= 200
 
 pub data Stream { host: Text, title: Title }
-pub data StreamIndexes { host: store.Index<Text> }
-
-pub StreamIndexes is store.Indexes<Text, Stream> {
-  fn add_keys(edit self, _id: Text, stream: Stream) { @host.add(stream.host) }
-}
 
 // A key is stored under its encoder's id, which is who its uploads are made by.
 pub data EncoderKey { stream: Text, encoder: Encoder, hash: Text }
-pub data KeyIndexes { hash: store.Index<Text> }
-
-pub KeyIndexes is store.Indexes<Text, EncoderKey> {
-  fn add_keys(edit self, _id: Text, key: EncoderKey) { @hash.add_unique(key.hash) }
-}
 
 pub fn encoder_id(stream: Str, encoder: Encoder) -> Text { "encoder:{encoder.name}:{stream}" }
 
@@ -48,44 +38,10 @@ pub data Segment {
   is_kept: Bool = false,  // Its time is up, but it was needed when that was last checked.
 }
 
-// A track is what one encoder has sent to one stream.
-pub data SegmentIndexes {
-  track: store.Index<(Text, Text)>,
-  start: store.Index<(Text, Int)>,
-  expires: store.Index<Moment>,
-  host_expires: store.Index<(Text, Moment)>,
-}
-
-pub SegmentIndexes is store.Indexes<Text, Segment> {
-  fn add_keys(edit self, _id: Text, segment: Segment) {
-    @track.add((segment.stream, segment.encoder.name))
-    @start.add((segment.stream, position(segment.encoder, segment.span.start)))
-    if not segment.is_kept {
-      @expires.add(segment.expires_at)
-      if segment.host is some(host) { @host_expires.add((host, segment.expires_at)) }
-    }
-  }
-}
-
 // The platform's own id for a product.
 pub type Product = Text where 1 <= it.char_count() <= 200
 
 pub data Clip { stream: Text, product: Product, span: Span }
-
-pub data ClipIndexes {
-  stream: store.Index<Text>,
-  product: store.Index<Text>,
-  block: store.Index<(Text, Int)>,
-}
-
-pub ClipIndexes is store.Indexes<Text, Clip> {
-  fn add_keys(edit self, _id: Text, clip: Clip) {
-    @stream.add(clip.stream)
-    @product.add(clip.product)
-    @block.add((clip.stream, first_block(clip.span)))
-    @block.add((clip.stream, last_block(clip.span)))
-  }
-}
 
 // This is true of both encoders' segments, since a late upload can change which ones are played.
 pub fn Clip.needs(self, segment: Segment) -> Bool {
@@ -104,38 +60,6 @@ pub data Hold {
   is_restored: Bool = false,
   corrected_clip: Text? = none,  // the clip's own id, if these are its times before a correction
   footage_end: Millis? = none,  // the State's for a takedown's clip. Older builds didn't record it.
-}
-
-pub data HoldIndexes {
-  stream: store.Index<(Text, Text)>,
-  product: store.Index<(Text, Text)>,
-  taken_down: store.Index<Text>,
-  corrected: store.Index<(Text, Text)>,
-  began: store.Index<(Text, Int)>,
-  ends: store.Index<Moment>,
-  stream_ends: store.Index<(Text, Moment)>,
-  correction_ends: store.Index<(Text, Moment)>,
-  first_block: store.Index<(Text, Int)>,
-  last_block: store.Index<(Text, Int)>,
-}
-
-pub HoldIndexes is store.Indexes<Text, Hold> {
-  fn add_keys(edit self, _id: Text, hold: Hold) {
-    if hold.is_restored { return @ends.add(Moment.epoch()) }
-    @stream.add((hold.clip.stream, hold.withdrawal))
-    @product.add((hold.clip.product, hold.withdrawal))
-    if hold.is_taken_down { @taken_down.add(hold.clip.stream) }
-    @began.add((hold.clip.stream, hold.upload_count))
-    @ends.add(hold.held_until)
-    @first_block.add((hold.clip.stream, first_block(hold.clip.span)))
-    @last_block.add((hold.clip.stream, last_block(hold.clip.span)))
-    if hold.corrected_clip is some(clip_id) {
-      @corrected.add((clip_id, hold.withdrawal))
-      @correction_ends.add((hold.clip.stream, hold.held_until))
-    } else {
-      @stream_ends.add((hold.clip.stream, hold.held_until))
-    }
-  }
 }
 
 // Its row stays until a job gets to it, which waits while the disk is full or an open dispute
@@ -169,25 +93,6 @@ pub fn Dispute.includes(self, hold: Hold) -> Bool {
 
 pub type DisputeStatus = open | closed
 
-pub data DisputeIndexes {
-  status: store.Index<Text>,
-  open_block: store.Index<(Text, Int)>,
-  last_correction: store.Index<(Text, Text)>,
-}
-
-pub DisputeIndexes is store.Indexes<Text, Dispute> {
-  fn add_keys(edit self, _id: Text, dispute: Dispute) {
-    if dispute.closed is none {
-      @status.add(DisputeStatus.open.name)
-      @open_block.add((dispute.clip.stream, first_block(dispute.clip.span)))
-      @open_block.add((dispute.clip.stream, last_block(dispute.clip.span)))
-      if dispute.last_correction is some(last) { @last_correction.add((dispute.clip_id, last)) }
-    } else {
-      @status.add(DisputeStatus.closed.name)
-    }
-  }
-}
-
 // A stretch that something has stopped needing, whose kept segments are still to be checked again.
 // Releases take turns by `due`. A track has one, under its stream and its encoder's name. Older
 // builds made one for each need, under that need's id.
@@ -197,12 +102,6 @@ pub data Release {
   span: Span,
   due: Moment,
   next: Span? = none,  // has all that's been released meanwhile, and follows `span`
-}
-
-pub data ReleaseIndexes { due: store.Index<Moment> }
-
-pub ReleaseIndexes is store.Indexes<(Text, Text), Release> {
-  fn add_keys(edit self, _key: (Text, Text), release: Release) { @due.add(release.due) }
 }
 
 pub type State {
@@ -258,64 +157,6 @@ pub fn State.is_disputed(self, hold: Hold) -> Bool {
   clip_id = hold.corrected_clip else return false
   later = @disputes.all_by(it => it.last_correction).under(clip_id).from((clip_id, hold.withdrawal))
   later.any(row => row.read(dispute => dispute.includes(hold)))
-}
-
-// The moments that a takedown blocks. A clip may be marked far ahead of its footage, and the host's
-// next pitches come in that time.
-fn Hold.blocked(self) -> Span? {
-  claim every moment: Millis {
-    (result is some(span) and span.start <= moment < span.end)
-      == (@clip.span.start <= moment < @clip.span.end
-        and if @footage_end is some(last) { moment < last })
-  }
-
-  end = @footage_end else return @clip.span
-  if @clip.span.start < end {
-    Span { start: @clip.span.start, end: min(end, @clip.span.end) }
-  } else {
-    none
-  }
-}
-
-// Whether the clip has a moment that's blocked by a takedown which is still held.
-pub fn State.repeats_takedown(self, clip: Clip, now: Moment) -> Bool {
-  claim result == any id: Text {
-    @holds.row(id) is some(hold)
-      and hold.is_taken_down
-      and not hold.is_restored
-      and now < hold.held_until
-      and hold.clip.stream == clip.stream
-      and hold.blocked() is some(blocked)
-      and max(blocked.start, clip.span.start) < min(blocked.end, clip.span.end)
-  }
-
-  takedowns = @holds.all_with_key(it => it.taken_down, clip.stream).values()
-  takedowns.any(hold => {
-    not hold.is_over(now) and hold.blocked() is some(blocked) and blocked.overlaps(clip.span)
-  })
-}
-
-// Whether these times would give the clip such a moment that it doesn't have already.
-pub fn State.adds_takedown(self, clip: Clip, span: Span, now: Moment) -> Bool {
-  claim result == any id: Text {
-    @holds.row(id) is some(hold)
-      and hold.is_taken_down
-      and not hold.is_restored
-      and now < hold.held_until
-      and hold.clip.stream == clip.stream
-      and hold.blocked() is some(blocked)
-      and meet_outside(blocked, span, clip.span)
-  }
-
-  [span.before(clip.span), span.after(clip.span)].any(part => {
-    part is some(added) and @repeats_takedown(Clip { ..clip, span: added }, now)
-  })
-}
-
-// Whether the first two share a moment that isn't in `known`.
-spec fn meet_outside(one: Span, other: Span, known: Span) -> Bool {
-  (start, end) = (max(one.start, other.start), min(one.end, other.end))
-  start < end and (start < known.start or known.end < end)
 }
 
 // Whether some moment of the clip is in the segment. It's for claims, so it doesn't call `needs`.
