@@ -1,6 +1,6 @@
 // The stored data, and the rules that it follows. Rows are kept in memory, and each change is
 // synced to a log on disk before its response is sent.
-part state/indexes, state/invariants, state/needs, state/takedowns, state/tracks
+part state/indexes, state/invariants, state/limits, state/needs, state/takedowns, state/tracks
 
 import error
 import json { Json }
@@ -11,12 +11,6 @@ import server/store
 import ./access { Role }
 import ./timeline { Encoder, Millis, Span }
 
-const max_streams_per_host = 100_000
-const max_segments_per_encoder = 100_000
-const max_clips_per_stream = 2_000
-const max_held_corrections = 2_000  // in a stream. Uploads wait while its holds are read.
-pub const max_segment_ms = 60_000
-
 pub type Title = Text where 1 <= it.char_count() <= 200
 
 pub data Stream { host: Text, title: Title }
@@ -25,6 +19,8 @@ pub data Stream { host: Text, title: Title }
 pub data EncoderKey { stream: Text, encoder: Encoder, hash: Text }
 
 pub fn encoder_id(stream: Str, encoder: Encoder) -> Text { "encoder:{encoder.name}:{stream}" }
+
+pub const max_segment_ms = 60_000
 
 pub data Segment {
   stream: Text,
@@ -193,7 +189,7 @@ pub State is saved_state.Stored {
     stream_rules(before, after, edit tx)
     key_rules(before, after, edit tx)
     segment_rules(before, after, edit tx)
-    clip_rules(before, after, edit tx)
+    limit_rules(before, after, edit tx)
     release_rules(before, after, edit tx)
 
     // These keep footage safe, so they're also proved of every route and job.
@@ -335,16 +331,6 @@ fn stream_rules(before: State, after: State, edit tx: Tx) {
   })
 
   tx.guard_rule("a stream is added by its host, and never changed", only_added)
-
-  within_quota = after.streams.all_new_values(
-    before.streams,
-    stream => stream.host,
-    host => {
-      after.streams.count_by(it => it.host, host) <= max_streams_per_host
-    },
-  )
-
-  tx.guard_rule("a host's streams are limited", within_quota, message: "You have too many streams.")
 }
 
 fn key_rules(before: State, after: State, edit tx: Tx) {
@@ -369,17 +355,6 @@ fn segment_rules(before: State, after: State, edit tx: Tx) {
   })
 
   tx.guard_rule("one encoder's segments never overlap", apart)
-
-  within_quota = all_added(after.segments, before.segments, segment => {
-    track = (segment.stream, segment.encoder.name)
-    after.segments.count_by(it => it.track, track) <= max_segments_per_encoder
-  })
-
-  tx.guard_rule(
-    "an encoder's segments are limited",
-    within_quota,
-    message: "This stream has too many segments. Start another.",
-  )
 }
 
 fn numbers_only_rise(before: State, after: State) -> Bool {
@@ -520,41 +495,6 @@ fn is_untouched<Row: Copy + Owned + Equal, By: store.Indexes<Text, Row>>(
   before: store.Table<Text, Row, store.InMemory, By>,
 ) -> Bool {
   after.all_changes(before, (_, _, _) => false)
-}
-
-// The stream's live and held clips together.
-fn State.clip_count(self, stream: Str, now: Moment) -> Int {
-  @clips.count_by(it => it.stream, stream)
-    + @holds.all_by(it => it.stream_ends).under(stream).after((stream, now)).count()
-}
-
-fn State.held_corrections(self, stream: Str, now: Moment) -> Int {
-  @holds.all_by(it => it.correction_ends).under(stream).after((stream, now)).count()
-}
-
-fn clip_rules(before: State, after: State, edit tx: Tx) {
-  within_quota = after.clips.all_changes(before.clips, (id, was, now) => {
-    (none, some(clip)) = (was, now) else return true
-    is_restore = before.held(id, tx.now) is not none
-    is_restore or after.clip_count(clip.stream, tx.now) <= max_clips_per_stream
-  })
-
-  tx.guard_rule(
-    "a stream's clips are limited",
-    within_quota,
-    message: "This stream has too many clips.",
-  )
-
-  few_corrections = all_added(after.holds, before.holds, hold => {
-    hold.corrected_clip is none
-      or after.held_corrections(hold.clip.stream, tx.now) <= max_held_corrections
-  })
-
-  tx.guard_rule(
-    "a stream's held corrections are limited",
-    few_corrections,
-    message: "This stream has too many held corrections.",
-  )
 }
 
 fn State.is_releasing(self, clip: Clip) -> Bool {
