@@ -10,7 +10,7 @@ import ./expiry { Retention }
 import ./paging { Page, PageSize }
 import ./playback { PlaylistView, Stretch }
 import ./segments
-import ./state { Clip, Hold, Product, State, database, is_cut }
+import ./state { Clip, HoldKind, Product, State, database, is_cut }
 import ./timeline { Millis, Span }
 
 pub fn add_routes(edit router: http.Router<Text>) {
@@ -93,7 +93,7 @@ fn set_times(edit state: State, edit tx: Tx, id: Str, clip: Clip, span: Span, pe
   if state.cuts_footage(clip, span) {
     hold_id = tx.new_id()
     if state.clips.has(hold_id) { panic("ids are never used twice") }
-    hold(edit state, edit tx, hold_id, clip, period, corrected_clip: id)
+    hold_or_release(edit state, edit tx, hold_id, clip, :correction(id), period)
   }
 
   state.clips.put(id, Clip { ..clip, span })
@@ -106,35 +106,25 @@ fn withdraw(insider: Insider, request: Request, id: Str) -> Response {
     clip = error.found(state.clips.get(id))
     access.require_own_stream_or_support(state, tx, clip.stream)
     state.clips.remove(id)
-    hold(edit state, edit tx, id, clip, retention.hold)
+    kind: HoldKind = if access.takes_down(tx) { :takedown } else { :withdrawal }
+    hold_or_release(edit state, edit tx, id, clip, kind, retention.hold)
     http.empty(204)
   })
 }
 
-fn hold(
+fn hold_or_release(
   edit state: State,
   edit tx: Tx,
   id: Str,
   clip: Clip,
+  kind: HoldKind,
   period: Duration,
-  corrected_clip: Str? = none,
 ) {
   if period == 0s {
-    return expiry.release(edit state, tx, clip.stream, clip.span)
+    expiry.release(edit state, tx, clip.stream, clip.span)
+  } else {
+    state.begin_hold(edit tx, id, clip, kind, period)
   }
-
-  if state.holds.get(id)?.is_restored == false { panic("a live clip isn't held") }
-  is_taken_down = access.takes_down(tx)
-  state.holds.put(id, Hold {
-    clip,
-    upload_count: state.upload_count,
-    withdrawal: tx.new_id(),
-    withdrawn_at: tx.now,
-    held_until: tx.now + period,
-    is_taken_down,
-    corrected_clip,
-    footage_end: if is_taken_down { state.footage_end(clip) } else { none },
-  })
 }
 
 fn list_for_stream(

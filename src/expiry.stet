@@ -72,10 +72,13 @@ fn due_release(state: State, now: Moment, cursor: Str) -> store.Page<(Text, Text
   due.page<(Text, Text)>(cursor, 1, (key, _) => key)
 }
 
-// Disputed ones stay due, and are passed over until their disputes are closed.
+// Those that are kept for a dispute stay due, and are passed over until it's closed.
 fn due_holds(state: State, now: Moment, cursor: Str) -> store.Page<Text> {
   due = state.holds.all_by(it => it.ends).through(now)
-  page = due.page<(Text, Bool)>(cursor, hold_batch, (id, hold) => (id, state.is_disputed(hold)))
+  page = due.page<(Text, Bool)>(cursor, hold_batch, (id, hold) => {
+    (id, state.still_needs_footage(hold, now))
+  })
+
   store.Page { items: page.items.filter(it => not it.1).map(it => copy it.0), next: page.next }
 }
 
@@ -173,15 +176,18 @@ fn end_holds(edit state: State, edit tx: Tx, ids: [Text]) {
     invariant every other: Text {
       if original.row(other) is some(hold) {
         state.holds.row(other) == some(hold)
-          or (state.holds.row(other) is none
-            and hold.is_over(tx.now)
-            and not state.is_disputed(hold))
+          or (state.holds.row(other) is none and not state.still_needs_footage(hold, tx.now))
       }
     }
 
-    if state.holds.get(id) is some(hold) and hold.is_over(tx.now) and not state.is_disputed(hold) {
-      state.holds.remove(id)
-      if not hold.is_restored { release(edit state, tx, hold.clip.stream, hold.clip.span) }
+    hold = state.holds.get(id) else continue
+    match state.stage_of(hold, tx.now) {
+      :held | :kept_for_dispute => {}
+      :restored => state.holds.remove(id)
+      :ended => {
+        state.holds.remove(id)
+        release(edit state, tx, hold.clip.stream, hold.clip.span)
+      }
     }
   }
 }

@@ -141,9 +141,7 @@ fn restore(insider: Insider, request: Request, id: Str) -> Response {
       )
     }
 
-    // The row is left for the job, since a store that's nearly full lets a removal through.
-    state.holds.put(id, Hold { ..hold, is_restored: true })
-    state.clips.insert(id, hold.clip)
+    state.restore(id, hold)
     http.json_of(200, clips.view(state, id, hold.clip))
   })
 }

@@ -2,7 +2,10 @@
 // response is sent.
 
 // How rows are found.
-part state/indexes, state/tracks, state/needs, state/takedowns
+part state/indexes, state/tracks, state/needs
+
+// Holds, and what they block.
+part state/hold_life, state/takedowns
 
 // What every change has to keep true.
 part state/rules, state/footage_rules, state/caller_rules, state/guarded_rules, state/limits
@@ -50,24 +53,6 @@ pub fn Clip.needs(self, segment: Segment) -> Bool {
   @stream == segment.stream and @span.overlaps(segment.span)
 }
 
-// A withdrawn clip, under the id that it had. A correction that cuts footage out of a clip
-// withdraws its earlier times in the same way, under a new id.
-pub data Hold {
-  clip: Clip,
-  upload_count: Int,  // the State's, when the clip was withdrawn
-  withdrawal: Text,   // an id, which puts withdrawals in order even if their times don't
-  withdrawn_at: Moment,
-  held_until: Moment,
-  is_taken_down: Bool,  // Support withdrew it.
-  is_restored: Bool = false,
-  corrected_clip: Text? = none,  // the clip's own id, if these are its times before a correction
-  footage_end: Millis? = none,  // the State's for a takedown's clip. Older builds didn't record it.
-}
-
-// Its row stays until a job gets to it, which waits while the disk is full or an open dispute
-// includes it.
-pub fn Hold.is_over(self, now: Moment) -> Bool { @is_restored or @held_until <= now }
-
 pub type Remark = Text where 1 <= it.char_count() <= 2_000
 pub data Closing is Json { outcome: Remark, closed_by: Text, closed_at: Moment }
 
@@ -82,15 +67,6 @@ pub data Dispute {
   closed: Closing? = none,
   corrected_clip: Text? = none,   // the hold's, if this is about a held correction
   last_correction: Text? = none,  // the State's for this clip, when this was opened
-}
-
-// Whether the hold is a correction of the disputed clip, and was held when this was opened. A clip
-// may have thousands, and any number of disputes, so those share the holds' rows.
-pub fn Dispute.includes(self, hold: Hold) -> Bool {
-  hold.corrected_clip == some(@clip_id)
-    and @last_correction is some(last)
-    and hold.withdrawal <= last
-    and not hold.is_over(@opened_at)
 }
 
 pub type DisputeStatus = open | closed
@@ -127,38 +103,6 @@ pub fn State.host_of(self, stream: Str) -> Text {
 
 pub fn State.is_host_of(self, member: Str, stream: Str) -> Bool {
   @streams.get(stream) is some(found) and found.host == member
-}
-
-pub fn State.held(self, clip_id: Str, now: Moment) -> Hold? {
-  claim result == match @holds.row(clip_id) {
-    some(hold) if not hold.is_restored and now < hold.held_until => some(hold)
-    else => none
-  }
-
-  hold = try @holds.get(clip_id)
-  if hold.is_over(now) { none } else { hold }
-}
-
-// The `withdrawal` of the clip's latest correction that has a hold.
-pub fn State.last_correction(self, clip_id: Str) -> Text? {
-  claim every id: Text {
-    if @holds.row(id) is some(hold) and not hold.is_restored and hold.corrected_clip == clip_id {
-      result is some(last) and hold.withdrawal <= last
-    }
-  }
-
-  latest = @holds.all_by(it => it.corrected).under(clip_id).reversed().limit(1).values()
-  latest.first()?.withdrawal
-}
-
-pub fn State.is_disputed(self, hold: Hold) -> Bool {
-  claim result == any id: Text {
-    @disputes.row(id) is some(dispute) and dispute.closed is none and dispute.includes(hold)
-  }
-
-  clip_id = hold.corrected_clip else return false
-  later = @disputes.all_by(it => it.last_correction).under(clip_id).from((clip_id, hold.withdrawal))
-  later.any(row => row.read(dispute => dispute.includes(hold)))
 }
 
 // Whether some moment of the clip is in the segment. It's for claims, so it doesn't call `needs`.

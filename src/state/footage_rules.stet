@@ -75,6 +75,7 @@ fn holds_copy_the_moment(before: State, after: State, tx: Tx) -> Bool {
 fn holds_last(before: State, after: State, tx: Tx) -> Bool {
   after.holds.all_changes(before.holds, (_, was, now) => {
     (some(removed), none) = (was, now) else return true
-    removed.is_restored or (removed.held_until <= tx.now and not after.is_disputed(removed))
+    removed.is_restored
+      or (removed.held_until <= tx.now and not after.is_included_in_dispute(removed))
   })
 }

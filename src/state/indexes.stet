@@ -62,6 +62,7 @@ pub data HoldIndexes {
 
 pub HoldIndexes is store.Indexes<Text, Hold> {
   fn add_keys(edit self, _id: Text, hold: Hold) {
+    // A restore's leftover is found only by the job that removes rows, and is due for that at once.
     if hold.is_restored { return @ends.add(Moment.epoch()) }
     @stream.add((hold.clip.stream, hold.withdrawal))
     @product.add((hold.clip.product, hold.withdrawal))

@@ -128,13 +128,6 @@ spec fn State.has_hold(self, hold: Hold) -> Bool {
   any id: Text { @holds.row(id) == some(hold) }
 }
 
-// This doesn't wait for the row to be removed, since a full disk has no room to record that.
-fn State.still_needs_footage(self, hold: Hold, now: Moment) -> Bool {
-  claim result == @is_in_force(hold, now)
-
-  now < hold.held_until or @is_disputed(hold)
-}
-
 fn State.hold_for(self, segment: Segment, now: Moment) -> Hold? {
   claim if result is some(hold) {
     @has_hold(hold) and @is_kept_by(hold, segment, now)
