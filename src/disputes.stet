@@ -58,7 +58,7 @@ fn open(support: Support, request: Request, id: Str, new: NewDispute) -> Respons
       opened_by: tx.user_id,
       opened_at: tx.now,
       corrected_clip,
-      last_correction: state.last_correction(id),
+      last_correction_order: state.last_correction_order(id),
     }
 
     dispute_id = tx.new_id()

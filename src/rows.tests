@@ -26,7 +26,7 @@ pub fn hold_of(clip: Clip, upload_count: Int = 1) -> Hold {
   Hold {
     clip,
     upload_count,
-    withdrawal: "w",
+    order: "w",
     withdrawn_at: Moment.epoch(),
     held_until: Moment.epoch() + 1ms,
     is_taken_down: false,

@@ -36,7 +36,7 @@ pub data Segment {
   encoder: Encoder,
   span: Span,
   file: File,
-  number: Int,         // the State's `upload_count` once this had arrived
+  number: Int,         // Uploads are numbered from 1 as they arrive, across all streams.
   host: Text? = none,  // the stream's. Older builds didn't record this, or `received_at`.
   received_at: Moment? = none,
   expires_at: Moment,
@@ -56,18 +56,23 @@ pub fn Clip.needs(self, segment: Segment) -> Bool {
 pub type Remark = Text where 1 <= it.char_count() <= 2_000
 pub data Closing is Json { outcome: Remark, closed_by: Text, closed_at: Moment }
 
-// It has its own copy of the clip, which may be withdrawn meanwhile.
+// It has its own copy of the clip, which may be corrected or withdrawn meanwhile.
 pub data Dispute {
   clip_id: Text,
   clip: Clip,
-  upload_count: Int,  // the State's when this was opened, or the hold's if the clip was held
+  // Segments with a higher `number` aren't evidence. They came after this was opened or, if the
+  // clip was held then, after that hold began.
+  upload_count: Int,
   reason: Remark,
   opened_by: Text,
   opened_at: Moment,
   closed: Closing? = none,
-  corrected_clip: Text? = none,   // the hold's, if this is about a held correction
-  last_correction: Text? = none,  // the State's for this clip, when this was opened
+  corrected_clip: Text? = none,  // the clip's own id, if `clip_id` is that of a held correction
+  // The `Hold.order` of the clip's latest correction when this was opened. Later ones are left out.
+  last_correction_order: Text? = none,
 }
+
+pub Dispute is store.Row { last_correction_order as "last_correction" }
 
 pub type DisputeStatus = open | closed
 
@@ -90,7 +95,7 @@ pub type State {
   pub holds: store.Table<Text, Hold, store.InMemory, HoldIndexes> = store.Table(),
   pub disputes: store.Table<Text, Dispute, store.InMemory, DisputeIndexes> = store.Table(),
   pub releases: store.Table<(Text, Text), Release, store.InMemory, ReleaseIndexes> = store.Table(),
-  pub upload_count: Int = 0,
+  pub upload_count: Int = 0,  // the latest segment's `number`
 }
 
 pub State is store.Tables

@@ -469,8 +469,8 @@ test "a correction's hold has its clip's earlier times, and can't be restored" {
 }
 
 test "a correction's hold stays while a dispute that was opened during it is open" {
-  // An older build's dispute has no `last_correction`.
-  (last_correction, left) = (each<Text?>(none, "v", "w", "x"), each(0ms, 1ms))
+  // An older build's dispute has no `last_correction_order`.
+  (last_correction_order, left) = (each<Text?>(none, "v", "w", "x"), each(0ms, 1ms))
   (clip_id, hold) = (each("c", "other"), Hold { ..new_hold(), held_until: Moment.epoch() })
   var before = sample()
   before.holds.put("h", Hold { ..hold, corrected_clip: "c" })
@@ -479,7 +479,7 @@ test "a correction's hold stays while a dispute that was opened during it is ope
     clip_id,
     clip: clip_of(30, 40),
     opened_at: hold.held_until - left,
-    last_correction,
+    last_correction_order,
   })
 
   may_end = is_allowed(before, "", state => {
@@ -488,5 +488,6 @@ test "a correction's hold stays while a dispute that was opened during it is ope
   })
 
   expect is_allowed(before, "", state => state.segments.remove("a")) == may_end
-  expect may_end == not (clip_id == "c" and left == 1ms and last_correction is some("w" | "x"))
+  expect may_end
+    == not (clip_id == "c" and left == 1ms and last_correction_order is some("w" | "x"))
 }

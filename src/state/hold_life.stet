@@ -17,7 +17,7 @@ pub type HoldStage =
 pub data Hold {
   clip: Clip,         // as it was just before the hold began
   upload_count: Int,  // Segments with a higher `number` came later, and aren't held.
-  withdrawal: Text,   // an id, which puts withdrawals in order even if their times don't
+  order: Text,        // It sorts after that of every earlier hold, even if the clock was set back.
   withdrawn_at: Moment,
   held_until: Moment,
   is_taken_down: Bool,
@@ -27,6 +27,8 @@ pub data Hold {
   // after that is blocked. Older builds didn't record it, so their takedowns block the whole clip.
   footage_end: Millis? = none,
 }
+
+pub Hold is store.Row { order as "withdrawal" }
 
 // This replaces the leftover row, if the clip has just been restored.
 pub fn State.begin_hold(
@@ -41,7 +43,7 @@ pub fn State.begin_hold(
   @holds.put(id, Hold {
     clip,
     upload_count: @upload_count,
-    withdrawal: tx.new_id(),
+    order: tx.new_id(),
     withdrawn_at: tx.now,
     held_until: tx.now + period,
     is_taken_down: kind is :takedown,
@@ -86,21 +88,21 @@ pub fn State.still_needs_footage(self, hold: Hold, now: Moment) -> Bool {
 // may have thousands, and any number of disputes, so those share the holds' rows.
 pub fn Dispute.includes(self, hold: Hold) -> Bool {
   hold.corrected_clip == some(@clip_id)
-    and @last_correction is some(last)
-    and hold.withdrawal <= last
+    and @last_correction_order is some(last)
+    and hold.order <= last
     and not hold.is_over(@opened_at)
 }
 
-// The `withdrawal` of the clip's latest correction that has a hold.
-pub fn State.last_correction(self, clip_id: Str) -> Text? {
+// The `order` of the clip's latest correction that has a hold.
+pub fn State.last_correction_order(self, clip_id: Str) -> Text? {
   claim every id: Text {
     if @holds.row(id) is some(hold) and not hold.is_restored and hold.corrected_clip == clip_id {
-      result is some(last) and hold.withdrawal <= last
+      result is some(last) and hold.order <= last
     }
   }
 
   latest = @holds.all_by(it => it.corrected).under(clip_id).reversed().limit(1).values()
-  latest.first()?.withdrawal
+  latest.first()?.order
 }
 
 // This is only ever true of a correction. A dispute about the held clip itself has its own copy of
@@ -111,6 +113,7 @@ pub fn State.is_included_in_dispute(self, hold: Hold) -> Bool {
   }
 
   clip_id = hold.corrected_clip else return false
-  later = @disputes.all_by(it => it.last_correction).under(clip_id).from((clip_id, hold.withdrawal))
+  later =
+    @disputes.all_by(it => it.last_correction_order).under(clip_id).from((clip_id, hold.order))
   later.any(row => row.read(dispute => dispute.includes(hold)))
 }

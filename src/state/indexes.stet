@@ -48,14 +48,14 @@ pub ClipIndexes is store.Indexes<Text, Clip> {
 }
 
 pub data HoldIndexes {
-  stream: store.Index<(Text, Text)>,
-  product: store.Index<(Text, Text)>,
-  taken_down: store.Index<Text>,
-  corrected: store.Index<(Text, Text)>,
-  began: store.Index<(Text, Int)>,
-  ends: store.Index<Moment>,
-  stream_ends: store.Index<(Text, Moment)>,
-  correction_ends: store.Index<(Text, Moment)>,
+  stream: store.Index<(Text, Text)>,             // (stream, order)
+  product: store.Index<(Text, Text)>,            // (product, order)
+  taken_down: store.Index<Text>,                 // stream, for takedowns
+  corrected: store.Index<(Text, Text)>,          // (corrected_clip, order), for corrections
+  began: store.Index<(Text, Int)>,               // (stream, upload_count)
+  ends: store.Index<Moment>,                     // when the row is due to be removed
+  stream_ends: store.Index<(Text, Moment)>,      // (stream, held_until), except for corrections
+  correction_ends: store.Index<(Text, Moment)>,  // the same, for corrections
   first_block: store.Index<(Text, Int)>,
   last_block: store.Index<(Text, Int)>,
 }
@@ -64,15 +64,15 @@ pub HoldIndexes is store.Indexes<Text, Hold> {
   fn add_keys(edit self, _id: Text, hold: Hold) {
     // A restore's leftover is found only by the job that removes rows, and is due for that at once.
     if hold.is_restored { return @ends.add(Moment.epoch()) }
-    @stream.add((hold.clip.stream, hold.withdrawal))
-    @product.add((hold.clip.product, hold.withdrawal))
+    @stream.add((hold.clip.stream, hold.order))
+    @product.add((hold.clip.product, hold.order))
     if hold.is_taken_down { @taken_down.add(hold.clip.stream) }
     @began.add((hold.clip.stream, hold.upload_count))
     @ends.add(hold.held_until)
     @first_block.add((hold.clip.stream, first_block(hold.clip.span)))
     @last_block.add((hold.clip.stream, last_block(hold.clip.span)))
     if hold.corrected_clip is some(clip_id) {
-      @corrected.add((clip_id, hold.withdrawal))
+      @corrected.add((clip_id, hold.order))
       @correction_ends.add((hold.clip.stream, hold.held_until))
     } else {
       @stream_ends.add((hold.clip.stream, hold.held_until))
@@ -83,7 +83,7 @@ pub HoldIndexes is store.Indexes<Text, Hold> {
 pub data DisputeIndexes {
   status: store.Index<Text>,
   open_block: store.Index<(Text, Int)>,
-  last_correction: store.Index<(Text, Text)>,
+  last_correction_order: store.Index<(Text, Text)>,
 }
 
 pub DisputeIndexes is store.Indexes<Text, Dispute> {
@@ -92,7 +92,9 @@ pub DisputeIndexes is store.Indexes<Text, Dispute> {
       @status.add(DisputeStatus.open.name)
       @open_block.add((dispute.clip.stream, first_block(dispute.clip.span)))
       @open_block.add((dispute.clip.stream, last_block(dispute.clip.span)))
-      if dispute.last_correction is some(last) { @last_correction.add((dispute.clip_id, last)) }
+      if dispute.last_correction_order is some(last) {
+        @last_correction_order.add((dispute.clip_id, last))
+      }
     } else {
       @status.add(DisputeStatus.closed.name)
     }
