@@ -8,9 +8,9 @@ import server/verbs { Verbs }
 import ./access { Host, Insider }
 import ./expiry { Retention }
 import ./paging { Page, PageSize }
-import ./playback { PlaylistView, Stretch }
+import ./playback { PlaylistView }
 import ./segments
-import ./state { Clip, HoldKind, Product, State, database, is_cut }
+import ./state { Clip, HoldKind, Product, State, Stretch, database, is_cut }
 import ./timeline { Millis, Span }
 
 pub fn add_routes(edit router: http.Router<Text>) {
@@ -174,10 +174,9 @@ fn replay(state: State, id: Str) -> Response {
   }
 
   clip = error.found(state.clips.get(id))
-  stretch = Stretch { stream: clip.stream, span: clip.span }
   http.json_of(200, Replay {
     clip: view(state, id, clip),
-    playlist: playback.playlist_for(state, stretch, "/clips/{id}"),
+    playlist: playback.playlist_for(state, clip.stretch(), "/clips/{id}"),
   })
 }
 

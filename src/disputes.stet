@@ -2,15 +2,15 @@
 import error
 import json { Json }
 import server/http { Created, Reply, Request, Response }
+import server/saved_state { Tx }
 import server/verbs { Verbs }
 import ./access { Support }
 import ./clips { ClipView }
 import ./expiry
-import ./holds
 import ./paging { Page, PageSize }
-import ./playback { FootageView, PlaylistView, Stretch }
+import ./playback { FootageView, PlaylistView }
 import ./playlist { Piece }
-import ./state { Clip, Closing, Dispute, DisputeStatus, Remark, State, database }
+import ./state { Closing, Dispute, DisputeStatus, Remark, State, Stretch, database }
 
 pub fn add_routes(edit router: http.Router<Text>) {
   router.write("POST /clips/:id/disputes", open)
@@ -49,30 +49,27 @@ fn open(support: Support, request: Request, id: Str, new: NewDispute) -> Respons
   database.write(request, support.caller, (state, tx) => {
     access.require_present_role(tx, :support)
     tx.allow_when_full()  // Withdrawals still work then, so this has to as well.
-    (clip, upload_count, corrected_clip) = error.found(subject(state, id, tx.now))
-    dispute = Dispute {
-      clip_id: id,
-      clip,
-      upload_count,
-      reason: new.reason,
-      opened_by: tx.user_id,
-      opened_at: tx.now,
-      corrected_clip,
-      last_correction_order: state.last_correction_order(id),
-    }
-
+    dispute = new_dispute(state, tx, id, new.reason)
     dispute_id = tx.new_id()
     state.disputes.insert(dispute_id, dispute)
     Created(view(state, dispute_id, dispute)).respond()
   })
 }
 
-// The live or held clip for a new dispute, the count of uploads at which its evidence ends, and the
-// clip that was corrected, if it's a held correction.
-fn subject(state: State, id: Str, now: Moment) -> (Clip, Int, Text?)? {
-  if state.clips.get(id) is some(clip) { return (clip, state.upload_count, none) }
-  hold = try state.held(id, now)
-  (hold.clip, hold.upload_count, hold.corrected_clip)
+// Its evidence is a live clip's footage as it is now, or a held clip's from when its hold began.
+fn new_dispute(state: State, tx: Tx, clip_id: Str, reason: Remark) -> Dispute {
+  live = state.clips.get(clip_id)
+  hold = if live is none { state.held(clip_id, tx.now) } else { none }
+  Dispute {
+    clip_id,
+    clip: error.found(live else hold?.clip),
+    upload_count: hold?.upload_count else state.upload_count,
+    reason,
+    opened_by: tx.user_id,
+    opened_at: tx.now,
+    corrected_clip: hold?.corrected_clip,
+    last_correction_order: state.last_correction_order(clip_id),
+  }
 }
 
 data Verdict is Json { outcome: Remark }
@@ -123,14 +120,14 @@ fn evidence(state: State, id: Str) -> Response {
         and playback.is_playlist_for(
           shown,
           state,
-          as_opened(dispute),
+          dispute.as_opened(),
           "/streams/{dispute.clip.stream}",
         )
         and sent.footage is some(listed)
         and playback.lists_footage(
           listed,
           state,
-          as_opened(dispute),
+          dispute.as_opened(),
           "/streams/{dispute.clip.stream}",
         )
         and sent.earlier_footage is some(earlier)
@@ -138,7 +135,7 @@ fn evidence(state: State, id: Str) -> Response {
           earlier,
           state,
           corrections(state, dispute),
-          as_opened(dispute),
+          dispute.as_opened(),
           "/streams/{dispute.clip.stream}",
         )
     }
@@ -146,7 +143,7 @@ fn evidence(state: State, id: Str) -> Response {
 
   dispute = error.found(state.disputes.get(id))
   path = "/streams/{dispute.clip.stream}"
-  (stretch, is_open) = (as_opened(dispute), dispute.closed is none)
+  (stretch, is_open) = (dispute.as_opened(), dispute.closed is none)
   http.json_of(200, Evidence {
     dispute: view(state, id, dispute),
     playlist: if is_open { playback.playlist_for(state, stretch, path) } else { none },
@@ -159,35 +156,23 @@ fn evidence(state: State, id: Str) -> Response {
   })
 }
 
-// Later uploads are left out, or a host could displace what they said by sending other footage
-// for the same time through their second encoder.
-fn as_opened(dispute: Dispute) -> Stretch {
-  claim result.span == dispute.clip.span
-
-  Stretch {
-    stream: dispute.clip.stream,
-    span: dispute.clip.span,
-    upload_count: dispute.upload_count,
-  }
-}
-
 // The clip's earlier times, from the corrections that were held when the dispute was opened.
 fn corrections(state: State, dispute: Dispute) -> List<Stretch> {
   claim every stretch: Stretch {
     result.has(stretch) == any id: Text {
       state.holds.row(id) is some(hold)
         and dispute.includes(hold)
-        and stretch == holds.as_withdrawn(hold)
+        and stretch == hold.as_withdrawn()
     }
   }
 
   rows = state.holds.all_by(it => it.corrected).under(dispute.clip_id).values()
-  rows.filter(hold => dispute.includes(hold)).map(hold => holds.as_withdrawn(hold))
+  rows.filter(hold => dispute.includes(hold)).map(hold => hold.as_withdrawn())
 }
 
 // A dispute plays and lists just the evidence that `State.rules` preserves.
 pub proof fn plays_its_evidence(state: State, dispute: Dispute, piece: Piece) {
-  claim playback.is_footage(state, as_opened(dispute), piece)
+  claim playback.is_footage(state, dispute.as_opened(), piece)
     == (state.evidence_of(dispute, piece.id) is some(segment)
       and segment.encoder == piece.encoder
       and segment.span == piece.span)

@@ -8,7 +8,7 @@ import server/http
 import server/rules
 import server/saved_state { Tx }
 import server/store
-import ./state { Need, Release, Segment, State, database, is_on_track }
+import ./state { Release, Segment, State, Stretch, database, is_on_track }
 import ./timeline { Encoder, Span }
 
 pub data Retention {
@@ -215,7 +215,7 @@ fn survey(state: State, stream: Str, encoder: Encoder, span: Span, now: Moment) 
 
   ahead = state.segments_in(stream, encoder, span, release_reach)
   var unneeded = List<Text>(), searches = 0, bytes = 0, holds_read = 0
-  var last_need: Need? = none  // What needs one segment usually needs the next too.
+  var last_need: Stretch? = none  // What needs one segment usually needs the next too.
   for at, (id, segment) in ahead {
     invariant if last_need is some(need) { state.has_need(need, now) }
     invariant every i in 0..at {

@@ -8,7 +8,7 @@ import server/verbs { Verbs }
 import ./access { Insider, Support }
 import ./clips { ClipView, Search }
 import ./paging { Page }
-import ./playback { FootageView, PlaylistView, Stretch }
+import ./playback { FootageView, PlaylistView }
 import ./playlist { Piece }
 import ./state { Hold, State, database }
 
@@ -92,13 +92,13 @@ fn replay(state: State, id: Str, hold: Hold) -> Response {
       and playback.is_playlist_for(
         sent.playlist,
         state,
-        as_withdrawn(hold),
+        hold.as_withdrawn(),
         "/streams/{hold.clip.stream}",
       )
       and playback.lists_footage(
         sent.footage,
         state,
-        as_withdrawn(hold),
+        hold.as_withdrawn(),
         "/streams/{hold.clip.stream}",
       )
   }
@@ -111,19 +111,15 @@ fn replay(state: State, id: Str, hold: Hold) -> Response {
     held_until,
     taken_down,
     corrected_clip,
-    playlist: playback.playlist_for(state, as_withdrawn(hold), path),
-    footage: playback.list_footage(state, as_withdrawn(hold), path),
+    playlist: playback.playlist_for(state, hold.as_withdrawn(), path),
+    footage: playback.list_footage(state, hold.as_withdrawn(), path),
   })
-}
-
-pub fn as_withdrawn(hold: Hold) -> Stretch {
-  Stretch { stream: hold.clip.stream, span: hold.clip.span, upload_count: hold.upload_count }
 }
 
 // A held clip plays and lists just the footage that `State.rules` preserves.
 pub proof fn plays_its_footage(state: State, hold: Hold, piece: Piece) {
-  claim as_withdrawn(hold).span == hold.clip.span
-  claim playback.is_footage(state, as_withdrawn(hold), piece)
+  claim hold.as_withdrawn().span == hold.clip.span
+  claim playback.is_footage(state, hold.as_withdrawn(), piece)
     == (state.held_footage_of(hold, piece.id) is some(segment)
       and segment.encoder == piece.encoder
       and segment.span == piece.span)

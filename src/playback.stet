@@ -3,7 +3,7 @@ import json { Json }
 import server/attachments
 import server/http
 import ./playlist { Piece, Playlist }
-import ./state { Segment, State, database }
+import ./state { Segment, State, Stretch, database }
 import ./timeline { Encoder, Millis, Span }
 
 pub data SegmentView is Json { encoder: Encoder, start_ms: Int, end_ms: Int, url: Text }
@@ -25,9 +25,6 @@ pub data FootageView {
 }
 
 pub FootageView is Json { writes_null = true }
-
-// What a playlist is asked for. With an `upload_count`, later uploads are left out.
-pub data Stretch { stream: Text, span: Span, upload_count: Int? = none }
 
 // Whether the piece is a stored segment that the stretch may be played from.
 pub spec fn is_footage(state: State, stretch: Stretch, piece: Piece) -> Bool {
@@ -110,7 +107,7 @@ fn footage(state: State, stretch: Stretch) -> List<Piece> {
   rows = state.segments_in(stretch.stream, :main, stretch.span)
     + state.segments_in(stretch.stream, :spare, stretch.span)
   rows.filter_map(((id, segment)) => {
-    if stretch.upload_count is some(count) and segment.number > count { return none }
+    if not stretch.covers(segment) { return none }
     Piece { id, encoder: segment.encoder, span: segment.span }
   })
 }
@@ -221,13 +218,8 @@ fn other_footage(state: State, stretches: [Stretch], known: Stretch) -> List<Pie
 
   footage(state, Stretch { stream: known.stream, span }).filter(piece => {
     segment = state.segments.get(piece.id) else panic("footage is stored")
-    not known.reaches(segment) and own.any(stretch => stretch.reaches(segment))
+    not known.covers(segment) and own.any(stretch => stretch.covers(segment))
   })
-}
-
-// Whether this segment of the stretch's stream is its footage.
-fn Stretch.reaches(self, segment: Segment) -> Bool {
-  @span.overlaps(segment.span) and not (@upload_count is some(count) and segment.number > count)
 }
 
 fn in_order(pieces: [Piece]) -> List<Piece> {

@@ -9,8 +9,8 @@ import server/saved_state { Tx }
 import server/verbs { Verbs }
 import ./access { Insider }
 import ./expiry { Retention }
-import ./playback { PlaylistView, Stretch }
-import ./state { Segment, State, database, max_segment_ms }
+import ./playback { PlaylistView }
+import ./state { Segment, State, Stretch, database, max_segment_ms }
 import ./timeline { Millis, Span }
 
 const max_segment_bytes = 64 << 20

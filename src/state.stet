@@ -2,7 +2,7 @@
 // response is sent.
 
 // How rows are found.
-part state/indexes, state/tracks, state/needs
+part state/indexes, state/stretch, state/tracks, state/needs
 
 // Holds, and what they block.
 part state/hold_life, state/takedowns

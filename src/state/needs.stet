@@ -35,14 +35,7 @@ spec fn has_block_between(clip: Clip, stream: Str, from: Int, to: Int) -> Bool {
     and (from <= first_block(clip.span) < to or from <= last_block(clip.span) < to)
 }
 
-// The footage that one clip, hold or dispute needs. Only a hold has an `upload_count`.
-pub data Need { clip: Clip, upload_count: Int? = none }
-
-pub fn Need.covers(self, segment: Segment) -> Bool {
-  @clip.needs(segment) and not (@upload_count is some(count) and segment.number > count)
-}
-
-pub spec fn State.has_need(self, need: Need, now: Moment) -> Bool {
+pub spec fn State.has_need(self, need: Stretch, now: Moment) -> Bool {
   every segment: Segment {
     if need.covers(segment) { @has_need_for(segment, now) }
   }
@@ -54,7 +47,7 @@ pub fn State.is_needed(self, segment: Segment, now: Moment) -> Bool {
   @need_for(segment, now) is not none
 }
 
-pub fn State.need_for(self, segment: Segment, now: Moment) -> Need? {
+pub fn State.need_for(self, segment: Segment, now: Moment) -> Stretch? {
   claim (result is not none) == @has_need_for(segment, now)
   claim if result is some(need) { @has_need(need, now) }
 
@@ -74,14 +67,14 @@ pub fn State.need_for(self, segment: Segment, now: Moment) -> Need? {
     }
 
     (from, to) = blocks_over(segment.span, level)
-    if @clip_between(segment.stream, from, to).first() is some((_, clip)) { return Need { clip } }
+    if @clip_between(segment.stream, from, to).first() is some((_, clip)) { return clip.stretch() }
     if @dispute_between(segment.stream, from, to).first() is some((_, dispute)) {
-      return Need { clip: dispute.clip }
+      return dispute.clip.stretch()  // It also keeps the later uploads that it doesn't show.
     }
   }
 
   hold = try @hold_for(segment, now)
-  Need { clip: hold.clip, upload_count: hold.upload_count }
+  hold.as_withdrawn()
 }
 
 // Each of these returns one row that has a block whose key is in the range, if there is any.
