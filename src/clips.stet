@@ -9,9 +9,8 @@ import ./access { Host, Insider }
 import ./expiry { Retention }
 import ./paging { Page, PageSize }
 import ./playback { PlaylistView }
-import ./segments
 import ./state { Clip, HoldKind, Product, State, Stretch, database, is_cut }
-import ./timeline { Millis, Span }
+import ./timeline { Millis, Span, requested_span }
 
 pub fn add_routes(edit router: http.Router<Text>) {
   router.write("POST /streams/:id/clips", mark)
@@ -46,7 +45,7 @@ pub fn view(state: State, id: Str, clip: Clip) -> ClipView {
 data Mark is Json { product: Product, start_ms: Millis, end_ms: Millis }
 
 fn mark(host: Host, request: Request, id: Str, new: Mark) -> Response {
-  span = segments.requested_span(new.start_ms, new.end_ms)
+  span = requested_span(new.start_ms, new.end_ms)
   database.write(request, host.caller, (state, tx) => {
     clip = Clip { stream: id, product: new.product, span }
     access.require_publisher(state, tx, clip)
@@ -60,7 +59,7 @@ fn mark(host: Host, request: Request, id: Str, new: Mark) -> Response {
 data Times is Json { start_ms: Millis, end_ms: Millis }
 
 fn correct(host: Host, request: Request, id: Str, times: Times) -> Response {
-  span = segments.requested_span(times.start_ms, times.end_ms)
+  span = requested_span(times.start_ms, times.end_ms)
   retention = settings.Given<Retention>.get()
   database.write(request, host.caller, (state, tx) => {
     clip = error.found(state.clips.get(id))

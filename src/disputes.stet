@@ -131,7 +131,7 @@ fn evidence(state: State, id: Str) -> Response {
           "/streams/{dispute.clip.stream}",
         )
         and sent.earlier_footage is some(earlier)
-        and playback.lists_other_footage(
+        and playback.lists_earlier_footage(
           earlier,
           state,
           corrections(state, dispute),
@@ -149,7 +149,7 @@ fn evidence(state: State, id: Str) -> Response {
     playlist: if is_open { playback.playlist_for(state, stretch, path) } else { none },
     footage: if is_open { playback.list_footage(state, stretch, path) } else { none },
     earlier_footage: if is_open {
-      playback.list_other_footage(state, corrections(state, dispute), stretch, path)
+      playback.list_earlier_footage(state, corrections(state, dispute), stretch, path)
     } else {
       none
     },

@@ -157,56 +157,61 @@ pub fn list_footage(state: State, stretch: Stretch, path: Str) -> List<FootageVi
   footage_views(state, in_order(footage(state, stretch)), path)
 }
 
-// Whether the piece is footage of one of the stretches, in the stream of `known` but not in it.
-spec fn is_other_footage(state: State, stretches: [Stretch], known: Stretch, piece: Piece) -> Bool {
-  not is_footage(state, known, piece) and any stretch in stretches {
-    stretch.stream == known.stream and is_footage(state, stretch, piece)
+// Whether one of the corrections has the piece, in the disputed clip's stream but not in that clip.
+spec fn is_earlier_footage(
+  state: State,
+  corrections: [Stretch],
+  disputed: Stretch,
+  piece: Piece,
+) -> Bool {
+  not is_footage(state, disputed, piece) and any stretch in corrections {
+    stretch.stream == disputed.stream and is_footage(state, stretch, piece)
   }
 }
 
-pub spec fn lists_other_footage(
+pub spec fn lists_earlier_footage(
   items: [FootageView],
   state: State,
-  stretches: [Stretch],
-  known: Stretch,
+  corrections: [Stretch],
+  disputed: Stretch,
   path: Str,
 ) -> Bool {
   any pieces: List<Piece> {
     items.size == pieces.size
       and every at, piece in pieces {
-        is_other_footage(state, stretches, known, piece)
+        is_earlier_footage(state, corrections, disputed, piece)
           and stands_for(items[at], state, piece, path)
       }
       and every piece: Piece {
-        if state.has_tracks_apart() and is_other_footage(state, stretches, known, piece) {
+        if state.has_tracks_apart() and is_earlier_footage(state, corrections, disputed, piece) {
           pieces.has(piece)
         }
       }
   }
 }
 
-// Like `list_footage`, for what these stretches of its stream have that `known` doesn't.
-pub fn list_other_footage(
+// Like `list_footage`, for what a disputed clip had before these corrections, and has no longer.
+pub fn list_earlier_footage(
   state: State,
-  stretches: [Stretch],
-  known: Stretch,
+  corrections: [Stretch],
+  disputed: Stretch,
   path: Str,
 ) -> List<FootageView> {
-  claim lists_other_footage(result, state, stretches, known, path)
+  claim lists_earlier_footage(result, state, corrections, disputed, path)
 
-  footage_views(state, in_order(other_footage(state, stretches, known)), path)
+  footage_views(state, in_order(earlier_footage(state, corrections, disputed)), path)
 }
 
-// Thousands of stretches may share their segments, so this reads those once for all of them.
-fn other_footage(state: State, stretches: [Stretch], known: Stretch) -> List<Piece> {
-  claim every piece in result { is_other_footage(state, stretches, known, piece) }
+// Thousands of corrections may share their segments, so this reads those once for all of them.
+fn earlier_footage(state: State, corrections: [Stretch], disputed: Stretch) -> List<Piece> {
+  claim every piece in result { is_earlier_footage(state, corrections, disputed, piece) }
   claim every piece: Piece {
-    if state.has_tracks_apart() and is_other_footage(state, stretches, known, piece) {
+    if state.has_tracks_apart() and is_earlier_footage(state, corrections, disputed, piece) {
       result.has(piece)
     }
   }
 
-  own = stretches.filter(stretch => stretch.stream == known.stream)
+  own = corrections.filter(stretch => stretch.stream == disputed.stream)
   var span = own.first()?.span else return []
   for at, stretch in own {
     invariant every i in 0..at {
@@ -216,9 +221,9 @@ fn other_footage(state: State, stretches: [Stretch], known: Stretch) -> List<Pie
     span = span.joined(stretch.span)
   }
 
-  footage(state, Stretch { stream: known.stream, span }).filter(piece => {
+  footage(state, Stretch { stream: disputed.stream, span }).filter(piece => {
     segment = state.segments.get(piece.id) else panic("footage is stored")
-    not known.covers(segment) and own.any(stretch => stretch.covers(segment))
+    not disputed.covers(segment) and own.any(stretch => stretch.covers(segment))
   })
 }
 

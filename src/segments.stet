@@ -11,7 +11,7 @@ import ./access { Insider }
 import ./expiry { Retention }
 import ./playback { PlaylistView }
 import ./state { Segment, State, Stretch, database, max_segment_ms }
-import ./timeline { Millis, Span }
+import ./timeline { Millis, Span, requested_span }
 
 const max_segment_bytes = 64 << 20
 
@@ -25,11 +25,6 @@ pub fn add_routes(edit router: http.Router<Text>) {
   router.with(uploads, group => group.write_stream("POST /segments", upload))
   router.read("GET /streams/:id/playlist", preview)
   router.stream("GET /streams/:id/segments/:segment", download)
-}
-
-pub fn requested_span(start_ms: Millis, end_ms: Millis) -> Span {
-  error.check(start_ms < end_ms, "end_ms has to be after start_ms")
-  Span { start: start_ms, end: end_ms }
 }
 
 data Times is http.Query { start_ms: Millis, end_ms: Millis }

@@ -1,4 +1,5 @@
 // Times on a stream's timeline, which both of its encoders and its host share.
+import error
 import json { Json }
 
 // Milliseconds from any origin. The limit is the largest integer that every JSON reader keeps.
@@ -6,6 +7,12 @@ pub type Millis = Int where 0 <= it < 1 << 53
 
 // A stretch of time, which includes its start and not its end.
 pub data Span { start: Millis, end: Millis } where start < end
+
+// The span that a caller sent. If it's empty or backward, they get 400.
+pub fn requested_span(start_ms: Millis, end_ms: Millis) -> Span {
+  error.check(start_ms < end_ms, "end_ms has to be after start_ms")
+  Span { start: start_ms, end: end_ms }
+}
 
 pub fn Span.overlaps(self, other: Span) -> Bool { @start < other.end and other.start < @end }
 pub fn Span.contains(self, other: Span) -> Bool { @start <= other.start and other.end <= @end }
