@@ -69,11 +69,8 @@ fn free_stretches(stretches: Map<Text, Span>) {
       continue
     }
 
-    take_turn(
+    _ = take_turn(
       (state, tx) => expire_until(edit state, edit tx, unneeded, turn_bytes, release_reads)
-    ) catch e {
-      Log.line("couldn't expire some footage: {e}")
-      _ = tasks.sleep(pause_after_failure)
-    }
+    )
   }
 }
