@@ -16,34 +16,12 @@ pub data Retention {
   hold: Duration,    // how long a clip is held after it's withdrawn
 }
 
-// A turn is one change, which searches for what needs this many segments at most, since other
-// writers wait for it.
-const expiry_batch = 100
-const release_batch = 25
-
-// A release's turn may pass over this many, if they take no search.
-const release_reach = 1_000
-
-// A turn ends this many holds at most.
-const hold_batch = 25
-
-// An upload looks at this many at most. Many may arrive together, and the next waits for them all.
-const upload_batch = 25
-
-// A turn also ends at about this much video, since large files take longer to delete.
-const turn_bytes = 128 << 20
-
-// Each also ends after reading about this many holds, since thousands may overlap one segment.
-const turn_reads = 20_000
-const release_reads = 40_000
-const upload_reads = 1_500
-
 // These don't use `jobs.when_due`, which runs all that's overdue without a pause.
 pub fn add_jobs(edit router: http.Router<Text>) {
   router.background(() => {
     take_turns(
       due_segments,
-      (state, tx, ids) => expire_until(edit state, edit tx, ids, turn_bytes, turn_reads),
+      (state, tx, ids) => expire_within(edit state, edit tx, ids, expiry_budget),
     )
   })
 
@@ -60,7 +38,7 @@ pub fn add_jobs(edit router: http.Router<Text>) {
 
 fn due_segments(state: State, now: Moment, cursor: Str) -> store.Page<Text> {
   due = state.segments.all_by(it => it.expires).through(now)
-  due.page<Text>(cursor, expiry_batch, (id, _) => id)
+  due.page<Text>(cursor, expiry_budget.searches, (id, _) => id)
 }
 
 // Those that are kept for a dispute stay due, and are passed over until it's closed.
@@ -77,19 +55,20 @@ fn due_holds(state: State, now: Moment, cursor: Str) -> store.Page<Text> {
 // expires as much of its host's overdue footage as it adds, and expiry can't fall behind them.
 pub fn make_room(edit state: State, edit tx: Tx, host: Str, bytes: Int) {
   overdue = state.segments.all_by(it => it.host_expires).under(host).through((host, tx.now))
-  ids = overdue.limit(upload_batch).keys()
-  expire_until(edit state, edit tx, ids, bytes, upload_reads)
+  budget = upload_budget(bytes)
+  ids = overdue.limit(budget.searches).keys()
+  expire_within(edit state, edit tx, ids, budget)
 }
 
-// Expires these segments in order, until it has deleted that many bytes or read that many holds.
-fn expire_until(edit state: State, edit tx: Tx, ids: [Text], bytes: Int, reads: Int) {
-  var deleted = 0, holds_read = 0
+// Expires these segments in order, for as long as the budget lasts.
+fn expire_within(edit state: State, edit tx: Tx, ids: [Text], budget: Budget) {
+  var left = budget
   for id in ids {
-    if deleted >= bytes or holds_read >= reads { return }
+    if left.is_spent() { return }
     segment = state.segments.get(id) else continue  // Another change has deleted it.
-    holds_read += state.holds_to_read(segment)
+    left.count_search(state, segment)
     expire(edit state, edit tx, id, is_needed: state.is_needed(segment, tx.now))
-    if not state.segments.has(id) { deleted += segment.file.blob.size }
+    if not state.segments.has(id) { left.count_deletion(segment) }
   }
 }
 

@@ -214,7 +214,7 @@ test "a turn deletes only a few of the largest segments" {
     state.segments.insert("{i}", segment)
   }
 
-  expire_until(edit state, edit tx, due_segments(state, tx.now, "").items, turn_bytes, turn_reads)
+  expire_within(edit state, edit tx, due_segments(state, tx.now, "").items, expiry_budget)
   expect state.segments.size() == 28
 
   release(edit state, tx, "s", Span { start: 0, end: 15 })
@@ -297,7 +297,7 @@ test "a turn or an upload expires fewer segments only if it has to read many hol
     )
   }
 
-  expire_until(edit state, edit tx, due_segments(state, tx.now, "").items, turn_bytes, turn_reads)
+  expire_within(edit state, edit tx, due_segments(state, tx.now, "").items, expiry_budget)
   expect state.segments.size() == 2_000 - by_turn
 
   make_room(edit state, edit tx, "ann", 64 << 20)

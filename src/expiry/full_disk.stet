@@ -69,8 +69,6 @@ fn free_stretches(stretches: Map<Text, Span>) {
       continue
     }
 
-    _ = take_turn(
-      (state, tx) => expire_until(edit state, edit tx, unneeded, turn_bytes, release_reads)
-    )
+    _ = take_turn((state, tx) => expire_within(edit state, edit tx, unneeded, release_budget))
   }
 }

@@ -2,8 +2,35 @@
 // wait for.
 part of expiry
 
-const pause = 100ms
-const pause_between_reads = 2ms
+// What one change may do. It stops once any of these has run out.
+data Budget {
+  searches: Int,    // for what needs a segment
+  hold_reads: Int,  // by those searches, since thousands of holds may overlap one segment
+  bytes: Int,       // of video deleted, since large files take longer
+}
+
+const turn_bytes = 128 << 20
+const expiry_budget = Budget { searches: 100, hold_reads: 20_000, bytes: turn_bytes }
+const release_budget = Budget { searches: 25, hold_reads: 40_000, bytes: turn_bytes }
+
+// Many uploads may arrive together, and the next waits for them all.
+fn upload_budget(bytes: Int) -> Budget { Budget { searches: 25, hold_reads: 1_500, bytes } }
+
+fn Budget.is_spent(self) -> Bool { @searches <= 0 or @hold_reads <= 0 or @bytes <= 0 }
+
+fn Budget.count_search(edit self, state: State, segment: Segment) {
+  @searches -= 1
+  @hold_reads -= state.holds_to_read(segment)
+}
+
+fn Budget.count_deletion(edit self, segment: Segment) { @bytes -= segment.file.blob.size }
+
+// These limit work that takes no search.
+const release_reach = 1_000  // the segments that a release's turn may pass over
+const hold_batch = 25        // the holds that a turn may end
+
+const pause = 100ms              // when nothing is due, and at least this after a deletion
+const pause_between_reads = 2ms  // after a page that had nothing to delete
 const pause_after_failure = 1s
 
 // Runs `step` on the first page of rows that are due, until the server stops. A page that can't be

@@ -45,7 +45,7 @@ fn survey(state: State, stream: Str, encoder: Encoder, span: Span, now: Moment) 
   }
 
   ahead = state.segments_in(stream, encoder, span, release_reach)
-  var unneeded = List<Text>(), searches = 0, bytes = 0, holds_read = 0
+  var unneeded = List<Text>(), budget = release_budget
   var last_need: Stretch? = none  // What needs one segment usually needs the next too.
   for at, (id, segment) in ahead {
     invariant if last_need is some(need) { state.has_need(need, now) }
@@ -56,17 +56,16 @@ fn survey(state: State, stream: Str, encoder: Encoder, span: Span, now: Moment) 
     }
 
     if not segment.is_kept or last_need?.covers(segment) == true { continue }
-    if searches == release_batch or bytes >= turn_bytes or holds_read >= release_reads {
+    if budget.is_spent() {
       return Survey { unneeded, rest: Span { start: segment.span.start, end: span.end } }
     }
 
-    searches += 1
-    holds_read += state.holds_to_read(segment)
+    budget.count_search(state, segment)
     if state.need_for(segment, now) is some(need) {
       last_need = need
     } else {
       unneeded.push(id)
-      bytes += segment.file.blob.size
+      budget.count_deletion(segment)
     }
   }
 
