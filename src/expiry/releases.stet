@@ -28,7 +28,7 @@ fn due_release(state: State, now: Moment, cursor: Str) -> store.Page<(Text, Text
 data Survey { unneeded: List<Text>, rest: Span? }
 
 spec fn is_unneeded(state: State, id: Str, now: Moment) -> Bool {
-  state.segments.row(id) is some(segment) and not state.has_need_for(segment, now)
+  state.segments.row(id) is some(segment) and not state.anything_needs(segment, now)
 }
 
 fn survey(state: State, stream: Str, encoder: Encoder, span: Span, now: Moment) -> Survey {
@@ -38,7 +38,7 @@ fn survey(state: State, stream: Str, encoder: Encoder, span: Span, now: Moment) 
         and state.segments.row(id) is some(segment)
         and segment.is_kept
         and is_on_track(segment, stream, encoder, span) {
-      state.has_need_for(segment, now)
+      state.anything_needs(segment, now)
         or result.unneeded.has(id)
         or (result.rest is some(rest) and is_on_track(segment, stream, encoder, rest))
     }
@@ -48,10 +48,10 @@ fn survey(state: State, stream: Str, encoder: Encoder, span: Span, now: Moment) 
   var unneeded = List<Text>(), budget = release_budget
   var last_need: Stretch? = none  // What needs one segment usually needs the next too.
   for at, (id, segment) in ahead {
-    invariant if last_need is some(need) { state.has_need(need, now) }
+    invariant if last_need is some(need) { state.needs_all_of(need, now) }
     invariant every i in 0..at {
       if ahead[i].1.is_kept {
-        state.has_need_for(ahead[i].1, now) or unneeded.has(ahead[i].0)
+        state.anything_needs(ahead[i].1, now) or unneeded.has(ahead[i].0)
       }
     }
 

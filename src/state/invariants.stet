@@ -46,7 +46,8 @@ spec fn State.is_in_force(self, hold: Hold, now: Moment) -> Bool {
   }
 }
 
-pub spec fn State.has_need_for(self, segment: Segment, now: Moment) -> Bool {
+// Whether a live clip, a hold or an open dispute needs the segment. `is_needed` works this out.
+pub spec fn State.anything_needs(self, segment: Segment, now: Moment) -> Bool {
   any id: Text {
     (@clips.row(id) is some(clip) and shares_a_moment(clip, segment))
       or (@holds.row(id) is some(hold) and @is_kept_by(hold, segment, now))
@@ -56,7 +57,7 @@ pub spec fn State.has_need_for(self, segment: Segment, now: Moment) -> Bool {
   }
 }
 
-pub spec fn State.will_release(self, segment: Segment) -> Bool {
+pub spec fn State.is_queued_for_release(self, segment: Segment) -> Bool {
   any key: (Text, Text) {
     @releases.row(key) is some(release)
       and (is_on_track(segment, release.stream, release.encoder, release.span)
@@ -67,7 +68,7 @@ pub spec fn State.will_release(self, segment: Segment) -> Bool {
 
 // Whether some row will start a release of the segment when it ends. That may be a hold that's
 // over.
-pub spec fn State.has_keeper_for(self, segment: Segment) -> Bool {
+pub spec fn State.will_release_later(self, segment: Segment) -> Bool {
   any id: Text {
     (@clips.row(id) is some(clip) and shares_a_moment(clip, segment))
       or (@holds.row(id) is some(hold) and has_footage(hold, segment))
@@ -82,7 +83,7 @@ pub spec fn State.has_keeper_for(self, segment: Segment) -> Bool {
 pub spec fn State.keeps_nothing_stray(self) -> Bool {
   every id: Text {
     if @segments.row(id) is some(segment) and segment.is_kept {
-      @has_keeper_for(segment) or @will_release(segment)
+      @will_release_later(segment) or @is_queued_for_release(segment)
     }
   }
 }

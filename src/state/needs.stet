@@ -35,21 +35,22 @@ spec fn has_block_between(clip: Clip, stream: Str, from: Int, to: Int) -> Bool {
     and (from <= first_block(clip.span) < to or from <= last_block(clip.span) < to)
 }
 
-pub spec fn State.has_need(self, need: Stretch, now: Moment) -> Bool {
+// Whether every segment that the stretch could have is needed.
+pub spec fn State.needs_all_of(self, stretch: Stretch, now: Moment) -> Bool {
   every segment: Segment {
-    if need.covers(segment) { @has_need_for(segment, now) }
+    if stretch.covers(segment) { @anything_needs(segment, now) }
   }
 }
 
 pub fn State.is_needed(self, segment: Segment, now: Moment) -> Bool {
-  claim result == @has_need_for(segment, now)
+  claim result == @anything_needs(segment, now)
 
   @need_for(segment, now) is not none
 }
 
 pub fn State.need_for(self, segment: Segment, now: Moment) -> Stretch? {
-  claim (result is not none) == @has_need_for(segment, now)
-  claim if result is some(need) { @has_need(need, now) }
+  claim (result is not none) == @anything_needs(segment, now)
+  claim if result is some(need) { @needs_all_of(need, now) }
 
   for level in 0..53 {
     invariant every id: Text {
@@ -111,21 +112,21 @@ fn State.dispute_between(self, stream: Str, from: Int, to: Int) -> List<(Text, D
 // Reading this many that began later is quicker than searching every level.
 const few_holds = 50
 
-spec fn State.has_hold_for(self, segment: Segment, now: Moment) -> Bool {
+spec fn State.some_hold_needs(self, segment: Segment, now: Moment) -> Bool {
   any id: Text {
     @holds.row(id) is some(hold) and @is_kept_by(hold, segment, now)
   }
 }
 
-spec fn State.has_hold(self, hold: Hold) -> Bool {
+spec fn State.is_stored(self, hold: Hold) -> Bool {
   any id: Text { @holds.row(id) == some(hold) }
 }
 
 fn State.hold_for(self, segment: Segment, now: Moment) -> Hold? {
   claim if result is some(hold) {
-    @has_hold(hold) and @is_kept_by(hold, segment, now)
+    @is_stored(hold) and @is_kept_by(hold, segment, now)
   } else {
-    not @has_hold_for(segment, now)
+    not @some_hold_needs(segment, now)
   }
 
   if @count_later_holds(segment) <= few_holds { return @later_hold_over(segment, now) }
@@ -166,9 +167,9 @@ fn State.count_later_holds(self, segment: Segment) -> Int {
 
 fn State.later_hold_over(self, segment: Segment, now: Moment) -> Hold? {
   claim if result is some(hold) {
-    @has_hold(hold) and @is_kept_by(hold, segment, now)
+    @is_stored(hold) and @is_kept_by(hold, segment, now)
   } else {
-    not @has_hold_for(segment, now)
+    not @some_hold_needs(segment, now)
   }
 
   later = @holds.all_by(it => it.began).under(segment.stream).from((segment.stream, segment.number))
@@ -196,7 +197,7 @@ spec fn began_after(hold: Hold, segment: Segment) -> Bool {
 // Each end's blocks have an index of their own, since the prover can't follow one that has both.
 fn State.hold_by_first_block(self, segment: Segment, from: Int, to: Int, now: Moment) -> Hold? {
   claim if result is some(hold) {
-    @has_hold(hold)
+    @is_stored(hold)
       and began_after(hold, segment)
       and @is_in_force(hold, now)
       and from <= first_block(hold.clip.span) < to
@@ -233,7 +234,7 @@ fn State.hold_by_first_block(self, segment: Segment, from: Int, to: Int, now: Mo
 
 fn State.hold_by_last_block(self, segment: Segment, from: Int, to: Int, now: Moment) -> Hold? {
   claim if result is some(hold) {
-    @has_hold(hold)
+    @is_stored(hold)
       and began_after(hold, segment)
       and @is_in_force(hold, now)
       and from <= last_block(hold.clip.span) < to
