@@ -108,10 +108,6 @@ fn State.dispute_between(self, stream: Str, from: Int, to: Int) -> List<(Text, D
   @disputes.all_by(it => it.open_block).from((stream, from)).before((stream, to)).limit(1).to_list()
 }
 
-// A hold has to overlap the segment and to have begun after it arrived, and no index finds both.
-// Reading this many that began later is quicker than searching every level.
-const few_holds = 50
-
 spec fn State.some_hold_needs(self, segment: Segment, now: Moment) -> Bool {
   any id: Text {
     @holds.row(id) is some(hold) and @is_kept_by(hold, segment, now)
@@ -129,141 +125,112 @@ fn State.hold_for(self, segment: Segment, now: Moment) -> Hold? {
     not @some_hold_needs(segment, now)
   }
 
-  if @count_later_holds(segment) <= few_holds { return @later_hold_over(segment, now) }
-  for level in 0..53 {
+  ranges = @ranges_to_search(segment)
+  for at, range in ranges {
     invariant every id: Text {
       if @holds.row(id) is some(hold) and @is_kept_by(hold, segment, now) {
-        level_of(hold.clip.span) >= level
+        every i in 0..at { not ranges[i].has(hold) }
       }
     }
 
-    (from, to) = blocks_over(segment.span, level)
-    if @hold_by_first_block(segment, from, to, now) is some(hold) { return hold }
-    if @hold_by_last_block(segment, from, to, now) is some(hold) { return hold }
+    if @search_range(range, segment, now) is some(hold) { return hold }
   }
 
   none
 }
 
-// The most holds that `is_needed` reads for this segment.
+// The most holds that `hold_for` reads for this segment.
 pub fn State.holds_to_read(self, segment: Segment) -> Int {
-  later = @count_later_holds(segment)
-  if later <= few_holds { return later }
-  var count = 0
+  @ranges_to_search(segment).sum(range => @holds_in(segment.stream, range).count())
+}
+
+// A range of keys in one of the indexes of a stream's holds.
+type HoldRange = since_upload(Int) | first_blocks(Int, Int) | last_blocks(Int, Int)
+
+spec fn HoldRange.has(self, hold: Hold) -> Bool {
+  match self {
+    :since_upload(number) => number <= hold.upload_count
+    :first_blocks(from, to) => from <= first_block(hold.clip.span) < to
+    :last_blocks(from, to) => from <= last_block(hold.clip.span) < to
+  }
+}
+
+// A hold has to overlap the segment and to have begun after it arrived, and no index finds both.
+// Reading this many that began later is quicker than searching every level.
+const few_holds = 50
+
+fn State.ranges_to_search(self, segment: Segment) -> List<HoldRange> {
+  claim every hold: Hold {
+    if has_footage(hold, segment) {
+      any range in result { range.has(hold) }
+    }
+  }
+
+  later = HoldRange.since_upload(segment.number)
+  if @holds_in(segment.stream, later).count() <= few_holds { return [later] }
+  var ranges = List<HoldRange>()
   for level in 0..53 {
-    (from, to) = blocks_over(segment.span, level)
-    low = (segment.stream, from)
-    high = (segment.stream, to)
-    count += @holds.all_by(it => it.first_block).from(low).before(high).count()
-    count += @holds.all_by(it => it.last_block).from(low).before(high).count()
-  }
-
-  count
-}
-
-fn State.count_later_holds(self, segment: Segment) -> Int {
-  @holds.all_by(it => it.began).under(segment.stream).from((segment.stream, segment.number)).count()
-}
-
-fn State.later_hold_over(self, segment: Segment, now: Moment) -> Hold? {
-  claim if result is some(hold) {
-    @is_stored(hold) and @is_kept_by(hold, segment, now)
-  } else {
-    not @some_hold_needs(segment, now)
-  }
-
-  later = @holds.all_by(it => it.began).under(segment.stream).from((segment.stream, segment.number))
-  for row in later {
-    invariant every id: Text {
-      if @holds.row(id) is some(hold) and @is_kept_by(hold, segment, now) {
-        _rest.rows_left().has(id)
+    invariant every hold: Hold {
+      if has_footage(hold, segment) and level_of(hold.clip.span) < level {
+        any range in ranges { range.has(hold) }
       }
     }
 
-    if row.read(hold => hold.clip.needs(segment) and @still_needs_footage(hold, now)) {
-      return row.value()
-    }
+    (from, to) = blocks_over(segment.span, level)
+    ranges.push(:first_blocks(from, to))
+    ranges.push(:last_blocks(from, to))
   }
 
-  none
+  ranges
 }
 
-spec fn began_after(hold: Hold, segment: Segment) -> Bool {
-  not hold.is_restored
-    and hold.clip.stream == segment.stream
-    and segment.number <= hold.upload_count
-}
+type HoldWalk = store.Iter<Text, Hold, store.InMemory, store.ByIndex<(Text, Int)>>
 
 // Each end's blocks have an index of their own, since the prover can't follow one that has both.
-fn State.hold_by_first_block(self, segment: Segment, from: Int, to: Int, now: Moment) -> Hold? {
-  claim if result is some(hold) {
-    @is_stored(hold)
-      and began_after(hold, segment)
-      and @is_in_force(hold, now)
-      and from <= first_block(hold.clip.span) < to
-  }
-
+fn State.holds_in(self, stream: Str, range: HoldRange) -> HoldWalk {
   claim every id: Text {
     if @holds.row(id) is some(hold)
-        and began_after(hold, segment)
-        and @is_in_force(hold, now)
-        and from <= first_block(hold.clip.span) < to {
-      result is not none
+        and not hold.is_restored
+        and hold.clip.stream == stream
+        and range.has(hold) {
+      result.rows_left().has(id)
     }
+  } by {
+    cases range
   }
 
-  near =
-    @holds.all_by(it => it.first_block).from((segment.stream, from)).before((segment.stream, to))
-  for row in near {
-    invariant every id: Text {
-      if @holds.row(id) is some(hold)
-          and began_after(hold, segment)
-          and @is_in_force(hold, now)
-          and from <= first_block(hold.clip.span) < to {
-        _rest.rows_left().has(id)
-      }
-    }
-
-    if row.read(hold => segment.number <= hold.upload_count and @still_needs_footage(hold, now)) {
-      return row.value()
-    }
+  match range {
+    :since_upload(number) => @holds.all_by(it => it.began).under(stream).from((stream, number))
+    :first_blocks(from, to) =>
+      @holds.all_by(it => it.first_block).from((stream, from)).before((stream, to))
+    :last_blocks(from, to) =>
+      @holds.all_by(it => it.last_block).from((stream, from)).before((stream, to))
   }
-
-  none
 }
 
-fn State.hold_by_last_block(self, segment: Segment, from: Int, to: Int, now: Moment) -> Hold? {
-  claim if result is some(hold) {
-    @is_stored(hold)
-      and began_after(hold, segment)
-      and @is_in_force(hold, now)
-      and from <= last_block(hold.clip.span) < to
-  }
-
+// A hold in the range that needs the segment, if there is any.
+fn State.search_range(self, range: HoldRange, segment: Segment, now: Moment) -> Hold? {
+  claim if result is some(hold) { @is_stored(hold) and @is_kept_by(hold, segment, now) }
   claim every id: Text {
-    if @holds.row(id) is some(hold)
-        and began_after(hold, segment)
-        and @is_in_force(hold, now)
-        and from <= last_block(hold.clip.span) < to {
+    if @holds.row(id) is some(hold) and range.has(hold) and @is_kept_by(hold, segment, now) {
       result is not none
     }
   }
 
-  near =
-    @holds.all_by(it => it.last_block).from((segment.stream, from)).before((segment.stream, to))
-  for row in near {
+  for row in @holds_in(segment.stream, range) {
     invariant every id: Text {
-      if @holds.row(id) is some(hold)
-          and began_after(hold, segment)
-          and @is_in_force(hold, now)
-          and from <= last_block(hold.clip.span) < to {
+      if @holds.row(id) is some(hold) and range.has(hold) and @is_kept_by(hold, segment, now) {
         _rest.rows_left().has(id)
       }
     }
 
-    if row.read(hold => segment.number <= hold.upload_count and @still_needs_footage(hold, now)) {
-      return row.value()
-    }
+    needs_it = row.read(hold => {
+      segment.number <= hold.upload_count
+        and hold.clip.needs(segment)
+        and @still_needs_footage(hold, now)
+    })
+
+    if needs_it { return row.value() }
   }
 
   none
