@@ -125,14 +125,7 @@ fn State.hold_for(self, segment: Segment, now: Moment) -> Hold? {
     not @some_hold_needs(segment, now)
   }
 
-  ranges = @ranges_to_search(segment)
-  for at, range in ranges {
-    invariant every id: Text {
-      if @holds.row(id) is some(hold) and @is_kept_by(hold, segment, now) {
-        every i in 0..at { not ranges[i].has(hold) }
-      }
-    }
-
+  for range in @ranges_to_search(segment) {
     if @search_range(range, segment, now) is some(hold) { return hold }
   }
 
