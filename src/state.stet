@@ -4,7 +4,7 @@
 // How rows are found.
 part state/indexes, state/stretch, state/tracks, state/needs
 
-// Holds, and what they block.
+// A hold's row and its life, and what a takedown blocks.
 part state/hold_life, state/takedowns
 
 // What every change has to keep true.

@@ -1,6 +1,54 @@
-// The proved rules about who may change what, in the order that `State.rules` names them. Routes
-// refuse a caller first, by src/access.stet.
+// The rules about who may change what. They're proved of every route and job. A route gives its
+// own refusal, from src/access.stet.
 part of state
+
+inline fn caller_rules(before: State, after: State, edit tx: Tx) {
+  kept_marks =
+    tx.keeps_rule("a clip is marked by its stream's host", marks_are_by_host(before, after, tx))
+  proved require kept_marks
+
+  kept_corrections = tx.keeps_rule(
+    "only its host changes a clip, and only its times",
+    corrections_are_by_host(before, after, tx),
+  )
+  proved require kept_corrections
+
+  kept_withdrawals = tx.keeps_rule(
+    "only its host or support withdraws a clip",
+    withdrawals_are_allowed(before, after, tx),
+  )
+  proved require kept_withdrawals
+
+  kept_restores = tx.keeps_rule(
+    "a held clip is restored by its host or, after a takedown, by support",
+    restores_are_allowed(before, after, tx),
+  )
+  proved require kept_restores
+
+  kept_takedowns = tx.keeps_rule(
+    "only support publishes a moment that a held takedown blocks",
+    takedowns_stick(before, after, tx),
+  )
+  proved require kept_takedowns
+
+  kept_disputes = tx.keeps_rule(
+    "only support opens or closes a dispute, and in their own name",
+    disputes_are_by_support(before, after, tx),
+  )
+  proved require kept_disputes
+
+  kept_closers = tx.keeps_rule(
+    "nobody closes a dispute about their own clip",
+    closers_are_impartial(before, after, tx),
+  )
+  proved require kept_closers
+
+  kept_roles = tx.keeps_rule(
+    "streams, keys, clips and disputes are changed under the caller's present role",
+    uses_present_role(before, after, tx),
+  )
+  proved require kept_roles
+}
 
 fn marks_are_by_host(before: State, after: State, tx: Tx) -> Bool {
   after.clips.all_changes(before.clips, (id, was, now) => {

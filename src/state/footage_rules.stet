@@ -1,5 +1,52 @@
-// The proved rules that keep footage safe, in the order that `State.rules` names them.
+// The rules that keep footage safe. They're proved of every route and job.
 part of state
+
+inline fn footage_rules(before: State, after: State, edit tx: Tx) {
+  kept_only_unneeded = tx.keeps_rule(
+    "a segment is deleted only once its time is up and nothing needs it",
+    deletes_only_unneeded(before, after, tx),
+  )
+  proved require kept_only_unneeded
+
+  kept_never_changed = tx.keeps_rule(
+    "a segment is never changed, except for a new copy of the same video",
+    segments_stay_the_same(before, after),
+  )
+  proved require kept_never_changed
+
+  kept_only_short =
+    tx.keeps_rule("a new segment's length is limited", new_segments_are_short(before, after))
+  proved require kept_only_short
+
+  kept_only_closed =
+    tx.keeps_rule("a dispute is only ever closed", disputes_are_only_closed(before, after))
+  proved require kept_only_closed
+
+  // These let a dispute tell its own footage from what came later.
+  kept_numbers = tx.keeps_rule(
+    "a new segment's number is higher than any before it",
+    numbers_only_rise(before, after),
+  )
+  proved require kept_numbers
+
+  kept_copies = tx.keeps_rule(
+    "a new dispute copies a live or held clip, and its count of uploads",
+    disputes_copy_the_moment(before, after, tx),
+  )
+  proved require kept_copies
+
+  kept_new_holds = tx.keeps_rule(
+    "a hold records its clip's withdrawal or correction, and only a restore changes it",
+    holds_copy_the_moment(before, after, tx),
+  )
+  proved require kept_new_holds
+
+  kept_holds = tx.keeps_rule(
+    "a hold lasts until its time is up and no open dispute includes it, or its clip is restored",
+    holds_last(before, after, tx),
+  )
+  proved require kept_holds
+}
 
 fn deletes_only_unneeded(before: State, after: State, tx: Tx) -> Bool {
   after.segments.all_changes(before.segments, (_, was, now) => {
