@@ -11,9 +11,9 @@ There are no open questions about the spec.
 7. Deleting footage doesn't hold up a live upload, and expiry doesn't fall behind a host's uploads for good. The end of one host's holds never stops support from opening a dispute, or another host's footage from being freed.
 8. A corrected clip keeps its id, its stream and its product, and plays just what a new mark of its times would.
 9. Footage that shoppers lose by a withdrawal or a correction stays stored for the whole hold, and support can find and dispute it, whatever its host does. A hold neither shows nor keeps later uploads.
-10. Only a restore ends a hold early, and nothing changes its `held_until`, not even a dispute. From then on, the clip is in no list, blocks nothing and gets 404 everywhere.
+10. Only a restore ends a hold early, and nothing changes its `held_until`, not even a dispute. From `held_until` on, a held clip is in no list, blocks nothing and gets 404 everywhere.
 11. A takedown blocks the moments of its clip that come before the latest end in its `footage`, and none if it has no footage. While it's held, its host can't mark or restore a clip that has a blocked moment in that stream, or add one to a clip by a correction. A takedown by an older build blocks its whole clip.
-12. An open dispute plays its clip as it was when the dispute was opened, or at its withdrawal if it was held then, whatever its host does later. It lists exactly the footage that the clip and its held corrections had then, and support can fetch all of it.
+12. An open dispute plays its clip as it was when the dispute was opened, or at its withdrawal if it was held then, whatever happens to the clip later. It lists exactly the footage that the clip and its held corrections had then, and support can fetch all of it.
 13. Only a stream's own encoders add to it, and only its host marks or corrects its clips. Only that host or support withdraws a clip. A host restores only what they withdrew, and support only what was taken down. Only support opens or closes a dispute. A write is refused if its caller has lost the role for it meanwhile.
 14. Nobody restores a takedown or closes a dispute in a stream of their own.
 15. Shoppers can fetch only footage that a live clip overlaps, and see nothing of a held clip. No reply tells a shopper or another host of unmarked footage.

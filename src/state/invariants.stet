@@ -78,8 +78,7 @@ pub spec fn State.will_release_later(self, segment: Segment) -> Bool {
   }
 }
 
-// The expiry job passes over a kept segment, so each has to have a keeper or be waiting for a
-// release.
+// The expiry job passes over a kept segment, so each needs a release, queued or still to come.
 pub spec fn State.keeps_nothing_stray(self) -> Bool {
   every id: Text {
     if @segments.row(id) is some(segment) and segment.is_kept {
